@@ -1,0 +1,51 @@
+# Notes
+
+## Open questions
+The brief leaves these open. Each has the answer that the game gives today.
+
+- **What is a winning step worth?** Three points, so a step is still worth having after two repairs.
+- **Does the host lose points beside the first and last events?** No. Those earned nothing, and the
+  first round has no other gap to pick.
+- **What if one person wrote the steps on both sides of the gap?** They lose one point, not two.
+- **What breaks a tie between gaps?** The one nearest the start of the machine is repaired.
+- **Is a rewritten proposal still "earliest"?** No. It counts from when it was rewritten, or a
+  placeholder would win every tie.
+
+## Rules that always hold
+Who may see and do what:
+
+- A visitor can only sign in or create an account.
+- Anyone signed in can host a game. With a game's invitation code, they can see its title, its host,
+  its first and last events and how many are playing, and can join it.
+- Only a game's players can see any more of it, or change it. Staff and admins look after accounts,
+  and get no special view of games.
+- Only the host starts a game, ends it early or removes someone else from it.
+- Nobody votes or writes in someone else's name.
+
+The game:
+
+- Until the vote on them closes, nobody is told who wrote another's proposal, who has written one,
+  what order they came in, or how the votes stand.
+- Nobody can vote for their own proposal.
+- Each player has one vote for a gap, one proposal and one vote for a proposal in each round.
+- The gap with the most votes is the one that's repaired.
+- The proposal with the most votes wins, and a tie goes to the earliest submission.
+- The winner goes exactly between the two chosen steps, and all other steps keep their order.
+- An author scores for each winning step, and loses a point whenever a gap beside one is picked.
+- A vote or a proposal that was meant for one round never counts in another.
+
+## Other rules
+- A game has 2 to 12 players and 1 to 12 rounds. A step is up to 120 characters, with one picture.
+- The first round has only one gap, so it begins with the writing.
+- Each stage of a round closes once every player has answered. Until then, answers can be changed.
+- The host can close a stage early once two answers are in. When the stage's time is up, any player
+  can close it if one is in. Nothing closes by the clock alone, and a late answer still counts.
+- A lone proposal wins without a vote.
+- The point for a repair is lost as soon as the gap is picked, even if the game is then ended early.
+  The proposals of a round that's cut short are thrown away unseen.
+- Who voted for what is never shown. Who has yet to vote is.
+- Friends can join until the game is over, and play from the stage that it's in.
+- When someone leaves or is removed, their steps, their score and the answers that they've given stay.
+  Removing someone replaces the invitation code.
+- If the host leaves, whoever joined next is the host. When the last player leaves, the game is deleted.
+- Players with equal points share a place.
