@@ -1,0 +1,23 @@
+// The contraption itself: a chain of steps, from the first event to the last.
+import server/store
+import ../share/limits { max_step_length }
+import ../share/props { Prop }
+
+pub type StepText = Text
+  where not it.is_blank() and it.char_count() <= max_step_length,
+    "Say what happens, in up to 120 characters."
+
+// Something that happens, and the picture that it's drawn with.
+pub data Idea { text: StepText, prop: Prop }
+
+// The first and last events have no author, and their round is 0.
+pub data Step { idea: Idea, author: Text? = none, round: Int = 0 }
+
+// Gap 0 is between steps 0 and 1, and so on.
+pub type Machine { pub readonly steps: List<Step> } where steps.size >= 2
+
+pub Machine is store.Row
+
+pub fn Machine.new(first: Idea, last: Idea) -> Machine {
+  Machine { steps: [Step { idea: first }, Step { idea: last }] }
+}
