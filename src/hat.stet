@@ -1,0 +1,92 @@
+// A round's proposals, and the votes on them. The hat's fields are private, so other modules can
+// learn who wrote what only by tipping it out.
+import calls
+import server/store
+import ./machine { Idea }
+
+// `id` is random, so it says nothing of who wrote the proposal, or when.
+pub data Proposal { id: Text, author: Text, idea: Idea }
+
+// A proposal as one player sees it while the vote is open.
+pub data Choice { key id: Text, idea: Idea, is_mine: Bool, has_my_vote: Bool }
+
+// A proposal as everyone sees it once the vote has closed.
+pub data Entry { author: Text, idea: Idea, votes: Size }
+
+pub type Hat {
+  proposals: List<Proposal> = [],  // in the order that they were submitted
+  votes: Map<Text, Text> = Map(),  // from each voter to the author that they chose
+}
+  // Nobody has voted for their own proposal.
+  claim every voter, author in @votes { voter != author }
+  // Nobody has two proposals.
+  // allow(slow-guard): A game has a dozen players at most.
+  claim every later in 0..@proposals.size {
+    every earlier in 0..later { @proposals[earlier].author != @proposals[later].author }
+  }
+
+pub Hat is store.Row
+
+pub fn Hat.new() -> Hat { Hat {} }
+
+pub fn Hat.proposal_count(self) -> Size { @proposals.size }
+pub fn Hat.vote_count(self) -> Size { @votes.size }
+pub fn Hat.has_voted(self, player: Str) -> Bool { @votes.has(player) }
+
+pub fn Hat.idea_by(self, author: Str) -> Idea? {
+  @proposals.first_where(proposal => proposal.author == author)?.idea
+}
+
+// A rewritten proposal goes to the back, so that nobody can win ties by sending a placeholder.
+pub fn Hat.submit(edit self, take proposal: Proposal) {
+  claim identical(self, old self) or @proposals.last() == old proposal
+
+  if @proposals.find_where(other => other.author == proposal.author) is some(position) {
+    if @proposals[position].idea == proposal.idea { return }
+    _ = @proposals.remove(position)
+  }
+
+  @proposals.push(proposal)
+}
+
+pub fn Hat.vote(edit self, voter: Str, proposal_id: Str) {
+  spec chosen = (old @proposals).first_where(proposal => proposal.id == proposal_id)
+  claim succeeds == (chosen is some(proposal) and proposal.author != voter)
+  claim if succeeds { @votes.get(voter) == chosen?.author }
+  claim every other, author in old @votes { other == voter or @votes.get(other) == author }
+  claim @proposals == old @proposals
+
+  found = @proposals.first_where(proposal => proposal.id == proposal_id)
+    else fail calls.invalid("That step isn't in this round's hat.")
+  if found.author == voter { fail calls.forbidden("You can't vote for your own step.") }
+  @votes[voter] = found.author
+}
+
+// Sorting by the random ids shuffles the ballot, in the same way for everyone.
+pub fn Hat.ballot(self, viewer: Str) -> List<Choice> {
+  choices = @proposals.map(proposal => Choice {
+    id: proposal.id,
+    idea: proposal.idea,
+    is_mine: proposal.author == viewer,
+    has_my_vote: @votes.get(viewer) == proposal.author,
+  })
+
+  choices.sorted_by(choice => choice.id[..])
+}
+
+// Reveals every proposal, in the order that they were submitted.
+pub fn Hat.tip_out(self) -> List<Entry> {
+  claim result.size == @proposals.size
+  claim every i, entry in result {
+    entry.author == @proposals[i].author
+      and entry.idea == @proposals[i].idea
+      and entry.votes == @votes.values().count(author => author == entry.author)
+  }
+
+  chosen_authors = @votes.values()
+  @proposals.map(proposal => Entry {
+    author: proposal.author,
+    idea: proposal.idea,
+    votes: chosen_authors.count(author => author == proposal.author),
+  })
+}
