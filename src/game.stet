@@ -1,7 +1,13 @@
-// One game: who is playing, and the machine that they're building.
+// One game: who is playing, the machine that they're building, and how far they've got. Only its
+// own methods can change it. They're told who is acting and what time it is, and use no ports.
+part rounds
+
+import calls
 import server/store
-import ../share/limits { max_rounds }
-import ./machine { Idea, Machine }
+import ../share/limits { max_players, max_rounds, min_players }
+import ./hat { Entry, Hat, Proposal }
+import ./machine { Idea, Machine, Step }
+import ./tally
 
 pub type Title = Text
   where not it.is_blank() and it.char_count() <= 60, "Name it in up to 60 characters."
@@ -11,11 +17,29 @@ pub type RoundCount = Int where 1 <= it <= max_rounds, "Choose from 1 to 12 roun
 // What the host decides before anyone joins.
 pub data Plan { title: Title, first: Idea, last: Idea, round_count: RoundCount }
 
+// Each round has the middle three: a vote on the gaps, the writing, and a vote on the proposals.
+pub type Stage = gathering | doubting | writing | judging | finished
+
+// A gap that was picked, with the steps that were on each side and the votes that it got. `entries`
+// and `winner` are filled in when the vote on its proposals closes.
+pub data Repair {
+  gap: Size,
+  before: Step,
+  after: Step,
+  doubts: Size,
+  entries: List<Entry> = [],
+  winner: Text? = none,
+}
+
 pub type Game {
   pub readonly title: Title,
   pub readonly round_count: RoundCount,
-  pub readonly players: List<Text>,  // Their ids, in the order that they joined.
+  pub readonly players: List<Text>,  // Their ids, in the order that they joined. The first hosts.
   pub readonly machine: Machine,
+  pub readonly stage: Stage = :gathering,
+  pub readonly repairs: List<Repair> = [],  // one for each round whose gap has been picked
+  pub readonly hat: Hat = Hat(),
+  doubts: Map<Text, Size> = Map(),  // from each voter to the gap that they chose
 }
 
 pub Game is store.Row
@@ -27,4 +51,16 @@ pub fn Game.new(host: Str, plan: Plan) -> Game {
     players: [host],
     machine: Machine(plan.first, plan.last),
   }
+}
+
+pub fn Game.is_host(self, player: Str) -> Bool { @players.first() == player }
+
+// Each round adds a gap, so the gaps count the rounds, starting at 1.
+pub fn Game.round(self) -> Size { @machine.gap_count() }
+
+pub fn Game.join(edit self, player: Str) {
+  if @players.has(player) { return }
+  if @stage is :finished { fail calls.invalid("This machine is already finished.") }
+  if @players.size >= max_players { fail calls.invalid("This game is full.") }
+  @players.push(player)
 }

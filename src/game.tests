@@ -6,3 +6,104 @@ pub fn soup_hat(round_count: RoundCount = 3) -> Plan {
     round_count,
   }
 }
+
+const crew: List<Text> = ["ann", "bo", "cy"]
+
+// Ann hosts, and the first round's writing has begun.
+pub fn started(round_count: RoundCount = 3) -> Game {
+  var game = Game("ann", soup_hat(round_count))
+  for player in crew { game.join(player) }
+  game.start("ann")
+  game
+}
+
+// A proposal's id is its author's name, and its text has the round too, as in "bo 2".
+pub fn write(edit game: Game, authors: [Str]) {
+  round = game.round()
+  for author in authors {
+    idea = Idea { text: "{author} {round}", prop: :gear }
+    game.propose(round, Proposal { id: author, author, idea })
+  }
+}
+
+// Plays the rest of a round whose gap has been picked.
+pub fn win_round(edit game: Game, winner: Str) {
+  write(edit game, ["ann", "bo", "cy"])
+  runner_up = if winner == "ann" { "bo" } else { "ann" }
+  for voter in crew {
+    game.vote(voter, game.round(), if voter == winner { runner_up } else { winner })
+  }
+}
+
+pub fn all_doubt(edit game: Game, gap: Int) {
+  for voter in crew { game.doubt(voter, game.round(), gap) }
+}
+
+fn texts(game: Game) -> List<Text> { game.machine.steps.map(step => Text(step.idea.text)) }
+
+test "only the host starts a game, only once, and not alone" {
+  var game = Game("ann", soup_hat())
+  expect game.start("ann") fails e and e.message == "Wait for at least one friend to join."
+  game.join("bo")
+  expect game.start("bo") fails e and e.kind is :forbidden
+  game.start("ann")
+  expect game.stage is :writing
+  expect game.start("ann") fails e and e.message == "This game has already started."
+}
+
+test "a tie goes to the earliest submission" {
+  order = each(["cy", "ann", "bo"], ["bo", "cy", "ann"])
+  var game = started()
+  write(edit game, order)
+  game.vote("ann", 1, "bo")
+  game.vote("bo", 1, "cy")
+  game.vote("cy", 1, "ann")
+  expect texts(game) == ["Someone sneezes", "{order[0]} 1", "A hat serves soup"]
+}
+
+test "the most doubted gap is picked, and a tie goes to the one nearest the start" {
+  (doubts, picked) = each(([2, 0, 2], 2), ([2, 1, 0], 0))
+  var game = started()
+  win_round(edit game, "bo")
+  all_doubt(edit game, 0)
+  win_round(edit game, "cy")
+  game.doubt("ann", 3, 1)  // Ann then changes her mind.
+  for i, voter in crew { game.doubt(voter, 3, doubts[i]) }
+  expect game.repairs[2].gap == picked
+}
+
+test "each winner goes in its gap, and the last round ends the game" (choices: [(u8, u8); 12]) {
+  var game = started(12), expected: List<Text> = ["Someone sneezes", "A hat serves soup"]
+  for i, choice in choices {
+    (gap, winner) = (Int(choice.0) % (i + 1), copy crew[choice.1 % 3])
+    if i > 0 { all_doubt(edit game, gap) }
+    win_round(edit game, winner)
+    expected.insert(gap + 1, "{winner} {i + 1}")
+    expect texts(game) == expected
+  }
+
+  expect game.stage is :finished
+}
+
+test "a move for another round or stage, or for a gap that isn't there, is refused" {
+  var game = started()
+  win_round(edit game, "bo")
+  expect game.doubt("ann", 1, 0) fails _
+  expect game.doubt("ann", 2, each(-1, 2)) fails e and e.message == "The machine has no such gap."
+  expect write(edit game, ["ann"]) fails _
+  all_doubt(edit game, 1)
+  write(edit game, ["ann", "bo"])
+  expect game.vote("ann", 2, "bo") fails _
+  write(edit game, ["cy"])
+  expect game.vote("ann", 1, "bo") fails _
+  expect write(edit game, ["ann"]) fails _
+}
+
+test "nobody joins twice, or joins a game that's full or finished" {
+  var full = started(), finished = started(1)
+  full.join("bo")
+  for number in 4..=12 { full.join("player {number}") }
+  expect full.join("di") fails e and e.message == "This game is full."
+  win_round(edit finished, "bo")
+  expect finished.join("di") fails e and e.message == "This machine is already finished."
+}

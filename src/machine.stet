@@ -21,3 +21,12 @@ pub Machine is store.Row
 pub fn Machine.new(first: Idea, last: Idea) -> Machine {
   Machine { steps: [Step { idea: first }, Step { idea: last }] }
 }
+
+pub fn Machine.gap_count(self) -> Size { @steps.size - 1 }
+
+pub fn Machine.bridge(edit self, gap: Size, step: Step) {
+  require gap < @gap_count()
+  claim @steps == (old @steps)[..gap + 1] + [step] + (old @steps)[gap + 1..]
+
+  @steps.insert(gap + 1, step)
+}

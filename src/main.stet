@@ -13,12 +13,17 @@ import server/http
 import server/private_rows
 import server/saved_state
 import ./access
+import ./game
+import ./hat
 import ./people
 import ./routes
 import ./state { database }
 
 // Nothing else can look inside a saved game.
 claim never uses private_rows.read_as except [access.open_as_player, state.State.rules]
+
+// The hat is tipped out, which reveals its authors, only by the step that closes the vote.
+claim never uses hat.Hat.tip_out except [game.Game.install_winner]
 
 fn main() {
   system.private_file_modes()  // so that this machine's other users can't read what it saves
