@@ -3,3 +3,4 @@ pub const min_players = 2
 pub const max_players = 12
 pub const max_rounds = 12
 pub const max_step_length = 120
+pub const points_per_win = 3
