@@ -58,6 +58,8 @@ pub fn Game.is_host(self, player: Str) -> Bool { @players.first() == player }
 // Each round adds a gap, so the gaps count the rounds, starting at 1.
 pub fn Game.round(self) -> Size { @machine.gap_count() }
 
+pub fn Game.doubt_by(self, player: Str) -> Size? { @doubts.get(player) }
+
 pub fn Game.join(edit self, player: Str) {
   if @players.has(player) { return }
   if @stage is :finished { fail calls.invalid("This machine is already finished.") }

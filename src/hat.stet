@@ -37,6 +37,16 @@ pub fn Hat.idea_by(self, author: Str) -> Idea? {
   @proposals.first_where(proposal => proposal.author == author)?.idea
 }
 
+pub fn Hat.differs_only_for(self, other: Hat, player: Str) -> Bool {
+  @without(player) == other.without(player)
+}
+
+fn Hat.without(self, player: Str) -> (List<Proposal>, Map<Text, Text>) {
+  var votes = copy @votes
+  _ = votes.swap_remove(player)
+  (@proposals.filter(proposal => proposal.author != player), votes)
+}
+
 // A rewritten proposal goes to the back, so that nobody can win ties by sending a placeholder.
 pub fn Hat.submit(edit self, take proposal: Proposal) {
   claim identical(self, old self) or @proposals.last() == old proposal

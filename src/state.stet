@@ -4,6 +4,7 @@ import server/members
 import server/private_rows { Private }
 import server/saved_state
 import server/store
+import ./fair_play
 import ./game { Game }
 import ./roles { Role }
 
@@ -63,11 +64,37 @@ pub State is saved_state.Stored {
       only_own_name or tx.role >= Role.staff.rank(),
     )
 
-    only_players = games.all_changes(before.games, (id, old_row, new_row) => {
-      row = old_row else new_row else return true
-      row.read(private_rows.read_as(id))?.players.has(tx.user_id) == true
+    actor = copy tx.user_id
+    only_own_games = games.all_changes(before.games, (_, old_row, new_row) => {
+      match (old_row, new_row) {
+        (some(row), none) | (none, some(row)) => opened(row).players == [actor]
+        else => true
+      }
     })
 
-    tx.guard_rule("only its players can change a game", only_players)
+    tx.guard_rule("a game is created or deleted only by its one player", only_own_games)
+
+    only_players =
+      all_edits(before, after, (was, now) => { fair_play.is_by_player_or_joiner(was, now, actor) })
+    tx.guard_rule("all that an outsider can do to a game is join it", only_players)
+
+    only_own_answers =
+      all_edits(before, after, (was, now) => { fair_play.keeps_others_answers(was, now, actor) })
+    tx.guard_rule("nobody votes or writes in someone else's name", only_own_answers)
+
+    in_order = all_edits(before, after, fair_play.keeps_steps_in_order)
+    tx.guard_rule("a machine changes only by one new step, in the chosen gap", in_order)
   }
+}
+
+// Tests each game that was edited, as it was and as it is now.
+fn all_edits(before: State, after: State, is_fair: fn(Game, Game) -> Bool) -> Bool {
+  after.games.all_changes(before.games, (_, old_row, new_row) => match (old_row, new_row) {
+    (some(was), some(now)) => is_fair(opened(was), opened(now))
+    else => true
+  })
+}
+
+fn opened(saved: SavedGame) -> Game {
+  saved.read(private_rows.read_as(saved.owner)) else panic("a row's owner can read it")
 }

@@ -1,17 +1,73 @@
 // These tests break each rule in `State.rules` on purpose. The mutations never do, so nothing else
 // would notice if a rule were weakened or removed.
+import ./game { all_doubt, soup_hat, started, win_round, write }
 
-// Returns whether the rules let `user_id` make this edit.
-fn is_allowed(user_id: Str, role: Int = 0, make_edit: fn(edit State)) -> Bool {
-  before = State {}
-  var after = copy before, tx = saved_state.fake_tx(user_id, Moment.epoch(), role)
-  make_edit(edit after)
+fn is_allowed(user_id: Str, before: State, after: State, role: Role = :member) -> Bool {
+  var tx = saved_state.fake_tx(user_id, Moment.epoch(), role.rank())
   saved_state.run_rules(before, after, edit tx)
-  tx.broken_rule is none  // It's an Error, whose text() is the rule's message, or else its name.
+  tx.broken_rule is none
+}
+
+// Returns whether the rules let `user_id` replace one game with another. None stands for no row.
+fn may_save(user_id: Str, was: Game?, now: Game?) -> Bool {
+  var before = State {}
+  if was is some(game) { before.save_game("1", game) }
+  var after = copy before
+  if now is some(game) { after.save_game("1", game) } else { after.games.remove("1") }
+  is_allowed(user_id, before, after)
+}
+
+fn may_edit<E>(user_id: Str, was: Game, change: fn(edit Game) fails E) -> Bool {
+  var now = copy was
+  change(edit now)
+  may_save(user_id, was, now)
 }
 
 test "only staff can set someone else's name" {
-  expect is_allowed("ann", current => current.names.put("ann", "Ann"))
-  expect not is_allowed("bo", current => current.names.put("ann", "Ann"))
-  expect is_allowed("bo", Role.staff.rank(), current => current.names.put("ann", "Ann"))
+  before = State {}
+  var after = copy before
+  after.names.put("ann", "Ann")
+  expect is_allowed("ann", before, after)
+  expect not is_allowed("bo", before, after)
+  expect is_allowed("bo", before, after, :staff)
+}
+
+test "a game is created or deleted only by its one player" {
+  alone = Game("ann", soup_hat())
+  expect may_save("ann", none, alone) and may_save("ann", alone, none)
+  expect not may_save("bo", none, alone) and not may_save("bo", alone, none)
+  expect not may_save("ann", none, started()) and not may_save("ann", started(), none)
+}
+
+test "all that an outsider can do to a game is join it" {
+  expect may_edit("mal", started(), game => game.join("mal"))
+  expect not may_edit("mal", started(), game => write(edit game, ["mal"]))
+}
+
+test "nobody votes or writes in someone else's name" {
+  var playing = started()
+  expect may_edit("bo", playing, game => write(edit game, ["bo"]))
+  expect not may_edit("ann", playing, game => write(edit game, ["bo"]))
+
+  write(edit playing, ["ann", "bo", "cy"])
+  expect may_edit("bo", playing, game => game.vote("bo", 1, "ann"))
+  expect not may_edit("ann", playing, game => game.vote("bo", 1, "ann"))
+
+  playing = started()
+  win_round(edit playing, "bo")
+  expect may_edit("bo", playing, game => game.doubt("bo", 2, 0))
+  expect not may_edit("ann", playing, game => game.doubt("bo", 2, 0))
+}
+
+test "a machine changes only by one new step, in the chosen gap" {
+  var was = started()
+  win_round(edit was, "bo")
+  var other_gap = copy was
+  all_doubt(edit was, 0)
+  expect may_edit("ann", was, game => win_round(edit game, "cy"))
+
+  all_doubt(edit other_gap, 1)
+  win_round(edit other_gap, "cy")
+  expect not may_save("ann", was, other_gap)
+  expect not may_save("ann", was, started())
 }

@@ -1,0 +1,34 @@
+// How a saved game may change. `State.rules` tests these after every mutation, as a second line of
+// defense behind Game's methods. `actor` is whoever made the change.
+import ./game { Game }
+
+pub fn is_by_player_or_joiner(was: Game, now: Game, actor: Str) -> Bool {
+  if was.players.has(actor) { return true }
+  var joined = copy was
+  joined.join(actor) catch _ { return false }
+  now == joined
+}
+
+pub fn keeps_steps_in_order(was: Game, now: Game) -> Bool {
+  (old_steps, new_steps) = (was.machine.steps, now.machine.steps)
+  if new_steps == old_steps { return true }
+
+  repair = was.repairs.last() else return false
+  at = repair.gap + 1
+  repair.winner is none
+    and new_steps.size == old_steps.size + 1
+    and new_steps[..at] == old_steps[..at]
+    and new_steps[at + 1..] == old_steps[at..]
+}
+
+// Everyone's answers are cleared together when their stage is over.
+pub fn keeps_others_answers(was: Game, now: Game, actor: Str) -> Bool {
+  is_over = now.stage != was.stage
+  keeps_doubts = now.players.all(player => {
+    doubt = now.doubt_by(player)
+    player == actor or doubt == was.doubt_by(player) or (is_over and doubt is none)
+  })
+
+  is_hat_emptied = is_over and now.hat.proposal_count() == 0
+  keeps_doubts and (is_hat_emptied or now.hat.differs_only_for(was.hat, actor))
+}
