@@ -1,5 +1,6 @@
 // Who may open a game. Saved games are private, so every query and mutation has to ask here. What a
 // player may then do is up to Game's own methods.
+import calls
 import server/backend { User }
 import server/private_rows
 import ./game { Game }
@@ -10,6 +11,12 @@ pub fn open_as_player(user: User, saved: SavedGame) -> Game? {
 
   game = try saved.read(private_rows.read_as(saved.owner))
   if game.players.has(user.id) { copy game } else { none }
+}
+
+// An outsider can't tell someone else's game from one that doesn't exist.
+pub fn game(db: State, user: User, id: Str) -> Game {
+  if db.games.get(id) is some(saved) and open_as_player(user, saved) is some(own) { return own }
+  fail calls.not_found("You aren't in this game. To join it, ask a player for an invitation.")
 }
 
 // The user's games with their ids, newest first.

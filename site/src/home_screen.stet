@@ -1,15 +1,14 @@
 // The games that someone is in.
 import ../../src/games
-import ./layout { Layout }
+import ./layout { NarrowShell }
 
-view HomeScreen() at "/" in Layout {
+view HomeScreen() at "/" in NarrowShell {
   live summaries = await Server.games.mine()
 
-  <header>
-    <h1>"Your machines"</h1>
-    <button on.click={Server.sign_out("/")}>"Sign out"</button>
-  </header>
+  <h1>"Your machines"</h1>
   <ul class="list">
-    for summary in @summaries { <li><h2>{summary.title}</h2></li> }
+    for summary in @summaries {
+      <li><h2><a href="/games/{summary.id}">{summary.title}</a></h2></li>
+    }
   </ul>
 }

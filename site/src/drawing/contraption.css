@@ -1,0 +1,93 @@
+.contraption {
+  --porthole: 5.5rem;
+  display: grid;
+  grid-template-columns: repeat(var(--columns), minmax(0, 1fr));
+  margin: 0;
+  padding: 2rem 0.5rem;
+  list-style: none;
+}
+
+li { position: relative; display: flex; flex-direction: column; align-items: center; margin: 0 }
+
+.porthole {
+  position: relative;
+  z-index: 1;
+  display: grid;
+  place-items: center;
+  flex: none;
+  width: var(--porthole);
+  height: var(--porthole);
+  border: 5px solid var(--brass);
+  border-radius: 50%;
+  background: radial-gradient(circle at 35% 30%, #fff, #cfe4f7);
+  box-shadow: 0 3px 0 #0004;
+}
+.porthole.fixed { border-color: var(--tomato) }
+.prop { font-size: calc(var(--porthole) * 0.5); line-height: 1 }
+
+.step-number {
+  position: absolute;
+  top: -0.5rem;
+  left: -0.5rem;
+  width: 1.5rem;
+  border-radius: 50%;
+  background: var(--paper);
+  color: var(--paper-ink);
+  font: 700 0.75rem / 1.5rem var(--font-heading);
+  text-align: center;
+}
+
+.tag {
+  z-index: 1;
+  max-width: min(100% - 1rem, 15rem);
+  margin-top: 0.6rem;
+  padding: 0.5rem 0.7rem;
+  border-radius: 0.3rem;
+  background: var(--paper);
+  color: var(--paper-ink);
+  box-shadow: 0 3px 0 #0004;
+  text-align: center;
+  overflow-wrap: anywhere;
+}
+.tag p { margin: 0; font-weight: 600; line-height: 1.3 }
+.tag small { color: #75603f }
+
+.linkage { display: flex; align-items: center; justify-content: center }
+
+/* A sideways link stands on a girder that runs from under one porthole to under the next. */
+.right, .left {
+  position: absolute;
+  top: 0;
+  width: 100%;
+  height: calc(var(--porthole) + 4px);
+  align-items: end;
+  border-bottom: 6px double var(--chalk);
+}
+.right { left: 50% }
+.left { right: 50% }
+.right .gadget, .left .gadget { width: min(100% - var(--porthole) - 0.5rem, 9rem); aspect-ratio: 120 / 64 }
+.left .gadget { scale: -1 1 }
+
+/* A downward link hangs on a pipe, which stretches to the height of its row. */
+.down { position: relative; flex: 1; flex-direction: column; width: 100% }
+.down::before, .down::after { content: ""; flex: 1 0 0.6rem; border-left: 6px double var(--chalk) }
+.down .gadget { width: 4.5rem; aspect-ratio: 64 / 76 }
+
+.missing {
+  width: 3.6rem;
+  margin-block: 0.4rem;
+  border: 3px dashed var(--brass);
+  border-radius: 50%;
+  color: var(--brass);
+  font: 700 2rem / calc(3.6rem - 6px) var(--font-heading);
+  text-align: center;
+}
+
+@media (prefers-reduced-motion: no-preference) {
+  .porthole { animation: arrive 0.5s cubic-bezier(0.3, 1.6, 0.6, 1) }
+}
+@keyframes arrive { from { scale: 0.3 } }
+
+@media (max-width: 639px) {
+  .contraption { --porthole: 4.2rem; font-size: 0.85rem }
+}
