@@ -1,3 +1,5 @@
+import unicode
+
 // The pictures that a machine is drawn with. `words` are those that call one to mind.
 pub table Prop | emoji: Str | label: Str     | words: Str {
   gear         | "⚙️"       | "Gear"         | "gear cog crank motor lever"
@@ -49,3 +51,21 @@ pub table Prop | emoji: Str | label: Str     | words: Str {
   cactus       | "🌵"       | "Cactus"       | "cactus plant"
   moon         | "🌙"       | "Moon"         | "moon night"
 }
+
+// The picture for the first word in `text` that calls one to mind, or else a gear.
+pub fn suggest(text: Str) -> Prop {
+  for word in unicode.split_where(text.lower_ascii(), c => not (c is 'a'..='z')) {
+    if Prop.all.first_where(prop => prop.is_called(word)) is some(prop) { return prop }
+  }
+
+  :gear
+}
+
+fn Prop.is_called(self, word: Str) -> Bool {
+  @words.split(' ').list().any(name => word == name or word == "{name}s" or word == "{name}es")
+}
+
+expect suggest("The startled Cats' tails hit a bell") == :cat
+expect suggest("A fist punches the wall") == :glove
+expect suggest("A catapult does that") == :gear
+expect suggest("") == :gear

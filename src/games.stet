@@ -2,16 +2,31 @@
 import server/backend { Tx, User }
 import ../share/props { Prop }
 import ./access
-import ./game { Game, Plan }
+import ./account { name_of }
+import ./game { Game, Plan, Stage }
 import ./state { State }
 
-pub data Summary { key id: Text, title: Text, props: List<Prop> }
+pub data Summary {
+  key id: Text,
+  title: Text,
+  props: List<Prop>,
+  players: List<Text>,
+  stage: Stage,
+  round: Int,
+  round_count: Int,
+  is_my_move: Bool,
+}
 
 export query mine(user: User, db: State) -> List<Summary> {
   access.own_games(db, user).map(((id, game)) => Summary {
     id,
     title: game.title,
     props: game.machine.steps.map(step => step.idea.prop),
+    players: game.players.map(player => name_of(db, player)),
+    stage: game.stage,
+    round: game.round(),
+    round_count: game.round_count,
+    is_my_move: game.is_waiting_for(user.id),
   })
 }
 

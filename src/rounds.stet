@@ -40,17 +40,17 @@ fn Game.check_open(self, round: Int, stage: Stage, refusal: Str) {
 
 // ## Closing a stage
 
-fn Game.has_answered(self, player: Str) -> Bool {
+pub fn Game.is_waiting_for(self, player: Str) -> Bool {
   match @stage {
-    :doubting => @doubts.has(player)
-    :writing => @hat.idea_by(player) is not none
-    :judging => @hat.has_voted(player)
+    :doubting => not @doubts.has(player)
+    :writing => @hat.idea_by(player) is none
+    :judging => not @hat.has_voted(player)
     :gathering | :finished => false
   }
 }
 
 fn Game.close_if_all_answered(edit self) {
-  if @players.all(player => @has_answered(player)) { @close_stage() }
+  if not @players.any(player => @is_waiting_for(player)) { @close_stage() }
 }
 
 fn Game.close_stage(edit self) {

@@ -1,14 +1,46 @@
 // The games that someone is in.
-import ../../src/games
-import ./layout { NarrowShell }
+import icons { Icon }
+import ../../src/games { Summary }
+import ./how_to_play { HowToPlay }
+import ./layout { Shell }
 
-view HomeScreen() at "/" in NarrowShell {
+view HomeScreen() at "/" in Shell {
   live summaries = await Server.games.mine()
 
-  <h1>"Your machines"</h1>
-  <ul class="list">
-    for summary in @summaries {
-      <li><h2><a href="/games/{summary.id}">{summary.title}</a></h2></li>
+  <main class="flow">
+    <header>
+      <h1>"Your machines"</h1>
+      <a class="button primary" href="/new"><Icon name={icons.plus}/>"Host a game"</a>
+    </header>
+    if @summaries.is_empty() {
+      <p class="empty">
+        "Your workshop is empty. Host a game, or join a friend's with their code."
+      </p>
+    } else {
+      <ul class="machines">
+        for summary in @summaries { <MachineCard summary={summary}/> }
+      </ul>
     }
-  </ul>
+    <HowToPlay/>
+  </main>
+}
+
+view MachineCard(summary: Summary) {
+  <li class="card">
+    <p class="blueprint" aria-hidden="true">{summary.props.map(prop => prop.emoji).join(" ")}</p>
+    <div class="about">
+      <h2><a href="/games/{summary.id}">{summary.title}</a></h2>
+      <p class="muted">{summary.players.join(", ")}</p>
+      <p class="row">
+        <span class="badge">
+          match summary.stage {
+            :gathering => "Gathering players"
+            :finished => "Finished"
+            else => "Round {summary.round} of {summary.round_count}"
+          }
+        </span>
+        if summary.is_my_move { <span class="badge primary">"Your move"</span> }
+      </p>
+    </div>
+  </li>
 }

@@ -1,0 +1,68 @@
+// The form that sets up a new game.
+import icons { Icon }
+import router
+import ../../share/limits { max_rounds }
+import ../../src/games
+import ./examples { Example, illustrated }
+import ./idea_field { IdeaField }
+import ./layout { Field, NarrowShell }
+
+view HostScreen() at "/new" in NarrowShell {
+  var example: Example? = none
+
+  fn show_next_example() {
+    next = if @example is some(shown) { Int(shown) + 1 } else { 0 }
+    @example = Example.all[next % Example.all.size]
+  }
+
+  <title>"Host a game"</title>
+  <header>
+    <hgroup>
+      <h1>"Host a game"</h1>
+      <p>
+        "Write how the machine starts and how it ends. The less they have in common, the better."
+      </p>
+    </hgroup>
+    <button on.click={show_next_example()}><Icon name={icons.lightbulb}/>"Give me an idea"</button>
+  </header>
+  <form
+    class="card"
+    on.submit={
+      id = await Server.games.host(form)
+      router.push("/games/{id}")
+    }
+  >
+    <Premise example={@example} key={@example?.name else ""}/>
+    <label>
+      "Rounds"
+      <select name="round_count" value="5">
+        for count in 1..=max_rounds {
+          <option value={count}>{count.with_noun("round", "rounds")}</option>
+        }
+      </select>
+    </label>
+    <button class="primary">"Create the game"</button>
+  </form>
+}
+
+view Premise(example: Example?) {
+  <Field
+    label="Name of the machine"
+    name="title"
+    value={example?.title else ""}
+    required
+    autocomplete="off"
+  />
+  <IdeaField
+    label="First event"
+    name="first"
+    initial={example.map(it => illustrated(it.first))}
+    placeholder="Something small happens"
+  />
+  <IdeaField
+    label="Last event"
+    name="last"
+    initial={example.map(it => illustrated(it.last))}
+    placeholder="Something magnificent results"
+  />
+}
