@@ -3,6 +3,7 @@
 import calls
 import server/backend { User }
 import server/private_rows
+import ./codes
 import ./game { Game }
 import ./state { SavedGame, State }
 
@@ -27,4 +28,22 @@ pub fn own_games(db: State, user: User) -> List<(Text, Game)> {
   }
 
   found
+}
+
+// The game that a code is for, with its id.
+pub fn invited_game(db: State, typed_code: Str) -> (Text, Game) {
+  code = codes.tidy(typed_code)
+  if db.games.find(it => it.code, code) is some((id, saved))
+      and open_with_code(code, saved) is some(found) {
+    return (id, found)
+  }
+
+  fail calls.not_found("No game has that code. Check it, or ask for a new one.")
+}
+
+pub fn open_with_code(code: Str, saved: SavedGame) -> Game? {
+  claim if result is some(opened) { opened.code == code }
+
+  found = try saved.read(private_rows.read_as(saved.owner))
+  if found.code == code { copy found } else { none }
 }

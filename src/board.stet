@@ -12,6 +12,7 @@ pub data ShownStep { idea: Idea, author: Text?, round: Int }
 pub data Board {
   id: Text,
   title: Text,
+  code: Text,
   stage: Stage,
   round: Int,
   round_count: Int,
@@ -24,6 +25,7 @@ export query show(user: User, db: State, id: Text) -> Board {
   Board {
     id,
     title: game.title,
+    code: game.code,
     stage: game.stage,
     round: game.round(),
     round_count: game.round_count,

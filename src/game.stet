@@ -34,6 +34,7 @@ pub data Repair {
 pub type Game {
   pub readonly title: Title,
   pub readonly round_count: RoundCount,
+  pub readonly code: Text,           // Whoever has this can join.
   pub readonly players: List<Text>,  // Their ids, in the order that they joined. The first hosts.
   pub readonly machine: Machine,
   pub readonly stage: Stage = :gathering,
@@ -44,10 +45,11 @@ pub type Game {
 
 pub Game is store.Row
 
-pub fn Game.new(host: Str, plan: Plan) -> Game {
+pub fn Game.new(host: Str, plan: Plan, code: Str) -> Game {
   Game {
     title: plan.title,
     round_count: plan.round_count,
+    code,
     players: [host],
     machine: Machine(plan.first, plan.last),
   }
@@ -60,9 +62,14 @@ pub fn Game.round(self) -> Size { @machine.gap_count() }
 
 pub fn Game.doubt_by(self, player: Str) -> Size? { @doubts.get(player) }
 
+// Says why nobody else can join, or is none if they can.
+pub fn Game.why_closed(self) -> Text? {
+  if @stage is :finished { return "This machine is already finished." }
+  if @players.size >= max_players { "This game is full." } else { none }
+}
+
 pub fn Game.join(edit self, player: Str) {
   if @players.has(player) { return }
-  if @stage is :finished { fail calls.invalid("This machine is already finished.") }
-  if @players.size >= max_players { fail calls.invalid("This game is full.") }
+  if @why_closed() is some(reason) { fail calls.invalid(reason) }
   @players.push(player)
 }

@@ -11,7 +11,7 @@ const crew: List<Text> = ["ann", "bo", "cy"]
 
 // Ann hosts, and the first round's writing has begun.
 pub fn started(round_count: RoundCount = 3) -> Game {
-  var game = Game("ann", soup_hat(round_count))
+  var game = Game("ann", soup_hat(round_count), "CODE")
   for player in crew { game.join(player) }
   game.start("ann")
   game
@@ -42,7 +42,7 @@ pub fn all_doubt(edit game: Game, gap: Int) {
 fn texts(game: Game) -> List<Text> { game.machine.steps.map(step => Text(step.idea.text)) }
 
 test "only the host starts a game, only once, and not alone" {
-  var game = Game("ann", soup_hat())
+  var game = Game("ann", soup_hat(), "CODE")
   expect game.start("ann") fails e and e.message == "Wait for at least one friend to join."
   game.join("bo")
   expect game.start("bo") fails e and e.kind is :forbidden

@@ -4,6 +4,7 @@ import ../share/props { Prop }
 import ./access
 import ./account { name_of }
 import ./game { Game, Plan, Stage }
+import ./secret_ids
 import ./state { State }
 
 pub data Summary {
@@ -33,6 +34,7 @@ export query mine(user: User, db: State) -> List<Summary> {
 // Returns the new game's id.
 export mutation host(user: User, edit db: State, edit tx: Tx, plan: Plan) -> Text {
   id = tx.new_id()
-  db.save_game(id, Game(user.id, plan))
+  code = secret_ids.unused_code(db, edit tx)
+  db.save_game(id, Game(user.id, plan, code))
   id
 }

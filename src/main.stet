@@ -20,7 +20,11 @@ import ./routes
 import ./state { database }
 
 // Nothing else can look inside a saved game.
-claim never uses private_rows.read_as except [access.open_as_player, state.State.rules]
+claim never uses private_rows.read_as except [
+  access.open_as_player,
+  access.open_with_code,
+  state.State.rules,
+]
 
 // The hat is tipped out, which reveals its authors, only by the step that closes the vote.
 claim never uses hat.Hat.tip_out except [game.Game.install_winner]

@@ -15,12 +15,14 @@ pub type UserName = Text
 // The owner of each row is the game's own id, since all of its players share it.
 pub type SavedGame = Private<Game>
 
-pub data GameIndexes { player: store.Index<Text> }
+pub data GameIndexes { player: store.Index<Text>, code: store.Index<Text> }
 
 pub GameIndexes is store.Indexes<Text, SavedGame> {
   fn add_keys(edit self, _id: Text, saved: SavedGame) {
     players = copy saved.read_for_index(@player).players
     for player in players { @player.add(player) }
+    code = copy saved.read_for_index(@code).code
+    @code.add_unique(code)
   }
 }
 

@@ -33,7 +33,7 @@ test "only staff can set someone else's name" {
 }
 
 test "a game is created or deleted only by its one player" {
-  alone = Game("ann", soup_hat())
+  alone = Game("ann", soup_hat(), "CODE")
   expect may_save("ann", none, alone) and may_save("ann", alone, none)
   expect not may_save("bo", none, alone) and not may_save("bo", alone, none)
   expect not may_save("ann", none, started()) and not may_save("ann", started(), none)

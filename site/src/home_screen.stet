@@ -2,6 +2,7 @@
 import icons { Icon }
 import ../../src/games { Summary }
 import ./how_to_play { HowToPlay }
+import ./join_screen { CodeForm }
 import ./layout { Shell }
 
 view HomeScreen() at "/" in Shell {
@@ -10,6 +11,7 @@ view HomeScreen() at "/" in Shell {
   <main class="flow">
     <header>
       <h1>"Your machines"</h1>
+      <CodeForm/>
       <a class="button primary" href="/new"><Icon name={icons.plus}/>"Host a game"</a>
     </header>
     if @summaries.is_empty() {

@@ -1,5 +1,6 @@
 // What the screens share.
 import avatar { Avatar }
+import widgets/toasts
 import ../../src/account
 import ./sign_in { SignInAgain }
 
@@ -36,6 +37,7 @@ pub view Shell(children: view()) in Layout {
     </header>
     children()
   </div>
+  <toasts.ToastList/>
 }
 
 pub view NarrowShell(children: view()) in Shell { <main class="flow narrow">children()</main> }

@@ -1,0 +1,62 @@
+// Where an invitation's link leads.
+import router
+import ../../src/board { ShownStep }
+import ../../src/invitations
+import ./drawing/contraption { Contraption }
+import ./how_to_play { HowToPlay }
+import ./layout { NarrowShell }
+
+view JoinScreen(code: Text) at "/join/{code}" in NarrowShell {
+  live invitation = await Server.invitations.preview(code)
+
+  fn enter() {
+    id = await Server.invitations.accept(code)
+    router.replace("/games/{id}")
+  }
+
+  <title>"Join {@invitation.title}"</title>
+  <header>
+    <hgroup>
+      <h1>{@invitation.title}</h1>
+      <p>
+        "Hosted by {@invitation.host}, with {@invitation.player_count.with_noun("player", "players")} so far"
+      </p>
+    </hgroup>
+    match @invitation.admission {
+      :open => <button class="primary" on.click={await enter()}>"Join this game"</button>
+      :already_playing => <button class="primary" on.click={await enter()}>
+        "Back to the game"
+      </button>
+      :refused(reason) => <p class="alert warning">{reason}</p>
+    }
+  </header>
+  <div class="card blueprint">
+    <Contraption
+      steps={@invitation.ends.map(idea => ShownStep { idea, author: none, round: 0 })}
+      open_gap={0}
+    />
+  </div>
+  <HowToPlay/>
+}
+
+// The code is looked up first, so that a mistyped one can be corrected where it is.
+pub view CodeForm() {
+  fn look_up(code: Text) {
+    _ = await Server.invitations.preview(code)
+    router.push("/join/{code}")
+  }
+
+  <form class="row" on.submit={await look_up(form)}>
+    <div>
+      <input
+        name="code"
+        aria-label="Invitation code"
+        placeholder="Invitation code"
+        required
+        autocomplete="off"
+        autocapitalize="characters"
+      />
+    </div>
+    <button>"Find the game"</button>
+  </form>
+}

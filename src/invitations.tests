@@ -1,0 +1,38 @@
+import test_tabs { css, open_tab }
+import server/scenarios
+import ./account { join_by_form, joined }
+import ./main { play }
+import ./party { gathered }
+
+test "a friend with no account follows the copied link into the game" with scenarios, test_tabs {
+  play(() => {
+    party = gathered()
+    host = party.ann.open_tab("/games/{party.id}")
+    expect host.is_visible(party.code)
+    host.click("Copy the link")
+    expect host.copied() is some(link)
+      and link.starts_with("http")
+      and link.ends_with("/join/{party.code}")
+
+    tab = open_tab("/join/{party.code}", browser: "di's phone")
+    join_by_form(tab, "di")
+    expect tab.is_visible("Hosted by ann, with 3 players so far")
+    tab.click("Join this game")
+    expect tab.address() == "/games/{party.id}"
+    tab.visit("/")
+    expect tab.is_visible("ann, bo, cy, di")
+  })
+}
+
+test "a wrong code is explained, and the right one works however it's typed"
+    with scenarios, test_tabs {
+  play(() => {
+    (party, tab) = (gathered(), joined("di").open_tab("/"))
+    tab.type("Invitation code", "BBBB-BBBB")
+    tab.click("Find the game")
+    expect tab.has_text(css("form"), "No game has that code.")
+    tab.type("Invitation code", party.code.lower_ascii().replace("-", " "))
+    tab.click("Find the game")
+    expect tab.texts(css(".contraption p")) == ["Someone sneezes", "A hat serves soup"]
+  })
+}

@@ -1,0 +1,18 @@
+// Values that can't be guessed, for a transaction, which can't use the Random port.
+import server/backend { Tx }
+import ./codes
+import ./state { State }
+
+// The first 14 digits of a store's id show when it was made, and the rest are random.
+pub fn random_hex(edit tx: Tx) -> Text {
+  id = tx.new_id()
+  id[14..]
+}
+
+pub fn unused_code(db: State, edit tx: Tx) -> Text {
+  loop {
+    digits = random_hex(edit tx)
+    code = codes.from_number(digits[..14].parse_digits(16) else panic("an id is in hex"))
+    if db.games.find(it => it.code, code) is none { return code }
+  }
+}
