@@ -20,6 +20,12 @@ pub fn game(db: State, user: User, id: Str) -> Game {
   fail calls.not_found("You aren't in this game. To join it, ask a player for an invitation.")
 }
 
+pub fn change_game<E>(edit db: State, user: User, id: Str, change: fn(edit Game) fails E) {
+  var changed = game(db, user, id)
+  change(edit changed)
+  db.save_game(id, changed)
+}
+
 // The user's games with their ids, newest first.
 pub fn own_games(db: State, user: User) -> List<(Text, Game)> {
   var found = List<(Text, Game)>()

@@ -3,6 +3,8 @@ import server/scenarios { anonymous }
 import server/two_worlds
 import ./account { joined, signed_in }
 import ./main { play }
+import ./moves
+import ./party { Party, seated }
 import ./people { invited }
 
 // This fails if a user can see or change what's another's, or use what's only for staff. It finds
@@ -46,6 +48,7 @@ fn set_up_users(name: Str) -> Customer {
   expect signed_out.post("/_calls/sign_out", "").status() == 204
   ((clerk, _), (leaver, leaver_id)) =
     (invited("clerk-{name}", :staff), invited("left-{name}", :staff))
+  make_each_move(seated(user, joined("bo-{name}"), joined("cy-{name}")), name)
   Customer {
     people: [user],
     staff: [copy admin, copy clerk],  // They may see every user's data.
@@ -53,4 +56,11 @@ fn set_up_users(name: Str) -> Customer {
     refused: [(signed_out, "/_calls/account/my_name"), (clerk, only_for_admins)],
     leavers: [(leaver, admin.new_call(Server.people.set_disabled(leaver_id, true)))],
   }
+}
+
+// A move only works at its own stage, so the test needs to be shown one of each.
+fn make_each_move(party: Party, name: Str) {
+  party.ann.send(Server.moves.start(party.id))
+  party.elect(["{name} purrs", "{name} rings", "{name} faints"], 1)
+  party.all_doubt(0)
 }

@@ -2,12 +2,24 @@
 import server/backend { User }
 import ./access
 import ./account { name_of }
-import ./game { Stage }
+import ./game { Game, Stage }
+import ./hat { Choice }
 import ./machine { Idea, Step }
 import ./state { State }
 
 // `author` is a name. The first and last events have none, and their round is 0.
 pub data ShownStep { idea: Idea, author: Text?, round: Int }
+
+// How the open stage is going. It has the viewer's own answers, and nobody else's.
+pub data Answers {
+  count: Int = 0,
+  awaited: List<Text> = [],  // the names of those who have yet to vote
+  my_doubt: Int? = none,
+  my_idea: Idea? = none,
+  ballot: List<Choice> = [],
+}
+
+pub data Player { key id: Text, name: Text }
 
 pub data Board {
   id: Text,
@@ -17,7 +29,10 @@ pub data Board {
   round: Int,
   round_count: Int,
   steps: List<ShownStep>,
-  open_gap: Int?,  // the gap that the next step will go in, if that's settled
+  open_gap: Int?,         // the gap that the next step will go in, if that's settled
+  players: List<Player>,  // The first is the host.
+  is_host: Bool,
+  answers: Answers,
 }
 
 export query show(user: User, db: State, id: Text) -> Board {
@@ -35,6 +50,23 @@ export query show(user: User, db: State, id: Text) -> Board {
       :writing | :judging => game.repairs.last()?.gap
       :doubting | :finished => none
     },
+    players: game.players.map(player => Player { id: player, name: name_of(db, player) }),
+    is_host: game.is_host(user.id),
+    answers: answers(db, game, user.id),
+  }
+}
+
+fn answers(db: State, game: Game, viewer: Str) -> Answers {
+  // Watching the proposals arrive, or who has yet to write, would give away their authors.
+  claim if game.stage is :writing { result.ballot.is_empty() and result.awaited.is_empty() }
+
+  count = game.answer_count()
+  awaited = game.players.filter(id => game.is_waiting_for(id)).map(id => name_of(db, id))
+  match game.stage {
+    :doubting => Answers { count, awaited, my_doubt: game.doubt_by(viewer) }
+    :writing => Answers { count, my_idea: game.hat.idea_by(viewer) }
+    :judging => Answers { count, awaited, ballot: game.hat.ballot(viewer) }
+    :gathering | :finished => Answers {}
   }
 }
 

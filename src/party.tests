@@ -1,18 +1,64 @@
 // Three friends in one game, for scenes to start from.
+import calls { ExportCall }
 import server/scenarios { TestClient }
+import ../share/props
 import ./account { joined }
-import ./board
+import ./board { Board }
 import ./game { soup_hat }
 import ./games
 import ./invitations
+import ./machine { Idea }
+import ./moves
 
 pub data Party { id: Text, code: Text, ann: TestClient, bo: TestClient, cy: TestClient }
 
 // Ann hosts.
 pub fn gathered(round_count: Int = 3) -> Party {
-  (ann, bo, cy) = (joined("ann"), joined("bo"), joined("cy"))
+  seated(joined("ann"), joined("bo"), joined("cy"), round_count)
+}
+
+pub fn seated(ann: TestClient, bo: TestClient, cy: TestClient, round_count: Int = 3) -> Party {
   id = ann.send(Server.games.host(soup_hat(round_count)))
   code = copy ann.send(Server.board.show(id)).code
   for guest in [bo, cy] { _ = guest.send(Server.invitations.accept(code)) }
   Party { id, code, ann, bo, cy }
+}
+
+// The first round's writing has begun.
+pub fn writing(round_count: Int = 3) -> Party {
+  party = gathered(round_count)
+  party.ann.send(Server.moves.start(party.id))
+  party
+}
+
+pub fn Party.seen_by(self, player: TestClient) -> Board { player.send(Server.board.show(@id)) }
+fn Party.round(self) -> Int { @seen_by(@bo).round }
+
+pub fn Party.doubt(self, gap: Int) -> ExportCall<()> { Server.moves.doubt(@id, @round(), gap) }
+
+pub fn Party.propose(self, text: Str) -> ExportCall<()> {
+  Server.moves.propose(@id, @round(), Idea { text, prop: props.suggest(text) })
+}
+
+pub fn Party.vote_for(self, text: Str) -> ExportCall<()> {
+  ballot = copy @seen_by(@bo).answers.ballot
+  choice = ballot.first_where(it => it.idea.text == text) else panic("it isn't on the ballot")
+  Server.moves.vote(@id, @round(), choice.id)
+}
+
+pub fn Party.all_doubt(self, gap: Int) {
+  for player in [@ann, @bo, @cy] { player.send(@doubt(gap)) }
+}
+
+// Ann, Bo and Cy write these, in that order.
+pub fn Party.all_write(self, texts: [Str]) {
+  for i, player in [@ann, @bo, @cy] { player.send(@propose(texts[i])) }
+}
+
+// They write these, and the one at `winner` gets two votes. Its author votes for the next one.
+pub fn Party.elect(self, texts: [Str], winner: Int) {
+  @all_write(texts)
+  for i, player in [@ann, @bo, @cy] {
+    player.send(@vote_for(texts[if i == winner { (winner + 1) % 3 } else { winner }]))
+  }
 }

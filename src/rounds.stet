@@ -49,6 +49,15 @@ pub fn Game.is_waiting_for(self, player: Str) -> Bool {
   }
 }
 
+pub fn Game.answer_count(self) -> Size {
+  match @stage {
+    :doubting => @doubts.size
+    :writing => @hat.proposal_count()
+    :judging => @hat.vote_count()
+    :gathering | :finished => 0
+  }
+}
+
 fn Game.close_if_all_answered(edit self) {
   if not @players.any(player => @is_waiting_for(player)) { @close_stage() }
 }

@@ -6,6 +6,7 @@ import ./account_mail
 import ./board
 import ./games
 import ./invitations
+import ./moves
 import ./people
 import ./reset
 import ./state { database }
@@ -23,6 +24,7 @@ pub fn add(edit router: backend.Router) {
   board.add_routes(edit router)
   games.add_routes(edit router)
   invitations.add_routes(edit router)
+  moves.add_routes(edit router)
   people.add_routes(edit router)
   reset.add_routes(edit router)
   backend.add_sign_out(edit router, database)
