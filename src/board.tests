@@ -1,9 +1,10 @@
-import test_tabs { css }
-import server/scenarios
+import test_tabs { BrowserTab, css }
+import server/scenarios { becomes_true, wait }
 import ./account { joined }
 import ./game { soup_hat }
 import ./games
 import ./main { play }
+import ./party { gathered, writing }
 
 test "a new machine is drawn with a gap between its two events, for its players only"
     with scenarios, test_tabs {
@@ -14,5 +15,80 @@ test "a new machine is drawn with a gap between its two events, for its players 
     expect tab.texts(css(".contraption p")) == ["Someone sneezes", "A hat serves soup"]
     expect tab.texts(css(".contraption [role=img]")) == ["🤧", "?", "🎩"]
     expect joined("mal").open_tab("/games/{id}").has_text(css("h1"), "You aren't in this game.")
+  })
+}
+
+// The page ignores a click on a button that someone else's change has only just moved.
+fn click(tab: BrowserTab, target: Str) {
+  wait(2s)
+  tab.click(target)
+  wait(1s)
+}
+
+fn write(tab: BrowserTab, text: Str) {
+  tab.type("Your step", text)
+  click(tab, "Drop it in the hat")
+}
+
+fn vote(tab: BrowserTab, text: Str) { click(tab, css(".ballot .words", text: text)) }
+fn drawing(tab: BrowserTab) -> Text { tab.texts(css(".contraption [role=img]")).join(" ") }
+
+test "three friends play two rounds, and each screen follows the others" with scenarios, test_tabs {
+  play(() => {
+    party = gathered()
+    (ann, bo, cy) = (party.open(party.ann), party.open(party.bo), party.open(party.cy))
+    expect bo.texts(css(".players div")) == ["ann", "bo", "cy"]
+      and not bo.is_visible("Start the game")
+    click(ann, "Start the game")
+    write(bo, "A bell rings")
+    expect cy.is_visible("1 step is in the hat, with 3 playing.")
+    expect not cy.received_text().contains("A bell rings")
+    write(ann, "A cat wakes")
+    write(cy, "A goat faints")
+
+    expect bo.texts(css(".ballot :disabled .words")) == ["A bell rings"]
+    vote(ann, "A goat faints")
+    expect ann.texts(css(".ballot [aria-pressed=true] .words")) == ["A goat faints"]
+    expect bo.is_visible("Waiting for bo, cy.")
+    vote(bo, "A goat faints")
+    vote(cy, "A cat wakes")
+    expect drawing(ann) == "🤧 🐐 🎩" and ann.is_visible("Round 2 of 3")
+
+    click(ann, "Doubt the leap from 1 to 2")
+    expect ann.texts(css(".stage .words")) == ["Someone sneezes", "A goat faints"]
+    expect ann.texts(css(".doubt")) == ["✓ Doubted", "🤨 Doubt"]
+    for tab in [bo, cy] { click(tab, "Doubt the leap from 2 to 3") }
+    expect drawing(ann) == "🤧 🐐 ? 🎩" and ann.texts(css("[aria-current=step]")) == ["Invent"]
+    expect ann.texts(css(".stage .words")) == ["A goat faints", "A hat serves soup"]
+    expect ann.value("Your step") == "" and cy.value("Your step") == ""
+
+    party.elect(["A duck", "A boot", "A magnet"], 1)
+    expect becomes_true(3s, () => drawing(cy) == "🤧 🐐 🥾 🎩")
+    expect cy.texts(css(".contraption small")) == ["First event", "by cy", "by bo", "Last event"]
+  })
+}
+
+test "a player rewrites their step, whatever the network does" with scenarios, test_tabs {
+  play(() => {
+    party = writing()
+    tab = party.open(party.bo)
+    write(tab, "A bell rings")
+    tab.click("Rewrite it")
+    expect tab.value("Your step") == "A bell rings"
+    tab.set_network(each(:ok, :lost_request(1), :lost_reply(1), :repeat(5s)))
+    write(tab, "A duck quacks")
+    wait(45s)
+    answers = copy party.seen_by(party.bo).answers
+    expect answers.count == 1 and answers.my_idea == Idea { text: "A duck quacks", prop: :duck }
+    expect tab.is_visible("Your step is in the hat")
+  })
+}
+
+test "the list of machines says whose move it is" with scenarios, test_tabs {
+  play(() => {
+    party = writing()
+    party.bo.send(party.propose("A bell"))
+    expect party.bo.open_tab("/").texts(css(".badge")) == ["Round 1 of 3"]
+    expect party.cy.open_tab("/").texts(css(".badge")) == ["Round 1 of 3", "Your move"]
   })
 }

@@ -1,5 +1,6 @@
 // Three friends in one game, for scenes to start from.
 import calls { ExportCall }
+import test_tabs { BrowserTab }
 import server/scenarios { TestClient }
 import ../share/props
 import ./account { joined }
@@ -31,6 +32,7 @@ pub fn writing(round_count: Int = 3) -> Party {
   party
 }
 
+pub fn Party.open(self, player: TestClient) -> BrowserTab { player.open_tab("/games/{@id}") }
 pub fn Party.seen_by(self, player: TestClient) -> Board { player.send(Server.board.show(@id)) }
 fn Party.round(self) -> Int { @seen_by(@bo).round }
 

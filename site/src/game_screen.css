@@ -11,7 +11,6 @@
   overflow-wrap: break-word;
 }
 
-.stage { border-top: 4px solid var(--primary) }
 .blueprint { border-radius: var(--radius) }
 
 @media (min-width: 1000px) {

@@ -73,6 +73,9 @@ li { position: relative; display: flex; flex-direction: column; align-items: cen
 .down::before, .down::after { content: ""; flex: 1 0 0.6rem; border-left: 6px double var(--chalk) }
 .down .gadget { width: 4.5rem; aspect-ratio: 64 / 76 }
 
+.control { position: absolute; z-index: 2 }
+.right .control, .left .control { top: -1.1rem }
+
 .missing {
   width: 3.6rem;
   margin-block: 0.4rem;

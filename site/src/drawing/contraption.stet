@@ -12,7 +12,12 @@ task follow_width {
   }
 }
 
-pub view Contraption(steps: List<ShownStep>, open_gap: Int? = none) {
+// `gap_control` draws something on each gap, given its number.
+pub view Contraption(
+  steps: List<ShownStep>,
+  open_gap: Int? = none,
+  gap_control: view(Int) = view(_gap) {},
+) {
   live columns: Size = if @window_width < 640 or steps.size < 3 { 2 } else { 3 }
 
   <ol class="contraption" aria-label="The machine" style.--columns={@columns}>
@@ -21,7 +26,9 @@ pub view Contraption(steps: List<ShownStep>, open_gap: Int? = none) {
       <li style.grid-row={spot.row} style.grid-column={spot.column}>
         <Station step={step} number={i + 1}/>
         if i + 1 < steps.size {
-          <Link heading={spot.heading} variety={step.round} is_open={open_gap == i}/>
+          <Link heading={spot.heading} variety={step.round} is_open={open_gap == i}>
+            gap_control(i)
+          </Link>
         }
       </li>
     }
@@ -47,7 +54,7 @@ view Station(step: ShownStep, number: Int) {
   </div>
 }
 
-view Link(heading: Heading, variety: Int, is_open: Bool) {
+view Link(heading: Heading, variety: Int, is_open: Bool, children: view()) {
   <div class="linkage {heading.name}">
     if is_open {
       <span class="missing" role="img" aria-label="A step is missing here">"?"</span>
@@ -56,5 +63,6 @@ view Link(heading: Heading, variety: Int, is_open: Bool) {
         if heading is :down { <Downward variety={variety}/> } else { <Across variety={variety}/> }
       </div>
     }
+    <div class="control">children()</div>
   </div>
 }

@@ -1,0 +1,29 @@
+// Tells a player what to do now.
+import ../../../src/board { Board }
+import ./doubting { Doubting }
+import ./gathering { Gathering }
+import ./judging { Judging }
+import ./progress { Progress }
+import ./writing { Writing }
+
+pub view StageCard(board: Board) {
+  <section class="card stack stage" tabindex="-1">
+    <h2 aria-live="polite">
+      match board.stage {
+        :gathering => "Gather your inventors"
+        :doubting => "Which leap is hardest to believe?"
+        :writing => "Write the missing step"
+        :judging => "Which step bridges it best?"
+        :finished => "The machine is finished"
+      }
+    </h2>
+    match board.stage {
+      :gathering => <Gathering board={board}/>
+      :doubting => <Doubting board={board}/>
+      :writing => <Writing board={board} key={board.round}/>
+      :judging => <Judging board={board}/>
+      :finished => {}
+    }
+    if board.stage is :doubting | :writing | :judging { <Progress board={board}/> }
+  </section>
+}
