@@ -26,7 +26,9 @@
   print-color-adjust: exact;
 }
 
-.brand { font-family: var(--font-heading) }
+/* The bar lines up with a game, which is wider than the look's other screens. */
+.shell:has(.game) > header { padding-inline: max(clamp(0.75rem, 2vw, 1.5rem), 50% - 40.5rem) }
+.brand { font-family: var(--font-heading); font-size: clamp(0.8rem, 3.4vw, 1rem); line-height: 1.1 }
 .brand img { width: 2rem; height: 2rem }
 .account-link { display: flex; align-items: center; gap: 0.5rem; color: inherit; text-decoration: none }
 

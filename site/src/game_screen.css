@@ -15,6 +15,7 @@
 
 @media (min-width: 1000px) {
   .game { grid-template-columns: minmax(0, 1fr) 25rem; grid-template-rows: auto auto 1fr }
-  .game > header { grid-column: 1 / -1 }
+  .top { grid-column: 1 / -1 }
+  .blueprint { display: grid; align-content: center; min-height: 29rem }
   .workbench { grid-column: 1; grid-row: 2 / 4 }
 }

@@ -3,7 +3,7 @@
   display: grid;
   grid-template-columns: repeat(var(--columns), minmax(0, 1fr));
   margin: 0;
-  padding: 2rem 0.5rem;
+  padding: 2.5rem 0.5rem 2rem;
   list-style: none;
 }
 
@@ -74,7 +74,9 @@ li { position: relative; display: flex; flex-direction: column; align-items: cen
 .down .gadget { width: 4.5rem; aspect-ratio: 64 / 76 }
 
 .control { position: absolute; z-index: 2 }
-.right .control, .left .control { top: -1.1rem }
+.right .control, .left .control { top: -1.4rem }
+.down .control { right: calc(50% + 2rem); top: 0.5rem }
+.first-column .down .control { right: auto; left: calc(50% + 2rem) }
 
 .missing {
   width: 3.6rem;
@@ -93,4 +95,7 @@ li { position: relative; display: flex; flex-direction: column; align-items: cen
 
 @media (max-width: 639px) {
   .contraption { --porthole: 4.2rem; font-size: 0.85rem }
+
+  /* Beside its gadget, a button would seem to belong to the gap below. */
+  .down .control, .first-column .down .control { inset: auto }
 }

@@ -23,7 +23,11 @@ pub view Contraption(
   <ol class="contraption" aria-label="The machine" style.--columns={@columns}>
     for i, step in steps key (step.round, i == 0) {
       spot = snake.spot(i, @columns)
-      <li style.grid-row={spot.row} style.grid-column={spot.column}>
+      <li
+        class.first-column={spot.column == 1}
+        style.grid-row={spot.row}
+        style.grid-column={spot.column}
+      >
         <Station step={step} number={i + 1}/>
         if i + 1 < steps.size {
           <Link heading={spot.heading} variety={step.round} is_open={open_gap == i}>
