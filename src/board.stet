@@ -5,6 +5,7 @@ import ./account { name_of }
 import ./game { Game, Stage }
 import ./hat { Choice }
 import ./machine { Idea, Step }
+import ./results { RoundReport, ScoreRow }
 import ./state { State }
 
 // `author` is a name. The first and last events have none, and their round is 0.
@@ -33,6 +34,8 @@ pub data Board {
   players: List<Player>,  // The first is the host.
   is_host: Bool,
   answers: Answers,
+  scores: List<ScoreRow>,
+  reports: List<RoundReport>,
 }
 
 export query show(user: User, db: State, id: Text) -> Board {
@@ -53,6 +56,8 @@ export query show(user: User, db: State, id: Text) -> Board {
     players: game.players.map(player => Player { id: player, name: name_of(db, player) }),
     is_host: game.is_host(user.id),
     answers: answers(db, game, user.id),
+    scores: results.score_rows(db, game),
+    reports: results.reports(db, game),
   }
 }
 

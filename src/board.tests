@@ -49,7 +49,7 @@ test "three friends play two rounds, and each screen follows the others" with sc
     expect bo.texts(css(".ballot :disabled .words")) == ["A bell rings"]
     vote(ann, "A goat faints")
     expect ann.texts(css(".ballot [aria-pressed=true] .words")) == ["A goat faints"]
-    expect bo.is_visible("Waiting for bo, cy.")
+    expect bo.is_visible("Waiting for bo and cy.")
     vote(bo, "A goat faints")
     vote(cy, "A cat wakes")
     expect drawing(ann) == "🤧 🐐 🎩" and ann.is_visible("Round 2 of 3")

@@ -11,11 +11,8 @@
   overflow-wrap: break-word;
 }
 
-.blueprint { border-radius: var(--radius) }
-
 @media (min-width: 1000px) {
   .game { grid-template-columns: minmax(0, 1fr) 25rem; grid-template-rows: auto auto 1fr }
   .top { grid-column: 1 / -1 }
-  .blueprint { display: grid; align-content: center; min-height: 29rem }
   .workbench { grid-column: 1; grid-row: 2 / 4 }
 }

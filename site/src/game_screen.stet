@@ -1,10 +1,11 @@
 // One game: the machine as it stands, beside whatever the players have to do next.
 import ../../src/board
-import ./drawing/contraption { Contraption }
 import ./game_header { GameHeader }
 import ./layout { Shell }
-import ./stages/doubting { DoubtButton }
+import ./logbook { LatestResult }
+import ./scoreboard { Scoreboard }
 import ./stages/stage_card { StageCard }
+import ./workbench { Workbench }
 
 view GameScreen(id: Text) at "/games/{id}" in Shell {
   live board = await Server.board.show(id)
@@ -12,15 +13,11 @@ view GameScreen(id: Text) at "/games/{id}" in Shell {
   <title>{@board.title}</title>
   <main class="game">
     <div class="top"><GameHeader board={@board}/></div>
-    <StageCard board={@board}/>
-    <section class="workbench">
-      <div class="blueprint">
-        <Contraption steps={@board.steps} open_gap={@board.open_gap}>
-          view gap_control(gap) {
-            if @board.stage is :doubting { <DoubtButton board={@board} gap={gap}/> }
-          }
-        </Contraption>
-      </div>
-    </section>
+    <div class="stack">
+      <StageCard board={@board}/>
+      if @board.reports.last() is some(report) { <LatestResult report={report}/> }
+    </div>
+    <section class="workbench"><Workbench board={@board}/></section>
+    if @board.stage is not :gathering { <Scoreboard scores={@board.scores}/> }
   </main>
 }

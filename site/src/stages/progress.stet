@@ -1,5 +1,6 @@
 // Who the game is waiting for.
 import ../../../src/board { Board }
+import ../wording { and_list }
 
 pub view Progress(board: Board) {
   <footer class="stack">
@@ -7,7 +8,7 @@ pub view Progress(board: Board) {
       if board.stage is :writing {
         "{board.answers.count.with_noun("step is", "steps are")} in the hat, with {board.players.size} playing."
       } else {
-        "Waiting for {board.answers.awaited.join(", ")}."
+        "Waiting for {and_list(board.answers.awaited)}."
       }
     </p>
   </footer>

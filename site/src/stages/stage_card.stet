@@ -1,6 +1,7 @@
 // Tells a player what to do now.
 import ../../../src/board { Board }
 import ./doubting { Doubting }
+import ./finished { Finished }
 import ./gathering { Gathering }
 import ./judging { Judging }
 import ./progress { Progress }
@@ -22,7 +23,7 @@ pub view StageCard(board: Board) {
       :doubting => <Doubting board={board}/>
       :writing => <Writing board={board} key={board.round}/>
       :judging => <Judging board={board}/>
-      :finished => {}
+      :finished => <Finished board={board}/>
     }
     if board.stage is :doubting | :writing | :judging { <Progress board={board}/> }
   </section>

@@ -2,12 +2,14 @@
 import ../../../src/board { Board }
 import ../../../src/moves
 import ../idea_field { IdeaField }
+import ../logbook { Blame }
 import ./leap { IdeaLine, Leap }
 
 pub view Writing(board: Board) {
   var is_rewriting = false
 
   <Leap steps={board.steps} gap={board.open_gap}/>
+  if board.reports.last() is some(report) { <Blame report={report}/> }
   if board.answers.my_idea is some(idea) and not @is_rewriting {
     <IdeaLine idea={idea}/>
     <div class="row">

@@ -1,0 +1,8 @@
+.card { --gap: 0.6rem }
+.verdicts { margin: 0; padding: 0; list-style: none }
+li { display: grid; grid-template-columns: minmax(0, 1fr) auto; align-items: center; column-gap: 0.5rem; margin: 0; padding: 0.5rem 0.6rem; border-radius: var(--radius) }
+li small { margin-left: 2.6rem }
+li .badge { grid-area: 1 / 2 / 3 }
+li:not(.winner) { grid-template-columns: minmax(0, 1fr) }
+.winner { background: var(--success-soft) }
+.winner .badge { font-size: 1.1rem; font-weight: 700 }

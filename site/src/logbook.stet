@@ -1,0 +1,67 @@
+// How each round went, with its authors revealed.
+import ../../share/limits { points_per_win }
+import ../../src/results { RoundReport, Verdict }
+import ./stages/leap { IdeaLine }
+import ./wording { and_list }
+
+pub view Logbook(reports: List<RoundReport>) {
+  <div class="stack logbook">
+    if reports.is_empty() {
+      <p class="empty">"Each round's steps and votes will be kept here."</p>
+    }
+    for report in reports.reversed() {
+      <article class="card stack">
+        <hgroup>
+          <h2>"Round {report.round}"</h2>
+          <p>"Between “{report.before.text}” and “{report.after.text}”"</p>
+        </hgroup>
+        <Blame report={report}/>
+        if report.verdicts.is_empty() {
+          <p class="muted">"No step has been chosen."</p>
+        } else {
+          <Verdicts verdicts={report.verdicts}/>
+        }
+      </article>
+    }
+  </div>
+}
+
+// The first round's gap isn't voted on, so there's nothing to say about it.
+pub view Blame(report: RoundReport) {
+  if not report.blamed.is_empty() {
+    <p class="blame">
+      "🔧 Picked by {report.doubts.with_noun("vote", "votes")}, this repair cost {and_list(report.blamed)} "
+      if report.blamed.size > 1 { "a point each." } else { "a point." }
+    </p>
+  }
+}
+
+pub view LatestResult(report: RoundReport) {
+  winner = report.verdicts.first_where(verdict => verdict.is_winner) else return
+
+  <section class="card stack latest">
+    <h2>"Round {report.round} goes to {winner.author}"</h2>
+    <Verdicts verdicts={report.verdicts}/>
+  </section>
+}
+
+view Verdicts(verdicts: List<Verdict>) {
+  <ul class="verdicts">
+    for i, verdict in verdicts key i {
+      <li class.winner={verdict.is_winner}>
+        <IdeaLine idea={verdict.idea}/>
+        <small class="muted">
+          "by {verdict.author}, {verdict.votes.with_noun("vote", "votes")}"
+        </small>
+        if verdict.is_winner { <span class="badge success">"+{points_per_win}"</span> }
+      </li>
+    }
+  </ul>
+  match verdicts {
+    [_] => <p class="muted">"It was the only step in the hat."</p>
+    [best, next, ..] if best.votes == next.votes => <p class="muted">
+      "It was a tie, so the earliest step won."
+    </p>
+    else => {}
+  }
+}

@@ -1,0 +1,2 @@
+.scores { --gap: 0.5rem }
+.inventor { overflow-wrap: anywhere }

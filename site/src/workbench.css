@@ -1,0 +1,5 @@
+.blueprint { border-radius: var(--radius) }
+
+@media (min-width: 1000px) {
+  .blueprint { display: grid; align-content: center; min-height: 27rem }
+}
