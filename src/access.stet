@@ -20,9 +20,18 @@ pub fn game(db: State, user: User, id: Str) -> Game {
   fail calls.not_found("You aren't in this game. To join it, ask a player for an invitation.")
 }
 
-pub fn change_game<E>(edit db: State, user: User, id: Str, change: fn(edit Game) fails E) {
+// Saves a change to one of the user's games. If that opens a stage, its time starts `now`.
+pub fn change_game<E>(
+  edit db: State,
+  user: User,
+  now: Moment,
+  id: Str,
+  change: fn(edit Game) fails E,
+) {
   var changed = game(db, user, id)
+  turn = changed.turn()
   change(edit changed)
+  if changed.turn() != turn { changed.restart_clock(now) }
   db.save_game(id, changed)
 }
 

@@ -62,5 +62,6 @@ fn set_up_users(name: Str) -> Customer {
 fn make_each_move(party: Party, name: Str) {
   party.ann.send(Server.moves.start(party.id))
   party.elect(["{name} purrs", "{name} rings", "{name} faints"], 1)
-  party.all_doubt(0)
+  for player in [party.ann, party.bo] { player.send(party.doubt(0)) }
+  party.ann.send(party.move_on())
 }

@@ -1,5 +1,5 @@
 // What a player sees of a game.
-import server/backend { User }
+import server/backend { Now, User }
 import ./access
 import ./account { name_of }
 import ./game { Game, Stage }
@@ -34,11 +34,14 @@ pub data Board {
   players: List<Player>,  // The first is the host.
   is_host: Bool,
   answers: Answers,
+  due: Moment,
+  is_overdue: Bool,
+  may_move_on: Bool,
   scores: List<ScoreRow>,
   reports: List<RoundReport>,
 }
 
-export query show(user: User, db: State, id: Text) -> Board {
+export query show(user: User, now: Now, db: State, id: Text) -> Board {
   game = access.game(db, user, id)
   Board {
     id,
@@ -56,6 +59,9 @@ export query show(user: User, db: State, id: Text) -> Board {
     players: game.players.map(player => Player { id: player, name: name_of(db, player) }),
     is_host: game.is_host(user.id),
     answers: answers(db, game, user.id),
+    due: game.due,
+    is_overdue: now >= game.due,
+    may_move_on: game.why_wait(user.id, now) is none,
     scores: results.score_rows(db, game),
     reports: results.reports(db, game),
   }

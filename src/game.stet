@@ -1,10 +1,11 @@
 // One game: who is playing, the machine that they're building, and how far they've got. Only its
 // own methods can change it. They're told who is acting and what time it is, and use no ports.
-part rounds
+part moving_on, rounds
 
 import calls
 import server/store
 import ../share/limits { max_players, max_rounds, min_players }
+import ../share/pace { Pace }
 import ./hat { Entry, Hat, Proposal }
 import ./machine { Idea, Machine, Step }
 import ./tally
@@ -15,7 +16,7 @@ pub type Title = Text
 pub type RoundCount = Int where 1 <= it <= max_rounds, "Choose from 1 to 12 rounds."
 
 // What the host decides before anyone joins.
-pub data Plan { title: Title, first: Idea, last: Idea, round_count: RoundCount }
+pub data Plan { title: Title, first: Idea, last: Idea, round_count: RoundCount, pace: Pace }
 
 // Each round has the middle three: a vote on the gaps, the writing, and a vote on the proposals.
 pub type Stage = gathering | doubting | writing | judging | finished
@@ -34,11 +35,13 @@ pub data Repair {
 pub type Game {
   pub readonly title: Title,
   pub readonly round_count: RoundCount,
+  pace: Pace,
   pub readonly code: Text,           // Whoever has this can join.
   pub readonly players: List<Text>,  // Their ids, in the order that they joined. The first hosts.
   pub readonly machine: Machine,
   pub readonly stage: Stage = :gathering,
-  pub readonly repairs: List<Repair> = [],  // one for each round whose gap has been picked
+  pub readonly due: Moment = Moment.epoch(),  // when the stage's time is up
+  pub readonly repairs: List<Repair> = [],    // one for each round whose gap has been picked
   pub readonly hat: Hat = Hat(),
   doubts: Map<Text, Size> = Map(),  // from each voter to the gap that they chose
 }
@@ -49,6 +52,7 @@ pub fn Game.new(host: Str, plan: Plan, code: Str) -> Game {
   Game {
     title: plan.title,
     round_count: plan.round_count,
+    pace: plan.pace,
     code,
     players: [host],
     machine: Machine(plan.first, plan.last),

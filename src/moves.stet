@@ -1,24 +1,44 @@
 // What players do in a game. rounds.stet decides whether each move is allowed, and what follows.
-import server/backend { Tx, User }
+import server/backend { Now, Tx, User }
 import ./access
+import ./game { Turn }
 import ./hat { Proposal }
 import ./machine { Idea }
 import ./secret_ids
 import ./state { State }
 
-export mutation start(user: User, edit db: State, id: Text) {
-  access.change_game(edit db, user, id, game => game.start(user.id))
+export mutation start(user: User, now: Now, edit db: State, id: Text) {
+  access.change_game(edit db, user, now, id, game => game.start(user.id))
 }
 
-export mutation doubt(user: User, edit db: State, id: Text, round: Int, gap: Int) {
-  access.change_game(edit db, user, id, game => game.doubt(user.id, round, gap))
+export mutation doubt(user: User, now: Now, edit db: State, id: Text, round: Int, gap: Int) {
+  access.change_game(edit db, user, now, id, game => game.doubt(user.id, round, gap))
 }
 
-export mutation propose(user: User, edit db: State, edit tx: Tx, id: Text, round: Int, idea: Idea) {
+export mutation propose(
+  user: User,
+  now: Now,
+  edit db: State,
+  edit tx: Tx,
+  id: Text,
+  round: Int,
+  idea: Idea,
+) {
   proposal = Proposal { id: secret_ids.random_hex(edit tx), author: user.id, idea }
-  access.change_game(edit db, user, id, game => game.propose(round, proposal))
+  access.change_game(edit db, user, now, id, game => game.propose(round, proposal))
 }
 
-export mutation vote(user: User, edit db: State, id: Text, round: Int, proposal_id: Text) {
-  access.change_game(edit db, user, id, game => game.vote(user.id, round, proposal_id))
+export mutation vote(
+  user: User,
+  now: Now,
+  edit db: State,
+  id: Text,
+  round: Int,
+  proposal_id: Text,
+) {
+  access.change_game(edit db, user, now, id, game => game.vote(user.id, round, proposal_id))
+}
+
+export mutation move_on(user: User, now: Now, edit db: State, id: Text, turn: Turn) {
+  access.change_game(edit db, user, now, id, game => game.move_on(user.id, turn, now))
 }

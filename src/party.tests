@@ -5,7 +5,7 @@ import server/scenarios { TestClient }
 import ../share/props
 import ./account { joined }
 import ./board { Board }
-import ./game { soup_hat }
+import ./game { Turn, soup_hat }
 import ./games
 import ./invitations
 import ./machine { Idea }
@@ -46,6 +46,11 @@ pub fn Party.vote_for(self, text: Str) -> ExportCall<()> {
   ballot = copy @seen_by(@bo).answers.ballot
   choice = ballot.first_where(it => it.idea.text == text) else panic("it isn't on the ballot")
   Server.moves.vote(@id, @round(), choice.id)
+}
+
+pub fn Party.move_on(self) -> ExportCall<()> {
+  shown = @seen_by(@bo)
+  Server.moves.move_on(@id, Turn { round: shown.round, stage: shown.stage })
 }
 
 pub fn Party.all_doubt(self, gap: Int) {

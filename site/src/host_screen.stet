@@ -2,6 +2,7 @@
 import icons { Icon }
 import router
 import ../../share/limits { max_rounds }
+import ../../share/pace { Pace }
 import ../../src/games
 import ./examples { Example, illustrated }
 import ./idea_field { IdeaField }
@@ -33,14 +34,7 @@ view HostScreen() at "/new" in NarrowShell {
     }
   >
     <Premise example={@example} key={@example?.name else ""}/>
-    <label>
-      "Rounds"
-      <select name="round_count" value="5">
-        for count in 1..=max_rounds {
-          <option value={count}>{count.with_noun("round", "rounds")}</option>
-        }
-      </select>
-    </label>
+    <Length/>
     <button class="primary">"Create the game"</button>
   </form>
 }
@@ -65,4 +59,23 @@ view Premise(example: Example?) {
     initial={example.map(it => illustrated(it.last))}
     placeholder="Something magnificent results"
   />
+}
+
+view Length() {
+  <div class="columns" style.--column-width="12rem" style.--gap="1rem">
+    <label>
+      "Rounds"
+      <select name="round_count" value="5">
+        for count in 1..=max_rounds {
+          <option value={count}>{count.with_noun("round", "rounds")}</option>
+        }
+      </select>
+    </label>
+    <label>
+      "Pace"
+      <select name="pace">
+        for option in Pace.all { <option value={option.name}>{option.label}</option> }
+      </select>
+    </label>
+  </div>
 }

@@ -1,5 +1,6 @@
 // What the screens share.
 import avatar { Avatar }
+import widgets/dialog
 import widgets/toasts
 import ../../src/account
 import ./sign_in { SignInAgain }
@@ -37,6 +38,7 @@ pub view Shell(children: view()) in Layout {
     </header>
     children()
   </div>
+  <dialog.ConfirmDialog/>
   <toasts.ToastList/>
 }
 

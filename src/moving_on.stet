@@ -1,0 +1,29 @@
+// Closing a stage without waiting for everyone, so that one absent friend can't hold up the game.
+part of game
+
+// One stage of one round.
+pub data Turn { round: Int, stage: Stage }
+
+pub fn Game.turn(self) -> Turn { Turn { round: @round(), stage: @stage } }
+
+pub fn Game.restart_clock(edit self, now: Moment) { @due = now + @pace.time_limit }
+
+// Says why `player` can't close the stage, or is none if they can.
+pub fn Game.why_wait(self, player: Str, now: Moment) -> Str? {
+  waiting_rules(@answer_count(), is_overdue: now >= @due, is_host: @is_host(player))
+}
+
+// The host needs two answers, or they could write a step and close the hat on everyone else.
+table waiting_rules(answers: Size, is_overdue: Bool, is_host: Bool) -> Str? {
+  0 | _     | _     => "Nobody has answered yet."
+  _ | true  | _     => none
+  _ | false | false => "Only the host can move on before the time is up."
+  1 | false | true  => "Wait for a second answer, or until the time is up."
+  _ | false | true  => none
+}
+
+pub fn Game.move_on(edit self, player: Str, turn: Turn, now: Moment) {
+  @check_open(turn.round, turn.stage, "The game has already moved on.")
+  if @why_wait(player, now) is some(reason) { fail calls.forbidden(reason) }
+  @close_stage()
+}

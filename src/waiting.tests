@@ -1,0 +1,86 @@
+// What happens when someone doesn't answer.
+import test_tabs { css }
+import server/scenarios { becomes_true, wait }
+import ./main { play }
+import ./party { gathered, writing }
+
+with scenarios
+
+test "before the time is up, only the host can move on, and only with two answers" with test_tabs {
+  play(() => {
+    party = writing()
+    party.ann.send(party.propose("A cat"))
+    expect party.ann.send(party.move_on()) fails e and e.message.starts_with("Wait for a second")
+    expect not party.seen_by(party.ann).may_move_on
+
+    party.bo.send(party.propose("A bell"))
+    expect party.bo.send(party.move_on()) fails e and e.message.starts_with("Only the host")
+    expect not party.open(party.bo).is_visible("Stop waiting")
+
+    host = party.open(party.ann)
+    host.click("Stop waiting")
+    host.click("Move on")
+    expect host.count(css(".ballot button")) == 2
+  })
+}
+
+test "once the time is up, any player can move on, and a lone step wins" with test_tabs {
+  play(() => {
+    party = writing()
+    tab = party.open(party.cy)
+    wait(170s)
+    party.bo.send(party.propose("A bell"))
+    expect party.cy.send(party.move_on()) fails e and e.kind is :forbidden
+    expect becomes_true(15s, () => tab.is_visible("Time is up, but late answers still count."))
+    wait(2s)
+    tab.click("Stop waiting")
+    tab.click("Move on")
+    expect tab.is_visible("Round 1 goes to bo")
+      and tab.is_visible("It was the only step in the hat.")
+
+    // The next stage has its own three minutes.
+    party.cy.send(party.doubt(0))
+    expect party.cy.send(party.move_on()) fails e and e.kind is :forbidden
+  })
+}
+
+test "a stage that nobody has answered can't be closed, however late it is" {
+  play(() => {
+    party = if each(true, false) { writing() } else { gathered() }
+    wait(1h)
+    expect party.ann.send(party.move_on()) fails e and e.message == "Nobody has answered yet."
+  })
+}
+
+test "a host who is slow to confirm doesn't close the next stage" with test_tabs {
+  play(() => {
+    party = writing()
+    party.ann.send(party.propose("A cat"))
+    party.bo.send(party.propose("A bell"))
+    host = party.open(party.ann)
+    host.click("Stop waiting")
+    party.cy.send(party.propose("A goat"))
+    for voter in [party.bo, party.cy] { voter.send(party.vote_for("A cat")) }
+    wait(3s)
+    host.click("Move on")
+    expect host.has_text(css("body"), "The game has already moved on.")
+    expect party.seen_by(party.ann).stage is :judging
+  })
+}
+
+test "someone whose step arrives after the hat has closed is told so" with test_tabs {
+  play(() => {
+    party = writing()
+    party.ann.send(party.propose("A cat"))
+    party.bo.send(party.propose("A bell"))
+    tab = party.open(party.cy)
+    tab.type("Your step", "A snail")
+    tab.set_network(:late_request(5s))
+    tab.click("Drop it in the hat")
+    party.ann.send(party.move_on())
+    refusal = "The hat has closed, so your step didn't go in."
+    expect becomes_true(20s, () => tab.has_text(css("body"), refusal))
+    wait(20s)  // The page sent it again, and that's late too.
+    expect party.seen_by(party.ann).answers.ballot.size == 2
+  })
+}
