@@ -64,4 +64,5 @@ fn make_each_move(party: Party, name: Str) {
   party.elect(["{name} purrs", "{name} rings", "{name} faints"], 1)
   for player in [party.ann, party.bo] { player.send(party.doubt(0)) }
   party.ann.send(party.move_on())
+  party.ann.send(party.remove(2))
 }

@@ -9,6 +9,10 @@ pub fn is_by_player_or_joiner(was: Game, now: Game, actor: Str) -> Bool {
   now == joined
 }
 
+pub fn keeps_others_unless_host(was: Game, now: Game, actor: Str) -> Bool {
+  was.is_host(actor) or was.players.all(player => player == actor or now.players.has(player))
+}
+
 pub fn keeps_steps_in_order(was: Game, now: Game) -> Bool {
   (old_steps, new_steps) = (was.machine.steps, now.machine.steps)
   if new_steps == old_steps { return true }

@@ -42,3 +42,23 @@ export mutation vote(
 export mutation move_on(user: User, now: Now, edit db: State, id: Text, turn: Turn) {
   access.change_game(edit db, user, now, id, game => game.move_on(user.id, turn, now))
 }
+
+export mutation leave(user: User, now: Now, edit db: State, id: Text) {
+  access.change_game(edit db, user, now, id, game => game.leave(user.id))
+}
+
+export mutation remove_player(
+  user: User,
+  now: Now,
+  edit db: State,
+  edit tx: Tx,
+  id: Text,
+  player_id: Text,
+) {
+  code = secret_ids.unused_code(db, edit tx)
+  access.change_game(edit db, user, now, id, game => game.remove(user.id, player_id, code))
+}
+
+export mutation end_early(user: User, now: Now, edit db: State, id: Text) {
+  access.change_game(edit db, user, now, id, game => game.end_early(user.id))
+}

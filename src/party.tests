@@ -53,6 +53,10 @@ pub fn Party.move_on(self) -> ExportCall<()> {
   Server.moves.move_on(@id, Turn { round: shown.round, stage: shown.stage })
 }
 
+pub fn Party.remove(self, seat: Int) -> ExportCall<()> {
+  Server.moves.remove_player(@id, @seen_by(@bo).players[seat].id)
+}
+
 pub fn Party.all_doubt(self, gap: Int) {
   for player in [@ann, @bo, @cy] { player.send(@doubt(gap)) }
 }

@@ -32,7 +32,10 @@ pub type State {
   pub games: store.Table<Text, SavedGame, store.InMemory, GameIndexes> = store.Table(),  // by id
 }
 
-pub fn State.save_game(edit self, id: Str, take game: Game) { @games.put(id, Private(id, game)) }
+// A game that everyone has left is deleted.
+pub fn State.save_game(edit self, id: Str, take game: Game) {
+  if game.players.is_empty() { @games.remove(id) } else { @games.put(id, Private(id, game)) }
+}
 
 pub State is store.Tables
 
@@ -79,6 +82,10 @@ pub State is saved_state.Stored {
     only_players =
       all_edits(before, after, (was, now) => { fair_play.is_by_player_or_joiner(was, now, actor) })
     tx.guard_rule("all that an outsider can do to a game is join it", only_players)
+
+    only_host_removes =
+      all_edits(before, after, (was, now) => fair_play.keeps_others_unless_host(was, now, actor))
+    tx.guard_rule("only the host can remove someone else", only_host_removes)
 
     only_own_answers =
       all_edits(before, after, (was, now) => { fair_play.keeps_others_answers(was, now, actor) })

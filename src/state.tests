@@ -44,6 +44,11 @@ test "all that an outsider can do to a game is join it" {
   expect not may_edit("mal", started(), game => write(edit game, ["mal"]))
 }
 
+test "only the host can remove someone else" {
+  expect may_edit(each("ann", "cy"), started(), game => game.leave("cy"))
+  expect not may_edit("bo", started(), game => game.leave("cy"))
+}
+
 test "nobody votes or writes in someone else's name" {
   var playing = started()
   expect may_edit("bo", playing, game => write(edit game, ["bo"]))

@@ -1,6 +1,7 @@
 // A game's name, and how far it has got.
 import ../../src/board { Board }
 import ../../src/game { Stage }
+import ./game_menu { GameMenu }
 
 const stage_names: [(Stage, Str)] = [
   (:doubting, "Doubt"), (:writing, "Invent"), (:judging, "Judge"),
@@ -21,5 +22,6 @@ pub view GameHeader(board: Board) {
         </ol>
       </div>
     }
+    <GameMenu board={board}/>
   </header>
 }

@@ -1,0 +1,58 @@
+// Who is in a game, and how to invite more.
+import avatar { Avatar }
+import browser
+import icons { Icon }
+import widgets/dialog
+import widgets/toasts
+import ../../src/board { Board, Player }
+import ../../src/moves
+
+pub view Players(board: Board) {
+  fn remove(player: Player) {
+    detail = "Their steps will stay, and the invitation code will change."
+    if await dialog.confirm(
+      "Remove {player.name}?",
+      detail: detail,
+      accept: "Remove them",
+      is_destructive: true,
+    ) {
+      await Server.moves.remove_player(board.id, player.id)
+    }
+  }
+
+  <ul class="list players" aria-label="Players" tabindex="-1">
+    for i, player in board.players {
+      <li>
+        <Avatar name={player.name}/>
+        <div>{player.name}</div>
+        if i == 0 {
+          <span class="badge">"Host"</span>
+        } else if board.is_host {
+          <button
+            class="ghost small"
+            aria-label="Remove {player.name}"
+            on.click={await remove(player)}
+          >
+            "Remove"
+          </button>
+        }
+      </li>
+    }
+  </ul>
+}
+
+pub view InvitationCode(code: Str) {
+  fn copy_link() {
+    if await Clipboard.write("{window.location.origin}/join/{code}") {
+      toasts.show("The link is copied. Send it to your friends.", kind: :success)
+    } else {
+      toasts.show("This browser wouldn't copy it. Give them the code instead.", kind: :warning)
+    }
+  }
+
+  <div class="invitation">
+    <small class="muted">"Invitation code"</small>
+    <strong>{code}</strong>
+    <button on.click={await copy_link()}><Icon name={icons.link}/>"Copy the link"</button>
+  </div>
+}

@@ -1,0 +1,79 @@
+// Players who leave or are removed, and games that end early.
+import test_tabs { css }
+import server/scenarios { becomes_true }
+import ./games
+import ./invitations
+import ./main { play }
+import ./moves
+import ./party { gathered, writing }
+
+with scenarios
+
+test "a removed player is shut out, but keeps their step and their score" with test_tabs {
+  play(() => {
+    party = writing()
+    party.elect(["A cat", "A bell", "A goat"], 2)
+    expect party.bo.send(party.remove(2)) fails e and e.kind is :forbidden
+
+    (host, removed) = (party.open(party.ann), party.open(party.cy))
+    for label in ["Game menu", "Players and invitations", "Remove cy", "Remove them"] {
+      host.click(label)
+    }
+
+    expect becomes_true(5s, () => removed.has_text(css("h1"), "You aren't in this game."))
+    expect party.cy.send(Server.invitations.accept(party.code)) fails e and e.kind is :not_found
+    expect party.cy.send(Server.games.mine()).is_empty()
+
+    shown = party.seen_by(party.ann)
+    expect shown.steps[1].author == "cy" and shown.scores[0].name == "cy"
+    expect not removed.received_text().contains(shown.code)
+  })
+}
+
+test "when the host leaves, the next player hosts, and nobody waits for them" with test_tabs {
+  play(() => {
+    party = writing()
+    party.bo.send(party.propose("A bell"))
+    party.cy.send(party.propose("A goat"))
+    tab = party.open(party.ann)
+    for label in ["Game menu", "Leave the game", "Leave"] { tab.click(label) }
+    expect tab.address() == "/" and tab.is_visible("Your machines")
+    shown = party.seen_by(party.bo)
+    expect shown.is_host and shown.stage is :judging
+  })
+}
+
+test "leaving and joining again doesn't let someone vote for their own step" {
+  play(() => {
+    party = writing()
+    party.all_write(["A cat", "A bell", "A goat"])
+    party.cy.send(Server.moves.leave(party.id))
+    expect party.seen_by(party.ann).answers.ballot.size == 3
+    _ = party.cy.send(Server.invitations.accept(party.code))
+    expect party.cy.send(party.vote_for("A goat")) fails e and e.kind is :forbidden
+  })
+}
+
+test "a game is deleted when its last player leaves" {
+  play(() => {
+    party = if each(true, false) { gathered() } else { writing() }
+    for player in [party.ann, party.bo, party.cy] { player.send(Server.moves.leave(party.id)) }
+    expect party.ann.send(Server.invitations.preview(party.code)) fails e and e.kind is :not_found
+  })
+}
+
+test "only the host can end a game early, and the steps in the hat stay secret" with test_tabs {
+  play(() => {
+    party = writing()
+    party.elect(["A cat", "A bell", "A goat"], 1)
+    party.all_doubt(0)
+    party.cy.send(party.propose("A secret duck"))
+    expect party.bo.send(Server.moves.end_early(party.id)) fails e and e.kind is :forbidden
+
+    tab = party.open(party.ann)
+    for label in ["Game menu", "End the game early", "End it"] { tab.click(label) }
+    expect tab.texts(css(".champion > *")) == ["🏆", "bo", "Chief inventor, with 2 points"]
+    expect not tab.received_text().contains("secret duck")
+    expect party.bo.send(party.propose("A boot")) fails e and e.kind is :invalid
+  })
+}
