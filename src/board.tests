@@ -92,3 +92,18 @@ test "the list of machines says whose move it is" with scenarios, test_tabs {
     expect party.cy.open_tab("/").texts(css(".badge")) == ["Round 1 of 3", "Your move"]
   })
 }
+
+test "running the machine lights its steps in order, and then stops" with scenarios, test_tabs {
+  play(() => {
+    party = writing()
+    party.elect(["A cat", "A bell", "A goat"], 1)
+    tab = party.open(party.cy)
+    tab.click("Run the machine")
+    for text in ["Someone sneezes", "A bell", "A hat serves soup"] {
+      expect becomes_true(2s, () => tab.texts(css(".firing p")) == [text])
+    }
+
+    wait(2s)
+    expect tab.count(css(".firing, .unreached")) == 0
+  })
+}

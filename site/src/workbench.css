@@ -1,3 +1,5 @@
+.toolbar { flex-wrap: nowrap }
+.toolbar > button { flex: none }
 .blueprint { border-radius: var(--radius) }
 
 @media (min-width: 1000px) {

@@ -7,7 +7,7 @@
   list-style: none;
 }
 
-li { position: relative; display: flex; flex-direction: column; align-items: center; margin: 0 }
+li { position: relative; display: flex; flex-direction: column; align-items: center; margin: 0; scroll-margin-block: 6rem 2rem }
 
 .porthole {
   position: relative;
@@ -88,9 +88,16 @@ li { position: relative; display: flex; flex-direction: column; align-items: cen
   text-align: center;
 }
 
+.unreached { opacity: 0.25 }
+.firing .porthole { box-shadow: 0 0 2.5rem 0.5rem var(--brass) }
+.firing .tag { background: #ffe29b }
+
 @media (prefers-reduced-motion: no-preference) {
+  li { transition: opacity 0.4s }
+  .firing .prop { animation: jolt 0.3s ease-in-out infinite alternate }
   .porthole { animation: arrive 0.5s cubic-bezier(0.3, 1.6, 0.6, 1) }
 }
+@keyframes jolt { from { rotate: -12deg } to { rotate: 12deg; scale: 1.35 } }
 @keyframes arrive { from { scale: 0.3 } }
 
 @media (max-width: 639px) {

@@ -12,10 +12,12 @@ task follow_width {
   }
 }
 
-// `gap_control` draws something on each gap, given its number.
+// `gap_control` draws something on each gap, given its number. While the machine is being run,
+// `firing` is the position of the step that it has reached.
 pub view Contraption(
   steps: List<ShownStep>,
   open_gap: Int? = none,
+  firing: Int? = none,
   gap_control: view(Int) = view(_gap) {},
 ) {
   live columns: Size = if @window_width < 640 or steps.size < 3 { 2 } else { 3 }
@@ -24,6 +26,9 @@ pub view Contraption(
     for i, step in steps key (step.round, i == 0) {
       spot = snake.spot(i, @columns)
       <li
+        id="step-{i}"
+        class.firing={firing == i}
+        class.unreached={firing is some(reached) and i > reached}
         class.first-column={spot.column == 1}
         style.grid-row={spot.row}
         style.grid-column={spot.column}
