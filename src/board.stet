@@ -26,6 +26,7 @@ pub data Board {
   id: Text,
   title: Text,
   code: Text,
+  sequel_code: Text?,
   stage: Stage,
   round: Int,
   round_count: Int,
@@ -47,6 +48,7 @@ export query show(user: User, now: Now, db: State, id: Text) -> Board {
     id,
     title: game.title,
     code: game.code,
+    sequel_code: game.sequel_code,
     stage: game.stage,
     round: game.round(),
     round_count: game.round_count,

@@ -10,7 +10,7 @@ test "a new machine is drawn with a gap between its two events, for its players 
     with scenarios, test_tabs {
   play(() => {
     ann = joined("ann")
-    id = ann.send(Server.games.host(soup_hat()))
+    id = ann.send(Server.games.host(none, soup_hat()))
     tab = ann.open_tab("/games/{id}")
     expect tab.texts(css(".contraption p")) == ["Someone sneezes", "A hat serves soup"]
     expect tab.texts(css(".contraption [role=img]")) == ["🤧", "?", "🎩"]

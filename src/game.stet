@@ -43,7 +43,8 @@ pub type Game {
   pub readonly due: Moment = Moment.epoch(),  // when the stage's time is up
   pub readonly repairs: List<Repair> = [],    // one for each round whose gap has been picked
   pub readonly hat: Hat = Hat(),
-  doubts: Map<Text, Size> = Map(),  // from each voter to the gap that they chose
+  pub readonly sequel_code: Text? = none,  // an invitation to these players' next game
+  doubts: Map<Text, Size> = Map(),         // from each voter to the gap that they chose
 }
 
 pub Game is store.Row
@@ -76,4 +77,12 @@ pub fn Game.join(edit self, player: Str) {
   if @players.has(player) { return }
   if @why_closed() is some(reason) { fail calls.invalid(reason) }
   @players.push(player)
+}
+
+pub fn Game.offer_sequel(edit self, code: Str) {
+  if @stage is not :finished {
+    fail calls.invalid("Finish this game before you host the next.")
+  }
+
+  @sequel_code = code
 }

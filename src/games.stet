@@ -1,5 +1,5 @@
 // Hosting a game, and listing one's own.
-import server/backend { Tx, User }
+import server/backend { Now, Tx, User }
 import ../share/props { Prop }
 import ./access
 import ./account { name_of }
@@ -31,10 +31,21 @@ export query mine(user: User, db: State) -> List<Summary> {
   })
 }
 
-// Returns the new game's id.
-export mutation host(user: User, edit db: State, edit tx: Tx, plan: Plan) -> Text {
+// Returns the new game's id. `after` is a finished game, whose players are invited to this one.
+export mutation host(
+  user: User,
+  now: Now,
+  edit db: State,
+  edit tx: Tx,
+  after: Text?,
+  plan: Plan,
+) -> Text {
   id = tx.new_id()
   code = secret_ids.unused_code(db, edit tx)
   db.save_game(id, Game(user.id, plan, code))
+  if after is some(last_id) {
+    access.change_game(edit db, user, now, last_id, last => last.offer_sequel(code))
+  }
+
   id
 }

@@ -3,12 +3,13 @@ import server/scenarios
 import ./account { joined }
 import ./game { soup_hat }
 import ./main { play }
+import ./party { writing }
 
 test "each person's list has only their own games, newest first" with scenarios, test_tabs {
   play(() => {
     (ann, bo) = (joined("ann"), joined("bo"))
-    _ = ann.send(Server.games.host(soup_hat()))
-    _ = ann.send(Server.games.host(Plan { ..soup_hat(), title: "Sock Finder" }))
+    _ = ann.send(Server.games.host(none, soup_hat()))
+    _ = ann.send(Server.games.host(none, Plan { ..soup_hat(), title: "Sock Finder" }))
     expect ann.open_tab("/").texts(css("li h2")) == ["Sock Finder", "Soup Hat"]
     expect bo.send(Server.games.mine()).is_empty()
   })
@@ -43,5 +44,21 @@ test "a host can use one of the examples" with scenarios, test_tabs {
     tab.click("Create the game")
     expect tab.texts(css("h1")) == ["The Sock Reuniter"]
     expect tab.texts(css(".contraption [role=img]")) == ["🌙", "?", "🧦"]
+  })
+}
+
+test "a player of a finished game can invite the others to the next" with scenarios, test_tabs {
+  play(() => {
+    party = writing(1)
+    hosting = Server.games.host(party.id, soup_hat())
+    expect party.bo.send(hosting) fails e and e.message.starts_with("Finish this game")
+    party.elect(["A cat", "A bell", "A goat"], 1)
+    expect joined("mal").send(hosting) fails e and e.kind is :not_found
+
+    bo = party.open(party.bo)
+    for label in ["Host the next game", "Give me an idea", "Create the game"] { bo.click(label) }
+    cy = party.open(party.cy)
+    for label in ["Join the next game", "Join this game"] { cy.click(label) }
+    expect cy.texts(css(".players div")) == ["bo", "cy"]
   })
 }

@@ -19,7 +19,7 @@ pub fn gathered(round_count: Int = 3) -> Party {
 }
 
 pub fn seated(ann: TestClient, bo: TestClient, cy: TestClient, round_count: Int = 3) -> Party {
-  id = ann.send(Server.games.host(soup_hat(round_count)))
+  id = ann.send(Server.games.host(none, soup_hat(round_count)))
   code = copy ann.send(Server.board.show(id)).code
   for guest in [bo, cy] { _ = guest.send(Server.invitations.accept(code)) }
   Party { id, code, ann, bo, cy }

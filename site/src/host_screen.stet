@@ -8,7 +8,7 @@ import ./examples { Example, illustrated }
 import ./idea_field { IdeaField }
 import ./layout { Field, NarrowShell }
 
-view HostScreen() at "/new" in NarrowShell {
+view HostScreen(after: Text? = none) at "/new" in NarrowShell {
   var example: Example? = none
 
   fn show_next_example() {
@@ -29,7 +29,7 @@ view HostScreen() at "/new" in NarrowShell {
   <form
     class="card"
     on.submit={
-      id = await Server.games.host(form)
+      id = await Server.games.host(after, form)
       router.push("/games/{id}")
     }
   >

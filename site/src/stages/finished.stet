@@ -17,4 +17,12 @@ pub view Finished(board: Board) {
   } else {
     <p>"No steps were added, so how it works will stay a mystery."</p>
   }
+  <div class="row">
+    if board.sequel_code is some(code) {
+      <a class="button primary" href="/join/{code}">"Join the next game"</a>
+      <a class="button ghost" href="/new?after={board.id}">"Host another"</a>
+    } else {
+      <a class="button primary" href="/new?after={board.id}">"Host the next game"</a>
+    }
+  </div>
 }
