@@ -2,14 +2,15 @@ import server/access_test { Customer }
 import server/scenarios { anonymous }
 import server/two_worlds
 import ./account { joined, signed_in }
+import ./game { soup_hat }
+import ./games
 import ./main { play }
 import ./moves
 import ./party { Party, seated }
 import ./people { invited }
 
 // This fails if a user can see or change what's another's, or use what's only for staff. It finds
-// each export by itself, so keep it when you replace the example. If the app is meant to share
-// something, list that here.
+// each export by itself.
 test "each route keeps users apart" with scenarios {
   set_time_limit(5m)
   access_test.run(play, set_up_users, [
@@ -20,8 +21,7 @@ test "each route keeps users apart" with scenarios {
 }
 
 // The test above lets a `:shared` route send anything. This one plays a scene twice, changing only
-// a secret, and fails if any route then sends an outsider something different. Copy it for each
-// thing that your app hides, such as a private title or a bid.
+// a secret, and fails if any route then sends an outsider something different.
 test "only staff can tell what a member's email address is" with scenarios {
   set_time_limit(5m)
   two_worlds.run(play, worlds => {
@@ -65,4 +65,8 @@ fn make_each_move(party: Party, name: Str) {
   for player in [party.ann, party.bo] { player.send(party.doubt(0)) }
   party.ann.send(party.move_on())
   party.ann.send(party.remove(2))
+
+  ended = party.ann.send(Server.games.host(none, soup_hat()))
+  party.ann.send(Server.moves.end_early(ended))
+  _ = party.ann.send(Server.games.host(ended, soup_hat()))
 }

@@ -45,6 +45,7 @@ test "three friends play two rounds, and each screen follows the others" with sc
     expect not cy.received_text().contains("A bell rings")
     write(ann, "A cat wakes")
     write(cy, "A goat faints")
+    for tab in [ann, bo, cy] { expect not tab.screen().contains("may not have been saved") }
 
     expect bo.texts(css(".ballot :disabled .words")) == ["A bell rings"]
     vote(ann, "A goat faints")
@@ -105,5 +106,19 @@ test "running the machine lights its steps in order, and then stops" with scenar
 
     wait(2s)
     expect tab.count(css(".firing, .unreached")) == 0
+  })
+}
+
+test "a half-written step outlasts the others' moves and a reload" with scenarios, test_tabs {
+  play(() => {
+    party = writing()
+    tab = party.open(party.cy)
+    tab.type("Your step", "A goat begins to")
+    party.bo.send(party.propose("A bell"))
+    wait(5s)
+    tab.reload()
+    expect tab.value("Your step") == "A goat begins to"
+    click(tab, "Drop it in the hat")
+    expect party.seen_by(party.cy).answers.my_idea?.prop == :goat
   })
 }

@@ -54,3 +54,17 @@ test "a tie is explained" with test_tabs {
     expect tab.is_visible("It was a tie, so the earliest step won.")
   })
 }
+
+test "players with equal points share the title" with test_tabs {
+  play(() => {
+    party = writing(4)
+    party.elect(["A cat", "A bell", "A goat"], 0)
+    for (gap, winner) in [(0, 0), (0, 1), (3, 2)] {
+      party.all_doubt(gap)
+      party.elect(["A duck", "A boot", "A magnet"], winner)
+    }
+
+    expect party.open(party.bo).texts(css(".champion > *"))
+      == ["🏆", "ann, bo and cy", "Joint chief inventors, with 3 points"]
+  })
+}

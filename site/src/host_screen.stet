@@ -70,12 +70,14 @@ view Length() {
           <option value={count}>{count.with_noun("round", "rounds")}</option>
         }
       </select>
+      <small>"Each round adds one step."</small>
     </label>
     <label>
       "Pace"
       <select name="pace">
         for option in Pace.all { <option value={option.name}>{option.label}</option> }
       </select>
+      <small>"After that, anyone can stop waiting for the slow ones."</small>
     </label>
   </div>
 }

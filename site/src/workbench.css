@@ -1,4 +1,4 @@
-.toolbar { flex-wrap: nowrap }
+.toolbar { flex-wrap: nowrap; margin-bottom: 0.6rem }
 .toolbar > button { flex: none }
 .blueprint { border-radius: var(--radius) }
 

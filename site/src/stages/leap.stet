@@ -7,9 +7,9 @@ pub view Leap(steps: List<ShownStep>, gap: Int?) {
   before = steps.get(at) else return
   after = steps.get(at + 1) else return
 
-  <div class="leap">
+  <div class="leap blueprint">
     <IdeaLine idea={before.idea}/>
-    <em class="muted">"and then, somehow…"</em>
+    <em>"and then, somehow…"</em>
     <IdeaLine idea={after.idea}/>
   </div>
 }

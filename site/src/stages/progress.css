@@ -1,1 +1,3 @@
-footer { --gap: 0.4rem; margin: 0; padding-top: 0.75rem; border-top: 1px solid var(--border) }
+footer { --gap: 0.4rem; justify-content: start; margin: 0; padding-top: 0.75rem; border-top: 1px solid var(--border) }
+footer > div { flex: 1 1 10rem; min-width: 0 }
+p { margin: 0 }

@@ -1,2 +1,2 @@
 .stage { border-top: 4px solid var(--primary) }
-h2 { font-size: 1.15rem }
+h2 { font-size: 1.15rem; scroll-margin-top: 12rem }

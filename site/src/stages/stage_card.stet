@@ -8,8 +8,15 @@ import ./progress { Progress }
 import ./writing { Writing }
 
 pub view StageCard(board: Board) {
+  // A player may be far down the blueprint when the next stage opens.
+  task show_new_stage {
+    restart on board.stage
+
+    Window.scroll_into_view("stage-title")
+  }
+
   <section class="card stack stage" tabindex="-1">
-    <h2 aria-live="polite">
+    <h2 id="stage-title" aria-live="polite">
       match board.stage {
         :gathering => "Gather your inventors"
         :doubting => "Which leap is hardest to believe?"
