@@ -46,6 +46,19 @@ pub type Game {
   pub readonly sequel_code: Text? = none,  // an invitation to these players' next game
   doubts: Map<Text, Size> = Map(),         // from each voter to the gap that they chose
 }
+  // No move takes a step out or changes their order. All that one can do is fill the chosen gap.
+  claim every pub method {
+    @machine.steps == old @machine.steps
+      or ((old @repairs).last() is some(picked)
+        and fills_gap(old @machine.steps, @machine.steps, picked.gap))
+  }
+
+spec fn fills_gap(before: [Step], after: [Step], gap: Size) -> Bool {
+  gap + 1 < before.size
+    and after.size == before.size + 1
+    and after[..gap + 1] == before[..gap + 1]
+    and after[gap + 2..] == before[gap + 1..]
+}
 
 pub Game is store.Row
 

@@ -74,6 +74,9 @@ pub fn Hat.vote(edit self, voter: Str, proposal_id: Str) {
 
 // Sorting by the random ids shuffles the ballot, in the same way for everyone.
 pub fn Hat.ballot(self, viewer: Str) -> List<Choice> {
+  claim result.size == @proposals.size
+  claim every i in 1..result.size { result[i - 1].id <= result[i].id }
+
   choices = @proposals.map(proposal => Choice {
     id: proposal.id,
     idea: proposal.idea,

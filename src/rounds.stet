@@ -5,6 +5,8 @@ part of game
 // ## The players' moves
 
 pub fn Game.start(edit self, player: Str) {
+  claim if succeeds { (old @players).first() == player }
+
   if not @is_host(player) { fail calls.forbidden("Only the host can start the game.") }
   if @stage is not :gathering { fail calls.invalid("This game has already started.") }
   if @players.size < min_players { fail calls.invalid("Wait for at least one friend to join.") }
@@ -101,6 +103,10 @@ fn Game.install_winner(edit self) {
         other.votes < best.votes or (other.votes == best.votes and j >= i)
       }
   }
+
+  // It goes in the chosen gap, and the other steps keep their order.
+  claim (old @repairs).last() is some(picked)
+    and fills_gap(old @machine.steps, @machine.steps, picked.gap)
 
   // The authors are revealed only as the vote closes.
   claim @stage is :doubting | :finished

@@ -26,6 +26,8 @@ view HostScreen(after: Text? = none) at "/new" in NarrowShell {
     </hgroup>
     <button on.click={show_next_example()}><Icon name={icons.lightbulb}/>"Give me an idea"</button>
   </header>
+
+  // allow(unchecked-edit): The fields start from an example, and the form only adds a game.
   <form
     class="card"
     on.submit={

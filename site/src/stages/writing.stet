@@ -17,6 +17,7 @@ pub view Writing(board: Board) {
       <button class="small end" on.click={@is_rewriting = true}>"Rewrite it"</button>
     </div>
   } else {
+    // allow(unchecked-edit): Only its author can change a proposal, and their latest is the one.
     <form
       key="{board.id}/{board.round}"
       on.submit={
