@@ -1,3 +1,4 @@
+import tasks
 import test_tabs { css, open_tab }
 import server/scenarios
 import ./account { join_by_form, joined }
@@ -34,5 +35,19 @@ test "a wrong code is explained, and the right one works however it's typed"
     tab.type("Invitation code", party.code.lower_ascii().replace("-", " "))
     tab.click("Find the game")
     expect tab.texts(css(".contraption p")) == ["Someone sneezes", "A hat serves soup"]
+  })
+}
+
+test "someone who guesses at codes is slowed down" with scenarios {
+  play(() => {
+    (party, mal) = (gathered(), joined("mal"))
+    var refusals = 0
+    for _ in 0..50 {
+      replies = tasks.map_index(10, _ => mal.post_call(Server.invitations.preview("BBBB-BBBB")))
+      refusals += replies.count(reply => reply.status() == 429)
+    }
+
+    expect refusals > 0
+    expect party.seen_by(party.ann).title == "Soup Hat"
   })
 }

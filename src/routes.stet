@@ -14,6 +14,7 @@ import ./state { database }
 pub fn config() -> http.Config {
   http.Config {
     logged_params: ["id"],  // The log shows each mutation's id, so it mustn't be a secret.
+    calls_per_tenant_per_second: 50,  // This keeps anyone from searching for invitation codes.
   }
 }
 
