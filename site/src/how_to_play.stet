@@ -4,7 +4,7 @@ import ../../share/limits { points_per_win }
 pub view HowToPlay() {
   <section>
     <h2>"How to play"</h2>
-    <div class="columns" style.--column-width="13rem">
+    <div class="columns" style.--column-width="10rem">
       <Rule title="🤨 Doubt">"Vote for the leap between two steps that's hardest to believe."</Rule>
       <Rule title="✏️ Invent">
         "Everyone writes one step to bridge it, and drops it in the hat."
