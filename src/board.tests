@@ -91,6 +91,8 @@ test "the list of machines says whose move it is" with scenarios, test_tabs {
     party.bo.send(party.propose("A bell"))
     expect party.bo.open_tab("/").texts(css(".badge")) == ["Round 1 of 3"]
     expect party.cy.open_tab("/").texts(css(".badge")) == ["Round 1 of 3", "Your move"]
+    party.elect(["A cat", "A bell", "A goat"], 1)
+    expect party.bo.open_tab("/").texts(css(".badge")) == ["Round 2 of 3", "Your move"]
   })
 }
 
@@ -121,4 +123,23 @@ test "a half-written step outlasts the others' moves and a reload" with scenario
     click(tab, "Drop it in the hat")
     expect party.seen_by(party.cy).answers.my_idea?.prop == :goat
   })
+}
+
+test "the ballot shows the chosen gap, and the drawing winds to fit the window"
+    with scenarios, test_tabs {
+  play(() => {
+    party = writing()
+    party.elect(["A cat", "A bell", "A goat"], 1)
+    party.all_doubt(1)
+    party.all_write(["A duck", "A boot", "A magnet"])
+    tab = party.open(party.cy)
+    expect tab.texts(css(".leap .words")) == ["A bell", "A hat serves soup"]
+    expect is_drawn_at(tab, 2, row: 1, column: 3)
+    tab.resize(390, 800)
+    expect is_drawn_at(tab, 1, row: 1, column: 2) and is_drawn_at(tab, 2, row: 2, column: 2)
+  })
+}
+
+fn is_drawn_at(tab: BrowserTab, position: Int, row: Int, column: Int) -> Bool {
+  tab.attribute(css("#step-{position}"), "style") == "grid-area: {row} / {column};"
 }

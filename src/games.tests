@@ -1,7 +1,9 @@
 import test_tabs { css }
-import server/scenarios
+import server/scenarios { wait }
 import ./account { joined }
+import ./board
 import ./game { soup_hat }
+import ./invitations
 import ./main { play }
 import ./party { writing }
 
@@ -60,5 +62,26 @@ test "a player of a finished game can invite the others to the next" with scenar
     cy = party.open(party.cy)
     for label in ["Join the next game", "Join this game"] { cy.click(label) }
     expect cy.texts(css(".players div")) == ["bo", "cy"]
+  })
+}
+
+test "a game has the length and the pace that its host chose" with scenarios, test_tabs {
+  play(() => {
+    tab = joined("ann").open_tab("/new")
+    tab.type(css("[name=round_count]"), "7")
+    tab.type(css("[name=pace]"), "tea_break")
+    for label in ["Give me an idea", "Create the game"] { tab.click(label) }
+    expect tab.is_disabled("Start the game")
+
+    bo = joined("bo")
+    id = bo.send(Server.invitations.accept(tab.texts(css(".invitation strong"))[0]))
+    wait(4s)
+    tab.click("Start the game")
+    expect tab.is_visible("Round 1 of 7")
+    tab.close()
+    wait(59m)
+    expect not bo.send(Server.board.show(id)).is_overdue
+    wait(1m)
+    expect bo.send(Server.board.show(id)).is_overdue
   })
 }

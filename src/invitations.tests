@@ -3,7 +3,7 @@ import test_tabs { css, open_tab }
 import server/scenarios
 import ./account { join_by_form, joined }
 import ./main { play }
-import ./party { gathered }
+import ./party { gathered, writing }
 
 test "a friend with no account follows the copied link into the game" with scenarios, test_tabs {
   play(() => {
@@ -49,5 +49,18 @@ test "someone who guesses at codes is slowed down" with scenarios {
 
     expect refusals > 0
     expect party.seen_by(party.ann).title == "Soup Hat"
+  })
+}
+
+test "an invitation to a finished game says so, and shows only its two ends"
+    with scenarios, test_tabs {
+  play(() => {
+    (party, di) = (writing(1), joined("di"))
+    party.elect(["A cat", "A bell", "A goat"], 1)
+    tab = di.open_tab("/join/{party.code}")
+    expect tab.texts(css(".contraption p")) == ["Someone sneezes", "A hat serves soup"]
+    expect tab.is_visible("This machine is already finished.")
+      and not tab.is_visible("Join this game")
+    expect di.send(Server.invitations.accept(party.code)) fails e and e.kind is :invalid
   })
 }
