@@ -49,7 +49,12 @@ fn Hat.without(self, player: Str) -> (List<Proposal>, Map<Text, Text>) {
 
 // A rewritten proposal goes to the back, so that nobody can win ties by sending a placeholder.
 pub fn Hat.submit(edit self, take proposal: Proposal) {
-  claim identical(self, old self) or @proposals.last() == old proposal
+  spec sent = old proposal
+  claim if (old @proposals).any(it => it.author == sent.author and it.idea == sent.idea) {
+    identical(self, old self)
+  } else {
+    @proposals == (old @proposals).filter(it => it.author != sent.author) + [sent]
+  }
 
   if @proposals.find_where(other => other.author == proposal.author) is some(position) {
     if @proposals[position].idea == proposal.idea { return }
