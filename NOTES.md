@@ -14,7 +14,7 @@ The brief leaves these open. Each has the answer that the game gives today.
 ## Rules that always hold
 Who may see and do what:
 
-- A visitor can only sign in or create an account.
+- A visitor can only sign in, create an account or reset a password.
 - Anyone signed in can host a game. With a game's invitation code, they can see its title, its host,
   its first and last events and how many are playing, and can join it.
 - Only a game's players can see any more of it, or change it. Staff and admins look after accounts,
@@ -49,3 +49,5 @@ The game:
   Removing someone replaces the invitation code.
 - If the host leaves, whoever joined next is the host. When the last player leaves, the game is deleted.
 - Players with equal points share a place.
+- Any player of a finished game can host the next, and the others are offered its invitation. If
+  several do, the latest is offered.
