@@ -14,7 +14,6 @@ svg { display: block; width: 100%; height: 100%; overflow: visible; fill: none; 
   .spin.reversed { animation-direction: reverse }
   .topple { animation: topple 4s ease-in infinite }
   .roll { animation: roll 3s ease-in infinite }
-  .belt { animation: belt 0.5s linear infinite }
   .ride { animation: ride 3.6s linear infinite }
   .rock { animation: rock 1.8s ease-in-out infinite alternate }
   .tumble { animation: tumble 3s linear infinite }
@@ -25,7 +24,6 @@ svg { display: block; width: 100%; height: 100%; overflow: visible; fill: none; 
 @keyframes spin { to { rotate: 1turn } }
 @keyframes topple { 0%, 15%, 100% { rotate: 0deg } 25%, 85% { rotate: 62deg } }
 @keyframes roll { 80% { translate: 90px 31px; opacity: 1 } 100% { translate: 90px 31px; opacity: 0 } }
-@keyframes belt { to { stroke-dashoffset: -10 } }
 @keyframes ride { 85% { opacity: 1 } 100% { translate: 72px; opacity: 0 } }
 @keyframes rock { from { rotate: -14deg } to { rotate: 14deg } }
 @keyframes tumble { 30% { translate: 26px 9px } 42% { translate: 29px 24px } 72% { translate: 2px 33px } 82% { translate: 0 46px; opacity: 1 } 100% { translate: 20px 53px; opacity: 0 } }
