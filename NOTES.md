@@ -3,6 +3,9 @@
 ## Open questions
 The brief leaves these open. Each has the answer that the game gives today.
 
+- **Should the hat wait for someone who leaves during the writing?** Yes, until a player stops
+  waiting. If it closed as soon as the rest had written, that would show whether the leaver had, and
+  a host could find a step's author by removing the others. Anonymity was put before pace.
 - **What is a winning step worth?** Three points, so a step is still worth having after two repairs.
 - **Does the host lose points beside the first and last events?** No. Those earned nothing, and the
   first round has no other gap to pick.
@@ -38,6 +41,7 @@ The game:
 - A game has 2 to 12 players and 1 to 12 rounds. A step is up to 120 characters, with one picture.
 - The first round has only one gap, so it begins with the writing.
 - Each stage of a round closes once every player has answered. Until then, answers can be changed.
+  The writing also waits for anyone who has left during it, but neither vote does.
 - The host can close a stage early once two answers are in. When the stage's time is up, any player
   can close it if one is in. Nothing closes by the clock alone, and a late answer still counts.
 - A lone proposal wins without a vote.

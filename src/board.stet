@@ -15,6 +15,7 @@ pub data ShownStep { idea: Idea, author: Text?, round: Int }
 pub data Answers {
   count: Int = 0,
   awaited: List<Text> = [],  // the names of those who have yet to vote
+  leaver_count: Int = 0,     // how many have left during the writing
   my_doubt: Int? = none,
   my_idea: Idea? = none,
   ballot: List<Choice> = [],
@@ -77,7 +78,11 @@ fn answers(db: State, game: Game, viewer: Str) -> Answers {
   awaited = game.players.filter(id => game.is_waiting_for(id)).map(id => name_of(db, id))
   match game.stage {
     :doubting => Answers { count, awaited, my_doubt: game.doubt_by(viewer) }
-    :writing => Answers { count, my_idea: game.hat.idea_by(viewer) }
+    :writing => Answers {
+      count,
+      leaver_count: game.leavers.size,
+      my_idea: game.hat.idea_by(viewer),
+    }
     :judging => Answers { count, awaited, ballot: game.hat.ballot(viewer) }
     :gathering | :finished => Answers {}
   }

@@ -30,16 +30,49 @@ test "a removed player is shut out, but keeps their step and their score" with t
   })
 }
 
-test "when the host leaves, the next player hosts, and nobody waits for them" with test_tabs {
+test "when the host leaves, the next player hosts, and no vote waits for them" with test_tabs {
   play(() => {
     party = writing()
-    party.bo.send(party.propose("A bell"))
-    party.cy.send(party.propose("A goat"))
+    party.all_write(["A cat", "A bell", "A goat"])
+    for voter in [party.bo, party.cy] { voter.send(party.vote_for("A cat")) }
     tab = party.open(party.ann)
     for label in ["Game menu", "Leave the game", "Leave"] { tab.click(label) }
     expect tab.address() == "/" and tab.is_visible("Your machines")
     shown = party.seen_by(party.bo)
-    expect shown.is_host and shown.stage is :judging
+    expect shown.is_host and shown.stage is :doubting
+  })
+}
+
+test "the hat waits for someone who leaves without writing, until the host moves on"
+    with test_tabs {
+  play(() => {
+    party = writing()
+    party.bo.send(party.propose("A bell"))
+    party.cy.send(party.propose("A goat"))
+    party.ann.send(Server.moves.leave(party.id))
+    host = party.open(party.bo)
+    expect host.has_text(css(".stage"), "the hat also waits for the 1 player who left")
+    for label in ["Stop waiting", "Move on"] { host.click(label) }
+    expect party.seen_by(party.bo).stage is :judging
+
+    // It's only that hat that waits for them.
+    party.bo.send(party.vote_for("A goat"))
+    party.cy.send(party.vote_for("A bell"))
+    for player in [party.bo, party.cy] { player.send(party.doubt(0)) }
+    for player in [party.bo, party.cy] { player.send(party.propose("A duck")) }
+    expect party.seen_by(party.bo).stage is :judging
+  })
+}
+
+test "the hat closes by itself if whoever left had written" {
+  play(() => {
+    party = writing()
+    party.cy.send(party.propose("A goat"))
+    party.cy.send(Server.moves.leave(party.id))
+    party.ann.send(party.propose("A cat"))
+    expect party.seen_by(party.bo).stage is :writing
+    party.bo.send(party.propose("A bell"))
+    expect party.seen_by(party.bo).answers.ballot.size == 3
   })
 }
 

@@ -45,6 +45,7 @@ pub type Game {
   pub readonly hat: Hat = Hat(),
   pub readonly sequel_code: Text? = none,  // an invitation to these players' next game
   doubts: Map<Text, Size> = Map(),         // from each voter to the gap that they chose
+  pub readonly leavers: List<Text> = [],   // those who have left since the open writing began
 }
   // No move takes a step out or changes their order. All that one can do is fill the chosen gap.
   claim every pub method {
@@ -90,6 +91,7 @@ pub fn Game.join(edit self, player: Str) {
   if @players.has(player) { return }
   if @why_closed() is some(reason) { fail calls.invalid(reason) }
   @players.push(player)
+  @leavers.retain(other => other != player)
 }
 
 pub fn Game.offer_sequel(edit self, code: Str) {

@@ -3,6 +3,7 @@ part of game
 
 // Their answers stay. A proposal that left with its author would show whose it was.
 pub fn Game.leave(edit self, player: Str) {
+  if @stage is :writing and @players.has(player) { @leavers.push(player) }
   @players.retain(other => other != player)
   if not @players.is_empty() { @close_if_all_answered() }
 }
@@ -23,5 +24,6 @@ pub fn Game.end_early(edit self, player: Str) {
   if not @is_host(player) { fail calls.forbidden("Only the host can end the game.") }
   @doubts.clear()
   @hat = Hat()
+  @leavers.clear()
   @stage = :finished
 }

@@ -60,14 +60,19 @@ pub fn Game.answer_count(self) -> Size {
   }
 }
 
+// The writing waits for those who left during it too. Otherwise, whether it closed would show
+// whether they had written, and a host could find a step's author by removing the others.
 fn Game.close_if_all_answered(edit self) {
-  if not @players.any(player => @is_waiting_for(player)) { @close_stage() }
+  if not (@players + @leavers).any(player => @is_waiting_for(player)) { @close_stage() }
 }
 
 fn Game.close_stage(edit self) {
   match @stage {
     :doubting => @pick_gap()
-    :writing if @hat.proposal_count() > 1 => @stage = :judging
+    :writing if @hat.proposal_count() > 1 => {
+      @leavers.clear()
+      @stage = :judging
+    }
     :writing | :judging => @install_winner()
     :gathering | :finished => {}
   }
@@ -119,5 +124,6 @@ fn Game.install_winner(edit self) {
   repair.winner = winner.author
   @machine.bridge(repair.gap, Step { idea: winner.idea, author: winner.author, round })
   @hat = Hat()
+  @leavers.clear()
   @stage = if round < @round_count { :doubting } else { :finished }
 }

@@ -40,6 +40,21 @@ test "during the writing, the host can't tell who has written, or what" {
   })
 }
 
+test "removing a player doesn't show whether they had written" {
+  set_time_limit(5m)
+  two_worlds.run(play, worlds => {
+    party = writing()
+    _ = worlds.secretly_either(
+      owner: party.bo,
+      outsiders: [party.ann],
+      () => party.bo.post_call(party.propose("A bell")),
+      () => party.cy.post_call(party.propose("A bell")),
+    )
+    party.ann.send(party.propose("A cat"))
+    party.ann.send(party.remove(2))
+  })
+}
+
 test "the host can't tell how the votes stand" {
   set_time_limit(5m)
   two_worlds.run(play, worlds => {

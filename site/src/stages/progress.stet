@@ -19,6 +19,11 @@ pub view Progress(board: Board) {
   <footer class="row">
     <div class="muted">
       <p role="status">{waiting_text(board)}</p>
+      if board.answers.leaver_count > 0 {
+        <p>
+          "To keep the authors secret, the hat also waits for the {board.answers.leaver_count.with_noun("player", "players")} who left. You may have to stop waiting."
+        </p>
+      }
       <small>
         if board.is_overdue {
           "Time is up, but late answers still count."
