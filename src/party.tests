@@ -32,6 +32,11 @@ pub fn writing(round_count: Int = 3) -> Party {
   party
 }
 
+// Seats another friend, who joins by the game's current code.
+pub fn Party.admit(self, player: TestClient) {
+  _ = player.send(Server.invitations.accept(@seen_by(@bo).code))
+}
+
 pub fn Party.open(self, player: TestClient) -> BrowserTab { player.open_tab("/games/{@id}") }
 pub fn Party.seen_by(self, player: TestClient) -> Board { player.send(Server.board.show(@id)) }
 fn Party.round(self) -> Int { @seen_by(@bo).round }
