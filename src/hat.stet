@@ -49,12 +49,7 @@ fn Hat.without(self, player: Str) -> (List<Proposal>, Map<Text, Text>) {
 
 // A rewritten proposal goes to the back, so that nobody can win ties by sending a placeholder.
 pub fn Hat.submit(edit self, take proposal: Proposal) {
-  spec sent = old proposal
-  claim if (old @proposals).any(it => it.author == sent.author and it.idea == sent.idea) {
-    identical(self, old self)
-  } else {
-    @proposals == (old @proposals).filter(it => it.author != sent.author) + [sent]
-  }
+  claim @has_taken(old self, old proposal)
 
   if @proposals.find_where(other => other.author == proposal.author) is some(position) {
     if @proposals[position].idea == proposal.idea { return }
@@ -64,17 +59,35 @@ pub fn Hat.submit(edit self, take proposal: Proposal) {
   @proposals.push(proposal)
 }
 
+// This is the hat that `was` becomes when `sent` is submitted.
+pub spec fn Hat.has_taken(self, was: Hat, sent: Proposal) -> Bool {
+  if was.proposals.any(it => it.author == sent.author and it.idea == sent.idea) {
+    identical(self, was)
+  } else {
+    @proposals == was.proposals.filter(it => it.author != sent.author) + [sent]
+      and identical(@votes, was.votes)
+  }
+}
+
 pub fn Hat.vote(edit self, voter: Str, proposal_id: Str) {
-  spec chosen = (old @proposals).first_where(proposal => proposal.id == proposal_id)
-  claim succeeds == (chosen is some(proposal) and proposal.author != voter)
-  claim if succeeds { @votes.get(voter) == chosen?.author }
-  claim every other, author in old @votes { other == voter or @votes.get(other) == author }
-  claim @proposals == old @proposals
+  claim succeeds == ((old self).author_of(proposal_id) is some(author) and author != voter)
+  claim if fails { identical(self, old self) } else { @has_counted(old self, voter, proposal_id) }
 
   found = @proposals.first_where(proposal => proposal.id == proposal_id)
     else fail calls.invalid("That step isn't in this round's hat.")
   if found.author == voter { fail calls.forbidden("You can't vote for your own step.") }
   @votes[voter] = found.author
+}
+
+pub spec fn Hat.author_of(self, proposal_id: Str) -> Text? {
+  @proposals.first_where(proposal => proposal.id == proposal_id)?.author
+}
+
+// This is `was` with that one vote. No other is added, changed or removed.
+pub spec fn Hat.has_counted(self, was: Hat, voter: Str, proposal_id: Str) -> Bool {
+  @proposals == was.proposals
+    and @votes.get(voter) == was.author_of(proposal_id)
+    and every other: Text { other == voter or @votes.get(other) == was.votes.get(other) }
 }
 
 // Sorting by the random ids shuffles the ballot, in the same way for everyone.
