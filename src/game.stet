@@ -47,12 +47,61 @@ pub type Game {
   doubts: Map<Text, Size> = Map(),         // from each voter to the gap that they chose
   pub readonly leavers: List<Text> = [],   // those who have left since the open writing began
 }
+  // Answers only exist in their own stage, so each round starts with an empty hat and no votes.
+  claim @stage is :doubting or @doubts.is_empty()
+  claim @stage is :writing | :judging or @hat.proposal_count() == 0
+  claim @stage is :judging or @hat.vote_count() == 0
+  claim @stage is :writing or @leavers.is_empty()
+  // Every doubt is about a real gap, and every voter has someone else's proposal to vote for.
+  claim every _, gap in @doubts { gap < @machine.steps.size - 1 }
+  claim @stage is not :judging or @hat.proposal_count() >= 2
+  // The open repair names the two steps that are beside its gap, and reveals no proposal.
+  claim @stage is not :writing | :judging
+    or (@repairs.last() is some(open) and is_open_in(open, @machine.steps))
+  // Each round that's over had one repair, and the open round has one once its gap is picked.
+  claim @stage is :finished
+    or @repairs.size == @machine.steps.size - if @stage is :writing | :judging { 1 } else { 2 }
+  // A game never goes past its last round, or its limit on players.
+  claim @stage is :finished or @machine.steps.size - 1 <= @round_count
+  claim @players.size <= max_players
+  // A finished game stays finished, with the same machine and the same record.
+  claim every pub method {
+    if old @stage is :finished {
+      @stage is :finished and @machine.steps == old @machine.steps and @repairs == old @repairs
+    }
+  }
+  // A repair is recorded when the writing opens, and at no other time. It's never changed, except
+  // that the open one is given its entries and its winner as the new step goes in.
+  claim every pub method {
+    if old @stage is not :writing and @stage is :writing {
+      @repairs.size == (old @repairs).size + 1 and (old @repairs).is_prefix_of(@repairs)
+    } else if @machine.steps == old @machine.steps {
+      @repairs == old @repairs
+    } else {
+      old @stage is :writing | :judging and completes_last(old @repairs, @repairs)
+    }
+  }
   // No move takes a step out or changes their order. All that one can do is fill the chosen gap.
   claim every pub method {
     @machine.steps == old @machine.steps
       or ((old @repairs).last() is some(picked)
         and fills_gap(old @machine.steps, @machine.steps, picked.gap))
   }
+
+fn is_open_in(repair: Repair, steps: [Step]) -> Bool {
+  repair.gap < steps.size - 1
+    and repair.before == steps[repair.gap]
+    and repair.after == steps[repair.gap + 1]
+    and repair.entries.is_empty()
+    and repair.winner is none
+}
+
+spec fn completes_last(before: [Repair], after: [Repair]) -> Bool {
+  before.last() is some(open)
+    and after.last() is some(closed)
+    and after[..after.size - 1] == before[..before.size - 1]
+    and closed == Repair { ..open, entries: closed.entries, winner: closed.winner }
+}
 
 spec fn fills_gap(before: [Step], after: [Step], gap: Size) -> Bool {
   gap + 1 < before.size

@@ -19,6 +19,9 @@ pub type Hat {
 }
   // Nobody has voted for their own proposal.
   claim every voter, author in @votes { voter != author }
+  // Every vote is for a proposal that's in the hat, so none is lost in the count.
+  // allow(slow-guard): A game has a dozen players at most.
+  claim every _, author in @votes { @proposals.any(proposal => proposal.author == author) }
   // Nobody has two proposals.
   // allow(slow-guard): A game has a dozen players at most.
   claim every later in 0..@proposals.size {

@@ -79,6 +79,8 @@ fn Game.close_stage(edit self) {
 }
 
 fn Game.pick_gap(edit self) {
+  proved require @stage is :gathering | :doubting
+
   // The gap with the most votes is picked, and of several, the one nearest the start.
   spec cast = (old @doubts).values()
   claim @repairs.last() is some(picked)
@@ -99,6 +101,8 @@ fn Game.pick_gap(edit self) {
 }
 
 fn Game.install_winner(edit self) {
+  proved require @stage is :writing | :judging
+
   // The new step is the proposal with the most votes, and of several, the earliest.
   spec revealed = (old @hat).tip_out()
   claim (old @repairs).last() is some(picked) and any i, best in revealed {
