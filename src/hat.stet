@@ -110,12 +110,7 @@ pub fn Hat.ballot(self, viewer: Str) -> List<Choice> {
 
 // Reveals every proposal, in the order that they were submitted.
 pub fn Hat.tip_out(self) -> List<Entry> {
-  claim result.size == @proposals.size
-  claim every i, entry in result {
-    entry.author == @proposals[i].author
-      and entry.idea == @proposals[i].idea
-      and entry.votes == @votes.values().count(author => author == entry.author)
-  }
+  claim @is_counted_in(result)
 
   chosen_authors = @votes.values()
   @proposals.map(proposal => Entry {
@@ -123,4 +118,16 @@ pub fn Hat.tip_out(self) -> List<Entry> {
     idea: proposal.idea,
     votes: chosen_authors.count(author => author == proposal.author),
   })
+}
+
+pub spec fn Hat.is_counted_in(self, entries: [Entry]) -> Bool {
+  entries.size == @proposals.size and every i, entry in entries {
+    entry.author == @proposals[i].author
+      and entry.idea == @proposals[i].idea
+      and entry.votes == @votes.values().count(author => author == entry.author)
+  }
+}
+
+pub spec fn Hat.has_proposal_by(self, author: Str) -> Bool {
+  any proposal in @proposals { proposal.author == author }
 }

@@ -1,11 +1,13 @@
 // How a game goes from stage to stage. Each move names its round, so that one from a screen that's
-// out of date is refused, and not counted in a later round.
+// out of date is refused, and not counted in a later round. The claims on each move say when it's
+// accepted, that it records that one answer, and that the stage closes just if all are then in.
 part of game
 
 // ## The players' moves
 
 pub fn Game.start(edit self, player: Str) {
-  claim if succeeds { (old @players).first() == player }
+  claim succeeds == old (@players.first() == player and @stage is :gathering and @players.size >= 2)
+  claim if fails { identical(self, old self) } else { @has_closed(old self) }
 
   if not @is_host(player) { fail calls.forbidden("Only the host can start the game.") }
   if @stage is not :gathering { fail calls.invalid("This game has already started.") }
@@ -16,6 +18,20 @@ pub fn Game.start(edit self, player: Str) {
 }
 
 pub fn Game.doubt(edit self, player: Str, round: Int, gap: Int) {
+  require @players.has(player)
+  claim succeeds == old (@is_at(round, :doubting) and 0 <= gap < round)
+  claim if fails {
+    identical(self, old self)
+  } else {
+    any doubts: Map<Text, Size> {
+      doubts.get(player) == gap
+        and (every other: Text {
+          other == player or doubts.get(other) == (old @doubts).get(other)
+        })
+        and @follows(Game { ..old self, doubts })
+    }
+  }
+
   @check_open(round, :doubting, "That vote isn't open any more, so yours wasn't counted.")
   if not (0 <= gap < @machine.gap_count()) { fail calls.invalid("The machine has no such gap.") }
   @doubts[player] = gap
@@ -23,19 +39,46 @@ pub fn Game.doubt(edit self, player: Str, round: Int, gap: Int) {
 }
 
 pub fn Game.propose(edit self, round: Int, take proposal: Proposal) {
+  require @players.has(proposal.author)
+  claim succeeds == old @is_at(round, :writing)
+  claim if fails {
+    identical(self, old self)
+  } else {
+    any hat: Hat {
+      hat.has_taken(old @hat, old proposal) and @follows(Game { ..old self, hat })
+    }
+  }
+
   @check_open(round, :writing, "The hat has closed, so your step didn't go in.")
   @hat.submit(proposal)
   @close_if_all_answered()
 }
 
 pub fn Game.vote(edit self, player: Str, round: Int, proposal_id: Str) {
+  require @players.has(player)
+  claim succeeds
+    == old (@is_at(round, :judging)
+      and @hat.author_of(proposal_id) is some(author)
+      and author != player)
+  claim if fails {
+    identical(self, old self)
+  } else {
+    any hat: Hat {
+      hat.has_counted(old @hat, player, proposal_id) and @follows(Game { ..old self, hat })
+    }
+  }
+
   @check_open(round, :judging, "That vote isn't open any more, so yours wasn't counted.")
   @hat.vote(player, proposal_id)
   @close_if_all_answered()
 }
 
+spec fn Game.is_at(self, round: Int, stage: Stage) -> Bool {
+  round == @machine.steps.size - 1 and stage == @stage
+}
+
 fn Game.check_open(self, round: Int, stage: Stage, refusal: Str) {
-  claim succeeds == (round == @round() and stage == @stage)
+  claim succeeds == @is_at(round, stage)
 
   if round != @round() or stage != @stage { fail calls.invalid(refusal) }
 }
@@ -63,10 +106,18 @@ pub fn Game.answer_count(self) -> Size {
 // The writing waits for those who left during it too. Otherwise, whether it closed would show
 // whether they had written, and a host could find a step's author by removing the others.
 fn Game.close_if_all_answered(edit self) {
+  claim @follows(old self)
+
   if not (@players + @leavers).any(player => @is_waiting_for(player)) { @close_stage() }
 }
 
 fn Game.close_stage(edit self) {
+  claim if old @stage is :gathering | :finished {
+    identical(self, old self)
+  } else {
+    @has_closed(old self)
+  }
+
   match @stage {
     :doubting => @pick_gap()
     :writing if @hat.proposal_count() > 1 => {
@@ -80,15 +131,7 @@ fn Game.close_stage(edit self) {
 
 fn Game.pick_gap(edit self) {
   proved require @stage is :gathering | :doubting
-
-  // The gap with the most votes is picked, and of several, the one nearest the start.
-  spec cast = (old @doubts).values()
-  claim @repairs.last() is some(picked)
-    and picked.doubts == cast.count(it => it == picked.gap)
-    and every other in 0..@machine.gap_count() {
-      cast.count(it => it == other) < picked.doubts
-        or (cast.count(it => it == other) == picked.doubts and other >= picked.gap)
-    }
+  claim @has_closed(old self)
 
   doubted = @doubts.values()
   votes: List<Size> =
@@ -101,24 +144,8 @@ fn Game.pick_gap(edit self) {
 }
 
 fn Game.install_winner(edit self) {
-  proved require @stage is :writing | :judging
-
-  // The new step is the proposal with the most votes, and of several, the earliest.
-  spec revealed = (old @hat).tip_out()
-  claim (old @repairs).last() is some(picked) and any i, best in revealed {
-    @machine.steps[picked.gap + 1]
-        == Step { idea: best.idea, author: best.author, round: old @round() }
-      and every j, other in revealed {
-        other.votes < best.votes or (other.votes == best.votes and j >= i)
-      }
-  }
-
-  // It goes in the chosen gap, and the other steps keep their order.
-  claim (old @repairs).last() is some(picked)
-    and fills_gap(old @machine.steps, @machine.steps, picked.gap)
-
-  // The authors are revealed only as the vote closes.
-  claim @stage is :doubting | :finished
+  proved require @stage is :judging or (@stage is :writing and @hat.proposal_count() <= 1)
+  claim @has_closed(old self)
 
   round = @round()
   entries = @hat.tip_out()

@@ -41,7 +41,10 @@ test "a game is created or deleted only by its one player" {
 
 test "all that an outsider can do to a game is join it" {
   expect may_edit("mal", started(), game => game.join("mal"))
-  expect not may_edit("mal", started(), game => write(edit game, ["mal"]))
+  expect not may_edit("mal", started(), game => {
+    game.join("mal")
+    write(edit game, ["mal"])
+  })
 }
 
 test "only the host can remove someone else" {
