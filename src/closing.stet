@@ -1,5 +1,5 @@
 // What the close of a stage has to do, for the claims on the moves. None of this runs. In each
-// function, `self` is the game after a move, and `was` is the game just before the stage could close.
+// function, `self` is the game after a move, and `was` is the game with its last answer in.
 part of game
 
 // Everyone who is playing has answered, and so has anyone who left during the writing.

@@ -137,6 +137,16 @@ pub fn Game.why_closed(self) -> Text? {
 }
 
 pub fn Game.join(edit self, player: Str) {
+  spec is_new = not (old @players).has(player)
+  claim fails == (is_new and old (@stage is :finished or @players.size == 12))
+  claim if succeeds and is_new {
+    @players == old @players + [player]
+      and @leavers == (old @leavers).filter(other => other != player)
+      and identical(self, Game { ..old self, players: @players, leavers: @leavers })
+  } else {
+    identical(self, old self)
+  }
+
   if @players.has(player) { return }
   if @why_closed() is some(reason) { fail calls.invalid(reason) }
   @players.push(player)

@@ -3,14 +3,33 @@ part of game
 
 // Their answers stay. A proposal that left with its author would show whose it was.
 pub fn Game.leave(edit self, player: Str) {
+  claim never panics
+  claim @follows_departure(old self, player)
+
   if @stage is :writing and @players.has(player) { @leavers.push(player) }
   @players.retain(other => other != player)
   if not @players.is_empty() { @close_if_all_answered() }
 }
 
+// Nobody else goes and no answer is lost, but a vote that was only waiting for them closes.
+spec fn Game.follows_departure(self, was: Game, player: Str) -> Bool {
+  is_awaited = was.stage is :writing and was.players.has(player)
+  any rest: Game {
+    rest.players == was.players.filter(other => other != player)
+      and rest.leavers == (if is_awaited { was.leavers + [player] } else { was.leavers })
+      and identical(rest, Game { ..was, players: rest.players, leavers: rest.leavers })
+      and if rest.players.is_empty() { identical(self, rest) } else { @follows(rest) }
+  }
+}
+
 // The code is replaced, or they could join again at once.
 pub fn Game.remove(edit self, host: Str, player: Str, new_code: Str) {
-  claim if succeeds { (old @players).first() == host }
+  claim succeeds == old (@players.first() == host and @players.has(player))
+  claim if fails {
+    identical(self, old self)
+  } else {
+    @follows_departure(Game { ..old self, code: new_code }, player)
+  }
 
   if not @is_host(host) { fail calls.forbidden("Only the host can remove a player.") }
   if not @players.has(player) { fail calls.invalid("They've already left the game.") }
@@ -20,6 +39,11 @@ pub fn Game.remove(edit self, host: Str, player: Str, new_code: Str) {
 
 pub fn Game.end_early(edit self, player: Str) {
   claim succeeds == ((old @players).first() == player)
+  claim if fails {
+    identical(self, old self)
+  } else {
+    @stage is :finished and @machine.steps == old @machine.steps and @players == old @players
+  }
 
   if not @is_host(player) { fail calls.forbidden("Only the host can end the game.") }
   @doubts.clear()

@@ -23,6 +23,16 @@ table waiting_rules(answers: Size, is_overdue: Bool, is_host: Bool) -> Str? {
 }
 
 pub fn Game.move_on(edit self, player: Str, turn: Turn, now: Moment) {
+  claim never panics
+
+  // It takes one answer once the time is up. Before that it takes two, and the host.
+  spec answers =
+    old (@doubts.size + if @stage is :writing { @hat.proposal_count() } else { @hat.vote_count() })
+  claim succeeds
+    == old (@is_at(turn.round, turn.stage)
+      and ((answers >= 1 and now >= @due) or (answers >= 2 and @players.first() == player)))
+  claim if fails { identical(self, old self) } else { @has_closed(old self) }
+
   // While there's still time, nobody can close the hat with only one step in it.
   claim if now < old @due and old @stage is :writing and (old @hat).proposal_count() < 2 { fails }
 

@@ -6,6 +6,7 @@ part of game
 // ## The players' moves
 
 pub fn Game.start(edit self, player: Str) {
+  claim never panics
   claim succeeds == old (@players.first() == player and @stage is :gathering and @players.size >= 2)
   claim if fails { identical(self, old self) } else { @has_closed(old self) }
 
@@ -19,6 +20,7 @@ pub fn Game.start(edit self, player: Str) {
 
 pub fn Game.doubt(edit self, player: Str, round: Int, gap: Int) {
   require @players.has(player)
+  claim never panics
   claim succeeds == old (@is_at(round, :doubting) and 0 <= gap < round)
   claim if fails {
     identical(self, old self)
@@ -40,6 +42,7 @@ pub fn Game.doubt(edit self, player: Str, round: Int, gap: Int) {
 
 pub fn Game.propose(edit self, round: Int, take proposal: Proposal) {
   require @players.has(proposal.author)
+  claim never panics
   claim succeeds == old @is_at(round, :writing)
   claim if fails {
     identical(self, old self)
@@ -56,6 +59,7 @@ pub fn Game.propose(edit self, round: Int, take proposal: Proposal) {
 
 pub fn Game.vote(edit self, player: Str, round: Int, proposal_id: Str) {
   require @players.has(player)
+  claim never panics
   claim succeeds
     == old (@is_at(round, :judging)
       and @hat.author_of(proposal_id) is some(author)
