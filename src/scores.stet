@@ -13,11 +13,16 @@ pub fn blamed_for(repair: Repair) -> List<Text> {
   blamed
 }
 
-fn score(game: Game, player: Str) -> Score {
-  claim result.points
-    == 3 * game.machine.steps.count(step => step.author == player) - game.repairs.count(
-      repair => repair.before.author == player or repair.after.author == player
+spec fn is_right(game: Game, score: Score) -> Bool {
+  score.wins == game.machine.steps.count(step => step.author == score.player)
+    and score.repairs == game.repairs.count(
+      repair => repair.before.author == score.player or repair.after.author == score.player
     )
+    and score.points == 3 * score.wins - score.repairs
+}
+
+fn score(game: Game, player: Str) -> Score {
+  claim result.player == player and is_right(game, result)
 
   wins = game.machine.steps.count(step => step.author == player)
   repairs = game.repairs.count(repair => blamed_for(repair).has(player))
@@ -26,8 +31,24 @@ fn score(game: Game, player: Str) -> Score {
 
 // Best first. An author who has left is still listed, so a host can't win by removing the leader.
 pub fn standings(game: Game) -> List<Standing> {
+  claim every standing in result { is_right(game, standing.score) }
+  claim every player in game.players { result.any(it => it.score.player == player) }
+  claim every step in game.machine.steps {
+    if step.author is some(author) { result.any(it => it.score.player == author) }
+  }
+
+  claim every i in 1..result.size { result[i - 1].score.points >= result[i].score.points }
+  claim every own in result {
+    own.place == 1 + result.count(other => other.score.points > own.score.points)
+  }
+
   var contestants = copy game.players
-  for step in game.machine.steps {
+  for done, step in game.machine.steps {
+    invariant every player in game.players { contestants.has(player) }
+    invariant every earlier in game.machine.steps[..done] {
+      if earlier.author is some(author) { contestants.has(author) }
+    }
+
     if step.author is some(author) and not contestants.has(author) { contestants.push(author) }
   }
 
