@@ -1,6 +1,11 @@
-// How a saved game may change. `State.rules` tests these after every mutation, as a second line of
-// defense behind Game's methods. `actor` is whoever made the change.
+// How a saved game may change. `State.rules` tests these after each mutation, and they're proved
+// of every route too. `actor` is whoever made the change.
 import ./game { Game }
+
+// A move that can close a stage claims this, which keeps the proof for its route short.
+pub spec fn is_fair(was: Game, now: Game, actor: Str) -> Bool {
+  keeps_steps_in_order(was, now) and keeps_others_answers(was, now, actor)
+}
 
 pub fn is_by_player_or_joiner(was: Game, now: Game, actor: Str) -> Bool {
   if was.players.has(actor) { return true }
@@ -28,11 +33,8 @@ pub fn keeps_steps_in_order(was: Game, now: Game) -> Bool {
 // Everyone's answers are cleared together when their stage is over.
 pub fn keeps_others_answers(was: Game, now: Game, actor: Str) -> Bool {
   is_over = now.stage != was.stage
-  keeps_doubts = now.players.all(player => {
-    doubt = now.doubt_by(player)
-    player == actor or doubt == was.doubt_by(player) or (is_over and doubt is none)
-  })
-
+  are_doubts_cleared = is_over and now.stage is not :doubting
   is_hat_emptied = is_over and now.hat.proposal_count() == 0
-  keeps_doubts and (is_hat_emptied or now.hat.differs_only_for(was.hat, actor))
+  (are_doubts_cleared or now.doubts_differ_only_for(was, actor))
+    and (is_hat_emptied or now.hat.differs_only_for(was.hat, actor))
 }

@@ -6,6 +6,7 @@ import calls
 import server/store
 import ../share/limits { max_players, max_rounds, min_players }
 import ../share/pace { Pace }
+import ./fair_play
 import ./hat { Entry, Hat, Proposal }
 import ./machine { Idea, Machine, Step }
 import ./tally
@@ -64,6 +65,11 @@ pub type Game {
   // A game never goes past its last round, or its limit on players.
   claim @stage is :finished or @machine.steps.size - 1 <= @round_count
   claim @players.size <= max_players
+  // Nobody has two seats.
+  // allow(slow-guard): A game has a dozen players at most.
+  claim every later in 0..@players.size {
+    every earlier in 0..later { @players[earlier] != @players[later] }
+  }
   // A finished game stays finished, with the same machine and the same record.
   claim every pub method {
     if old @stage is :finished {
@@ -129,6 +135,10 @@ pub fn Game.is_host(self, player: Str) -> Bool { @players.first() == player }
 pub fn Game.round(self) -> Size { @machine.gap_count() }
 
 pub fn Game.doubt_by(self, player: Str) -> Size? { @doubts.get(player) }
+
+pub fn Game.doubts_differ_only_for(self, other: Game, player: Str) -> Bool {
+  tally.agree_except(@doubts, other.doubts, player)
+}
 
 // Says why nobody else can join, or is none if they can.
 pub fn Game.why_closed(self) -> Text? {

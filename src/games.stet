@@ -42,7 +42,7 @@ export mutation host(
 ) -> Text {
   id = tx.new_id()
   code = secret_ids.unused_code(db, edit tx)
-  db.save_game(id, Game(user.id, plan, code))
+  db.add_game(id, Game(user.id, plan, code))
   if after is some(last_id) {
     access.change_game(edit db, user, now, last_id, last => last.offer_sequel(code))
   }

@@ -3,6 +3,7 @@
 import calls
 import server/store
 import ./machine { Idea }
+import ./tally
 
 // `id` is random, so it says nothing of who wrote the proposal, or when.
 pub data Proposal { id: Text, author: Text, idea: Idea }
@@ -41,13 +42,8 @@ pub fn Hat.idea_by(self, author: Str) -> Idea? {
 }
 
 pub fn Hat.differs_only_for(self, other: Hat, player: Str) -> Bool {
-  @without(player) == other.without(player)
-}
-
-fn Hat.without(self, player: Str) -> (List<Proposal>, Map<Text, Text>) {
-  var votes = copy @votes
-  _ = votes.swap_remove(player)
-  (@proposals.filter(proposal => proposal.author != player), votes)
+  @proposals.filter(it => it.author != player) == other.proposals.filter(it => it.author != player)
+    and tally.agree_except(@votes, other.votes, player)
 }
 
 // A rewritten proposal goes to the back, so that nobody can win ties by sending a placeholder.

@@ -5,6 +5,7 @@ part of game
 pub fn Game.leave(edit self, player: Str) {
   claim never panics
   claim @follows_departure(old self, player)
+  claim every actor: Text { fair_play.is_fair(old self, self, actor) }
 
   if @stage is :writing and @players.has(player) { @leavers.push(player) }
   @players.retain(other => other != player)

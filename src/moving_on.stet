@@ -6,7 +6,11 @@ pub data Turn { round: Int, stage: Stage }
 
 pub fn Game.turn(self) -> Turn { Turn { round: @round(), stage: @stage } }
 
-pub fn Game.restart_clock(edit self, now: Moment) { @due = now + @pace.time_limit }
+pub fn Game.restart_clock(edit self, now: Moment) {
+  claim identical(self, Game { ..old self, due: now + @pace.time_limit })
+
+  @due = now + @pace.time_limit
+}
 
 // Says why `player` can't close the stage, or is none if they can.
 pub fn Game.why_wait(self, player: Str, now: Moment) -> Str? {

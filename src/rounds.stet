@@ -52,6 +52,8 @@ pub fn Game.propose(edit self, round: Int, take proposal: Proposal) {
     }
   }
 
+  claim fair_play.is_fair(old self, self, old proposal.author)
+
   @check_open(round, :writing, "The hat has closed, so your step didn't go in.")
   @hat.submit(proposal)
   @close_if_all_answered()
@@ -71,6 +73,8 @@ pub fn Game.vote(edit self, player: Str, round: Int, proposal_id: Str) {
       hat.has_counted(old @hat, player, proposal_id) and @follows(Game { ..old self, hat })
     }
   }
+
+  claim fair_play.is_fair(old self, self, player)
 
   @check_open(round, :judging, "That vote isn't open any more, so yours wasn't counted.")
   @hat.vote(player, proposal_id)

@@ -32,6 +32,8 @@ pub type State {
   pub games: store.Table<Text, SavedGame, store.InMemory, GameIndexes> = store.Table(),  // by id
 }
 
+pub fn State.add_game(edit self, id: Str, take game: Game) { @games.insert(id, Private(id, game)) }
+
 // A game that everyone has left is deleted.
 pub fn State.save_game(edit self, id: Str, take game: Game) {
   if game.players.is_empty() { @games.remove(id) } else { @games.put(id, Private(id, game)) }
@@ -58,16 +60,17 @@ pub State is saved_state.Stored {
   staff_role = Role.staff.rank()  // The lowest rank for an export that takes `Staff`.
 
   // This runs after every change, whichever mutation, job or sign-up made it. If a rule is broken,
-  // nothing is saved.
+  // nothing is saved, and each `proved require` shows that no route or job ever breaks one.
   fn rules(before: State, after: State, edit tx: saved_state.Tx) {
     // A new table won't compile until it's listed here. Give it a rule, or write `name: _`.
     State { names, games } = after
 
     only_own_name = names.all_changes(before.names, (member_id, _, _) => member_id == tx.user_id)
-    tx.guard_rule(
+    kept_only_own_name = tx.keeps_rule(
       "only staff can set someone else's name",
       only_own_name or tx.role >= Role.staff.rank(),
     )
+    proved require kept_only_own_name
 
     actor = copy tx.user_id
     only_own_games = games.all_changes(before.games, (_, old_row, new_row) => {
@@ -77,22 +80,32 @@ pub State is saved_state.Stored {
       }
     })
 
-    tx.guard_rule("a game is created or deleted only by its one player", only_own_games)
+    kept_only_own_games =
+      tx.keeps_rule("a game is created or deleted only by its one player", only_own_games)
+    proved require kept_only_own_games
 
     only_players =
       all_edits(before, after, (was, now) => { fair_play.is_by_player_or_joiner(was, now, actor) })
-    tx.guard_rule("all that an outsider can do to a game is join it", only_players)
+    kept_only_players =
+      tx.keeps_rule("all that an outsider can do to a game is join it", only_players)
+    proved require kept_only_players
 
     only_host_removes =
       all_edits(before, after, (was, now) => fair_play.keeps_others_unless_host(was, now, actor))
-    tx.guard_rule("only the host can remove someone else", only_host_removes)
+    kept_only_host_removes =
+      tx.keeps_rule("only the host can remove someone else", only_host_removes)
+    proved require kept_only_host_removes
 
     only_own_answers =
       all_edits(before, after, (was, now) => { fair_play.keeps_others_answers(was, now, actor) })
-    tx.guard_rule("nobody votes or writes in someone else's name", only_own_answers)
+    kept_only_own_answers =
+      tx.keeps_rule("nobody votes or writes in someone else's name", only_own_answers)
+    proved require kept_only_own_answers
 
     in_order = all_edits(before, after, fair_play.keeps_steps_in_order)
-    tx.guard_rule("a machine changes only by one new step, in the chosen gap", in_order)
+    kept_in_order =
+      tx.keeps_rule("a machine changes only by one new step, in the chosen gap", in_order)
+    proved require kept_in_order
   }
 }
 

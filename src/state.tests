@@ -65,6 +65,13 @@ test "nobody votes or writes in someone else's name" {
   win_round(edit playing, "bo")
   expect may_edit("bo", playing, game => game.doubt("bo", 2, 0))
   expect not may_edit("ann", playing, game => game.doubt("bo", 2, 0))
+
+  // Nor in the name of someone who isn't playing.
+  expect not may_edit("ann", playing, game => {
+    game.join("di")
+    game.doubt("di", 2, 0)
+    game.leave("di")
+  })
 }
 
 test "a machine changes only by one new step, in the chosen gap" {

@@ -15,6 +15,14 @@ pub fn winner(votes: [Size]) -> Size {
   best
 }
 
+// Whether everyone but `voter` has voted the same way in both.
+pub fn agree_except<T: Equal>(first: Map<Text, T>, second: Map<Text, T>, voter: Str) -> Bool {
+  claim result == every other: Text { other == voter or first.get(other) == second.get(other) }
+
+  first.all((other, vote) => other == voter or second.get(other) == vote)
+    and second.all((other, _) => other == voter or first.has(other))
+}
+
 expect winner([1, 3, 2]) == 1
 expect winner([0, 2, 2]) == 1
 expect winner([0, 0, 0]) == 0
