@@ -1,10 +1,13 @@
 // How a saved game may change. `State.rules` tests these after each mutation, and they're proved
 // of every route too. `actor` is whoever made the change.
 import ./game { Game }
+import ./hat { Hat }
 
 // A move that can close a stage claims this, which keeps the proof for its route short.
 pub spec fn is_fair(was: Game, now: Game, actor: Str) -> Bool {
-  keeps_steps_in_order(was, now) and keeps_others_answers(was, now, actor)
+  keeps_steps_in_order(was, now)
+    and keeps_others_answers(was, now, actor)
+    and closes_on_true_count(was, now, actor)
 }
 
 pub fn is_by_player_or_joiner(was: Game, now: Game, actor: Str) -> Bool {
@@ -37,4 +40,25 @@ pub fn keeps_others_answers(was: Game, now: Game, actor: Str) -> Bool {
   is_hat_emptied = is_over and now.hat.proposal_count() == 0
   (are_doubts_cleared or now.doubts_differ_only_for(was, actor))
     and (is_hat_emptied or now.hat.differs_only_for(was.hat, actor))
+}
+
+// The answer that closes a stage is cleared before it's saved, so this looks at the result. That
+// has to come from the answers that were in, and at most the actor's own, if theirs was the last.
+pub fn closes_on_true_count(was: Game, now: Game, actor: Str) -> Bool {
+  if now.repairs == was.repairs { return true }
+  outcome = now.repairs.last() else return false
+  voter: Str? = if have_others_answered(was, now, actor) { actor } else { none }
+  match was.stage {
+    :gathering | :doubting => was.could_pick(outcome, voter)
+    :writing => was.hat.could_reveal(outcome.entries, none)
+      or (voter is not none
+        and was.hat.differs_only_for(Hat(), actor)
+        and outcome.entries.all(entry => entry.author == actor))
+    :judging => was.hat.could_reveal(outcome.entries, voter)
+    :finished => false
+  }
+}
+
+fn have_others_answered(was: Game, now: Game, actor: Str) -> Bool {
+  now.players.all(player => player == actor or not was.is_waiting_for(player))
 }

@@ -140,6 +140,16 @@ pub fn Game.doubts_differ_only_for(self, other: Game, player: Str) -> Bool {
   tally.agree_except(@doubts, other.doubts, player)
 }
 
+// Whether the doubts could lead to `repair`, if only `voter` might vote again first.
+pub fn Game.could_pick(self, repair: Repair, voter: Str?) -> Bool {
+  for gap in 0..@machine.gap_count() {
+    if tally.count_without(@doubts, gap, voter) > repair.doubts { return false }
+  }
+
+  extra = repair.doubts - tally.count_without(@doubts, repair.gap, voter)
+  extra == 0 or (extra == 1 and voter is not none)
+}
+
 // Says why nobody else can join, or is none if they can.
 pub fn Game.why_closed(self) -> Text? {
   if @stage is :finished { return "This machine is already finished." }

@@ -46,6 +46,23 @@ pub fn Hat.differs_only_for(self, other: Hat, player: Str) -> Bool {
     and tally.agree_except(@votes, other.votes, player)
 }
 
+// Whether tipping this hat out could give `entries`, if only `voter` might vote again first.
+pub fn Hat.could_reveal(self, entries: [Entry], voter: Str?) -> Bool {
+  if entries.size != @proposals.size { return false }
+  for i, entry in entries {
+    if entry.author != @proposals[i].author or entry.idea != @proposals[i].idea { return false }
+  }
+
+  // One entry at most has a vote that the others didn't give it.
+  chosen = entries.first_where(entry => @extra_votes(entry, voter) != 0) else return true
+  voter is not none
+    and entries.all(entry => @extra_votes(entry, voter) == Int(entry.author == chosen.author))
+}
+
+fn Hat.extra_votes(self, entry: Entry, voter: Str?) -> Int {
+  entry.votes - tally.count_without(@votes, entry.author, voter)
+}
+
 // A rewritten proposal goes to the back, so that nobody can win ties by sending a placeholder.
 pub fn Hat.submit(edit self, take proposal: Proposal) {
   claim @has_taken(old self, old proposal)
@@ -71,6 +88,9 @@ pub spec fn Hat.has_taken(self, was: Hat, sent: Proposal) -> Bool {
 pub fn Hat.vote(edit self, voter: Str, proposal_id: Str) {
   claim succeeds == ((old self).author_of(proposal_id) is some(author) and author != voter)
   claim if fails { identical(self, old self) } else { @has_counted(old self, voter, proposal_id) }
+  claim every entries: List<Entry> {
+    if @is_counted_in(entries) { (old self).could_reveal(entries, voter) }
+  }
 
   found = @proposals.first_where(proposal => proposal.id == proposal_id)
     else fail calls.invalid("That step isn't in this round's hat.")
@@ -107,6 +127,7 @@ pub fn Hat.ballot(self, viewer: Str) -> List<Choice> {
 // Reveals every proposal, in the order that they were submitted.
 pub fn Hat.tip_out(self) -> List<Entry> {
   claim @is_counted_in(result)
+  claim every voter: Text? { @could_reveal(result, voter) }
 
   chosen_authors = @votes.values()
   @proposals.map(proposal => Entry {

@@ -32,6 +32,8 @@ pub fn Game.remove(edit self, host: Str, player: Str, new_code: Str) {
     @follows_departure(Game { ..old self, code: new_code }, player)
   }
 
+  claim fair_play.is_fair(old self, self, host)
+
   if not @is_host(host) { fail calls.forbidden("Only the host can remove a player.") }
   if not @players.has(player) { fail calls.invalid("They've already left the game.") }
   @code = new_code

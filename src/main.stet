@@ -29,6 +29,12 @@ claim never uses private_rows.read_as except [
 // The hat is tipped out, which reveals its authors, only by the step that closes the vote.
 claim never uses hat.Hat.tip_out except [game.Game.install_winner]
 
+// These would confirm a guess at who wrote or chose what, so they're only for checking a change.
+claim never uses hat.Hat.differs_only_for except [state.State.rules]
+claim never uses hat.Hat.could_reveal except [state.State.rules]
+claim never uses game.Game.doubts_differ_only_for except [state.State.rules]
+claim never uses game.Game.could_pick except [state.State.rules]
+
 fn main() {
   system.private_file_modes()  // so that this machine's other users can't read what it saves
   host = settings.host("HOST") else "127.0.0.1"

@@ -40,6 +40,8 @@ pub fn Game.move_on(edit self, player: Str, turn: Turn, now: Moment) {
   // While there's still time, nobody can close the hat with only one step in it.
   claim if now < old @due and old @stage is :writing and (old @hat).proposal_count() < 2 { fails }
 
+  claim fair_play.is_fair(old self, self, player)
+
   @check_open(turn.round, turn.stage, "The game has already moved on.")
   if @why_wait(player, now) is some(reason) { fail calls.forbidden(reason) }
   @close_stage()

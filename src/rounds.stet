@@ -34,9 +34,15 @@ pub fn Game.doubt(edit self, player: Str, round: Int, gap: Int) {
     }
   }
 
+  claim fair_play.is_fair(old self, self, player)
+
   @check_open(round, :doubting, "That vote isn't open any more, so yours wasn't counted.")
   if not (0 <= gap < @machine.gap_count()) { fail calls.invalid("The machine has no such gap.") }
   @doubts[player] = gap
+  prove every it: Size {
+    tally.count_without(@doubts, it, player) == tally.count_without(old @doubts, it, player)
+  }
+
   @close_if_all_answered()
 }
 
@@ -55,7 +61,20 @@ pub fn Game.propose(edit self, round: Int, take proposal: Proposal) {
   claim fair_play.is_fair(old self, self, old proposal.author)
 
   @check_open(round, :writing, "The hat has closed, so your step didn't go in.")
+  spec author = old proposal.author
   @hat.submit(proposal)
+  prove @hat.differs_only_for(old @hat, author)
+  prove every other in @players {
+    other == author or @is_waiting_for(other) == (old self).is_waiting_for(other)
+  }
+
+  prove if @hat.proposal_count() <= 1 { (old @hat).differs_only_for(Hat(), author) }
+  prove if @hat.proposal_count() <= 1 {
+    every entries: List<Entry> {
+      if @hat.is_counted_in(entries) { entries.all(it => it.author == author) }
+    }
+  }
+
   @close_if_all_answered()
 }
 
@@ -140,6 +159,8 @@ fn Game.close_stage(edit self) {
 fn Game.pick_gap(edit self) {
   proved require @stage is :gathering | :doubting
   claim @has_closed(old self)
+  claim @repairs.last() is some(picked)
+    and every voter: Text? { (old self).could_pick(picked, voter) }
 
   doubted = @doubts.values()
   votes: List<Size> =
@@ -154,6 +175,8 @@ fn Game.pick_gap(edit self) {
 fn Game.install_winner(edit self) {
   proved require @stage is :judging or (@stage is :writing and @hat.proposal_count() <= 1)
   claim @has_closed(old self)
+  claim @repairs.last() is some(closed)
+    and every voter: Text? { (old @hat).could_reveal(closed.entries, voter) }
 
   round = @round()
   entries = @hat.tip_out()

@@ -102,6 +102,12 @@ pub State is saved_state.Stored {
       tx.keeps_rule("nobody votes or writes in someone else's name", only_own_answers)
     proved require kept_only_own_answers
 
+    true_count =
+      all_edits(before, after, (was, now) => fair_play.closes_on_true_count(was, now, actor))
+    kept_true_count =
+      tx.keeps_rule("the answer that closes a stage is its sender's own", true_count)
+    proved require kept_true_count
+
     in_order = all_edits(before, after, fair_play.keeps_steps_in_order)
     kept_in_order =
       tx.keeps_rule("a machine changes only by one new step, in the chosen gap", in_order)

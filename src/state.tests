@@ -74,15 +74,60 @@ test "nobody votes or writes in someone else's name" {
   })
 }
 
+test "nobody closes the vote on the proposals in someone else's name" {
+  var was = started()
+  write(edit was, ["ann", "bo", "cy"])
+  was.vote("ann", 1, "bo")
+  was.vote("bo", 1, "cy")
+  chosen = each("ann", "bo")
+  expect may_edit("cy", was, game => game.vote("cy", 1, chosen))
+  expect not may_edit(each("ann", "bo"), was, game => game.vote("cy", 1, chosen))
+
+  // Nor may the last voter change another's vote on the way.
+  expect not may_edit("cy", was, game => {
+    game.vote("bo", 1, "ann")
+    game.vote("cy", 1, chosen)
+  })
+}
+
+test "nobody closes the vote on the gaps in someone else's name" {
+  var was = started()
+  win_round(edit was, "bo")
+  for voter in ["ann", "bo"] { was.doubt(voter, 2, 0) }
+  expect may_edit("cy", was, game => game.doubt("cy", 2, each(0, 1)))
+  expect not may_edit(each("ann", "bo"), was, game => game.doubt("cy", 2, 0))
+  expect not may_edit("cy", was, game => {
+    game.doubt("bo", 2, 1)
+    game.doubt("cy", 2, 1)
+  })
+}
+
+test "nobody slips in a lone winner in someone else's name" {
+  var was = started()
+  win_round(edit was, "bo")
+  for player in ["bo", "cy"] { was.leave(player) }
+  was.doubt("ann", 2, 0)
+  expect may_edit("ann", was, game => write(edit game, ["ann"]))
+  expect not may_edit("ann", was, game => {
+    game.join("di")
+    write(edit game, ["di"])
+    game.move_on("ann", game.turn(), game.due)
+  })
+}
+
 test "a machine changes only by one new step, in the chosen gap" {
   var was = started()
   win_round(edit was, "bo")
   var other_gap = copy was
   all_doubt(edit was, 0)
-  expect may_edit("ann", was, game => win_round(edit game, "cy"))
+  write(edit was, ["ann", "bo", "cy"])
+  for voter in ["ann", "bo"] { was.vote(voter, 2, "cy") }
+  expect may_edit("cy", was, game => game.vote("cy", 2, "ann"))
 
+  // This has the same votes, so only its gap is wrong.
   all_doubt(edit other_gap, 1)
   win_round(edit other_gap, "cy")
-  expect not may_save("ann", was, other_gap)
+  expect not may_save("cy", was, other_gap)
   expect not may_save("ann", was, started())
+  expect not fair_play.keeps_steps_in_order(was, each(other_gap, started()))
 }

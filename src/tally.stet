@@ -23,6 +23,12 @@ pub fn agree_except<T: Equal>(first: Map<Text, T>, second: Map<Text, T>, voter: 
     and second.all((other, _) => other == voter or first.has(other))
 }
 
+// The votes for `choice`, apart from any that `voter` cast.
+pub fn count_without<T: Equal + Copy>(votes: Map<Text, T>, choice: T, voter: Str?) -> Int {
+  is_theirs = voter is some(id) and votes.get(id) == choice
+  votes.values().count(it => it == choice) - Int(is_theirs)
+}
+
 expect winner([1, 3, 2]) == 1
 expect winner([0, 2, 2]) == 1
 expect winner([0, 0, 0]) == 0
