@@ -1,6 +1,6 @@
 // How a saved game may change. `State.rules` tests these after each mutation, and they're proved
 // of every route too. `actor` is whoever made the change.
-import ./game { Game }
+import ./game { Game, Repair }
 import ./hat { Hat }
 
 // A move that can close a stage claims this, which keeps the proof for its route short.
@@ -8,6 +8,7 @@ pub spec fn is_fair(was: Game, now: Game, actor: Str) -> Bool {
   keeps_steps_in_order(was, now)
     and keeps_others_answers(was, now, actor)
     and closes_on_true_count(was, now, actor)
+    and keeps_record(was, now)
 }
 
 pub fn is_by_player_or_joiner(was: Game, now: Game, actor: Str) -> Bool {
@@ -47,7 +48,7 @@ pub fn keeps_others_answers(was: Game, now: Game, actor: Str) -> Bool {
 pub fn closes_on_true_count(was: Game, now: Game, actor: Str) -> Bool {
   if now.repairs == was.repairs { return true }
   outcome = now.repairs.last() else return false
-  voter: Str? = if have_others_answered(was, now, actor) { actor } else { none }
+  voter: Str? = if have_others_answered(was, now.players, actor) { actor } else { none }
   match was.stage {
     :gathering | :doubting => was.could_pick(outcome, voter)
     :writing => was.hat.could_reveal(outcome.entries, none)
@@ -59,6 +60,48 @@ pub fn closes_on_true_count(was: Game, now: Game, actor: Str) -> Bool {
   }
 }
 
-fn have_others_answered(was: Game, now: Game, actor: Str) -> Bool {
-  now.players.all(player => player == actor or not was.is_waiting_for(player))
+// Only the host starts a game or ends it early, or closes a stage on someone who still has time.
+pub fn waits_unless_host(was: Game, now: Game, actor: Str, time: Moment) -> Bool {
+  if now.turn() == was.turn() or was.is_host(actor) { return true }
+  is_ended_early = now.stage is :finished and now.round() <= now.round_count
+  was.stage is not :gathering
+    and not is_ended_early
+    and (time >= was.due or have_others_answered(was, now.players, actor))
+}
+
+// An answer or a departure closes a stage only if nobody else is awaited.
+pub spec fn waits_for_all(was: Game, now: Game, actor: Str) -> Bool {
+  now.turn() == was.turn()
+    or (was.stage is not :gathering
+      and (now.stage is not :finished or now.round() > now.round_count)
+      and have_others_answered(was, now.players, actor))
+}
+
+// The scores are worked out from the repairs, so all that may be added to one is its result.
+pub fn keeps_record(was: Game, now: Game) -> Bool {
+  if was.stage is :finished {
+    return now.stage is :finished
+      and now.repairs == was.repairs
+      and now.machine.steps == was.machine.steps
+  }
+
+  if now.repairs.size < was.repairs.size { return false }
+  for i, repair in was.repairs {
+    kept = now.repairs[i]
+    is_open = i == was.repairs.size - 1 and was.stage is :writing | :judging
+    if kept
+        != (if is_open {
+          Repair { ..repair, entries: kept.entries, winner: kept.winner }
+        } else {
+          repair
+        }) {
+      return false
+    }
+  }
+
+  true
+}
+
+fn have_others_answered(was: Game, players: [Text], actor: Str) -> Bool {
+  players.all(player => player == actor or not was.is_waiting_for(player))
 }

@@ -6,6 +6,7 @@ pub fn Game.leave(edit self, player: Str) {
   claim never panics
   claim @follows_departure(old self, player)
   claim every actor: Text { fair_play.is_fair(old self, self, actor) }
+  claim fair_play.waits_for_all(old self, self, player)
 
   if @stage is :writing and @players.has(player) { @leavers.push(player) }
   @players.retain(other => other != player)

@@ -59,6 +59,7 @@ pub fn Game.propose(edit self, round: Int, take proposal: Proposal) {
   }
 
   claim fair_play.is_fair(old self, self, old proposal.author)
+  claim fair_play.waits_for_all(old self, self, old proposal.author)
 
   @check_open(round, :writing, "The hat has closed, so your step didn't go in.")
   spec author = old proposal.author

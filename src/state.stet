@@ -112,6 +112,20 @@ pub State is saved_state.Stored {
     kept_in_order =
       tx.keeps_rule("a machine changes only by one new step, in the chosen gap", in_order)
     proved require kept_in_order
+
+    on_record = all_edits(before, after, fair_play.keeps_record)
+    kept_on_record =
+      tx.keeps_rule("a repair stays as recorded, and a finished game stays finished", on_record)
+    proved require kept_on_record
+
+    time = tx.now
+    only_host_hurries =
+      all_edits(before, after, (was, now) => fair_play.waits_unless_host(was, now, actor, time))
+    kept_only_host_hurries = tx.keeps_rule(
+      "only the host starts a game, ends it early or cuts a stage short",
+      only_host_hurries,
+    )
+    proved require kept_only_host_hurries
   }
 }
 

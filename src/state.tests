@@ -131,3 +131,41 @@ test "a machine changes only by one new step, in the chosen gap" {
   expect not may_save("ann", was, started())
   expect not fair_play.keeps_steps_in_order(was, each(other_gap, started()))
 }
+
+test "a repair stays as recorded, and a finished game stays finished" {
+  var was = started()
+  win_round(edit was, "bo")
+  var other_gap = copy was
+  all_doubt(edit was, 0)
+  all_doubt(edit other_gap, 1)
+  expect not fair_play.keeps_record(was, each(other_gap, started()))
+
+  // This would take back the point that Bo has just lost.
+  var unpicked = started()
+  win_round(edit unpicked, "bo")
+  unpicked.end_early("ann")
+  expect not may_save("ann", was, unpicked)
+
+  var ended = copy was
+  ended.end_early("ann")
+  expect may_save("ann", was, ended) and not may_save("ann", ended, was)
+}
+
+test "only the host starts a game, ends it early or cuts a stage short" {
+  var was = Game("ann", soup_hat(), "CODE")
+  for player in ["bo", "cy"] { was.join(player) }
+  actor = each("ann", "bo")
+  is_host = actor == "ann"
+  expect may_edit(actor, was, game => game.start("ann")) == is_host
+
+  was.start("ann")
+  expect may_edit(actor, was, game => game.end_early("ann")) == is_host
+
+  write(edit was, ["ann", "bo"])
+  now = Moment.epoch()  // which is when these changes are made
+  was.restart_clock(now)
+  expect may_edit(actor, was, game => game.move_on("ann", game.turn(), now)) == is_host
+
+  was.restart_clock(now - 3m)
+  expect may_edit(actor, was, game => game.move_on(actor, game.turn(), now))
+}
