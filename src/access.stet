@@ -2,7 +2,7 @@
 // player may then do is up to Game's own methods.
 import calls
 import server/backend { User }
-import server/private_rows
+import server/private_rows { Private }
 import ./codes
 import ./game { Game }
 import ./state { SavedGame, State }
@@ -16,6 +16,16 @@ pub fn open_as_player(user: User, saved: SavedGame) -> Game? {
 
 // An outsider can't tell someone else's game from one that doesn't exist.
 pub fn game(db: State, user: User, id: Str) -> Game {
+  claim every stored: Game {
+    if db.games.row(id) is some(saved) and identical(saved, Private(id, stored)) {
+      if succeeds {
+        identical(result, stored) and stored.players.has(user.id)
+      } else {
+        not stored.players.has(user.id)
+      }
+    }
+  }
+
   if db.games.get(id) is some(saved) and open_as_player(user, saved) is some(own) { return own }
   fail calls.not_found("You aren't in this game. To join it, ask a player for an invitation.")
 }

@@ -44,7 +44,10 @@ pub data Board {
 }
 
 export query show(user: User, now: Now, db: State, id: Text) -> Board {
-  game = access.game(db, user, id)
+  as_seen_by(db, id, access.game(db, user, id), user.id, now)
+}
+
+pub fn as_seen_by(db: State, id: Str, game: Game, viewer: Str, now: Moment) -> Board {
   Board {
     id,
     title: game.title,
@@ -60,11 +63,11 @@ export query show(user: User, now: Now, db: State, id: Text) -> Board {
       :doubting | :finished => none
     },
     players: game.players.map(player => Player { id: player, name: name_of(db, player) }),
-    is_host: game.is_host(user.id),
-    answers: answers(db, game, user.id),
+    is_host: game.is_host(viewer),
+    answers: answers(db, game, viewer),
     due: game.due,
     is_overdue: now >= game.due,
-    may_move_on: game.why_wait(user.id, now) is none,
+    may_move_on: game.why_wait(viewer, now) is none,
     scores: results.score_rows(db, game),
     reports: results.reports(db, game),
   }
@@ -90,4 +93,27 @@ fn answers(db: State, game: Game, viewer: Str) -> Answers {
 
 fn shown_step(db: State, step: Step) -> ShownStep {
   ShownStep { idea: step.idea, author: step.author.map(id => name_of(db, id)), round: step.round }
+}
+
+pub proof fn boards_agree(
+  first_db: State,
+  second_db: State,
+  id: Str,
+  first: Game,
+  second: Game,
+  viewer: Str,
+  now: Moment,
+) {
+  require identical(first_db.names, second_db.names), first.looks_like(second, viewer)
+  claim identical(
+    as_seen_by(first_db, id, first, viewer, now),
+    as_seen_by(second_db, id, second, viewer, now),
+  )
+
+  if first.stage is :judging { hat.ballots_agree(first.hat, second.hat, viewer) }
+  if first.stage is not :writing {
+    filter_same(first.players, it => first.is_waiting_for(it), it => second.is_waiting_for(it))
+  }
+
+  prove identical(answers(first_db, first, viewer), answers(second_db, second, viewer))
 }

@@ -1,6 +1,6 @@
 // One game: who is playing, the machine that they're building, and how far they've got. Only its
 // own methods can change it. They're told who is acting and what time it is, and use no ports.
-part closing, leaving, moving_on, rounds
+part closing, leaving, likeness, moving_on, rounds
 
 import calls
 import server/store

@@ -19,7 +19,11 @@ pub data Summary {
 }
 
 export query mine(user: User, db: State) -> List<Summary> {
-  access.own_games(db, user).map(((id, game)) => Summary {
+  access.own_games(db, user).map(((id, game)) => summary(db, id, game, user.id))
+}
+
+pub fn summary(db: State, id: Str, game: Game, viewer: Str) -> Summary {
+  Summary {
     id,
     title: game.title,
     props: game.machine.steps.map(step => step.idea.prop),
@@ -27,8 +31,8 @@ export query mine(user: User, db: State) -> List<Summary> {
     stage: game.stage,
     round: game.round(),
     round_count: game.round_count,
-    is_my_move: game.is_waiting_for(user.id),
-  })
+    is_my_move: game.is_waiting_for(viewer),
+  }
 }
 
 // Returns the new game's id. `after` is a finished game, whose players are invited to this one.

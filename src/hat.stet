@@ -1,5 +1,7 @@
 // A round's proposals, and the votes on them. The hat's fields are private, so other modules can
 // learn who wrote what only by tipping it out.
+part hat_likeness
+
 import calls
 import server/store
 import ./machine { Idea }
@@ -38,6 +40,9 @@ pub fn Hat.vote_count(self) -> Size { @votes.size }
 pub fn Hat.has_voted(self, player: Str) -> Bool { @votes.has(player) }
 
 pub fn Hat.idea_by(self, author: Str) -> Idea? {
+  claim (result is not none) == @has_proposal_by(author)
+  claim every proposal in @proposals { proposal.author != author or result == proposal.idea }
+
   @proposals.first_where(proposal => proposal.author == author)?.idea
 }
 
@@ -113,15 +118,23 @@ pub spec fn Hat.has_counted(self, was: Hat, voter: Str, proposal_id: Str) -> Boo
 pub fn Hat.ballot(self, viewer: Str) -> List<Choice> {
   claim result.size == @proposals.size
   claim every i in 1..result.size { result[i - 1].id <= result[i].id }
+  claim every choice in result {
+    any proposal in @proposals { identical(choice, @choice(proposal, viewer)) }
+  }
 
-  choices = @proposals.map(proposal => Choice {
+  claim every proposal in @proposals { result.has(@choice(proposal, viewer)) }
+
+  choices = @proposals.map(proposal => @choice(proposal, viewer))
+  choices.sorted_by(choice => choice.id[..])
+}
+
+fn Hat.choice(self, proposal: Proposal, viewer: Str) -> Choice {
+  Choice {
     id: proposal.id,
     idea: proposal.idea,
     is_mine: proposal.author == viewer,
     has_my_vote: @votes.get(viewer) == proposal.author,
-  })
-
-  choices.sorted_by(choice => choice.id[..])
+  }
 }
 
 // Reveals every proposal, in the order that they were submitted.

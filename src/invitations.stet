@@ -2,6 +2,7 @@
 import server/backend { User }
 import ./access
 import ./account { name_of }
+import ./game { Game }
 import ./machine { Idea }
 import ./state { State }
 
@@ -17,12 +18,16 @@ pub data Invitation {
 
 export query preview(user: User, db: State, code: Text) -> Invitation {
   (_, game) = access.invited_game(db, code)
+  invitation(db, game, user.id)
+}
+
+pub fn invitation(db: State, game: Game, viewer: Str) -> Invitation {
   Invitation {
     title: game.title,
     host: name_of(db, game.players[0]),
     ends: game.machine.steps.filter(step => step.author is none).map(step => step.idea),
     player_count: game.players.size,
-    admission: if game.players.has(user.id) {
+    admission: if game.players.has(viewer) {
       :already_playing
     } else if game.why_closed() is some(reason) {
       :refused(reason)

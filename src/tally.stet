@@ -29,6 +29,10 @@ pub fn count_without<T: Equal + Copy>(votes: Map<Text, T>, choice: T, voter: Str
   votes.values().count(it => it == choice) - Int(is_theirs)
 }
 
+pub spec fn have_same_voters<T>(first: Map<Text, T>, second: Map<Text, T>) -> Bool {
+  first.size == second.size and every voter: Text { first.has(voter) == second.has(voter) }
+}
+
 expect winner([1, 3, 2]) == 1
 expect winner([0, 2, 2]) == 1
 expect winner([0, 0, 0]) == 0

@@ -1,0 +1,49 @@
+// Proves that a game's secrets make no difference to what anyone is told. Nothing calls this code.
+// likeness.stet says which parts are secret. If you add a query that shows a game, add it here.
+import server/backend { Now, User }
+import ./board
+import ./game { Game }
+import ./games
+import ./invitations
+import ./state { State }
+
+type Outcome<T, E> = replied(T) | refused(E)
+
+fn outcome<T, E>(call: fn() -> T fails E) -> Outcome<T, E> {
+  :replied(call() catch refusal { return :refused(refusal) })
+}
+
+// ## Looking
+
+// Whichever of the two games is saved, the user gets the same board, or the same refusal.
+pub fn board_keeps_secrets(
+  edit db: State,
+  user: User,
+  now: Now,
+  id: Text,
+  first: Game,
+  second: Game,
+) -> ProofOnly<Bool> fails nothing {
+  claim result
+
+  db.save_game(id, first)
+  spec first_db = db
+  first_reply = outcome(() => board.show(user, now, db, id))
+  db.save_game(id, second)
+  second_reply = outcome(() => board.show(user, now, db, id))
+  proof if first.looks_like(second, user.id) {
+    board.boards_agree(first_db, db, id, first, second, user.id, now)
+  }
+
+  proof_only(not first.looks_like(second, user.id) or identical(first_reply, second_reply))
+}
+
+// The other two queries find their games by an index, so this is about what they show of each one.
+pub proof fn summaries_keep_secrets(db: State, id: Str, first: Game, second: Game, viewer: Str) {
+  require first.looks_like(second, viewer), not first.players.is_empty()
+  claim identical(games.summary(db, id, first, viewer), games.summary(db, id, second, viewer))
+  claim identical(
+    invitations.invitation(db, first, viewer),
+    invitations.invitation(db, second, viewer),
+  )
+}

@@ -1,0 +1,36 @@
+// Which parts of a hat are secret from a viewer, for the proofs in anonymity.stet.
+part of hat
+
+// The two hats are equally full, and have the same voters and the same step by `viewer`.
+pub spec fn Hat.looks_like(self, other: Hat, viewer: Str) -> Bool {
+  @proposals.size == other.proposals.size
+    and @idea_by(viewer) == other.idea_by(viewer)
+    and tally.have_same_voters(@votes, other.votes)
+}
+
+// They have the same words under the same ids, in any order and by any authors, apart from
+// `viewer`'s own. `viewer` has also voted the same way. No id is used twice, since ids are random.
+pub spec fn Hat.has_same_ballot(self, other: Hat, viewer: Str) -> Bool {
+  @is_matched_in(other, viewer) and other.is_matched_in(self, viewer)
+}
+
+spec fn Hat.is_matched_in(self, other: Hat, viewer: Str) -> Bool {
+  @proposals.all_distinct(it => it.id) and every ours in @proposals {
+    any theirs in other.proposals {
+      ours.id == theirs.id
+        and ours.idea == theirs.idea
+        and (ours.author == viewer) == (theirs.author == viewer)
+        and (@votes.get(viewer) == ours.author) == (other.votes.get(viewer) == theirs.author)
+    }
+  }
+}
+
+pub proof fn ballots_agree(first: Hat, second: Hat, viewer: Str) {
+  require first.has_same_ballot(second, viewer)
+  claim identical(first.ballot(viewer), second.ballot(viewer))
+
+  (ours, theirs) = (first.ballot(viewer), second.ballot(viewer))
+  prove every choice in ours { theirs.has(choice) }
+  prove every choice in theirs { ours.has(choice) }
+  same_members_sorted(ours, theirs, (a, b) => a.id < b.id)
+}
