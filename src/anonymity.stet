@@ -13,8 +13,6 @@ fn outcome<T, E>(call: fn() -> T fails E) -> Outcome<T, E> {
   :replied(call() catch refusal { return :refused(refusal) })
 }
 
-// ## Looking
-
 // Whichever of the two games is saved, the user gets the same board, or the same refusal.
 pub fn board_keeps_secrets(
   edit db: State,

@@ -1,6 +1,32 @@
-// What the close of a stage has to do, for the claims on the moves. None of this runs. In each
-// function, `self` is the game after a move, and `was` is the game with its last answer in.
+// What each move has to do, for the claims on them. None of this runs. In each function, `self` is
+// a game after some change, and `was` is the game before it.
 part of game
+
+// ## Recording a move
+
+spec fn Game.adds_doubt(self, was: Game, player: Str, gap: Int) -> Bool {
+  identical(self, Game { ..was, doubts: @doubts })
+    and @doubts.get(player) == gap
+    and tally.adds_only(@doubts, was.doubts, player)
+}
+
+spec fn Game.adds_proposal(self, was: Game, proposal: Proposal) -> Bool {
+  identical(self, Game { ..was, hat: @hat }) and @hat.has_taken(was.hat, proposal)
+}
+
+spec fn Game.adds_vote(self, was: Game, player: Str, proposal_id: Str) -> Bool {
+  identical(self, Game { ..was, hat: @hat }) and @hat.has_counted(was.hat, player, proposal_id)
+}
+
+// Nobody else has gone, and no answer is lost.
+spec fn Game.is_without(self, was: Game, player: Str) -> Bool {
+  is_awaited = was.stage is :writing and was.players.has(player)
+  identical(self, Game { ..was, players: @players, leavers: @leavers })
+    and @players == was.players.filter(other => other != player)
+    and @leavers == (if is_awaited { was.leavers + [player] } else { was.leavers })
+}
+
+// ## Closing a stage
 
 // Everyone who is playing has answered, and so has anyone who left during the writing.
 spec fn Game.has_all_answers(self) -> Bool {
@@ -42,7 +68,7 @@ spec fn Game.has_picked_gap(self, was: Game) -> Bool {
 }
 
 spec fn Game.has_opened_ballot(self, was: Game) -> Bool {
-  @stage is :judging and @machine.steps == was.machine.steps and identical(@hat, was.hat)
+  @leavers.is_empty() and identical(self, Game { ..was, stage: :judging, leavers: @leavers })
 }
 
 // The proposal with the most votes goes in the chosen gap, and of several, the earliest. Every

@@ -1,6 +1,6 @@
 // One game: who is playing, the machine that they're building, and how far they've got. Only its
 // own methods can change it. They're told who is acting and what time it is, and use no ports.
-part closing, leaving, likeness, moving_on, rounds
+part closing, hidden_moves, leaving, likeness, moving_on, rounds
 
 import calls
 import server/store
@@ -87,12 +87,23 @@ pub type Game {
       old @stage is :writing | :judging and completes_last(old @repairs, @repairs)
     }
   }
+  // Every step in the open hat is by someone who is playing, or who has left during the writing.
+  claim every pub method {
+    if (old self).awaits_its_authors() { @awaits_its_authors() }
+  }
   // No move takes a step out or changes their order. All that one can do is fill the chosen gap.
   claim every pub method {
     @machine.steps == old @machine.steps
       or ((old @repairs).last() is some(picked)
         and fills_gap(old @machine.steps, @machine.steps, picked.gap))
   }
+
+// It's not a plain claim on Game, since a hat that an earlier release saved may break it.
+spec fn Game.awaits_its_authors(self) -> Bool {
+  @stage is not :writing or every author: Text {
+    if @hat.has_proposal_by(author) { @players.has(author) or @leavers.has(author) }
+  }
+}
 
 fn is_open_in(repair: Repair, steps: [Step]) -> Bool {
   repair.gap < steps.size - 1

@@ -82,12 +82,20 @@ pub fn Hat.submit(edit self, take proposal: Proposal) {
 
 // This is the hat that `was` becomes when `sent` is submitted.
 pub spec fn Hat.has_taken(self, was: Hat, sent: Proposal) -> Bool {
-  if was.proposals.any(it => it.author == sent.author and it.idea == sent.idea) {
-    identical(self, was)
+  is_repeat = was.proposals.any(it => it.author == sent.author and it.idea == sent.idea)
+  in_order = if is_repeat {
+    was.proposals
   } else {
-    @proposals == was.proposals.filter(it => it.author != sent.author) + [sent]
-      and identical(@votes, was.votes)
+    was.proposals.filter(it => it.author != sent.author) + [sent]
   }
+
+  @proposals == in_order
+    and identical(@votes, was.votes)
+    and @proposals.size == was.proposals.size + Int(not was.has_proposal_by(sent.author))
+    and @idea_by(sent.author) == sent.idea
+    and every other: Text {
+      other == sent.author or @idea_by(other) == was.idea_by(other)
+    }
 }
 
 pub fn Hat.vote(edit self, voter: Str, proposal_id: Str) {
@@ -111,7 +119,7 @@ pub spec fn Hat.author_of(self, proposal_id: Str) -> Text? {
 pub spec fn Hat.has_counted(self, was: Hat, voter: Str, proposal_id: Str) -> Bool {
   @proposals == was.proposals
     and @votes.get(voter) == was.author_of(proposal_id)
-    and every other: Text { other == voter or @votes.get(other) == was.votes.get(other) }
+    and tally.adds_only(@votes, was.votes, voter)
 }
 
 // Sorting by the random ids shuffles the ballot, in the same way for everyone.

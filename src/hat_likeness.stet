@@ -34,3 +34,22 @@ pub proof fn ballots_agree(first: Hat, second: Hat, viewer: Str) {
   prove every choice in theirs { ours.has(choice) }
   same_members_sorted(ours, theirs, (a, b) => a.id < b.id)
 }
+
+// If two hats are equally full, and one has all of the other's authors, then it has no others.
+pub proof fn have_same_authors(inner: Hat, outer: Hat) {
+  require inner.proposal_count() == outer.proposal_count()
+  require every author: Text {
+    if inner.has_proposal_by(author) { outer.has_proposal_by(author) }
+  }
+
+  claim every author: Text {
+    if outer.has_proposal_by(author) { inner.has_proposal_by(author) }
+  }
+
+  authors = outer.proposals.map(it => it.author)
+  prove every proposal in inner.proposals {
+    outer.has_proposal_by(proposal.author) and authors.has(proposal.author)
+  }
+
+  pigeonhole(inner.proposals, it => it.author, authors)
+}

@@ -13,13 +13,10 @@ pub fn Game.leave(edit self, player: Str) {
   if not @players.is_empty() { @close_if_all_answered() }
 }
 
-// Nobody else goes and no answer is lost, but a vote that was only waiting for them closes.
+// A vote that was only waiting for them closes.
 spec fn Game.follows_departure(self, was: Game, player: Str) -> Bool {
-  is_awaited = was.stage is :writing and was.players.has(player)
   any rest: Game {
-    rest.players == was.players.filter(other => other != player)
-      and rest.leavers == (if is_awaited { was.leavers + [player] } else { was.leavers })
-      and identical(rest, Game { ..was, players: rest.players, leavers: rest.leavers })
+    rest.is_without(was, player)
       and if rest.players.is_empty() { identical(self, rest) } else { @follows(rest) }
   }
 }

@@ -25,12 +25,8 @@ pub fn Game.doubt(edit self, player: Str, round: Int, gap: Int) {
   claim if fails {
     identical(self, old self)
   } else {
-    any doubts: Map<Text, Size> {
-      doubts.get(player) == gap
-        and (every other: Text {
-          other == player or doubts.get(other) == (old @doubts).get(other)
-        })
-        and @follows(Game { ..old self, doubts })
+    any answered: Game {
+      answered.adds_doubt(old self, player, gap) and @follows(answered)
     }
   }
 
@@ -53,8 +49,8 @@ pub fn Game.propose(edit self, round: Int, take proposal: Proposal) {
   claim if fails {
     identical(self, old self)
   } else {
-    any hat: Hat {
-      hat.has_taken(old @hat, old proposal) and @follows(Game { ..old self, hat })
+    any answered: Game {
+      answered.adds_proposal(old self, old proposal) and @follows(answered)
     }
   }
 
@@ -89,8 +85,8 @@ pub fn Game.vote(edit self, player: Str, round: Int, proposal_id: Str) {
   claim if fails {
     identical(self, old self)
   } else {
-    any hat: Hat {
-      hat.has_counted(old @hat, player, proposal_id) and @follows(Game { ..old self, hat })
+    any answered: Game {
+      answered.adds_vote(old self, player, proposal_id) and @follows(answered)
     }
   }
 

@@ -29,6 +29,13 @@ pub fn count_without<T: Equal + Copy>(votes: Map<Text, T>, choice: T, voter: Str
   votes.values().count(it => it == choice) - Int(is_theirs)
 }
 
+// `now` has a vote from `voter`, and everyone else's are as they were.
+pub spec fn adds_only<T: Equal>(now: Map<Text, T>, was: Map<Text, T>, voter: Str) -> Bool {
+  now.has(voter)
+    and now.size == was.size + Int(not was.has(voter))
+    and every other: Text { other == voter or now.get(other) == was.get(other) }
+}
+
 pub spec fn have_same_voters<T>(first: Map<Text, T>, second: Map<Text, T>) -> Bool {
   first.size == second.size and every voter: Text { first.has(voter) == second.has(voter) }
 }
