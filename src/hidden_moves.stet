@@ -60,15 +60,10 @@ proof fn close_alike(first: Game, second: Game, a: Game, b: Game, viewer: Str) {
     a.still_looks_like(b, first, viewer)
   }
 
-  if first.is_twin_of(second, viewer) {
-    if first.stage is :writing {
-      // Both hats wait for the same people and are equally full, so one is complete if the other
-      // is.
-      if first.has_all_answers() { hat.have_same_authors(second.hat, first.hat) }
-      if second.has_all_answers() { hat.have_same_authors(first.hat, second.hat) }
-    }
-
-    prove first.has_all_answers() == second.has_all_answers()
+  // Both hats wait for the same people and are equally full, so one is complete if the other is.
+  if first.is_twin_of(second, viewer) and first.stage is :writing {
+    if first.has_all_answers() { hat.have_same_authors(second.hat, first.hat) }
+    if second.has_all_answers() { hat.have_same_authors(first.hat, second.hat) }
   }
 }
 

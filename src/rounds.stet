@@ -35,6 +35,8 @@ pub fn Game.doubt(edit self, player: Str, round: Int, gap: Int) {
   @check_open(round, :doubting, "That vote isn't open any more, so yours wasn't counted.")
   if not (0 <= gap < @machine.gap_count()) { fail calls.invalid("The machine has no such gap.") }
   @doubts[player] = gap
+
+  // For fair_play: the others' votes count as they did.
   prove every it: Size {
     tally.count_without(@doubts, it, player) == tally.count_without(old @doubts, it, player)
   }
@@ -60,6 +62,8 @@ pub fn Game.propose(edit self, round: Int, take proposal: Proposal) {
   @check_open(round, :writing, "The hat has closed, so your step didn't go in.")
   spec author = old proposal.author
   @hat.submit(proposal)
+
+  // For fair_play: the others' steps are as they were, and a lone step can only be this one.
   prove @hat.differs_only_for(old @hat, author)
   prove every other in @players {
     other == author or @is_waiting_for(other) == (old self).is_waiting_for(other)
@@ -94,6 +98,7 @@ pub fn Game.vote(edit self, player: Str, round: Int, proposal_id: Str) {
 
   @check_open(round, :judging, "That vote isn't open any more, so yours wasn't counted.")
   @hat.vote(player, proposal_id)
+  prove @hat.differs_only_for(old @hat, player)
   @close_if_all_answered()
 }
 
@@ -131,6 +136,7 @@ pub fn Game.answer_count(self) -> Size {
 // whether they had written, and a host could find a step's author by removing the others.
 fn Game.close_if_all_answered(edit self) {
   claim @follows(old self)
+  claim fair_play.keeps_steps_in_order(old self, self) and fair_play.keeps_record(old self, self)
 
   if not (@players + @leavers).any(player => @is_waiting_for(player)) { @close_stage() }
 }
