@@ -65,6 +65,16 @@ test "a player of a finished game can invite the others to the next" with scenar
   })
 }
 
+test "if two players each host the next game, the later one is offered" with scenarios {
+  play(() => {
+    party = writing(1)
+    party.elect(["A cat", "A bell", "A goat"], 1)
+    for player in [party.bo, party.cy] { _ = player.send(Server.games.host(party.id, soup_hat())) }
+    code = party.seen_by(party.ann).sequel_code else panic("no game is offered")
+    expect party.ann.send(Server.invitations.preview(code)).host == "cy"
+  })
+}
+
 test "a game has the length and the pace that its host chose" with scenarios, test_tabs {
   play(() => {
     tab = joined("ann").open_tab("/new")

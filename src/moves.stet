@@ -1,7 +1,7 @@
 // What players do in a game. rounds.stet decides whether each move is allowed, and what follows.
 import server/backend { Now, Tx, User }
 import ./access
-import ./game { Turn }
+import ./game { Game, Turn }
 import ./hat { Proposal }
 import ./machine { Idea }
 import ./secret_ids
@@ -12,6 +12,10 @@ export mutation start(user: User, now: Now, edit db: State, id: Text) {
 }
 
 export mutation doubt(user: User, now: Now, edit db: State, id: Text, round: Int, gap: Int) {
+  claim before Game.doubt(_, voter, named, chosen) {
+    voter == user.id and named == round and chosen == gap
+  }
+
   access.change_game(edit db, user, now, id, game => game.doubt(user.id, round, gap))
 }
 
@@ -24,6 +28,10 @@ export mutation propose(
   round: Int,
   idea: Idea,
 ) {
+  claim before Game.propose(_, named, sent) {
+    sent.author == user.id and named == round and sent.idea == idea
+  }
+
   proposal = Proposal { id: secret_ids.random_hex(edit tx), author: user.id, idea }
   access.change_game(edit db, user, now, id, game => game.propose(round, proposal))
 }
@@ -36,6 +44,10 @@ export mutation vote(
   round: Int,
   proposal_id: Text,
 ) {
+  claim before Game.vote(_, voter, named, chosen) {
+    voter == user.id and named == round and chosen == proposal_id
+  }
+
   access.change_game(edit db, user, now, id, game => game.vote(user.id, round, proposal_id))
 }
 

@@ -19,6 +19,28 @@ test "the server refuses a guest's start, and a vote for one's own step" {
   })
 }
 
+test "an answer that arrives a round late is refused, though its stage is open again" {
+  play(() => {
+    party = writing(4)
+    late_step = party.propose("A snail")
+    party.elect(["A cat", "A bell", "A goat"], 1)
+    late_doubt = party.doubt(0)
+    party.all_doubt(0)
+    expect party.cy.send(late_step) fails e and e.message.starts_with("The hat has closed")
+
+    party.all_write(["A duck", "A boot", "A magnet"])
+    ballot = copy party.seen_by(party.cy).answers.ballot
+    choice = ballot.first_where(it => not it.is_mine) else never
+    expect party.cy.send(Server.moves.vote(party.id, 1, choice.id)) fails e and e.kind is :invalid
+    expect party.seen_by(party.cy).answers.count == 0
+
+    for voter in [party.ann, party.cy] { voter.send(party.vote_for("A boot")) }
+    party.bo.send(party.vote_for("A duck"))
+    expect party.cy.send(late_doubt) fails e and e.kind is :invalid
+    expect party.seen_by(party.cy).answers.count == 0
+  })
+}
+
 test "an outsider can't watch or play, even if they're an admin" {
   play(() => {
     party = writing()
@@ -40,6 +62,40 @@ test "when everyone votes at once, the winner is put in just once" {
     _ = simulate(only: [], () => tasks.map_index(4, i => voters[i].post_call(votes[i])))
     texts = party.seen_by(party.ann).steps.map(step => step.idea.text)
     expect texts == ["Someone sneezes", "A goat", "A hat serves soup"]
+  })
+}
+
+test "when the last writer is removed as they send their step, it's in the hat just if they're told so" {
+  play(() => {
+    party = writing()
+    party.ann.send(party.propose("A cat"))
+    senders = [party.ann, party.bo, party.cy]
+    calls = [party.remove(2), party.propose("A bell"), party.propose("A goat")]
+    replies = simulate(only: [], () => tasks.map_index(3, i => senders[i].post_call(calls[i])))
+    expect replies[0].status() == 200 and replies[1].status() == 200
+
+    shown = party.seen_by(party.ann)
+    if replies[2].status() == 200 {
+      expect shown.stage is :judging and shown.answers.ballot.size == 3
+    } else {
+      expect replies[2].status() == 404
+      expect shown.stage is :writing and shown.answers.count == 2
+    }
+  })
+}
+
+test "after a restart, the hat still waits for someone who left without writing" {
+  play(() => {
+    party = writing()
+    party.cy.send(Server.moves.leave(party.id))
+    kill()
+    scenarios.start([])
+    for writer in [party.ann, party.bo] { writer.send(party.propose("A cat")) }
+    expect party.seen_by(party.ann).stage is :writing
+    party.admit(party.cy)
+    expect party.seen_by(party.ann).answers.leaver_count == 0
+    party.cy.send(party.propose("A goat"))
+    expect party.seen_by(party.ann).stage is :judging
   })
 }
 
