@@ -89,14 +89,8 @@ pub fn keeps_record(was: Game, now: Game) -> Bool {
   for i, repair in was.repairs {
     kept = now.repairs[i]
     is_open = i == was.repairs.size - 1 and was.stage is :writing | :judging
-    if kept
-        != (if is_open {
-          Repair { ..repair, entries: kept.entries, winner: kept.winner }
-        } else {
-          repair
-        }) {
-      return false
-    }
+    with_result = Repair { ..repair, entries: kept.entries, winner: kept.winner }
+    if kept != (if is_open { with_result } else { repair }) { return false }
   }
 
   true

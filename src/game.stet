@@ -1,6 +1,6 @@
 // One game: who is playing, the machine that they're building, and how far they've got. Only its
 // own methods can change it. They're told who is acting and what time it is, and use no ports.
-part closing, hidden_moves, leaving, likeness, moving_on, rounds
+part hidden_moves, leaving, likeness, move_specs, moving_on, rounds
 
 import calls
 import server/store
@@ -98,7 +98,7 @@ pub type Game {
         and fills_gap(old @machine.steps, @machine.steps, picked.gap))
   }
 
-// It's not a plain claim on Game, since a hat that an earlier release saved may break it.
+// This isn't a plain claim on Game, since a hat that was saved before `leavers` may break it.
 spec fn Game.awaits_its_authors(self) -> Bool {
   @stage is not :writing or every author: Text {
     if @hat.has_proposal_by(author) { @players.has(author) or @leavers.has(author) }

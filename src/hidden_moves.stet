@@ -184,6 +184,7 @@ pub proof fn proposals_keep_secrets(
     a.still_looks_like(b, first, viewer)
   }
 
+  // These are the records that `after` builds.
   sent = Proposal { id: one.id, author: one.author, idea: one.idea }
   other_sent = Proposal { id: other.id, author: other.author, idea: other.idea }
   prove every ours: Game {
