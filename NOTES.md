@@ -36,6 +36,7 @@ The game:
 - The winner goes exactly between the two chosen steps, and all other steps keep their order.
 - An author scores for each winning step, and loses a point whenever a gap beside one is picked.
 - A vote or a proposal that was meant for one round never counts in another.
+- Each round starts with an empty hat and no votes, and a finished game stays finished.
 
 ## Other rules
 - A game has 2 to 12 players and 1 to 12 rounds. A step is up to 120 characters, with one picture.

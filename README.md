@@ -13,38 +13,63 @@ It needs no settings. Create an account, with the code that the server prints in
 Then host a game, and open its invitation link in another browser.
 
 ## What's proved
-These are proved of the server's game logic, for every call that returns.
+These are proved of the server, for every call that returns. They trust Stet's store and sign-in.
 
-- Nobody has a vote for their own proposal, or two proposals in a round. The hat takes a vote for
-  anyone else's.
-- When a gap is picked, it's the one with the most votes.
-- When a winner is chosen, it's the proposal with the most votes, and of several, the first in the
-  hat. A new or rewritten proposal goes in last, behind the others in their order.
+**The moves** (src/game.stet and its parts, and hat.stet)
+- A vote or a proposal is accepted exactly when it names the open round and stage, and a vote is for
+  a real gap or for someone else's proposal. It's recorded in the sender's name, in place of their
+  last, and changes nobody else's. A refused move changes nothing.
+- An answer or a departure closes a stage exactly when everyone has answered. In the writing, that
+  includes those who have left during it. A player can close it sooner exactly as NOTES.md says.
+- The gap with the most votes is picked, and of several, the one nearest the start.
+- The proposal with the most votes wins, and of several, the earliest. A rewritten one counts as new.
 - The winner goes exactly in the chosen gap, and no move removes, changes or reorders a step.
-- A score is three points for each of a player's steps, less one for each repair that's on record
-  beside one. Recording a repair's neighbors, and ranking the scores, are only tested.
-- Only the host can start a game, end it early or remove someone.
+- Each round starts with an empty hat and no votes. The last round ends the game, and a finished
+  game stays finished.
+- A repair records the two steps that stood beside its gap. After that, it only gains its result.
+- Every player and author is on the scoreboard, best first, and equal points share a place. A score
+  is three points for each of their steps, less one for each repair beside one.
+
+**Anonymity.** Take two games that differ only in what the others have voted for, who has written,
+and who wrote what in which order. Until the ballot opens, the others' words may differ too.
+- A user gets the same board from both, and the same summary and invitation (src/anonymity.stet).
+- Any move that they try is refused in the same words in both, or in neither.
+- After an answer, a join, a departure, a removal, a move on or an early end, the games still look
+  the same, but for the words on a ballot that has just opened and the result of a vote that has
+  just closed (src/hidden_moves.stet). This is proved of the game's moves, and not of their routes.
+
+That takes the proposals' random ids to be all different. It covers the queries and moves that those
+two files list, and says nothing of timing. Everyone can see how many answers are in and who has yet
+to vote, so in a small game people can still work out an author by elimination. Whoever runs the
+server can read its disk.
+
+**Every route,** including any that's added later (src/state.stet and fair_play.stet). These are also
+checked as each change is saved.
+- An outsider can do nothing to a game but join it.
+- Nobody answers in another's name. The answer that closes a stage isn't saved, so there the result
+  has to follow from the answers that were in, and at most the sender's own.
+- Only the host starts a game, ends it early, removes someone else, or closes a stage on a player
+  who still has time.
+- A machine changes only by one step in the chosen gap, a repair stays as it was recorded, and a
+  finished game stays finished.
 
 The compiler also checks that only src/access.stet and the store's rules and indexes can open a saved
-game, and that only the closing of a vote can tip the authors out of the hat.
-
-## What's checked on every save
-An outsider can do nothing to a game but join it, nobody answers in another player's name, only the
-host removes others, and a machine changes only by one step in the chosen gap (src/fair_play.stet).
-The answer that closes a vote is cleared before it's saved, so whose name that's in is only tested.
+game, and that only the closing of a stage can tip the authors out of the hat.
 
 ## What's only tested
-- Anonymity. src/secrecy.tests plays the same scene with different authors, orders and votes, and
-  compares what the host can get from the server. In a small game, people can still work out an
-  author by elimination, and whoever runs the server can read its disk.
-- That each route passes on the right user and keeps strangers out, and when each stage closes.
+- Anonymity through the real server. src/secrecy.tests plays each scene with different authors,
+  orders and votes, while people leave, are removed, join late or end the game. It compares all that
+  the host, another player and someone with the invitation are sent, refusals included. That's the
+  only check that a proposal's id hides its author, and that a closed vote hides who voted for what.
+- That the routes accept valid requests, find the right games and restart each stage's clock.
+- That the board has the right names, counts and logbook, and everything that the page shows.
 - Races, lost replies, crashes and restarts.
-- Everything that the page shows.
 
 Nothing stops someone with a game's code from joining it with a second account.
 
 ## Reading the code
-- src/game.stet and its parts have the rules, with hat.stet, machine.stet and scores.stet.
+- src/game.stet and its parts have the rules, with hat.stet, machine.stet and scores.stet. Of those
+  parts, move_specs.stet says what each move must do, and likeness.stet what's secret.
 - src/state.stet says what's saved, and src/access.stet who may open it. After changing a saved type,
   run `stet accept`.
 - In src/, games, invitations, board and moves.stet are what the page calls. The files for accounts
