@@ -16,9 +16,9 @@ Then host a game, and open its invitation link in another browser.
 These are proved of the server, for every call that returns. They trust Stet's store and sign-in.
 
 **The moves** (src/game.stet and its parts, and hat.stet)
-- A vote or a proposal is accepted exactly when it names the open round and stage, and a vote is for
-  a real gap or for someone else's proposal. It's recorded in the sender's name, in place of their
-  last, and changes nobody else's. A refused move changes nothing.
+- A player's vote or proposal is accepted exactly when it names the open round and stage, and a vote
+  is for a real gap or for someone else's proposal. It's recorded in their name, in place of their
+  last, and changes nobody else's. A refused one changes nothing.
 - An answer or a departure closes a stage exactly when everyone has answered. In the writing, that
   includes those who have left during it. A player can close it sooner exactly as NOTES.md says.
 - The gap with the most votes is picked, and of several, the one nearest the start.
@@ -38,10 +38,11 @@ and who wrote what in which order. Until the ballot opens, the others' words may
   the same, but for the words on a ballot that has just opened and the result of a vote that has
   just closed (src/hidden_moves.stet). This is proved of the game's moves, and not of their routes.
 
-That takes the proposals' random ids to be all different. It covers the queries and moves that those
-two files list, and says nothing of timing. Everyone can see how many answers are in and who has yet
-to vote, so in a small game people can still work out an author by elimination. Whoever runs the
-server can read its disk.
+That takes the proposals' random ids to be all different, and leaves out a hat that was already open
+before the game kept track of leavers. It covers the queries and moves that those two files list,
+and says nothing of timing. Everyone can see how many answers are in and who has yet to vote, so in
+a small game people can still work out an author by elimination. Whoever runs the server can read
+its disk.
 
 **Every route,** including any that's added later (src/state.stet and fair_play.stet). These are also
 checked as each change is saved.
@@ -58,7 +59,7 @@ game, and that only the closing of a stage can tip the authors out of the hat.
 
 ## What's only tested
 - Anonymity through the real server. src/secrecy.tests plays each scene with different authors,
-  orders and votes, while people leave, are removed, join late or end the game. It compares all that
+  orders and votes, while people leave, are removed, join late or end the game. It compares what
   the host, another player and someone with the invitation are sent, refusals included. That's the
   only check that a proposal's id hides its author, and that a closed vote hides who voted for what.
 - That the routes accept valid requests, find the right games and restart each stage's clock.
