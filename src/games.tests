@@ -1,11 +1,13 @@
+import tasks
 import test_tabs { css }
-import server/scenarios { wait }
+import server/scenarios { TestClient, wait }
 import ./account { joined }
 import ./board
 import ./game { soup_hat }
 import ./invitations
 import ./main { play }
-import ./party { writing }
+import ./moves
+import ./party { gathered, writing }
 
 test "each person's list has only their own games, newest first" with scenarios, test_tabs {
   play(() => {
@@ -93,5 +95,38 @@ test "a game has the length and the pace that its host chose" with scenarios, te
     expect not bo.send(Server.board.show(id)).is_overdue
     wait(1m)
     expect bo.send(Server.board.show(id)).is_overdue
+  })
+}
+
+fn host_many(host: TestClient, count: Int) {
+  for _ in 0..count {
+    _ = host.send(Server.games.host(none, soup_hat()))
+    wait(20ms)  // to stay under the limit on calls
+  }
+}
+
+test "someone who is in 500 games has to leave one before they host or join another"
+    with scenarios {
+  set_time_limit(2m)
+  play(() => {
+    (party, other, di) = (gathered(), joined("flo"), joined("di"))
+    other_id = other.send(Server.games.host(none, soup_hat()))
+    joining = Server.invitations.accept(other.send(Server.board.show(other_id)).code)
+    hosting = Server.games.host(none, soup_hat())
+    party.admit(di)
+    host_many(di, 499)
+    refusal = "You can be in 500 games at most. Leave an old one to make room."
+    for call in [hosting, joining] { expect di.send(call) fails e and e.message == refusal }
+
+    // Their own games go on as before.
+    expect di.send(Server.invitations.accept(party.code)) == party.id
+    party.ann.send(Server.moves.start(party.id))
+    di.send(party.propose("A duck"))
+
+    // Of several calls at once, just one gets the seat that they've freed.
+    di.send(Server.moves.leave(party.id))
+    replies = tasks.map_index(4, i => di.post_call(if i % 2 == 0 { hosting } else { joining }))
+    expect replies.any(reply => reply.status() == 200)
+    expect di.send(Server.games.mine()).size == 500
   })
 }
