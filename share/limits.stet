@@ -1,6 +1,7 @@
 // The numbers that the server enforces and the page explains.
 pub const min_players = 2
 pub const max_players = 12
+pub const max_games_per_player = 500
 pub const max_rounds = 12
 pub const max_step_length = 120
 pub const points_per_win = 3

@@ -4,6 +4,7 @@ import server/members
 import server/private_rows { Private }
 import server/saved_state
 import server/store
+import ../share/limits { max_games_per_player }
 import ./fair_play
 import ./game { Game }
 import ./roles { Role }
@@ -126,6 +127,16 @@ pub State is saved_state.Stored {
       only_host_hurries,
     )
     proved require kept_only_host_hurries
+
+    // Every game has a player, so this also limits what each account can make the server hold.
+    within_limit = games.all_changes(before.games, (_, old_row, new_row) => {
+      players_in(new_row).all(player => {
+        players_in(old_row).has(player)
+          or games.count_by(it => it.player, player) <= max_games_per_player
+      })
+    })
+
+    tx.guard_rule("nobody takes a seat in too many games", within_limit)
   }
 }
 
@@ -135,6 +146,10 @@ fn all_edits(before: State, after: State, is_fair: fn(Game, Game) -> Bool) -> Bo
     (some(was), some(now)) => is_fair(opened(was), opened(now))
     else => true
   })
+}
+
+fn players_in(row: SavedGame?) -> List<Text> {
+  if row is some(saved) { copy opened(saved).players } else { [] }
 }
 
 fn opened(saved: SavedGame) -> Game {

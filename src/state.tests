@@ -39,6 +39,30 @@ test "a game is created or deleted only by its one player" {
   expect not may_save("ann", none, started()) and not may_save("ann", started(), none)
 }
 
+test "nobody takes a seat in too many games" {
+  count = each(499, 500, 501)
+  var before = State {}
+  for number in 0..count {
+    before.add_game("{number}", Game("di", soup_hat(), "CODE {number}"))
+  }
+
+  var others = started()
+  before.add_game("others", others)
+
+  var hosted = copy before, joined = copy before, played = copy before
+  hosted.add_game("new", Game("di", soup_hat(), "NEW"))
+  others.join("di")
+  joined.save_game("others", others)
+  expect is_allowed("di", before, hosted) == (count < 500)
+  expect is_allowed(each("di", "ann"), before, joined) == (count < 500)  // whoever seats them
+
+  // Someone who was over the limit before there was one can play on.
+  var own = Game("di", soup_hat(), "CODE 0")
+  own.end_early("di")
+  played.save_game("0", own)
+  expect is_allowed("di", before, played)
+}
+
 test "all that an outsider can do to a game is join it" {
   expect may_edit("mal", started(), game => game.join("mal"))
   expect not may_edit("mal", started(), game => {
