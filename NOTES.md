@@ -40,6 +40,7 @@ The game:
 
 ## Other rules
 - A game has 2 to 12 players and 1 to 12 rounds. A step is up to 120 characters, with one picture.
+- A person can be in 500 games at most, finished ones included. Leaving one makes room.
 - The first round has only one gap, so it begins with the writing.
 - Each stage of a round closes once every player has answered. Until then, answers can be changed.
   The writing also waits for anyone who has left during it, but neither vote does.

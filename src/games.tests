@@ -106,7 +106,7 @@ fn host_many(host: TestClient, count: Int) {
 }
 
 test "someone who is in 500 games has to leave one before they host or join another"
-    with scenarios {
+    with scenarios, test_tabs {
   set_time_limit(2m)
   play(() => {
     (party, other, di) = (gathered(), joined("flo"), joined("di"))
@@ -117,6 +117,11 @@ test "someone who is in 500 games has to leave one before they host or join anot
     host_many(di, 499)
     refusal = "You can be in 500 games at most. Leave an old one to make room."
     for call in [hosting, joining] { expect di.send(call) fails e and e.message == refusal }
+
+    tab = di.open_tab("/new")
+    for label in ["Give me an idea", "Create the game"] { tab.click(label) }
+    expect tab.is_visible(refusal) and tab.value("First event") == "Someone sneezes"
+    tab.close()
 
     // Their own games go on as before.
     expect di.send(Server.invitations.accept(party.code)) == party.id

@@ -128,7 +128,8 @@ pub State is saved_state.Stored {
     )
     proved require kept_only_host_hurries
 
-    // Every game has a player, so this also limits what each account can make the server hold.
+    // Every game has a player, so this also limits what each account can make the server hold. An
+    // honest request can break it, so it has a message, and the routes leave the refusal to it.
     within_limit = games.all_changes(before.games, (_, old_row, new_row) => {
       players_in(new_row).all(player => {
         players_in(old_row).has(player)
@@ -136,7 +137,7 @@ pub State is saved_state.Stored {
       })
     })
 
-    tx.guard_rule("nobody takes a seat in too many games", within_limit)
+    tx.guard_rule("nobody takes a seat in too many games", within_limit, message: "You can be in 500 games at most. Leave an old one to make room.")
   }
 }
 
