@@ -77,6 +77,25 @@ test "if two players each host the next game, the later one is offered" with sce
   })
 }
 
+test "the next game isn't offered once its code has been replaced" with scenarios, test_tabs {
+  play(() => {
+    party = writing(1)
+    party.elect(["A cat", "A bell", "A goat"], 1)
+    next_id = party.bo.send(Server.games.host(party.id, soup_hat()))
+    cy = party.open(party.cy)
+    for label in ["Join the next game", "Join this game"] { cy.click(label) }
+    cy_id = copy party.bo.send(Server.board.show(next_id)).players[1].id
+    party.bo.send(Server.moves.remove_player(next_id, cy_id))
+
+    ann = party.open(party.ann)
+    expect not ann.is_visible("Join the next game") and ann.is_visible("Host the next game")
+
+    // Offering the new code instead would let Cy straight back in.
+    cy.visit("/games/{party.id}")
+    expect not cy.received_text().contains(party.bo.send(Server.board.show(next_id)).code)
+  })
+}
+
 test "a game has the length and the pace that its host chose" with scenarios, test_tabs {
   play(() => {
     tab = joined("ann").open_tab("/new")
