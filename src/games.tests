@@ -96,6 +96,41 @@ test "the next game isn't offered once its code has been replaced" with scenario
   })
 }
 
+type Happening = bo_hosts | cy_joins | cy_is_removed | bo_leaves | cy_leaves | bo_ends_it
+
+test "whatever happens to the next game, it's offered just while its invitation works" (
+  happenings: [Happening; 5],
+) with scenarios, test_tabs {
+  set_time_limit(2m)
+  play(() => {
+    party = writing(1)
+    party.elect(["A cat", "A bell", "A goat"], 1)
+    (tab, cy_id) = (party.open(party.ann), copy party.seen_by(party.ann).players[2].id)
+    var id = "", code = ""
+    for happening in [Happening.bo_hosts] + happenings[..] {
+      // Some of these are refused, as when Cy leaves without having joined.
+      match happening {
+        :bo_hosts => {
+          id = party.bo.send(Server.games.host(party.id, soup_hat()))
+          code = party.bo.send(Server.board.show(id)).code
+        }
+        :cy_joins => _ = party.cy.post_call(Server.invitations.accept(code))
+        :cy_is_removed => _ = party.bo.post_call(Server.moves.remove_player(id, cy_id))
+        :bo_leaves => _ = party.bo.post_call(Server.moves.leave(id))
+        :cy_leaves => _ = party.cy.post_call(Server.moves.leave(id))
+        :bo_ends_it => _ = party.bo.post_call(Server.moves.end_early(id))
+      }
+
+      wait(3s)
+      works = party.ann.post_call(Server.invitations.preview(code)).status() == 200
+      expect tab.is_visible("Join the next game") == works
+      if works {
+        expect tab.attribute("Join the next game", "href") == "/join/{code}"
+      }
+    }
+  })
+}
+
 test "a game has the length and the pace that its host chose" with scenarios, test_tabs {
   play(() => {
     tab = joined("ann").open_tab("/new")
