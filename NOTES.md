@@ -56,4 +56,5 @@ The game:
 - If the host leaves, whoever joined next is the host. When the last player leaves, the game is deleted.
 - Players with equal points share a place.
 - Any player of a finished game can host the next, and the others are offered its invitation. If
-  several do, the latest is offered.
+  several do, the latest is offered. The offer ends if that game is deleted, or if someone is removed
+  from it, since they would be shown the new code.

@@ -36,7 +36,7 @@ pub fn board_keeps_secrets(
   proof_only(not first.looks_like(second, user.id) or identical(first_reply, second_reply))
 }
 
-// The other two queries find their games by an index, so this is about what they show of each one.
+// The other queries look games up by an index, so this is about what they show of each one.
 pub proof fn summaries_keep_secrets(db: State, id: Str, first: Game, second: Game, viewer: Str) {
   require first.looks_like(second, viewer), not first.players.is_empty()
   claim identical(games.summary(db, id, first, viewer), games.summary(db, id, second, viewer))
@@ -44,4 +44,6 @@ pub proof fn summaries_keep_secrets(db: State, id: Str, first: Game, second: Gam
     invitations.invitation(db, first, viewer),
     invitations.invitation(db, second, viewer),
   )
+
+  claim identical(invitations.sequel_to(db, first), invitations.sequel_to(db, second))
 }

@@ -27,7 +27,6 @@ pub data Board {
   id: Text,
   title: Text,
   code: Text,
-  sequel_code: Text?,
   stage: Stage,
   round: Int,
   round_count: Int,
@@ -52,7 +51,6 @@ pub fn as_seen_by(db: State, id: Str, game: Game, viewer: Str, now: Moment) -> B
     id,
     title: game.title,
     code: game.code,
-    sequel_code: game.sequel_code,
     stage: game.stage,
     round: game.round(),
     round_count: game.round_count,

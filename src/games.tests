@@ -72,7 +72,8 @@ test "if two players each host the next game, the later one is offered" with sce
     party = writing(1)
     party.elect(["A cat", "A bell", "A goat"], 1)
     for player in [party.bo, party.cy] { _ = player.send(Server.games.host(party.id, soup_hat())) }
-    code = party.seen_by(party.ann).sequel_code else panic("no game is offered")
+    :offered(code) =
+      party.ann.send(Server.invitations.sequel(party.id)) else panic("no game is offered")
     expect party.ann.send(Server.invitations.preview(code)).host == "cy"
   })
 }

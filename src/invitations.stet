@@ -1,4 +1,4 @@
-// Joining a game by its code.
+// Joining a game by its code, and finding the code of the game that follows a finished one.
 import server/backend { User }
 import ./access
 import ./account { name_of }
@@ -44,4 +44,16 @@ export mutation accept(user: User, edit db: State, code: Text) -> Text {
   game.join(user.id)
   db.save_game(id, game)
   id
+}
+
+pub type Sequel = offered(code: Text) | not_offered
+
+export query sequel(user: User, db: State, id: Text) -> Sequel {
+  sequel_to(db, access.game(db, user, id))
+}
+
+// The offer ends when that game is deleted or its code is replaced. It doesn't follow a new code,
+// which would then be shown to the player who has just been removed.
+pub fn sequel_to(db: State, game: Game) -> Sequel {
+  if game.sequel_code is some(code) and db.has_code(code) { :offered(code) } else { :not_offered }
 }

@@ -13,6 +13,6 @@ pub fn unused_code(db: State, edit tx: Tx) -> Text {
   loop {
     digits = random_hex(edit tx)
     code = codes.from_number(digits[..14].parse_digits(16) else panic("an id is in hex"))
-    if db.games.find(it => it.code, code) is none { return code }
+    if not db.has_code(code) { return code }
   }
 }

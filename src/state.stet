@@ -33,6 +33,8 @@ pub type State {
   pub games: store.Table<Text, SavedGame, store.InMemory, GameIndexes> = store.Table(),  // by id
 }
 
+pub fn State.has_code(self, code: Str) -> Bool { @games.count_by(it => it.code, code) > 0 }
+
 pub fn State.add_game(edit self, id: Str, take game: Game) { @games.insert(id, Private(id, game)) }
 
 // A game that everyone has left is deleted.
@@ -137,7 +139,11 @@ pub State is saved_state.Stored {
       })
     })
 
-    tx.guard_rule("nobody takes a seat in too many games", within_limit, message: "You can be in 500 games at most. Leave an old one to make room.")
+    tx.guard_rule(
+      "nobody takes a seat in too many games",
+      within_limit,
+      message: "You can be in 500 games at most. Leave an old one to make room.",
+    )
   }
 }
 

@@ -1,5 +1,6 @@
 // The end of a game.
 import ../../../src/board { Board }
+import ../../../src/invitations
 import ../wording { and_list }
 
 pub view Finished(board: Board) {
@@ -17,12 +18,22 @@ pub view Finished(board: Board) {
   } else {
     <p>"No steps were added, so how it works will stay a mystery."</p>
   }
+  <NextGame id={board.id}/>
+}
+
+view NextGame(id: Text) {
+  live sequel = Server.invitations.sequel(id)
+
   <div class="row">
-    if board.sequel_code is some(code) {
-      <a class="button primary" href="/join/{code}">"Join the next game"</a>
-      <a class="button ghost" href="/new?after={board.id}">"Host another"</a>
-    } else {
-      <a class="button primary" href="/new?after={board.id}">"Host the next game"</a>
+    match @sequel {
+      some(:offered(code)) => {
+        <a class="button primary" href="/join/{code}">"Join the next game"</a>
+        <a class="button ghost" href="/new?after={id}">"Host another"</a>
+      }
+      some(:not_offered) => <a class="button primary" href="/new?after={id}">
+        "Host the next game"
+      </a>
+      none => {}
     }
   </div>
 }
