@@ -1,6 +1,6 @@
 // Players who leave or are removed, and games that end early.
 import test_tabs { css }
-import server/scenarios { becomes_true }
+import server/scenarios { becomes_true, wait }
 import ./games
 import ./invitations
 import ./main { play }
@@ -92,6 +92,27 @@ test "a game is deleted when its last player leaves" {
     party = if each(true, false) { gathered() } else { writing() }
     for player in [party.ann, party.bo, party.cy] { player.send(Server.moves.leave(party.id)) }
     expect party.ann.send(Server.invitations.preview(party.code)) fails e and e.kind is :not_found
+  })
+}
+
+test "someone who was told that their steps will stay doesn't delete the machine" with test_tabs {
+  play(() => {
+    party = writing()
+    party.elect(["A cat", "A bell", "A goat"], 2)
+    tab = party.open(party.cy)
+    for label in ["Game menu", "Leave the game"] { tab.click(label) }
+    for player in [party.ann, party.bo] { player.send(Server.moves.leave(party.id)) }
+    wait(3s)
+    expect tab.has_text(css("dialog"), "Your steps will stay")
+    tab.click("Leave")
+    expect party.seen_by(party.cy).steps.size == 3
+    expect tab.has_text(css("body"), "Everyone else has left")
+
+    // They can still go, once they've been warned.
+    for label in ["Game menu", "Leave the game"] { tab.click(label) }
+    expect tab.has_text(css("dialog"), "the machine will be deleted")
+    tab.click("Leave")
+    expect tab.address() == "/" and party.cy.send(Server.games.mine()).is_empty()
   })
 }
 
