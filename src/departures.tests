@@ -5,7 +5,7 @@ import ./games
 import ./invitations
 import ./main { play }
 import ./moves
-import ./party { gathered, writing }
+import ./party { Party, gathered, writing }
 
 with scenarios
 
@@ -113,6 +113,40 @@ test "someone who was told that their steps will stay doesn't delete the machine
     expect tab.has_text(css("dialog"), "the machine will be deleted")
     tab.click("Leave")
     expect tab.address() == "/" and party.cy.send(Server.games.mine()).is_empty()
+  })
+}
+
+// Ann and Bo each join or leave. A call that makes no sense, as in a finished game, is refused.
+fn Party.reseat(self, is_ann_in: Bool, is_bo_in: Bool) {
+  for (player, is_in) in [(@ann, is_ann_in), (@bo, is_bo_in)] {
+    _ = if is_in {
+      player.post_call(Server.invitations.accept(@code))
+    } else {
+      player.post_call(Server.moves.leave(@id))
+    }
+  }
+}
+
+test "whoever comes and goes, a machine is only deleted by someone who was warned" with test_tabs {
+  set_time_limit(2m)
+  play(() => {
+    party = if each(true, false) { gathered() } else { writing(1) }
+    if party.seen_by(party.cy).stage is :writing and each(true, false) {
+      party.elect(["A cat", "A bell", "A goat"], 2)
+    }
+
+    party.reseat(each(true, false), each(true, false))
+    tab = party.open(party.cy)
+    for label in ["Game menu", "Leave the game"] { tab.click(label) }
+    was_warned = tab.has_text(css("dialog"), "the machine will be deleted")
+    party.reseat(each(true, false), each(true, false))
+    is_last = party.seen_by(party.cy).players.size == 1
+    wait(each(0s, 3s))  // The page may or may not have heard.
+    tab.click("Leave")
+
+    is_deleted = party.cy.post_call(Server.invitations.preview(party.code)).status() == 404
+    expect is_deleted == (is_last and was_warned)
+    expect party.cy.send(Server.games.mine()).is_empty() == (was_warned or not is_last)
   })
 }
 
