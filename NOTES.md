@@ -54,6 +54,7 @@ The game:
 - When someone leaves or is removed, their steps, their score and the answers that they've given stay.
   Removing someone replaces the invitation code.
 - If the host leaves, whoever joined next is the host. When the last player leaves, the game is deleted.
+  If they weren't yet the last when the page asked them, they're refused and have to choose again.
 - Players with equal points share a place.
 - Any player of a finished game can host the next, and the others are offered its invitation. If
   several do, the latest is offered. The offer ends if that game is deleted, or if someone is removed

@@ -90,7 +90,8 @@ test "leaving and joining again doesn't let someone vote for their own step" {
 test "a game is deleted when its last player leaves" {
   play(() => {
     party = if each(true, false) { gathered() } else { writing() }
-    for player in [party.ann, party.bo, party.cy] { player.send(Server.moves.leave(party.id)) }
+    for player in [party.ann, party.bo] { player.send(Server.moves.leave(party.id)) }
+    party.cy.send(Server.moves.leave(party.id, may_delete: true))
     expect party.ann.send(Server.invitations.preview(party.code)) fails e and e.kind is :not_found
   })
 }

@@ -117,8 +117,8 @@ test "whatever happens to the next game, it's offered just while its invitation 
         }
         :cy_joins => _ = party.cy.post_call(Server.invitations.accept(code))
         :cy_is_removed => _ = party.bo.post_call(Server.moves.remove_player(id, cy_id))
-        :bo_leaves => _ = party.bo.post_call(Server.moves.leave(id))
-        :cy_leaves => _ = party.cy.post_call(Server.moves.leave(id))
+        :bo_leaves => _ = party.bo.post_call(Server.moves.leave(id, may_delete: true))
+        :cy_leaves => _ = party.cy.post_call(Server.moves.leave(id, may_delete: true))
         :bo_ends_it => _ = party.bo.post_call(Server.moves.end_early(id))
       }
 

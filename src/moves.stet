@@ -1,4 +1,5 @@
 // What players do in a game. rounds.stet decides whether each move is allowed, and what follows.
+import calls
 import server/backend { Now, Tx, User }
 import ./access
 import ./game { Game, Turn }
@@ -55,8 +56,16 @@ export mutation move_on(user: User, now: Now, edit db: State, id: Text, turn: Tu
   access.change_game(edit db, user, now, id, game => game.move_on(user.id, turn, now))
 }
 
-export mutation leave(user: User, now: Now, edit db: State, id: Text) {
-  access.change_game(edit db, user, now, id, game => game.leave(user.id))
+// A game goes with its last player, and `may_delete` says that they've been warned of that.
+export mutation leave(user: User, now: Now, edit db: State, id: Text, may_delete: Bool = false) {
+  claim before State.save_game(_, _, saved) { may_delete or not saved.players.is_empty() }
+
+  access.change_game(edit db, user, now, id, game => {
+    game.leave(user.id)
+    if game.players.is_empty() and not may_delete {
+      fail calls.invalid("Everyone else has left, so leaving now would delete the machine.")
+    }
+  })
 }
 
 export mutation remove_player(

@@ -45,7 +45,8 @@ action end_early(id: Text) {
 action leave(board: Board) {
   skip if running
 
-  detail = if board.players.size == 1 {
+  is_last = board.players.size == 1
+  detail = if is_last {
     "You're the last player, so the machine will be deleted."
   } else {
     "Your steps will stay, but you won't see this machine any more."
@@ -57,7 +58,7 @@ action leave(board: Board) {
     accept: "Leave",
     is_destructive: true,
   ) {
-    await Server.moves.leave(board.id)
+    await Server.moves.leave(board.id, may_delete: is_last)
     router.replace("/")
   }
 }
