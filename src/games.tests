@@ -51,6 +51,17 @@ test "a host can use one of the examples" with scenarios, test_tabs {
   })
 }
 
+test "asking for an idea doesn't wipe out what the host has written" with scenarios, test_tabs {
+  play(() => {
+    tab = joined("ann").open_tab("/new")
+    tab.type("Last event", "The dog wakes up")
+    tab.click("Give me an idea")
+    expect tab.value("Last event") == "The dog wakes up"
+    tab.click("Keep mine")
+    expect tab.value("Last event") == "The dog wakes up" and tab.value("First event") == ""
+  })
+}
+
 test "a player of a finished game can invite the others to the next" with scenarios, test_tabs {
   play(() => {
     party = writing(1)
