@@ -62,6 +62,35 @@ test "asking for an idea doesn't wipe out what the host has written" with scenar
   })
 }
 
+test "whatever the host types stays until they agree to replace it" with scenarios, test_tabs {
+  set_time_limit(2m)
+  play(() => {
+    tab = joined("ann").open_tab("/new")
+    if each(false, true) { tab.click("Give me an idea") }
+    field = each("Name of the machine", "First event", "Last event")
+    tab.type(field, "My own words")
+    match each("", "reload", "pace", "picture") {
+      "reload" => tab.reload()
+      "pace" => tab.type(css("[name=pace]"), "tea_break")
+      "picture" => for label in ["Picture for First event", "Trumpet"] { tab.click(label) }
+      else => {}
+    }
+
+    // If a reload can't put the words back in their field, it quotes them in a notice.
+    tab.click("Give me an idea")
+    expect tab.screen().contains("My own words")
+    if tab.value(field) == "My own words" {
+      tab.click("Replace it")
+      expect not tab.screen().contains("My own words")
+    }
+
+    // An untouched example is replaced without a question.
+    title = tab.value("Name of the machine")
+    tab.click("Give me an idea")
+    expect tab.value("Name of the machine") != title
+  })
+}
+
 test "a player of a finished game can invite the others to the next" with scenarios, test_tabs {
   play(() => {
     party = writing(1)
