@@ -44,6 +44,7 @@ test "a host can use one of the examples" with scenarios, test_tabs {
     tab = joined("ann").open_tab("/new")
     tab.type("First event", "Um")
     tab.click("Give me an idea")
+    tab.click("Replace it")
     tab.click("Give me an idea")
     tab.click("Create the game")
     expect tab.texts(css("h1")) == ["The Sock Reuniter"]

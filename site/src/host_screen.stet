@@ -1,6 +1,7 @@
 // The form that sets up a new game.
 import icons { Icon }
 import router
+import widgets/dialog
 import ../../share/limits { max_rounds }
 import ../../share/pace { Pace }
 import ../../src/games
@@ -10,8 +11,14 @@ import ./layout { Field, NarrowShell }
 
 view HostScreen(after: Text? = none) at "/new" in NarrowShell {
   var example: Example? = none
+  var has_own_words = false
 
   fn show_next_example() {
+    if @has_own_words and not await dialog.confirm("Replace what you've written?", accept: "Replace it", decline: "Keep mine") {
+      return
+    }
+
+    @has_own_words = false
     next = if @example is some(shown) { Int(shown) + 1 } else { 0 }
     @example = Example.all[next % Example.all.size]
   }
@@ -24,7 +31,7 @@ view HostScreen(after: Text? = none) at "/new" in NarrowShell {
         "Write how the machine starts and how it ends. The less they have in common, the better."
       </p>
     </hgroup>
-    <button on.click={show_next_example()}><Icon name={icons.lightbulb}/>"Give me an idea"</button>
+    <button on.click={await show_next_example()}><Icon name={icons.lightbulb}/>"Give me an idea"</button>
   </header>
 
   // allow(unchecked-edit): The fields start from an example, and the form only adds a game.
@@ -35,7 +42,9 @@ view HostScreen(after: Text? = none) at "/new" in NarrowShell {
       router.push("/games/{id}")
     }
   >
-    <Premise example={@example} key={@example?.name else ""}/>
+    <div class="stack" on.input={@has_own_words = true}>
+      <Premise example={@example} key={@example?.name else ""}/>
+    </div>
     <Length/>
     <button class="primary">"Create the game"</button>
   </form>
