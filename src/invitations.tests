@@ -38,6 +38,15 @@ test "a wrong code is explained, and the right one works however it's typed"
   })
 }
 
+test "a code that's pasted with dots and slashes still finds its game" with scenarios, test_tabs {
+  play(() => {
+    (party, tab) = (gathered(), joined("di").open_tab("/"))
+    tab.type("Invitation code", "../{party.code}")
+    tab.click("Find the game")
+    expect tab.is_visible("Join this game")
+  })
+}
+
 test "someone who guesses at codes is slowed down" with scenarios {
   play(() => {
     (party, mal) = (gathered(), joined("mal"))
