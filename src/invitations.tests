@@ -47,6 +47,21 @@ test "a code that's pasted with dots and slashes still finds its game" with scen
   })
 }
 
+const clutter: [Str] = ["", " ", "-", "/", "../", "/./", "?", "#", "%2", "\\", "é", "“"]
+
+test "whatever is typed around a code's letters, it leads to the game's own invitation link" (
+  picks: [u8; 3],
+) with scenarios, test_tabs {
+  play(() => {
+    (party, tab) = (gathered(), joined("di").open_tab("/"))
+    extras = picks.map(pick => clutter[pick % clutter.size])
+    typed: Text = "{extras[0]}{party.code.replace("-", extras[1])}{extras[2]}"
+    tab.type("Invitation code", typed)
+    tab.click("Find the game")
+    expect tab.address() == "/join/{party.code}" and tab.is_visible("Join this game")
+  })
+}
+
 test "someone who guesses at codes is slowed down" with scenarios {
   play(() => {
     (party, mal) = (gathered(), joined("mal"))
