@@ -9,6 +9,7 @@ import ./state { State }
 pub type Admission = open | already_playing | refused(Text)
 
 pub data Invitation {
+  code: Text,  // as it's written, however it was typed
   title: Text,
   host: Text,
   ends: List<Idea>,
@@ -23,6 +24,7 @@ export query preview(user: User, db: State, code: Text) -> Invitation {
 
 pub fn invitation(db: State, game: Game, viewer: Str) -> Invitation {
   Invitation {
+    code: game.code,
     title: game.title,
     host: name_of(db, game.players[0]),
     ends: game.machine.steps.filter(step => step.author is none).map(step => step.idea),

@@ -42,8 +42,8 @@ view JoinScreen(code: Text) at "/join/{code}" in NarrowShell {
 // The code is looked up first, so that a mistyped one can be corrected where it is.
 pub view CodeForm() {
   fn look_up(code: Text) {
-    _ = await Server.invitations.preview(code)
-    router.push("/join/{code}")
+    invitation = await Server.invitations.preview(code)
+    router.push("/join/{invitation.code}")
   }
 
   <form class="row" on.submit={await look_up(form)}>
