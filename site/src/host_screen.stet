@@ -14,7 +14,12 @@ view HostScreen(after: Text? = none) at "/new" in NarrowShell {
   var has_own_words = false
 
   fn show_next_example() {
-    if @has_own_words and not await dialog.confirm("Replace what you've written?", accept: "Replace it", decline: "Keep mine") {
+    if @has_own_words
+        and not await dialog.confirm(
+          "Replace what you've written?",
+          accept: "Replace it",
+          decline: "Keep mine",
+        ) {
       return
     }
 
@@ -31,7 +36,9 @@ view HostScreen(after: Text? = none) at "/new" in NarrowShell {
         "Write how the machine starts and how it ends. The less they have in common, the better."
       </p>
     </hgroup>
-    <button on.click={await show_next_example()}><Icon name={icons.lightbulb}/>"Give me an idea"</button>
+    <button on.click={await show_next_example()}>
+      <Icon name={icons.lightbulb}/>"Give me an idea"
+    </button>
   </header>
 
   // allow(unchecked-edit): The fields start from an example, and the form only adds a game.
