@@ -14,6 +14,7 @@ import server/private_rows
 import server/saved_state
 import ./access
 import ./anonymity
+import ./board
 import ./game
 import ./hat
 import ./people
@@ -29,6 +30,11 @@ claim never uses private_rows.read_as except [
 
 // The hat is tipped out, which reveals its authors, only by the step that closes the vote.
 claim never uses hat.Hat.tip_out except [game.Game.install_winner]
+
+// These tell whoever they're asked about which step is theirs, so they'd give away anyone's. Only
+// the board, which anonymity.stet covers, and the test of who is awaited may ask.
+claim never uses hat.Hat.ballot except [board.as_seen_by]
+claim never uses hat.Hat.idea_by except [board.as_seen_by, game.Game.is_waiting_for]
 
 // These would confirm a guess at who wrote or chose what, so they're only for checking a change.
 claim never uses hat.Hat.differs_only_for except [state.State.rules]

@@ -37,6 +37,7 @@ pub fn standings(game: Game) -> List<Standing> {
     if step.author is some(author) { result.any(it => it.score.player == author) }
   }
 
+  claim result.all_distinct(it => it.score.player)
   claim every i in 1..result.size { result[i - 1].score.points >= result[i].score.points }
   claim every own in result {
     own.place == 1 + result.count(other => other.score.points > own.score.points)
@@ -44,6 +45,7 @@ pub fn standings(game: Game) -> List<Standing> {
 
   var contestants = copy game.players
   for done, step in game.machine.steps {
+    invariant contestants.all_distinct(it => it)
     invariant every player in game.players { contestants.has(player) }
     invariant every earlier in game.machine.steps[..done] {
       if earlier.author is some(author) { contestants.has(author) }
