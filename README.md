@@ -27,12 +27,13 @@ These are proved of the server, for every call that returns. They trust Stet's s
 - Each round starts with an empty hat and no votes. The last round ends the game, and a finished
   game stays finished.
 - A repair records the two steps that stood beside its gap. After that, it only gains its result.
-- Every player and author is on the scoreboard, best first, and equal points share a place. A score
-  is three points for each of their steps, less one for each repair beside one.
+- Every player and author is on the scoreboard once, best first, and equal points share a place. A
+  score is three points for each of their steps, less one for each repair beside one.
 
 **Anonymity.** Take two games that differ only in what the others have voted for, who has written,
 and who wrote what in which order. Until the ballot opens, the others' words may differ too.
-- A user gets the same board from both, and the same summary and invitation (src/anonymity.stet).
+- A user gets the same board from both, and the same summary, invitation and offer of a next game
+  (src/anonymity.stet).
 - Any move that they try is refused in the same words in both, or in neither.
 - After an answer, a join, a departure, a removal, a move on or an early end, the games still look
   the same, but for the words on a ballot that has just opened and the result of a vote that has
@@ -40,9 +41,10 @@ and who wrote what in which order. Until the ballot opens, the others' words may
 
 That takes the proposals' random ids to be all different, and leaves out a hat that was already open
 before the game kept track of leavers. It covers the queries and moves that those two files list,
-and says nothing of timing. Everyone can see how many answers are in and who has yet to vote, so in
-a small game people can still work out an author by elimination. Whoever runs the server can read
-its disk.
+and says nothing of timing. Everyone can see how many answers are in and who has yet to vote, so
+people can still work out an author or a vote by elimination. With two players that's certain, and a
+host can bring it about in a game of any size, by removing people or closing a vote on two answers.
+Whoever runs the server can read its disk, and its log says who sent each move and when.
 
 **Every route,** including any that's added later (src/state.stet and fair_play.stet). These are also
 checked as each change is saved.
@@ -54,19 +56,31 @@ checked as each change is saved.
 - A machine changes only by one step in the chosen gap, a repair stays as it was recorded, and a
   finished game stays finished.
 
+Those rules go by a game's saved deadline and players. They wouldn't stop a new route from moving the
+deadline, or from letting a player seat someone else.
+
+**Leaving** never saves a game with no players, which deletes it, unless the request allows that
+(src/moves.stet).
+
 The compiler also checks that only src/access.stet and the store's rules and indexes can open a saved
-game, and that only the closing of a stage can tip the authors out of the hat.
+game, that only the closing of a stage can tip the authors out of the hat, and that only the board
+can ask the hat for someone's step or ballot. Any code with a game can ask whether a player has
+answered, so a new query still has to be listed in src/anonymity.stet.
 
 ## What's only tested
 - Anonymity through the real server. src/secrecy.tests plays each scene with different authors,
   orders and votes, while people leave, are removed, join late or end the game. It compares what
   the host, another player and someone with the invitation are sent, refusals included. That's the
   only check that a proposal's id hides its author, and that a closed vote hides who voted for what.
+- The limit of 500 games for each person, which is checked on every save.
+- That the next game is offered just while its invitation works, and that the page asks before it
+  deletes a machine or replaces a host's words.
 - That the routes accept valid requests, find the right games and restart each stage's clock.
 - That the board has the right names, counts and logbook, and everything that the page shows.
 - Races, lost replies, crashes and restarts.
 
-Nothing stops someone with a game's code from joining it with a second account.
+Nothing stops someone with a game's code from joining it with more accounts, and so voting for their
+own step. NOTES.md has that among its open questions.
 
 ## Reading the code
 - src/game.stet and its parts have the rules, with hat.stet, machine.stet and scores.stet. Of those

@@ -1,5 +1,5 @@
-// A round's proposals, and the votes on them. The hat's fields are private, so other modules can
-// learn who wrote what only by tipping it out.
+// A round's proposals, and the votes on them. The hat's fields are private, and main.stet lists who
+// may call the methods that would show who wrote what.
 part hat_likeness
 
 import calls
@@ -23,10 +23,10 @@ pub type Hat {
   // Nobody has voted for their own proposal.
   claim every voter, author in @votes { voter != author }
   // Every vote is for a proposal that's in the hat, so none is lost in the count.
-  // allow(slow-guard): A game has a dozen players at most.
+  // allow(slow-guard): A hat has one step from each player, and from anyone who has left.
   claim every _, author in @votes { @proposals.any(proposal => proposal.author == author) }
   // Nobody has two proposals.
-  // allow(slow-guard): A game has a dozen players at most.
+  // allow(slow-guard): A hat has one step from each player, and from anyone who has left.
   claim every later in 0..@proposals.size {
     every earlier in 0..later { @proposals[earlier].author != @proposals[later].author }
   }

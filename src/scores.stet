@@ -29,7 +29,7 @@ fn score(game: Game, player: Str) -> Score {
   Score { player, wins, repairs, points: points_per_win * wins - repairs }
 }
 
-// Best first. An author who has left is still listed, so a host can't win by removing the leader.
+// Best first. An author who has left is still listed, so removing the leader doesn't unseat them.
 pub fn standings(game: Game) -> List<Standing> {
   claim every standing in result { is_right(game, standing.score) }
   claim every player in game.players { result.any(it => it.score.player == player) }
