@@ -1,33 +1,7 @@
 # Notes
 
 ## Open questions
-The brief leaves these open. Each has the answer that the game gives today.
-
-- **May one person play with several accounts?** Nothing stops it, so they can vote for their own
-  step. Answers stay when someone leaves, so the 12 seats don't limit it: 280 accounts that each
-  joined, voted and left were all counted. The host could admit each newcomer instead, or the votes
-  of those who leave could be dropped.
-- **How does a host keep out someone who has already left?** They can't. Only a removal replaces the
-  code, so someone who joins, answers and leaves at once can keep coming back. A "New code" button
-  would stop that.
-- **Is the host trusted?** Yes. By removing the others, a host can learn who wrote a step, or play
-  the remaining rounds alone and win them all. They can also remove someone from a finished game,
-  though the page doesn't offer it. Instead, removals could wait for the end of the round, and a game
-  could pause while it has one player.
-- **Should two people be able to play?** They can, but each knows who wrote the other step and has
-  to vote for it, so the faster writer wins every round. The alternative is a minimum of three.
-- **Is 500 games for each person enough?** Without a limit, one account could fill the server. Old
-  games are never cleared away, and someone with many accounts can still fill it slowly.
-- **Should the hat wait for someone who leaves during the writing?** Yes, until a player stops
-  waiting. If it closed as soon as the rest had written, that would show whether the leaver had, and
-  a host could find a step's author by removing the others. Anonymity was put before pace.
-- **What is a winning step worth?** Three points, so a step is still worth having after two repairs.
-- **Does the host lose points beside the first and last events?** No. Those earned nothing, and the
-  first round has no other gap to pick.
-- **What if one person wrote the steps on both sides of the gap?** They lose one point, not two.
-- **What breaks a tie between gaps?** The one nearest the start of the machine is repaired.
-- **Is a rewritten proposal still "earliest"?** No. It counts from when it was rewritten, or a
-  placeholder would win every tie.
+None.
 
 ## Rules that always hold
 Who may see and do what:
@@ -56,14 +30,22 @@ The game:
 ## Other rules
 - A game starts with 2 to 12 players, and goes on even if only one is left. It has 1 to 12 rounds.
   A step is up to 120 characters, with one picture.
+- Two can play, though each knows who wrote the other step, and the faster writer wins every round.
+- The host is trusted. A removal takes effect at once, so a host could remove the others and win the
+  remaining rounds alone.
 - A person can be in 500 games at most, finished ones included. Leaving one makes room.
 - An example premise replaces what the host has typed only if they agree.
 - The first round has only one gap, so it begins with the writing.
 - Each stage of a round closes once every player has answered. Until then, answers can be changed.
-  The writing also waits for anyone who has left during it, but neither vote does.
+  The writing also waits for anyone who has left during it, since closing without them would show
+  whether they had written. Neither vote waits for them.
 - The host can close a stage early once two answers are in. When the stage's time is up, any player
   can close it if one is in. Nothing closes by the clock alone, and a late answer still counts.
+- A tie between gaps goes to the one nearest the start of the machine.
+- A rewritten proposal counts from when it was rewritten, or a placeholder would win every tie.
 - A lone proposal wins without a vote.
+- A winning step is worth three points. Nobody loses a point for the first and last events, and
+  someone who wrote the steps on both sides of a gap loses one point, not two.
 - The point for a repair is lost as soon as the gap is picked, even if the game is then ended early.
   The proposals of a round that's cut short are thrown away unseen.
 - Who voted for what is never shown. Who has yet to vote is.
