@@ -71,6 +71,11 @@ test "all that an outsider can do to a game is join it" {
   })
 }
 
+test "nobody is put in a game by someone else" {
+  expect may_edit("di", started(), game => game.join("di"))
+  expect not may_edit(each("ann", "bo"), started(), game => game.join("di"))
+}
+
 test "only the host can remove someone else" {
   expect may_edit(each("ann", "cy"), started(), game => game.leave("cy"))
   expect not may_edit("bo", started(), game => game.leave("cy"))
