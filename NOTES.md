@@ -12,7 +12,7 @@ Who may see and do what:
 - Only a game's players can see any more of it, or change it. Staff and admins look after accounts,
   and get no special view of games.
 - Only the host starts a game, ends it early or removes someone else from it.
-- Nobody votes or writes in someone else's name.
+- Nobody is put in a game by someone else, and nobody votes or writes in someone else's name.
 
 The game:
 

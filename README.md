@@ -48,7 +48,7 @@ Whoever runs the server can read its disk, and its log says who sent each move a
 
 **Every route,** including any that's added later (src/state.stet and fair_play.stet). These are also
 checked as each change is saved.
-- An outsider can do nothing to a game but join it.
+- An outsider can do nothing to a game but join it, and nobody is put in one by someone else.
 - Nobody answers in another's name. The answer that closes a stage isn't saved, so there the result
   has to follow from the answers that were in, and at most the sender's own.
 - Only the host starts a game, ends it early, removes someone else, or closes a stage on a player
@@ -56,8 +56,7 @@ checked as each change is saved.
 - A machine changes only by one step in the chosen gap, a repair stays as it was recorded, and a
   finished game stays finished.
 
-Those rules go by a game's saved deadline and players. They wouldn't stop a new route from moving the
-deadline, or from letting a player seat someone else.
+Those rules go by a game's saved deadline, and wouldn't stop a new route from moving it.
 
 **Leaving** never saves a game with no players, which deletes it, unless the request allows that
 (src/moves.stet).

@@ -6,6 +6,7 @@ import ./hat { Hat }
 // A move that can close a stage claims this, which keeps the proof for its route short.
 pub spec fn is_fair(was: Game, now: Game, actor: Str) -> Bool {
   keeps_steps_in_order(was, now)
+    and seats_nobody_else(was, now, actor)
     and keeps_others_answers(was, now, actor)
     and closes_on_true_count(was, now, actor)
     and keeps_record(was, now)
@@ -16,6 +17,12 @@ pub fn is_by_player_or_joiner(was: Game, now: Game, actor: Str) -> Bool {
   var joined = copy was
   joined.join(actor) catch _ { return false }
   now == joined
+}
+
+// The writing waits for those who have left during it, so nobody is added to them either.
+pub fn seats_nobody_else(was: Game, now: Game, actor: Str) -> Bool {
+  now.players.all(player => player == actor or was.players.has(player))
+    and now.leavers.all(leaver => was.players.has(leaver) or was.leavers.has(leaver))
 }
 
 pub fn keeps_others_unless_host(was: Game, now: Game, actor: Str) -> Bool {

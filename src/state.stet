@@ -93,6 +93,11 @@ pub State is saved_state.Stored {
       tx.keeps_rule("all that an outsider can do to a game is join it", only_players)
     proved require kept_only_players
 
+    only_own_seat =
+      all_edits(before, after, (was, now) => fair_play.seats_nobody_else(was, now, actor))
+    kept_only_own_seat = tx.keeps_rule("nobody is put in a game by someone else", only_own_seat)
+    proved require kept_only_own_seat
+
     only_host_removes =
       all_edits(before, after, (was, now) => fair_play.keeps_others_unless_host(was, now, actor))
     kept_only_host_removes =

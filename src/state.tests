@@ -54,7 +54,8 @@ test "nobody takes a seat in too many games" {
   others.join("di")
   joined.save_game("others", others)
   expect is_allowed("di", before, hosted) == (count < 500)
-  expect is_allowed(each("di", "ann"), before, joined) == (count < 500)  // whoever seats them
+  expect is_allowed("di", before, joined) == (count < 500)
+  expect not is_allowed("ann", before, joined)
 
   // Someone who was over the limit before there was one can play on.
   var own = Game("di", soup_hat(), "CODE 0")
@@ -73,7 +74,20 @@ test "all that an outsider can do to a game is join it" {
 
 test "nobody is put in a game by someone else" {
   expect may_edit("di", started(), game => game.join("di"))
-  expect not may_edit(each("ann", "bo"), started(), game => game.join("di"))
+  actor = each("ann", "bo")
+  expect not may_edit(actor, started(), game => game.join("di"))
+
+  // Nor for just long enough that the hat waits for them.
+  expect not may_edit(actor, started(), game => {
+    game.join("di")
+    game.leave("di")
+  })
+
+  // Nor brought back once they've left.
+  var left = started()
+  left.leave("cy")
+  expect may_edit("cy", left, game => game.join("cy"))
+  expect not may_edit(actor, left, game => game.join("cy"))
 }
 
 test "only the host can remove someone else" {
@@ -141,6 +155,7 @@ test "nobody slips in a lone winner in someone else's name" {
     game.join("di")
     write(edit game, ["di"])
     game.move_on("ann", game.turn(), game.due)
+    game.leave("di")  // so that it isn't refused just for seating her
   })
 }
 
