@@ -30,6 +30,20 @@ test "a removed player is shut out, but keeps their step and their score" with t
   })
 }
 
+test "a host can't take a finished machine away from a friend" {
+  play(() => {
+    party = writing(1)
+    party.elect(["A cat", "A bell", "A goat"], 2)
+    expect party.ann.send(party.remove(1)) fails e
+      and e.message == "This machine is already finished."
+    expect party.seen_by(party.bo).steps.size == 3
+
+    // He can still leave by himself.
+    party.bo.send(Server.moves.leave(party.id))
+    expect party.seen_by(party.bo) fails e and e.kind is :not_found
+  })
+}
+
 test "when the host leaves, the next player hosts, and no vote waits for them" with test_tabs {
   play(() => {
     party = writing()
