@@ -26,7 +26,8 @@ pub fn seats_nobody_else(was: Game, now: Game, actor: Str) -> Bool {
 }
 
 pub fn keeps_others_unless_host(was: Game, now: Game, actor: Str) -> Bool {
-  was.is_host(actor) or was.players.all(player => player == actor or now.players.has(player))
+  (was.is_host(actor) and was.stage is not :finished)
+    or was.players.all(player => player == actor or now.players.has(player))
 }
 
 pub fn keeps_steps_in_order(was: Game, now: Game) -> Bool {

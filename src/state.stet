@@ -100,8 +100,10 @@ pub State is saved_state.Stored {
 
     only_host_removes =
       all_edits(before, after, (was, now) => fair_play.keeps_others_unless_host(was, now, actor))
-    kept_only_host_removes =
-      tx.keeps_rule("only the host can remove someone else", only_host_removes)
+    kept_only_host_removes = tx.keeps_rule(
+      "only the host can remove someone else, and not from a finished game",
+      only_host_removes,
+    )
     proved require kept_only_host_removes
 
     only_own_answers =

@@ -90,9 +90,14 @@ test "nobody is put in a game by someone else" {
   expect not may_edit(actor, left, game => game.join("cy"))
 }
 
-test "only the host can remove someone else" {
+test "only the host can remove someone else, and not from a finished game" {
   expect may_edit(each("ann", "cy"), started(), game => game.leave("cy"))
   expect not may_edit("bo", started(), game => game.leave("cy"))
+
+  var finished = started(1)
+  win_round(edit finished, "bo")
+  expect may_edit("cy", finished, game => game.leave("cy"))
+  expect not may_edit(each("ann", "bo"), finished, game => game.leave("cy"))
 }
 
 test "nobody votes or writes in someone else's name" {
