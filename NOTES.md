@@ -11,7 +11,8 @@ Who may see and do what:
   its first and last events and how many are playing, and can join it.
 - Only a game's players can see any more of it, or change it. Staff and admins look after accounts,
   and get no special view of games.
-- Only the host starts a game, ends it early or removes someone else from it.
+- Only the host starts a game, ends it early or removes someone else from it. Once a game is
+  finished, nobody can be removed, though they can still leave.
 - Nobody is put in a game by someone else, and nobody votes or writes in someone else's name.
 
 The game:

@@ -52,7 +52,7 @@ checked as each change is saved.
 - Nobody answers in another's name. The answer that closes a stage isn't saved, so there the result
   has to follow from the answers that were in, and at most the sender's own.
 - Only the host starts a game, ends it early, removes someone else, or closes a stage on a player
-  who still has time.
+  who still has time. Nobody is removed from a finished game by someone else.
 - A machine changes only by one step in the chosen gap, a repair stays as it was recorded, and a
   finished game stays finished.
 

@@ -44,6 +44,19 @@ test "a host can't take a finished machine away from a friend" {
   })
 }
 
+test "the list of players closes when the game ends, since nobody can be removed then"
+    with test_tabs {
+  play(() => {
+    party = writing(1)
+    host = party.open(party.ann)
+    for label in ["Game menu", "Players and invitations"] { host.click(label) }
+    expect host.is_visible("Remove bo")
+    party.elect(["A cat", "A bell", "A goat"], 2)
+    wait(3s)
+    expect not host.is_visible("Remove bo") and host.is_visible("Host the next game")
+  })
+}
+
 test "when the host leaves, the next player hosts, and no vote waits for them" with test_tabs {
   play(() => {
     party = writing()

@@ -161,9 +161,11 @@ pub fn Game.could_pick(self, repair: Repair, voter: Str?) -> Bool {
   extra == 0 or (extra == 1 and voter is not none)
 }
 
+const already_finished = "This machine is already finished."
+
 // Says why nobody else can join, or is none if they can.
 pub fn Game.why_closed(self) -> Text? {
-  if @stage is :finished { return "This machine is already finished." }
+  if @stage is :finished { return already_finished }
   if @players.size >= max_players { "This game is full." } else { none }
 }
 

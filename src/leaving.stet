@@ -23,7 +23,8 @@ spec fn Game.follows_departure(self, was: Game, player: Str) -> Bool {
 
 // The code is replaced, or they could join again at once.
 pub fn Game.remove(edit self, host: Str, player: Str, new_code: Str) {
-  claim succeeds == old (@players.first() == host and @players.has(player))
+  claim succeeds
+    == old (@players.first() == host and @stage is not :finished and @players.has(player))
   claim if fails {
     identical(self, old self)
   } else {
@@ -33,6 +34,7 @@ pub fn Game.remove(edit self, host: Str, player: Str, new_code: Str) {
   claim fair_play.is_fair(old self, self, host)
 
   if not @is_host(host) { fail calls.forbidden("Only the host can remove a player.") }
+  if @stage is :finished { fail calls.invalid(already_finished) }
   if not @players.has(player) { fail calls.invalid("They've already left the game.") }
   @code = new_code
   @leave(player)

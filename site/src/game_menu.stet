@@ -20,7 +20,7 @@ pub view GameMenu(board: Board) {
     }
     <menus.MenuItem on.click={leave(board)}>"Leave the game"</menus.MenuItem>
   </menus.Menu>
-  if @shows_players {
+  if @shows_players and board.stage is not :finished {
     <dialog.Dialog aria-label="Players and invitations" on.close={@shows_players = false}>
       <div class="stack">
         <h2>"Players and invitations"</h2>
