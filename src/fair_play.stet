@@ -7,6 +7,7 @@ import ./hat { Hat }
 pub spec fn is_fair(was: Game, now: Game, actor: Str) -> Bool {
   keeps_steps_in_order(was, now)
     and seats_nobody_else(was, now, actor)
+    and drops_leavers_vote(was, now)
     and keeps_others_answers(was, now, actor)
     and closes_on_true_count(was, now, actor)
     and keeps_record(was, now)
@@ -42,28 +43,47 @@ pub fn keeps_steps_in_order(was: Game, now: Game) -> Bool {
     and new_steps[at + 1..] == old_steps[at..]
 }
 
+// One change takes out one player at most, which `still_counted` relies on.
+pub fn drops_leavers_vote(was: Game, now: Game) -> Bool {
+  leaver = who_left(was, now) else return true
+  not now.has_voted(leaver)
+    and was.players.all(player => player == leaver or now.players.has(player))
+}
+
+fn who_left(was: Game, now: Game) -> Text? {
+  was.players.first_where(player => not now.players.has(player))
+}
+
+// The game as it was, less the vote of anyone who has left in this change.
+fn still_counted(was: Game, now: Game) -> Game {
+  if who_left(was, now) is some(leaver) { was.without_vote_by(leaver) } else { copy was }
+}
+
 // Everyone's answers are cleared together when their stage is over.
 pub fn keeps_others_answers(was: Game, now: Game, actor: Str) -> Bool {
+  counted = still_counted(was, now)
   is_over = now.stage != was.stage
   are_doubts_cleared = is_over and now.stage is not :doubting
   is_hat_emptied = is_over and now.hat.proposal_count() == 0
-  (are_doubts_cleared or now.doubts_differ_only_for(was, actor))
-    and (is_hat_emptied or now.hat.differs_only_for(was.hat, actor))
+  (are_doubts_cleared or now.doubts_differ_only_for(counted, actor))
+    and (is_hat_emptied or now.hat.differs_only_for(counted.hat, actor))
 }
 
 // The answer that closes a stage is cleared before it's saved, so this looks at the result. That
-// has to come from the answers that were in, and at most the actor's own, if theirs was the last.
+// has to come from the answers that still count, and at most the actor's own, if theirs was the last.
 pub fn closes_on_true_count(was: Game, now: Game, actor: Str) -> Bool {
   if now.repairs == was.repairs { return true }
   outcome = now.repairs.last() else return false
-  voter: Str? = if have_others_answered(was, now.players, actor) { actor } else { none }
+  counted = still_counted(was, now)
+  is_last = now.players.has(actor) and have_others_answered(was, now.players, actor)
+  voter: Str? = if is_last { actor } else { none }
   match was.stage {
-    :gathering | :doubting => was.could_pick(outcome, voter)
+    :gathering | :doubting => counted.could_pick(outcome, voter)
     :writing => was.hat.could_reveal(outcome.entries, none)
       or (voter is not none
         and was.hat.differs_only_for(Hat(), actor)
         and outcome.entries.all(entry => entry.author == actor))
-    :judging => was.hat.could_reveal(outcome.entries, voter)
+    :judging => counted.hat.could_reveal(outcome.entries, voter)
     :finished => false
   }
 }

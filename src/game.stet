@@ -91,6 +91,10 @@ pub type Game {
   claim every pub method {
     if (old self).awaits_its_authors() { @awaits_its_authors() }
   }
+  // Every vote in the open stage is by someone who is playing.
+  claim every pub method {
+    if (old self).counts_only_players() or @turn() != old @turn() { @counts_only_players() }
+  }
   // No move takes a step out or changes their order. All that one can do is fill the chosen gap.
   claim every pub method {
     @machine.steps == old @machine.steps
@@ -103,6 +107,11 @@ spec fn Game.awaits_its_authors(self) -> Bool {
   @stage is not :writing or every author: Text {
     if @hat.has_proposal_by(author) { @players.has(author) or @leavers.has(author) }
   }
+}
+
+// Nor is this, since a vote that was saved before leavers lost theirs may break it until it closes.
+spec fn Game.counts_only_players(self) -> Bool {
+  every voter: Text { if @has_voted(voter) { @players.has(voter) } }
 }
 
 fn is_open_in(repair: Repair, steps: [Step]) -> Bool {
@@ -146,6 +155,23 @@ pub fn Game.is_host(self, player: Str) -> Bool { @players.first() == player }
 pub fn Game.round(self) -> Size { @machine.gap_count() }
 
 pub fn Game.doubt_by(self, player: Str) -> Size? { @doubts.get(player) }
+
+// In the open stage, for a gap or for a step.
+pub fn Game.has_voted(self, player: Str) -> Bool { @doubts.has(player) or @hat.has_voted(player) }
+
+pub fn Game.without_vote_by(self, player: Str) -> Game {
+  var rest = copy self
+  rest.drop_vote(player)
+  rest
+}
+
+fn Game.drop_vote(edit self, player: Str) {
+  claim identical(self, Game { ..old self, doubts: @doubts, hat: @hat })
+  claim @lacks_only_vote_by(old self, player)
+
+  @doubts.swap_remove(player)
+  @hat.drop_vote(player)
+}
 
 pub fn Game.doubts_differ_only_for(self, other: Game, player: Str) -> Bool {
   tally.agree_except(@doubts, other.doubts, player)

@@ -122,6 +122,17 @@ pub spec fn Hat.has_counted(self, was: Hat, voter: Str, proposal_id: Str) -> Boo
     and tally.adds_only(@votes, was.votes, voter)
 }
 
+pub fn Hat.drop_vote(edit self, voter: Str) {
+  claim @has_dropped(old self, voter)
+
+  @votes.swap_remove(voter)
+}
+
+// This is `was` without that one vote. The voter's own step stays, with the votes for it.
+pub spec fn Hat.has_dropped(self, was: Hat, voter: Str) -> Bool {
+  identical(@proposals, was.proposals) and tally.drops_only(@votes, was.votes, voter)
+}
+
 // Sorting by the random ids shuffles the ballot, in the same way for everyone.
 pub fn Hat.ballot(self, viewer: Str) -> List<Choice> {
   claim result.size == @proposals.size

@@ -41,6 +41,7 @@ claim never uses hat.Hat.differs_only_for except [state.State.rules]
 claim never uses hat.Hat.could_reveal except [state.State.rules]
 claim never uses game.Game.doubts_differ_only_for except [state.State.rules]
 claim never uses game.Game.could_pick except [state.State.rules]
+claim never uses game.Game.without_vote_by except [state.State.rules]
 
 fn main() {
   system.private_file_modes()  // so that this machine's other users can't read what it saves

@@ -18,6 +18,10 @@ spec fn Game.adds_vote(self, was: Game, player: Str, proposal_id: Str) -> Bool {
   identical(self, Game { ..was, hat: @hat }) and @hat.has_counted(was.hat, player, proposal_id)
 }
 
+spec fn Game.lacks_only_vote_by(self, was: Game, player: Str) -> Bool {
+  tally.drops_only(@doubts, was.doubts, player) and @hat.has_dropped(was.hat, player)
+}
+
 // Nobody else has gone, and no answer is lost.
 spec fn Game.is_without(self, was: Game, player: Str) -> Bool {
   is_awaited = was.stage is :writing and was.players.has(player)

@@ -106,6 +106,10 @@ pub State is saved_state.Stored {
     )
     proved require kept_only_host_removes
 
+    vote_goes = all_edits(before, after, fair_play.drops_leavers_vote)
+    kept_vote_goes = tx.keeps_rule("whoever leaves a game takes their vote with them", vote_goes)
+    proved require kept_vote_goes
+
     only_own_answers =
       all_edits(before, after, (was, now) => { fair_play.keeps_others_answers(was, now, actor) })
     kept_only_own_answers =

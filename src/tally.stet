@@ -36,6 +36,13 @@ pub spec fn adds_only<T: Equal>(now: Map<Text, T>, was: Map<Text, T>, voter: Str
     and every other: Text { other == voter or now.get(other) == was.get(other) }
 }
 
+// `now` has no vote from `voter`, and everyone else's are as they were.
+pub spec fn drops_only<T: Equal>(now: Map<Text, T>, was: Map<Text, T>, voter: Str) -> Bool {
+  not now.has(voter)
+    and now.size == was.size - Int(was.has(voter))
+    and every other: Text { other == voter or now.get(other) == was.get(other) }
+}
+
 pub spec fn have_same_voters<T>(first: Map<Text, T>, second: Map<Text, T>) -> Bool {
   first.size == second.size and every voter: Text { first.has(voter) == second.has(voter) }
 }
