@@ -21,6 +21,7 @@ The game:
   what order they came in, or how the votes stand.
 - Nobody can vote for their own proposal.
 - Each player has one vote for a gap, one proposal and one vote for a proposal in each round.
+- A vote is decided only by those who are playing when it closes.
 - The gap with the most votes is the one that's repaired.
 - The proposal with the most votes wins, and a tie goes to the earliest submission.
 - The winner goes exactly between the two chosen steps, and all other steps keep their order.
@@ -51,8 +52,12 @@ The game:
   The proposals of a round that's cut short are thrown away unseen.
 - Who voted for what is never shown. Who has yet to vote is.
 - Friends can join until the game is over, and play from the stage that it's in.
-- When someone leaves or is removed, their steps, their score and the answers that they've given stay.
-  Removing someone replaces the invitation code.
+- When someone leaves or is removed, their vote in the open stage goes, and if they come back they
+  have yet to vote. Their steps and their score stay, and so does their proposal, which keeps the
+  votes that others gave it and can win. A vote that has closed never changes.
+- Removing someone replaces the invitation code.
+- One person can hold several accounts, but each has to stay in the game, where the host can see it,
+  for its vote to count.
 - If the host leaves, whoever joined next is the host. When the last player leaves, the game is deleted.
   If they weren't yet the last when the page asked them, they're refused and have to choose again.
 - Players with equal points share a place.

@@ -55,7 +55,7 @@ fn who_left(was: Game, now: Game) -> Text? {
 }
 
 // The game as it was, less the vote of anyone who has left in this change.
-fn still_counted(was: Game, now: Game) -> Game {
+pub fn still_counted(was: Game, now: Game) -> Game {
   if who_left(was, now) is some(leaver) { was.without_vote_by(leaver) } else { copy was }
 }
 
@@ -70,7 +70,8 @@ pub fn keeps_others_answers(was: Game, now: Game, actor: Str) -> Bool {
 }
 
 // The answer that closes a stage is cleared before it's saved, so this looks at the result. That
-// has to come from the answers that still count, and at most the actor's own, if theirs was the last.
+// has to come from the answers that still count, and at most the actor's own, if theirs was the
+// last.
 pub fn closes_on_true_count(was: Game, now: Game, actor: Str) -> Bool {
   if now.repairs == was.repairs { return true }
   outcome = now.repairs.last() else return false

@@ -104,6 +104,7 @@ pub type Game {
 
 // This isn't a plain claim on Game, since a hat that was saved before `leavers` may break it.
 spec fn Game.awaits_its_authors(self) -> Bool {
+  opaque
   @stage is not :writing or every author: Text {
     if @hat.has_proposal_by(author) { @players.has(author) or @leavers.has(author) }
   }
@@ -111,7 +112,10 @@ spec fn Game.awaits_its_authors(self) -> Bool {
 
 // Nor is this, since a vote that was saved before leavers lost theirs may break it until it closes.
 spec fn Game.counts_only_players(self) -> Bool {
-  every voter: Text { if @has_voted(voter) { @players.has(voter) } }
+  opaque
+  every voter: Text {
+    if @has_voted(voter) { @players.has(voter) }
+  }
 }
 
 fn is_open_in(repair: Repair, steps: [Step]) -> Bool {

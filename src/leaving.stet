@@ -1,16 +1,34 @@
 // Leaving a game, removing someone from it, and ending it early.
 part of game
 
-// Their answers stay. A proposal that left with its author would show whose it was.
+// Their vote goes with them, but their proposal stays, or its going would show whose it was.
 pub fn Game.leave(edit self, player: Str) {
   claim never panics
   claim @follows_departure(old self, player)
   claim every actor: Text { fair_play.is_fair(old self, self, actor) }
   claim fair_play.waits_for_all(old self, self, player)
 
-  if @stage is :writing and @players.has(player) { @leavers.push(player) }
+  if @players.has(player) {
+    @drop_vote(player)
+    if @stage is :writing { @leavers.push(player) }
+  }
+
   @players.retain(other => other != player)
+  spec rest = self
   if not @players.is_empty() { @close_if_all_answered() }
+
+  // For fair_play: the votes that were left are those that it counts.
+  spec counted = fair_play.still_counted(old self, self)
+  prove identical(rest.doubts, counted.doubts) and identical(rest.hat, counted.hat)
+  prove if @repairs != rest.repairs and @repairs.last() is some(outcome) {
+    every voter: Text? {
+      if rest.stage is :doubting {
+        counted.could_pick(outcome, voter)
+      } else {
+        counted.hat.could_reveal(outcome.entries, voter)
+      }
+    }
+  }
 }
 
 // A vote that was only waiting for them closes.
@@ -32,6 +50,7 @@ pub fn Game.remove(edit self, host: Str, player: Str, new_code: Str) {
   }
 
   claim fair_play.is_fair(old self, self, host)
+  claim if @players.is_empty() and succeeds { old @players == [host] }
 
   if not @is_host(host) { fail calls.forbidden("Only the host can remove a player.") }
   if @stage is :finished { fail calls.invalid(already_finished) }
@@ -47,6 +66,8 @@ pub fn Game.end_early(edit self, player: Str) {
   } else {
     @stage is :finished and @machine.steps == old @machine.steps and @players == old @players
   }
+
+  claim fair_play.is_fair(old self, self, player)
 
   if not @is_host(player) { fail calls.forbidden("Only the host can end the game.") }
   @doubts.clear()

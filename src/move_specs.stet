@@ -22,12 +22,13 @@ spec fn Game.lacks_only_vote_by(self, was: Game, player: Str) -> Bool {
   tally.drops_only(@doubts, was.doubts, player) and @hat.has_dropped(was.hat, player)
 }
 
-// Nobody else has gone, and no answer is lost.
+// Nobody else has gone, and no answer is lost but that player's vote.
 spec fn Game.is_without(self, was: Game, player: Str) -> Bool {
-  is_awaited = was.stage is :writing and was.players.has(player)
-  identical(self, Game { ..was, players: @players, leavers: @leavers })
+  if not was.players.has(player) { return identical(self, was) }
+  identical(self, Game { ..was, players: @players, leavers: @leavers, doubts: @doubts, hat: @hat })
     and @players == was.players.filter(other => other != player)
-    and @leavers == (if is_awaited { was.leavers + [player] } else { was.leavers })
+    and @leavers == (if was.stage is :writing { was.leavers + [player] } else { was.leavers })
+    and @lacks_only_vote_by(was, player)
 }
 
 // ## Closing a stage
@@ -48,6 +49,7 @@ spec fn Game.follows(self, was: Game) -> Bool {
 }
 
 spec fn Game.has_closed(self, was: Game) -> Bool {
+  opaque
   @players == was.players and @code == was.code and match was.stage {
     :gathering | :doubting => @has_picked_gap(was)
     :writing if was.hat.proposal_count() > 1 => @has_opened_ballot(was)

@@ -1,7 +1,6 @@
 // People who come and go don't decide a game.
 import server/scenarios { TestClient, wait }
 import ./account { joined }
-import ./invitations
 import ./main { play }
 import ./moves
 import ./party { Party, writing }

@@ -137,6 +137,15 @@ pub fn Game.answer_count(self) -> Size {
 fn Game.close_if_all_answered(edit self) {
   claim @follows(old self)
   claim fair_play.keeps_steps_in_order(old self, self) and fair_play.keeps_record(old self, self)
+  claim if @repairs != old @repairs {
+    @repairs.last() is some(outcome) and every voter: Text? {
+      if old @stage is :doubting {
+        (old self).could_pick(outcome, voter)
+      } else {
+        (old @hat).could_reveal(outcome.entries, voter)
+      }
+    }
+  }
 
   if not (@players + @leavers).any(player => @is_waiting_for(player)) { @close_stage() }
 }

@@ -115,9 +115,63 @@ test "nobody votes or writes in someone else's name" {
   expect not may_edit("ann", playing, game => game.doubt("bo", 2, 0))
 
   // Nor in the name of someone who isn't playing.
-  expect not may_edit("ann", playing, game => {
-    game.join("di")
-    game.doubt("di", 2, 0)
+  var stuffed = copy playing
+  stuffed.join("di")
+  stuffed.doubt("di", 2, 0)
+  expect not fair_play.keeps_others_answers(playing, stuffed, "ann")
+}
+
+// Ann, Bo, Cy and Di are at one of the two votes.
+fn voting(is_on_gaps: Bool) -> Game {
+  var game = started()
+  if is_on_gaps { win_round(edit game, "bo") } else { write(edit game, ["ann", "bo", "cy"]) }
+  game.join("di")
+  game
+}
+
+// They all vote for the second gap, or for Ann's step.
+fn cast(edit game: Game, voters: [Str]) {
+  for voter in voters {
+    if game.stage is :doubting { game.doubt(voter, 2, 1) } else { game.vote(voter, 1, "ann") }
+  }
+}
+
+test "a departure drops the leaver's vote, and nobody else's" {
+  var was = voting(each(true, false))
+  cast(edit was, ["bo", "cy"])
+  actor = each("ann", "cy")
+  expect may_edit(actor, was, game => game.leave("cy"))
+  expect not may_save("ann", was, was.without_vote_by("cy"))
+
+  var both_lost = was.without_vote_by("bo")
+  both_lost.leave("cy")
+  expect not may_save(actor, was, both_lost)
+
+  // The rules only allow for one departure at a time.
+  expect not may_edit("ann", was, game => {
+    game.leave("di")
+    game.leave("cy")
+  })
+}
+
+test "a vote can't be closed with a leaver's still in the count" {
+  var was = voting(each(true, false))
+  cast(edit was, ["bo", "cy"])
+  actor = each("ann", "cy")
+  expect may_edit(actor, was, game => {
+    game.leave("cy")
+    game.move_on("ann", game.turn(), game.due)
+  })
+
+  expect not may_edit(actor, was, game => {
+    game.move_on("ann", game.turn(), game.due)
+    game.leave("cy")
+  })
+
+  // Nor may the last voter leave in the same change.
+  was.leave("ann")
+  expect not may_edit("di", was, game => {
+    cast(edit game, ["di"])
     game.leave("di")
   })
 }
