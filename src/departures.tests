@@ -1,11 +1,12 @@
 // Players who leave or are removed, and games that end early.
 import test_tabs { css }
 import server/scenarios { becomes_true, wait }
+import ./game { Stage }
 import ./games
 import ./invitations
 import ./main { play }
 import ./moves
-import ./party { Party, gathered, writing }
+import ./party { Party, at_stage, gathered, writing }
 
 with scenarios
 
@@ -54,6 +55,28 @@ test "the list of players closes when the game ends, since nobody can be removed
     party.elect(["A cat", "A bell", "A goat"], 2)
     wait(3s)
     expect not host.is_visible("Remove bo") and host.is_visible("Host the next game")
+  })
+}
+
+test "the questions before leaving and removing warn of a dropped vote, just while one is open"
+    with test_tabs {
+  play(() => {
+    stage = each(Stage.gathering, :doubting, :writing, :judging, :finished)
+    (party, is_vote_open) = (at_stage(stage), stage is :doubting | :judging)
+    guest = party.open(party.bo)
+    for label in ["Game menu", "Leave the game"] { guest.click(label) }
+    expect guest.has_text(css("dialog"), "Your steps will stay")
+    expect guest.has_text(css("dialog"), "your vote will be dropped") == is_vote_open
+    if stage is :finished { return }
+
+    host = party.open(party.ann)
+    if stage is not :gathering {
+      for label in ["Game menu", "Players and invitations"] { host.click(label) }
+    }
+
+    host.click("Remove cy")
+    expect host.screen().contains("Their steps will stay")
+    expect host.screen().contains("their vote will be dropped") == is_vote_open
   })
 }
 

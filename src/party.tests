@@ -5,7 +5,7 @@ import server/scenarios { TestClient }
 import ../share/props
 import ./account { joined }
 import ./board { Board }
-import ./game { Turn, soup_hat }
+import ./game { Stage, Turn, soup_hat }
 import ./games
 import ./invitations
 import ./machine { Idea }
@@ -29,6 +29,15 @@ pub fn seated(ann: TestClient, bo: TestClient, cy: TestClient, round_count: Int 
 pub fn writing(round_count: Int = 3) -> Party {
   party = gathered(round_count)
   party.ann.send(Server.moves.start(party.id))
+  party
+}
+
+// A game of two rounds at that stage, which nobody has answered yet.
+pub fn at_stage(stage: Stage) -> Party {
+  party = if stage is :gathering { gathered(2) } else { writing(2) }
+  if stage is :judging { party.all_write(["A cat", "A bell", "A goat"]) }
+  if stage is :doubting | :finished { party.elect(["A cat", "A bell", "A goat"], 1) }
+  if stage is :finished { party.ann.send(Server.moves.end_early(party.id)) }
   party
 }
 

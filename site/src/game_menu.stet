@@ -46,10 +46,11 @@ action leave(board: Board) {
   skip if running
 
   is_last = board.players.size == 1
-  detail = if is_last {
-    "You're the last player, so the machine will be deleted."
-  } else {
-    "Your steps will stay, but you won't see this machine any more."
+  var detail = "Your steps will stay, but you won't see this machine any more."
+  if is_last {
+    detail = "You're the last player, so the machine will be deleted."
+  } else if board.stage is :doubting | :judging {
+    detail += " If you've voted in this stage, your vote will be dropped."
   }
 
   if await dialog.confirm(

@@ -9,7 +9,11 @@ import ../../src/moves
 
 pub view Players(board: Board) {
   fn remove(player: Player) {
-    detail = "Their steps will stay, and the invitation code will change."
+    var detail = "Their steps will stay, and the invitation code will change."
+    if board.stage is :doubting | :judging {
+      detail += " If they've voted in this stage, their vote will be dropped."
+    }
+
     if await dialog.confirm(
       "Remove {player.name}?",
       detail: detail,
