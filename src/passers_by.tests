@@ -1,6 +1,8 @@
 // People who come and go don't decide a game.
+import test_tabs
 import server/scenarios { TestClient, wait }
 import ./account { joined }
+import ./invitations
 import ./main { play }
 import ./moves
 import ./party { Party, writing }
@@ -84,5 +86,36 @@ test "a vote can't be closed on the answer of someone who has left" {
     expect party.seen_by(party.ann).may_move_on
     party.leave(party.bo)
     expect party.ann.send(stop_waiting) fails e and e.message == "Nobody has answered yet."
+  })
+}
+
+const seats_are_held = "This game is full until the hat closes."
+
+test "those who leave during the writing hold their seats until the hat closes" with test_tabs {
+  play(() => {
+    (party, di, eve) = (writing(), joined("di"), joined("eve"))
+    party.admit(di)
+    writer_count = each(3, 0, 8)
+    guests = List.filled_by(8, number => joined("guest{number}"))
+    for number, guest in guests {
+      party.admit(guest)
+      if number < writer_count { guest.send(party.propose("Guest {number} trips")) }
+      party.leave(guest)
+    }
+
+    tab = eve.open_tab("/join/{party.code}")
+    expect tab.is_visible(seats_are_held) and not tab.is_visible("Join this game")
+    expect party.admit(eve) fails e and e.message == seats_are_held
+
+    // Taking a seat back frees none.
+    guests[7].open_tab("/join/{party.code}").click("Join this game")
+    expect party.seen_by(guests[7]).players.size == 5
+    expect party.admit(eve) fails e and e.message == seats_are_held
+
+    party.all_write(["A cat", "A bell", "A goat"])
+    di.send(party.propose("A duck"))
+    if writer_count < 8 { party.ann.send(party.move_on()) }
+    expect party.seen_by(party.ann).answers.ballot.size == 4 + writer_count
+    party.admit(eve)
   })
 }
