@@ -95,6 +95,10 @@ pub type Game {
   claim every pub method {
     if (old self).counts_only_players() or @turn() != old @turn() { @counts_only_players() }
   }
+  // A round never has more than 12 steps to choose from.
+  claim every pub method {
+    if (old self).fits_its_seats() or @round() != old @round() { @fits_its_seats() }
+  }
   // No move takes a step out or changes their order. All that one can do is fill the chosen gap.
   claim every pub method {
     @machine.steps == old @machine.steps
@@ -116,6 +120,12 @@ spec fn Game.counts_only_players(self) -> Bool {
   every voter: Text {
     if @has_voted(voter) { @players.has(voter) }
   }
+}
+
+// Nor is this, since a round that was saved before seats were held may break it until it ends.
+spec fn Game.fits_its_seats(self) -> Bool {
+  opaque
+  @hat.proposal_count() <= 12 and @players.size + @leavers.size <= 12 and @awaits_its_authors()
 }
 
 fn is_open_in(repair: Repair, steps: [Step]) -> Bool {
