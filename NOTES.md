@@ -8,7 +8,7 @@ Who may see and do what:
 
 - A visitor can only sign in, create an account or reset a password.
 - Anyone signed in can host a game. With a game's invitation code, they can see its title, its host,
-  its first and last events and how many are playing, and can join it.
+  its first and last events, how many are playing and whether there's room, and can join it.
 - Only a game's players can see any more of it, or change it. Staff and admins look after accounts,
   and get no special view of games.
 - Only the host starts a game, ends it early or removes someone else from it. Once a game is
@@ -22,6 +22,7 @@ The game:
 - Nobody can vote for their own proposal.
 - Each player has one vote for a gap, one proposal and one vote for a proposal in each round.
 - A vote is decided only by those who are playing when it closes.
+- A round never has more than 12 steps to choose from.
 - The gap with the most votes is the one that's repaired.
 - The proposal with the most votes wins, and a tie goes to the earliest submission.
 - The winner goes exactly between the two chosen steps, and all other steps keep their order.
@@ -55,6 +56,11 @@ The game:
 - When someone leaves or is removed, their vote in the open stage goes, and if they come back they
   have yet to vote. Their steps and their score stay, and so does their proposal, which keeps the
   votes that others gave it and can win. A vote that has closed never changes.
+- Someone who leaves or is removed during the writing holds their seat until the hat closes, whether
+  or not they wrote, and can take it back with the working code. While players and held seats make
+  12, anyone else is told "This game is full until the hat closes."
+- A stage that was open before those two rules plays on as it was saved. Earlier leavers' votes still
+  count in it, and each of them holds a seat in its writing, so its ballot may have over 12 steps.
 - Removing someone replaces the invitation code.
 - One person can hold several accounts, but each has to stay in the game, where the host can see it,
   for its vote to count.

@@ -46,7 +46,7 @@ pub type Game {
   pub readonly hat: Hat = Hat(),
   pub readonly sequel_code: Text? = none,  // an invitation to these players' next game
   doubts: Map<Text, Size> = Map(),         // from each voter to the gap that they chose
-  pub readonly leavers: List<Text> = [],   // those who have left since the open writing began
+  pub readonly leavers: List<Text> = [],   // They left during this writing, and hold seats.
 }
   // Answers only exist in their own stage, so each round starts with an empty hat and no votes.
   claim @stage is :doubting or @doubts.is_empty()
@@ -203,15 +203,19 @@ pub fn Game.could_pick(self, repair: Repair, voter: Str?) -> Bool {
 
 const already_finished = "This machine is already finished."
 
-// Says why nobody else can join, or is none if they can.
-pub fn Game.why_closed(self) -> Text? {
+// Says why someone who isn't playing can't join, or is none if they can. A leaver's seat is held
+// whether or not they wrote, since the answer would otherwise show which.
+pub fn Game.why_closed_to(self, player: Str) -> Text? {
   if @stage is :finished { return already_finished }
-  if @players.size >= max_players { "This game is full." } else { none }
+  if @players.size >= max_players { return "This game is full." }
+  has_seat = @leavers.has(player) or @players.size + @leavers.size < max_players
+  if has_seat { none } else { "This game is full until the hat closes." }
 }
 
 pub fn Game.join(edit self, player: Str) {
   spec is_new = not (old @players).has(player)
-  claim fails == (is_new and old (@stage is :finished or @players.size == 12))
+  spec is_rest_held = old (@players.size + @leavers.size >= 12 and not @leavers.has(player))
+  claim fails == (is_new and (is_rest_held or old (@stage is :finished or @players.size == 12)))
   claim if succeeds and is_new {
     @players == old @players + [player]
       and @leavers == (old @leavers).filter(other => other != player)
@@ -221,7 +225,7 @@ pub fn Game.join(edit self, player: Str) {
   }
 
   if @players.has(player) { return }
-  if @why_closed() is some(reason) { fail calls.invalid(reason) }
+  if @why_closed_to(player) is some(reason) { fail calls.invalid(reason) }
   @players.push(player)
   @leavers.retain(other => other != player)
 }

@@ -23,10 +23,10 @@ pub type Hat {
   // Nobody has voted for their own proposal.
   claim every voter, author in @votes { voter != author }
   // Every vote is for a proposal that's in the hat, so none is lost in the count.
-  // allow(slow-guard): A hat has one step from each player, and from anyone who has left.
+  // allow(slow-guard): A hat has one step from each of a dozen seats.
   claim every _, author in @votes { @proposals.any(proposal => proposal.author == author) }
   // Nobody has two proposals.
-  // allow(slow-guard): A hat has one step from each player, and from anyone who has left.
+  // allow(slow-guard): A hat has one step from each of a dozen seats.
   claim every later in 0..@proposals.size {
     every earlier in 0..later { @proposals[earlier].author != @proposals[later].author }
   }
@@ -179,4 +179,15 @@ pub spec fn Hat.is_counted_in(self, entries: [Entry]) -> Bool {
 
 pub spec fn Hat.has_proposal_by(self, author: Str) -> Bool {
   any proposal in @proposals { proposal.author == author }
+}
+
+pub proof fn has_no_more_steps_than(hat: Hat, authors: [Text]) {
+  require every author: Text { if hat.has_proposal_by(author) { authors.has(author) } }
+  claim hat.proposal_count() <= authors.size
+
+  prove every proposal in hat.proposals {
+    hat.has_proposal_by(proposal.author) and authors.has(proposal.author)
+  }
+
+  pigeonhole(hat.proposals, it => it.author, authors)
 }

@@ -31,7 +31,7 @@ pub fn invitation(db: State, game: Game, viewer: Str) -> Invitation {
     player_count: game.players.size,
     admission: if game.players.has(viewer) {
       :already_playing
-    } else if game.why_closed() is some(reason) {
+    } else if game.why_closed_to(viewer) is some(reason) {
       :refused(reason)
     } else {
       :open

@@ -76,6 +76,7 @@ pub fn Game.propose(edit self, round: Int, take proposal: Proposal) {
     }
   }
 
+  proof if (old self).fits_its_seats() { hat.has_no_more_steps_than(@hat, @players + @leavers) }
   @close_if_all_answered()
 }
 
