@@ -3,10 +3,11 @@ import test_tabs { BrowserTab, css }
 import server/scenarios { TestClient, wait }
 import ./account { joined }
 import ./board { Board }
+import ./game { Stage }
 import ./invitations
 import ./main { play }
 import ./moves
-import ./party { Party, writing }
+import ./party { Party, at_stage, writing }
 
 with scenarios, test_tabs
 
@@ -44,5 +45,37 @@ test "a host keeps out someone who has left, by asking for a new code" {
     expect joined("di").send(Server.invitations.accept(shown_code(guest))) == party.id
     shown = party.seen_by(party.bo)
     expect shown.answers.my_idea?.text == "A bell" and shown.due == due
+  })
+}
+
+fn Party.answer(self, player: TestClient, stage: Stage) {
+  if stage is :doubting { player.send(@doubt(1)) }
+  if stage is :writing { player.send(@propose("A duck")) }
+  if stage is :judging { player.send(@vote_for("A cat")) }
+}
+
+test "at any stage, a new code shuts out all who had the old one, and changes nothing else" {
+  set_time_limit(2m)
+  play(() => {
+    stage = each(Stage.gathering, :doubting, :writing, :judging)
+    (party, eve) = (at_stage(stage), joined("eve"))
+    party.answer(party.bo, stage)
+    if each(true, false) {
+      party.admit(eve)
+      party.answer(eve, stage)
+      eve.send(Server.moves.leave(party.id))
+    }
+
+    players = [party.ann, party.bo, party.cy]
+    boards = players.map(player => party.seen_by(player))
+    host = party.open_invitation(party.ann)
+    wait(10s)
+    for label in ["New code", "Replace it"] { host.click(label) }
+    code = shown_code(host)
+    for i, player in players { expect party.seen_by(player) == Board { ..boards[i], code } }
+
+    expect eve.send(Server.invitations.accept(party.code)) fails e and e.message == no_such_code
+    expect eve.open_tab("/join/{party.code}").screen().contains(no_such_code)
+    expect eve.send(Server.invitations.accept(code)) == party.id
   })
 }
