@@ -11,14 +11,14 @@ Who may see and do what:
   its first and last events, how many are playing and whether there's room, and can join it.
 - Only a game's players can see any more of it, or change it. Staff and admins look after accounts,
   and get no special view of games.
-- Only the host starts a game, ends it early or removes someone else from it. Once a game is
-  finished, nobody can be removed, though they can still leave.
+- Only the host starts a game, ends it early, removes someone else from it or replaces its code. Once
+  a game is finished, its code stays and nobody can be removed, though they can still leave.
 - Nobody is put in a game by someone else, and nobody votes or writes in someone else's name.
 
 The game:
 
 - Until the vote on them closes, nobody is told who wrote another's proposal, who has written one,
-  what order they came in, or how the votes stand.
+  what order they came in, or how the votes stand. No departure, refusal or new code shows it.
 - Nobody can vote for their own proposal.
 - Each player has one vote for a gap, one proposal and one vote for a proposal in each round.
 - A vote is decided only by those who are playing when it closes.
@@ -61,12 +61,13 @@ The game:
   12, anyone else is told "This game is full until the hat closes."
 - A stage that was open before those two rules plays on as it was saved. Earlier leavers' votes still
   count in it, and each of them holds a seat in its writing, so its ballot may have over 12 steps.
-- Removing someone replaces the invitation code.
+- Removing someone replaces the invitation code. So does the host's "New code", which asks first and
+  changes nothing else. The old code and link then stop working.
 - One person can hold several accounts, but each has to stay in the game, where the host can see it,
   for its vote to count.
 - If the host leaves, whoever joined next is the host. When the last player leaves, the game is deleted.
   If they weren't yet the last when the page asked them, they're refused and have to choose again.
 - Players with equal points share a place.
 - Any player of a finished game can host the next, and the others are offered its invitation. If
-  several do, the latest is offered. The offer ends if that game is deleted, or if someone is removed
-  from it, since they would be shown the new code.
+  several do, the latest is offered. The offer ends if that game is deleted, or if its code is
+  replaced, since whoever was being kept out would be shown the new one.

@@ -65,6 +65,7 @@ fn make_each_move(party: Party, name: Str) {
   for player in [party.ann, party.bo] { player.send(party.doubt(0)) }
   party.ann.send(party.move_on())
   party.ann.send(party.remove(2))
+  party.ann.send(Server.moves.new_code(party.id))
 
   ended = party.ann.send(Server.games.host(none, soup_hat()))
   party.ann.send(Server.moves.end_early(ended))

@@ -26,9 +26,9 @@ pub fn seats_nobody_else(was: Game, now: Game, actor: Str) -> Bool {
     and now.leavers.all(leaver => was.players.has(leaver) or was.leavers.has(leaver))
 }
 
-pub fn keeps_others_unless_host(was: Game, now: Game, actor: Str) -> Bool {
-  (was.is_host(actor) and was.stage is not :finished)
-    or was.players.all(player => player == actor or now.players.has(player))
+pub fn shuts_nobody_out_unless_host(was: Game, now: Game, actor: Str) -> Bool {
+  if was.is_host(actor) and was.stage is not :finished { return true }
+  now.code == was.code and was.players.all(player => player == actor or now.players.has(player))
 }
 
 pub fn keeps_steps_in_order(was: Game, now: Game) -> Bool {

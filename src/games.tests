@@ -138,7 +138,7 @@ test "the next game isn't offered once its code has been replaced" with scenario
   })
 }
 
-type Happening = bo_hosts | cy_joins | cy_is_removed | bo_leaves | cy_leaves | bo_ends_it
+type Happening = bo_hosts | cy_joins | cy_is_removed | new_code | bo_leaves | cy_leaves | bo_ends_it
 
 test "whatever happens to the next game, it's offered just while its invitation works" (
   happenings: [Happening; 5],
@@ -158,6 +158,7 @@ test "whatever happens to the next game, it's offered just while its invitation 
         }
         :cy_joins => _ = party.cy.post_call(Server.invitations.accept(code))
         :cy_is_removed => _ = party.bo.post_call(Server.moves.remove_player(id, cy_id))
+        :new_code => _ = party.bo.post_call(Server.moves.new_code(id))
         :bo_leaves => _ = party.bo.post_call(Server.moves.leave(id, may_delete: true))
         :cy_leaves => _ = party.cy.post_call(Server.moves.leave(id, may_delete: true))
         :bo_ends_it => _ = party.bo.post_call(Server.moves.end_early(id))

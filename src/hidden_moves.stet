@@ -12,6 +12,7 @@ pub type Move =
   | move_on(turn: Turn, now: Moment)
   | leave
   | remove(player: Text, new_code: Text)
+  | replace_code(new_code: Text)
   | end_early
   | offer_sequel(code: Text)
 
@@ -30,6 +31,7 @@ pub fn Game.after(self, actor: Str, move: Move) -> Outcome {
     :move_on(turn, now) => next.move_on(actor, turn, now)
     :leave => next.leave(actor)
     :remove(player, new_code) => next.remove(actor, player, new_code)
+    :replace_code(new_code) => next.replace_code(actor, new_code)
     :end_early => next.end_early(actor)
     :offer_sequel(code) => next.offer_sequel(code)
   } catch refusal {
@@ -93,7 +95,7 @@ pub proof fn refusals_keep_secrets(first: Game, second: Game, viewer: Str, move:
   claim if second.after(viewer, move) is :refused(_) { first.after(viewer, move) is :refused(_) }
 }
 
-// Coming and going, moving on and ending the game give nothing away, whoever does them.
+// Coming and going, a new code, moving on and ending the game give nothing away, whoever does them.
 pub proof fn public_moves_keep_secrets(
   first: Game,
   second: Game,

@@ -55,7 +55,7 @@ export query sequel(user: User, db: State, id: Text) -> Sequel {
 }
 
 // The offer ends when that game is deleted or its code is replaced. It doesn't follow a new code,
-// which would then be shown to the player who has just been removed.
+// which would then be shown to whoever the host means to keep out.
 pub fn sequel_to(db: State, game: Game) -> Sequel {
   if game.sequel_code is some(code) and db.has_code(code) { :offered(code) } else { :not_offered }
 }

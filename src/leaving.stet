@@ -1,4 +1,4 @@
-// Leaving a game, removing someone from it, and ending it early.
+// Leaving a game, removing someone from it or keeping them out, and ending it early.
 part of game
 
 // Their vote goes with them, but their proposal stays, or its going would show whose it was.
@@ -57,6 +57,15 @@ pub fn Game.remove(edit self, host: Str, player: Str, new_code: Str) {
   if not @players.has(player) { fail calls.invalid("They've already left the game.") }
   @code = new_code
   @leave(player)
+}
+
+pub fn Game.replace_code(edit self, host: Str, new_code: Str) {
+  claim succeeds == old (@players.first() == host and @stage is not :finished)
+  claim identical(self, if fails { old self } else { Game { ..old self, code: new_code } })
+
+  if not @is_host(host) { fail calls.forbidden("Only the host can ask for a new code.") }
+  if @stage is :finished { fail calls.invalid(already_finished) }
+  @code = new_code
 }
 
 pub fn Game.end_early(edit self, player: Str) {

@@ -80,6 +80,11 @@ export mutation remove_player(
   access.change_game(edit db, user, now, id, game => game.remove(user.id, player_id, code))
 }
 
+export mutation new_code(user: User, now: Now, edit db: State, edit tx: Tx, id: Text) {
+  code = secret_ids.unused_code(db, edit tx)
+  access.change_game(edit db, user, now, id, game => game.replace_code(user.id, code))
+}
+
 export mutation end_early(user: User, now: Now, edit db: State, id: Text) {
   access.change_game(edit db, user, now, id, game => game.end_early(user.id))
 }

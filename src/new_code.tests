@@ -3,7 +3,8 @@ import test_tabs { BrowserTab, css }
 import server/scenarios { TestClient, wait }
 import ./account { joined }
 import ./board { Board }
-import ./game { Stage }
+import ./game { Stage, soup_hat }
+import ./games
 import ./invitations
 import ./main { play }
 import ./moves
@@ -35,6 +36,7 @@ test "a host keeps out someone who has left, by asking for a new code" {
 
     (host, guest) = (party.open_invitation(party.ann), party.open_invitation(party.bo))
     expect not guest.is_visible("New code")
+    expect party.bo.send(Server.moves.new_code(party.id)) fails e and e.kind is :forbidden
     for label in ["New code", "Cancel"] { host.click(label) }
     expect party.seen_by(party.ann).code == party.code
 
@@ -77,5 +79,21 @@ test "at any stage, a new code shuts out all who had the old one, and changes no
     expect eve.send(Server.invitations.accept(party.code)) fails e and e.message == no_such_code
     expect eve.open_tab("/join/{party.code}").screen().contains(no_such_code)
     expect eve.send(Server.invitations.accept(code)) == party.id
+  })
+}
+
+test "a finished game gets no new code, and a new code ends its offer of the next" {
+  play(() => {
+    party = at_stage(:finished)
+    expect party.ann.send(Server.moves.new_code(party.id)) fails e
+      and e.message == "This machine is already finished."
+
+    next_id = party.ann.send(Server.games.host(party.id, soup_hat()))
+    tab = party.open(party.bo)
+    expect tab.is_visible("Join the next game")
+    party.ann.send(Server.moves.new_code(next_id))
+    wait(3s)
+    expect not tab.is_visible("Join the next game") and tab.is_visible("Host the next game")
+    expect not tab.received_text().contains(party.ann.send(Server.board.show(next_id)).code)
   })
 }

@@ -98,13 +98,16 @@ pub State is saved_state.Stored {
     kept_only_own_seat = tx.keeps_rule("nobody is put in a game by someone else", only_own_seat)
     proved require kept_only_own_seat
 
-    only_host_removes =
-      all_edits(before, after, (was, now) => fair_play.keeps_others_unless_host(was, now, actor))
-    kept_only_host_removes = tx.keeps_rule(
-      "only the host can remove someone else, and not from a finished game",
-      only_host_removes,
+    only_host_shuts_out = all_edits(
+      before,
+      after,
+      (was, now) => fair_play.shuts_nobody_out_unless_host(was, now, actor),
     )
-    proved require kept_only_host_removes
+    kept_only_host_shuts_out = tx.keeps_rule(
+      "only the host removes someone else or replaces the code, and not in a finished game",
+      only_host_shuts_out,
+    )
+    proved require kept_only_host_shuts_out
 
     vote_goes = all_edits(before, after, fair_play.drops_leavers_vote)
     kept_vote_goes = tx.keeps_rule("whoever leaves a game takes their vote with them", vote_goes)

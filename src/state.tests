@@ -100,6 +100,16 @@ test "only the host can remove someone else, and not from a finished game" {
   expect not may_edit(each("ann", "bo"), finished, game => game.leave("cy"))
 }
 
+test "only the host can replace the code, and not of a finished game" {
+  var was = Game("ann", soup_hat(), "OLD"), now = Game("ann", soup_hat(), "NEW")
+  was.join("bo")
+  now.join("bo")
+  expect may_save("ann", was, now) and not may_save("bo", was, now)
+  was.end_early("ann")
+  now.end_early("ann")
+  expect not may_save("ann", was, now)
+}
+
 test "nobody votes or writes in someone else's name" {
   var playing = started()
   expect may_edit("bo", playing, game => write(edit game, ["bo"]))

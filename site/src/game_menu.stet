@@ -24,7 +24,7 @@ pub view GameMenu(board: Board) {
     <dialog.Dialog aria-label="Players and invitations" on.close={@shows_players = false}>
       <div class="stack">
         <h2>"Players and invitations"</h2>
-        <InvitationCode code={board.code}/>
+        <InvitationCode board={board}/>
         <Players board={board}/>
         <button on.click={@shows_players = false}>"Done"</button>
       </div>

@@ -45,18 +45,30 @@ pub view Players(board: Board) {
   </ul>
 }
 
-pub view InvitationCode(code: Str) {
+pub view InvitationCode(board: Board) {
   fn copy_link() {
-    if await Clipboard.write("{window.location.origin}/join/{code}") {
+    if await Clipboard.write("{window.location.origin}/join/{board.code}") {
       toasts.show("The link is copied. Send it to your friends.", kind: :success)
     } else {
       toasts.show("This browser wouldn't copy it. Give them the code instead.", kind: :warning)
     }
   }
 
+  fn replace_code() {
+    detail = "The old code and link will stop working. Everyone who is playing will stay."
+    if await dialog.confirm("Replace the invitation code?", detail: detail, accept: "Replace it") {
+      await Server.moves.new_code(board.id)
+    }
+  }
+
   <div class="invitation">
     <small class="muted">"Invitation code"</small>
-    <strong>{code}</strong>
-    <button on.click={await copy_link()}><Icon name={icons.link}/>"Copy the link"</button>
+    <strong>{board.code}</strong>
+    <div class="row">
+      <button on.click={await copy_link()}><Icon name={icons.link}/>"Copy the link"</button>
+      if board.is_host {
+        <button on.click={await replace_code()}><Icon name={icons.refresh_cw}/>"New code"</button>
+      }
+    </div>
   </div>
 }

@@ -6,7 +6,7 @@ import ../players { InvitationCode, Players }
 
 pub view Gathering(board: Board) {
   <p class="muted">"Two can play, but it's best with three or more."</p>
-  <InvitationCode code={board.code}/>
+  <InvitationCode board={board}/>
   <Players board={board}/>
   if board.is_host {
     <button
