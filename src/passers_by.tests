@@ -1,4 +1,5 @@
 // People who come and go don't decide a game.
+import tasks
 import test_tabs
 import server/scenarios { TestClient, wait }
 import ./account { joined }
@@ -117,5 +118,33 @@ test "those who leave during the writing hold their seats until the hat closes" 
     if writer_count < 8 { party.ann.send(party.move_on()) }
     expect party.seen_by(party.ann).answers.ballot.size == 4 + writer_count
     party.admit(eve)
+  })
+}
+
+test "when someone leaves as the last vote arrives, theirs counts only if it closed first" {
+  play(() => {
+    party = writing()
+    party.all_write(["A cat", "A bell", "A goat"])
+    party.cy.send(party.vote_for("A bell"))
+    party.bo.send(party.vote_for("A goat"))
+    senders = [party.ann, party.cy]
+    calls = [party.vote_for("A bell"), Server.moves.leave(party.id)]
+    replies = simulate(only: [], () => tasks.map_index(2, i => senders[i].post_call(calls[i])))
+    expect replies.all(reply => reply.status() == 200)
+    expect party.verdicts() == ["bo 2", "cy 1", "ann 0"]
+      or party.verdicts() == ["bo 1", "cy 1", "ann 0"]
+  })
+}
+
+test "when a leaver and two newcomers join at once, the leaver and one newcomer get in" {
+  play(() => {
+    party = writing()
+    for number in 0..8 { party.admit(joined("guest{number}")) }
+    party.leave(party.cy)
+    (joiners, joining) =
+      ([party.cy, joined("di"), joined("eve")], Server.invitations.accept(party.code))
+    replies = simulate(only: [], () => tasks.map_index(3, i => joiners[i].post_call(joining)))
+    expect replies[0].status() == 200 and replies.count(reply => reply.status() == 200) == 2
+    expect party.seen_by(party.ann).players.size == 12
   })
 }

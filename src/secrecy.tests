@@ -61,6 +61,8 @@ fn Room.come_and_go(self, ends_early: Bool) {
   @look()
   party.ann.send(party.remove(3))  // Cy now has the last seat.
   @look()
+  party.ann.send(Server.moves.new_code(party.id))
+  @look()
   party.admit(@flo)
   if ends_early { party.ann.send(Server.moves.end_early(party.id)) }
   @try_moves_out_of_turn()
@@ -135,6 +137,24 @@ test "during the writing, nobody can tell who has written, or what" {
   })
 }
 
+test "a held seat doesn't show whether its owner has written" {
+  set_time_limit(5m)
+  two_worlds.run(play, except: ["POST /_calls/moves/move_on"], worlds => {
+    room = writing_room()
+    party = room.party
+    for number in 0..8 { party.admit(joined("guest{number}")) }
+    room.keep_secret(
+      edit worlds,
+      () => party.bo.post_call(party.propose("A bell")),
+      () => party.cy.post_call(party.propose("A goat")),
+    )
+    _ = party.seen_by(party.bo)
+    party.cy.send(Server.moves.leave(party.id))
+    room.look()
+    expect party.admit(room.flo) fails e and e.message.ends_with("until the hat closes.")
+  })
+}
+
 fn write_in_turn(party: Party, first: TestClient, second: TestClient) -> Reply {
   first.send(party.propose("A bell"))
   second.post_call(party.propose("A goat"))
@@ -187,6 +207,34 @@ test "nobody can tell how the votes stand" {
       () => party.bo.post_call(party.vote_for("A goat")),
     )
     room.come_and_go(ends_early)
+  })
+}
+
+test "a vote that's dropped doesn't show what it was for" {
+  set_time_limit(5m)
+  is_on_gaps = each(true, false)
+  two_worlds.run(play, worlds => {
+    room = if is_on_gaps { doubting_room() } else { judging_room() }
+    party = room.party
+    votes = if is_on_gaps {
+      [party.doubt(0), party.doubt(1)]
+    } else {
+      [party.vote_for("A cat"), party.vote_for("A goat")]
+    }
+
+    room.keep_secret(
+      edit worlds,
+      () => party.bo.post_call(votes[0]),
+      () => party.bo.post_call(votes[1]),
+    )
+    _ = party.seen_by(party.bo)
+    party.ann.send(party.remove(1))
+    room.look()
+
+    // Nor does the result.
+    for voter in [party.cy, room.di] { voter.send(votes[0]) }
+    party.ann.send(votes[1])
+    room.look()
   })
 }
 
