@@ -3,7 +3,8 @@
 import ./game { Game, Repair }
 import ./hat { Hat }
 
-// A move that can close a stage claims this, which keeps the proof for its route short.
+// A move that can close a stage claims this, which keeps the proof for its route short. So do the
+// `never panics` claims below, and `opaque` on the specs of Game that these rules don't need.
 pub spec fn is_fair(was: Game, now: Game, actor: Str) -> Bool {
   keeps_steps_in_order(was, now)
     and seats_nobody_else(was, now, actor)
@@ -45,23 +46,27 @@ pub fn keeps_steps_in_order(was: Game, now: Game) -> Bool {
 
 // One change takes out one player at most, which `still_counted` relies on.
 pub fn drops_leavers_vote(was: Game, now: Game) -> Bool {
-  leaver = who_left(was, now) else return true
+  leaver = who_left(was, now.players) else return true
   not now.has_voted(leaver)
     and was.players.all(player => player == leaver or now.players.has(player))
 }
 
-fn who_left(was: Game, now: Game) -> Text? {
-  was.players.first_where(player => not now.players.has(player))
+fn who_left(was: Game, players: [Text]) -> Text? {
+  was.players.first_where(player => not players.has(player))
 }
 
-// The game as it was, less the vote of anyone who has left in this change.
-pub fn still_counted(was: Game, now: Game) -> Game {
-  if who_left(was, now) is some(leaver) { was.without_vote_by(leaver) } else { copy was }
+// The game as it was, less the vote of whoever is no longer among `players`.
+pub fn still_counted(was: Game, players: [Text]) -> Game {
+  claim never panics
+
+  if who_left(was, players) is some(leaver) { was.without_vote_by(leaver) } else { copy was }
 }
 
 // Everyone's answers are cleared together when their stage is over.
 pub fn keeps_others_answers(was: Game, now: Game, actor: Str) -> Bool {
-  counted = still_counted(was, now)
+  claim never panics
+
+  counted = still_counted(was, now.players)
   is_over = now.stage != was.stage
   are_doubts_cleared = is_over and now.stage is not :doubting
   is_hat_emptied = is_over and now.hat.proposal_count() == 0
@@ -73,9 +78,11 @@ pub fn keeps_others_answers(was: Game, now: Game, actor: Str) -> Bool {
 // has to come from the answers that still count, and at most the actor's own, if theirs was the
 // last.
 pub fn closes_on_true_count(was: Game, now: Game, actor: Str) -> Bool {
+  claim never panics
+
   if now.repairs == was.repairs { return true }
   outcome = now.repairs.last() else return false
-  counted = still_counted(was, now)
+  counted = still_counted(was, now.players)
   is_last = now.players.has(actor) and have_others_answered(was, now.players, actor)
   voter: Str? = if is_last { actor } else { none }
   match was.stage {

@@ -174,6 +174,9 @@ pub fn Game.doubt_by(self, player: Str) -> Size? { @doubts.get(player) }
 pub fn Game.has_voted(self, player: Str) -> Bool { @doubts.has(player) or @hat.has_voted(player) }
 
 pub fn Game.without_vote_by(self, player: Str) -> Game {
+  claim never panics
+  claim result.lacks_only_vote_by(self, player)
+
   var rest = copy self
   rest.drop_vote(player)
   rest

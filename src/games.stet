@@ -46,10 +46,11 @@ export mutation host(
 ) -> Text {
   id = tx.new_id()
   code = secret_ids.unused_code(db, edit tx)
-  db.add_game(id, Game(user.id, plan, code))
   if after is some(last_id) {
     access.change_game(edit db, user, now, last_id, last => last.offer_sequel(code))
   }
 
+  // In the other order, the proofs of State.rules for this route run out of time.
+  db.add_game(id, Game(user.id, plan, code))
   id
 }

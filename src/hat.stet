@@ -182,7 +182,10 @@ pub spec fn Hat.has_proposal_by(self, author: Str) -> Bool {
 }
 
 pub proof fn has_no_more_steps_than(hat: Hat, authors: [Text]) {
-  require every author: Text { if hat.has_proposal_by(author) { authors.has(author) } }
+  require every author: Text {
+    if hat.has_proposal_by(author) { authors.has(author) }
+  }
+
   claim hat.proposal_count() <= authors.size
 
   prove every proposal in hat.proposals {

@@ -5,6 +5,8 @@ part of game
 pub fn Game.leave(edit self, player: Str) {
   claim never panics
   claim @follows_departure(old self, player)
+  claim @players == (old @players).filter(other => other != player) and @code == old @code
+  claim if @players.is_empty() and (old @players).has(player) { old @players == [player] }
   claim every actor: Text { fair_play.is_fair(old self, self, actor) }
   claim fair_play.waits_for_all(old self, self, player)
 
@@ -14,11 +16,12 @@ pub fn Game.leave(edit self, player: Str) {
   }
 
   @players.retain(other => other != player)
+  prove if (old self).counts_only_players() { @counts_only_players() }
   spec rest = self
   if not @players.is_empty() { @close_if_all_answered() }
 
   // For fair_play: the votes that were left are those that it counts.
-  spec counted = fair_play.still_counted(old self, self)
+  spec counted = fair_play.still_counted(old self, @players)
   prove identical(rest.doubts, counted.doubts) and identical(rest.hat, counted.hat)
   prove if @repairs != rest.repairs and @repairs.last() is some(outcome) {
     every voter: Text? {
@@ -33,6 +36,7 @@ pub fn Game.leave(edit self, player: Str) {
 
 // A vote that was only waiting for them closes.
 spec fn Game.follows_departure(self, was: Game, player: Str) -> Bool {
+  opaque
   any rest: Game {
     rest.is_without(was, player)
       and if rest.players.is_empty() { identical(self, rest) } else { @follows(rest) }
@@ -41,6 +45,7 @@ spec fn Game.follows_departure(self, was: Game, player: Str) -> Bool {
 
 // The code is replaced, or they could join again at once.
 pub fn Game.remove(edit self, host: Str, player: Str, new_code: Str) {
+  claim never panics
   claim succeeds
     == old (@players.first() == host and @stage is not :finished and @players.has(player))
   claim if fails {
@@ -49,8 +54,8 @@ pub fn Game.remove(edit self, host: Str, player: Str, new_code: Str) {
     @follows_departure(Game { ..old self, code: new_code }, player)
   }
 
-  claim fair_play.is_fair(old self, self, host)
   claim if @players.is_empty() and succeeds { old @players == [host] }
+  claim fair_play.is_fair(old self, self, host)
 
   if not @is_host(host) { fail calls.forbidden("Only the host can remove a player.") }
   if @stage is :finished { fail calls.invalid(already_finished) }
@@ -63,7 +68,10 @@ pub fn Game.replace_code(edit self, host: Str, new_code: Str) {
   claim succeeds == old (@players.first() == host and @stage is not :finished)
   claim identical(self, if fails { old self } else { Game { ..old self, code: new_code } })
 
-  if not @is_host(host) { fail calls.forbidden("Only the host can ask for a new code.") }
+  if not @is_host(host) {
+    fail calls.forbidden("Only the host can ask for a new code.")
+  }
+
   if @stage is :finished { fail calls.invalid(already_finished) }
   @code = new_code
 }
