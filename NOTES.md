@@ -11,8 +11,8 @@ Who may see and do what:
   its first and last events, how many are playing and whether there's room, and can join it.
 - Only a game's players can see any more of it, or change it. Staff and admins look after accounts,
   and get no special view of games.
-- Only the host starts a game, ends it early, removes someone else from it or replaces its code. Once
-  a game is finished, its code stays and nobody can be removed, though they can still leave.
+- Only the host starts a game, ends it early, removes someone else from it or replaces its code.
+  Once a game is finished, its code stays and nobody can be removed, though they can still leave.
 - Nobody is put in a game by someone else, and nobody votes or writes in someone else's name.
 
 The game:
@@ -59,8 +59,9 @@ The game:
 - Someone who leaves or is removed during the writing holds their seat until the hat closes, whether
   or not they wrote, and can take it back with the working code. While players and held seats make
   12, anyone else is told "This game is full until the hat closes."
-- A stage that was open before those two rules plays on as it was saved. Earlier leavers' votes still
-  count in it, and each of them holds a seat in its writing, so its ballot may have over 12 steps.
+- A stage that was open at the upgrade to those two rules plays on as it was saved. Those who had
+  already left keep their votes in it, or their seats in its writing, so that one ballot may have
+  over 12 steps.
 - Removing someone replaces the invitation code. So does the host's "New code", which asks first and
   changes nothing else. The old code and link then stop working.
 - One person can hold several accounts, but each has to stay in the game, where the host can see it,

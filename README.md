@@ -21,6 +21,11 @@ These are proved of the server, for every call that returns. They trust Stet's s
   last, and changes nobody else's. A refused one changes nothing.
 - An answer or a departure closes a stage exactly when everyone has answered. In the writing, that
   includes those who have left during it. A player can close it sooner exactly as NOTES.md says.
+- Someone who leaves or is removed loses their open vote, before any count. Their step and everyone
+  else's answers stay. Every vote in an open stage is by someone who is playing, and a round has 12
+  steps at most. Those two leave out a vote or a round that was already open at the upgrade to them.
+- A game refuses a newcomer exactly when it's finished, or players and others' held seats fill it.
+- The host can replace the code until the game is finished, and that changes nothing else.
 - The gap with the most votes is picked, and of several, the one nearest the start.
 - The proposal with the most votes wins, and of several, the earliest. A rewritten one counts as new.
 - The winner goes exactly in the chosen gap, and no move removes, changes or reorders a step.
@@ -35,9 +40,10 @@ and who wrote what in which order. Until the ballot opens, the others' words may
 - A user gets the same board from both, and the same summary, invitation and offer of a next game
   (src/anonymity.stet).
 - Any move that they try is refused in the same words in both, or in neither.
-- After an answer, a join, a departure, a removal, a move on or an early end, the games still look
-  the same, but for the words on a ballot that has just opened and the result of a vote that has
-  just closed (src/hidden_moves.stet). This is proved of the game's moves, and not of their routes.
+- After an answer, a join, a departure, a removal, a new code, a move on or an early end, the games
+  still look the same, but for the words on a ballot that has just opened and the result of a vote
+  that has just closed (src/hidden_moves.stet). This is proved of the game's moves, and not of their
+  routes.
 
 That takes the proposals' random ids to be all different, and leaves out a hat that was already open
 before the game kept track of leavers. It covers the queries and moves that those two files list,
@@ -51,8 +57,10 @@ checked as each change is saved.
 - An outsider can do nothing to a game but join it, and nobody is put in one by someone else.
 - Nobody answers in another's name. The answer that closes a stage isn't saved, so there the result
   has to follow from the answers that were in, and at most the sender's own.
-- Only the host starts a game, ends it early, removes someone else, or closes a stage on a player
-  who still has time. Nobody is removed from a finished game by someone else.
+- A change takes out one player at most. Their vote goes, and isn't in any result of that change.
+- Only the host starts a game, ends it early, removes someone else, replaces its code, or closes a
+  stage on a player who still has time. In a finished game, nobody can remove another or replace the
+  code.
 - A machine changes only by one step in the chosen gap, a repair stays as it was recorded, and a
   finished game stays finished.
 
@@ -68,18 +76,22 @@ answered, so a new query still has to be listed in src/anonymity.stet.
 
 ## What's only tested
 - Anonymity through the real server. src/secrecy.tests plays each scene with different authors,
-  orders and votes, while people leave, are removed, join late or end the game. It compares what
-  the host, another player and someone with the invitation are sent, refusals included. That's the
-  only check that a proposal's id hides its author, and that a closed vote hides who voted for what.
+  orders and votes, while people leave, are removed, join late, get a new code or end the game. It
+  compares what the host, another player and someone with the invitation are sent, refusals
+  included. That's the only check that a proposal's id hides its author, and that a closed vote
+  hides who voted for what.
+- That a new code differs from the old one, which then finds no game. That the invitation gives the
+  same answer as joining, and the words of each refusal.
+- That a game which was saved with leavers' votes, or with over 12 steps in its hat, plays on.
 - The limit of 500 games for each person, which is checked on every save.
 - That the next game is offered just while its invitation works, and that the page asks before it
-  deletes a machine or replaces a host's words.
+  deletes a machine, drops a vote, or replaces a code or a host's words.
 - That the routes accept valid requests, find the right games and restart each stage's clock.
 - That the board has the right names, counts and logbook, and everything that the page shows.
 - Races, lost replies, crashes and restarts.
 
 Nothing stops someone with a game's code from joining it with more accounts, and so voting for their
-own step. NOTES.md has that among its open questions.
+own step. Those accounts have to stay among the players, where the host can see and remove them.
 
 ## Reading the code
 - src/game.stet and its parts have the rules, with hat.stet, machine.stet and scores.stet. Of those
