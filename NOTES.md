@@ -6,19 +6,28 @@ None.
 ## Rules that always hold
 Who may see and do what:
 
-- A visitor can only sign in, create an account or reset a password.
-- Anyone signed in can host a game. With a game's invitation code, they can see its title, its host,
-  its first and last events, how many are playing and whether there's room, and can join it.
+- With a game's invitation code, anyone can see its title, its host, its first and last events, how
+  many are playing and whether there's room. Someone with an account can join it, and so can a guest
+  while it's in the lobby. A visitor can become a guest, sign in, create an account or reset a
+  password, and nothing else.
+- Once a game has started, a guest gets a seat only by asking and being let in by its host, even if
+  they were in it before. Only the host sees who is waiting.
+- Until they're seated, a person sees only the invitation and their own request, holds no new seat,
+  and affects no count or closing of a stage.
+- Only someone with an account can create a game. Every other rule for players applies to guests.
+- Where accounts are by invitation only, there are no guests, and a visitor sees no invitation.
 - Only a game's players can see any more of it, or change it. Staff and admins look after accounts,
   and get no special view of games.
 - Only the host starts a game, ends it early, removes someone else from it or replaces its code.
   Once a game is finished, its code stays and nobody can be removed, though they can still leave.
-- Nobody is put in a game by someone else, and nobody votes or writes in someone else's name.
+- Nobody is ever seated who didn't ask, and nobody asks, votes or writes in someone else's name.
 
 The game:
 
 - Until the vote on them closes, nobody is told who wrote another's proposal, who has written one,
-  what order they came in, or how the votes stand. No departure, refusal or new code shows it.
+  what order they came in, or how the votes stand. No departure, refusal, new code, request,
+  admission or name shows it.
+- A person's name in a game is set when they're first seated, and never changes, whoever leaves.
 - Nobody can vote for their own proposal.
 - Each player has one vote for a gap, one proposal and one vote for a proposal in each round.
 - A vote is decided only by those who are playing when it closes.
@@ -64,11 +73,29 @@ The game:
   over 12 steps.
 - Removing someone replaces the invitation code. So does the host's "New code", which asks first and
   changes nothing else. The old code and link then stop working.
-- One person can hold several accounts, but each has to stay in the game, where the host can see it,
-  for its vote to count.
+- One person can hold several accounts, or be several guests, but each has to stay in the game, where
+  the host can see it, for its vote to count.
 - If the host leaves, whoever joined next is the host. When the last player leaves, the game is deleted.
   If they weren't yet the last when the page asked them, they're refused and have to choose again.
 - Players with equal points share a place.
 - Any player of a finished game can host the next, and the others are offered its invitation. If
   several do, the latest is offered. The offer ends if that game is deleted, or if its code is
   replaced, since whoever was being kept out would be shown the new one.
+
+Guests and names:
+
+- A guest gives only a name, under the rules for an account's, and their browser keeps them signed
+  in. The list of players marks them "Guest".
+- A guest's request is refused whenever joining would be, in the same words, and when 12 are already
+  waiting. Asking twice keeps their place. They can cancel, and ask again if they're turned away.
+- The host sees the requests oldest first, and a new host takes them over. "Let in" is refused as
+  that guest's own join would be, and they then keep waiting.
+- All requests end when the code is replaced, by a removal too, or when the game finishes.
+- If a name has been used in a game, ignoring case and outer spaces, the next person with it gets the
+  lowest free number from 2, as in "Sam (2)". Those who were in a game before that rule keep their
+  names, even if they match.
+- A guest can create an account at any time, and keeps their name, games, seats, answers and points.
+- A guest who signs out, or in as someone else, can't get their games back, and is asked first. Their
+  seats stay.
+- The server takes 100,000 guests. Staff's list of people leaves them out.
+- Visitors and guests can guess at codes no faster than an account can.
