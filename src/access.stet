@@ -5,6 +5,7 @@ import server/backend { User }
 import server/private_rows { Private }
 import ./codes
 import ./game { Game }
+import ./naming
 import ./state { SavedGame, State }
 
 pub fn open_as_player(user: User, saved: SavedGame) -> Game? {
@@ -39,6 +40,7 @@ pub fn change_game<E>(
   change: fn(edit Game) fails E,
 ) {
   var changed = game(db, user, id)
+  naming.keep_names(edit db, id, naming.known_people(changed))
   turn = changed.turn()
   change(edit changed)
   if changed.turn() != turn { changed.restart_clock(now) }

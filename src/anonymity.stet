@@ -5,6 +5,7 @@ import ./board
 import ./game { Game }
 import ./games
 import ./invitations
+import ./naming
 import ./state { State }
 
 type Outcome<T, E> = replied(T) | refused(E)
@@ -29,7 +30,7 @@ pub fn board_keeps_secrets(
   first_reply = outcome(() => board.show(user, now, db, id))
   db.save_game(id, second)
   second_reply = outcome(() => board.show(user, now, db, id))
-  proof if first.looks_like(second, user.id) {
+  proof if first.looks_like(second, user.id) and not first.players.is_empty() {
     board.boards_agree(first_db, db, id, first, second, user.id, now)
   }
 
@@ -41,9 +42,15 @@ pub proof fn summaries_keep_secrets(db: State, id: Str, first: Game, second: Gam
   require first.looks_like(second, viewer), not first.players.is_empty()
   claim identical(games.summary(db, id, first, viewer), games.summary(db, id, second, viewer))
   claim identical(
-    invitations.invitation(db, first, viewer),
-    invitations.invitation(db, second, viewer),
+    invitations.invitation(db, id, first, viewer),
+    invitations.invitation(db, id, second, viewer),
   )
 
   claim identical(invitations.sequel_to(db, first), invitations.sequel_to(db, second))
+}
+
+// These people are all that naming.stet is told of a game, so a name gives nothing away.
+pub proof fn names_keep_secrets(first: Game, second: Game, viewer: Str) {
+  require first.looks_like(second, viewer)
+  claim identical(naming.known_people(first), naming.known_people(second))
 }

@@ -1,10 +1,10 @@
 // What a player sees of a game.
 import server/backend { Now, User }
 import ./access
-import ./account { name_of }
 import ./game { Game, Stage }
 import ./hat { Choice }
 import ./machine { Idea, Step }
+import ./naming { name_in }
 import ./results { RoundReport, ScoreRow }
 import ./state { State }
 
@@ -54,29 +54,29 @@ pub fn as_seen_by(db: State, id: Str, game: Game, viewer: Str, now: Moment) -> B
     stage: game.stage,
     round: game.round(),
     round_count: game.round_count,
-    steps: game.machine.steps.map(step => shown_step(db, step)),
+    steps: game.machine.steps.map(step => shown_step(db, id, step)),
     open_gap: match game.stage {
       :gathering => 0
       :writing | :judging => game.repairs.last()?.gap
       :doubting | :finished => none
     },
-    players: game.players.map(player => Player { id: player, name: name_of(db, player) }),
+    players: game.players.map(player => Player { id: player, name: name_in(db, id, player) }),
     is_host: game.is_host(viewer),
-    answers: answers(db, game, viewer),
+    answers: answers(db, id, game, viewer),
     due: game.due,
     is_overdue: now >= game.due,
     may_move_on: game.why_wait(viewer, now) is none,
-    scores: results.score_rows(db, game),
-    reports: results.reports(db, game),
+    scores: results.score_rows(db, id, game),
+    reports: results.reports(db, id, game),
   }
 }
 
-fn answers(db: State, game: Game, viewer: Str) -> Answers {
+fn answers(db: State, id: Str, game: Game, viewer: Str) -> Answers {
   // Watching the proposals arrive, or who has yet to write, would give away their authors.
   claim if game.stage is :writing { result.ballot.is_empty() and result.awaited.is_empty() }
 
   count = game.answer_count()
-  awaited = game.players.filter(id => game.is_waiting_for(id)).map(id => name_of(db, id))
+  awaited = game.players.filter(it => game.is_waiting_for(it)).map(it => name_in(db, id, it))
   match game.stage {
     :doubting => Answers { count, awaited, my_doubt: game.doubt_by(viewer) }
     :writing => Answers {
@@ -89,8 +89,12 @@ fn answers(db: State, game: Game, viewer: Str) -> Answers {
   }
 }
 
-fn shown_step(db: State, step: Step) -> ShownStep {
-  ShownStep { idea: step.idea, author: step.author.map(id => name_of(db, id)), round: step.round }
+fn shown_step(db: State, id: Str, step: Step) -> ShownStep {
+  ShownStep {
+    idea: step.idea,
+    author: step.author.map(it => name_in(db, id, it)),
+    round: step.round,
+  }
 }
 
 pub proof fn boards_agree(
@@ -102,7 +106,8 @@ pub proof fn boards_agree(
   viewer: Str,
   now: Moment,
 ) {
-  require identical(first_db.names, second_db.names), first.looks_like(second, viewer)
+  require identical(first_db, State { ..second_db, games: first_db.games })
+  require first.looks_like(second, viewer)
   claim identical(
     as_seen_by(first_db, id, first, viewer, now),
     as_seen_by(second_db, id, second, viewer, now),
@@ -113,5 +118,5 @@ pub proof fn boards_agree(
     filter_same(first.players, it => first.is_waiting_for(it), it => second.is_waiting_for(it))
   }
 
-  prove identical(answers(first_db, first, viewer), answers(second_db, second, viewer))
+  prove identical(answers(first_db, id, first, viewer), answers(second_db, id, second, viewer))
 }

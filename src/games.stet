@@ -2,8 +2,8 @@
 import server/backend { Now, Tx, User }
 import ../share/props { Prop }
 import ./access
-import ./account { name_of }
 import ./game { Game, Plan, Stage }
+import ./naming { name_in }
 import ./secret_ids
 import ./state { State }
 
@@ -27,7 +27,7 @@ pub fn summary(db: State, id: Str, game: Game, viewer: Str) -> Summary {
     id,
     title: game.title,
     props: game.machine.steps.map(step => step.idea.prop),
-    players: game.players.map(player => name_of(db, player)),
+    players: game.players.map(player => name_in(db, id, player)),
     stage: game.stage,
     round: game.round(),
     round_count: game.round_count,

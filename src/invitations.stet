@@ -1,9 +1,9 @@
 // Joining a game by its code, and finding the code of the game that follows a finished one.
 import server/backend { User }
 import ./access
-import ./account { name_of }
 import ./game { Game }
 import ./machine { Idea }
+import ./naming { name_in }
 import ./state { State }
 
 pub type Admission = open | already_playing | refused(Text)
@@ -18,15 +18,15 @@ pub data Invitation {
 }
 
 export query preview(user: User, db: State, code: Text) -> Invitation {
-  (_, game) = access.invited_game(db, code)
-  invitation(db, game, user.id)
+  (id, game) = access.invited_game(db, code)
+  invitation(db, id, game, user.id)
 }
 
-pub fn invitation(db: State, game: Game, viewer: Str) -> Invitation {
+pub fn invitation(db: State, id: Str, game: Game, viewer: Str) -> Invitation {
   Invitation {
     code: game.code,
     title: game.title,
-    host: name_of(db, game.players[0]),
+    host: name_in(db, id, game.players[0]),
     ends: game.machine.steps.filter(step => step.author is none).map(step => step.idea),
     player_count: game.players.size,
     admission: if game.players.has(viewer) {
@@ -41,11 +41,16 @@ pub fn invitation(db: State, game: Game, viewer: Str) -> Invitation {
 
 // Returns the game's id.
 export mutation accept(user: User, edit db: State, code: Text) -> Text {
-  (id, found) = access.invited_game(db, code)
-  var game = found
-  game.join(user.id)
-  db.save_game(id, game)
+  (id, game) = access.invited_game(db, code)
+  seat(edit db, id, game, user.id)
   id
+}
+
+pub fn seat(edit db: State, id: Str, take game: Game, person: Str) {
+  naming.keep_names(edit db, id, naming.known_people(game))
+  game.join(person)
+  naming.give_name(edit db, id, person)
+  db.save_game(id, game)
 }
 
 pub type Sequel = offered(code: Text) | not_offered

@@ -1,8 +1,8 @@
 // What has been decided in a game, with names in place of ids.
 import fields
-import ./account { name_of }
 import ./game { Game, Repair }
 import ./machine { Idea }
+import ./naming { name_in }
 import ./scores
 import ./state { State }
 
@@ -20,25 +20,25 @@ pub data RoundReport {
   verdicts: List<Verdict>,  // Best first. There are none until the vote has closed.
 }
 
-pub fn score_rows(db: State, game: Game) -> List<ScoreRow> {
+pub fn score_rows(db: State, id: Str, game: Game) -> List<ScoreRow> {
   scores.standings(game).map(standing => ScoreRow {
     id: standing.score.player,
     place: standing.place,
-    name: name_of(db, standing.score.player),
+    name: name_in(db, id, standing.score.player),
     wins: standing.score.wins,
     repairs: standing.score.repairs,
     points: standing.score.points,
   })
 }
 
-pub fn reports(db: State, game: Game) -> List<RoundReport> {
-  List.filled_by(game.repairs.size, i => report(db, i + 1, game.repairs[i]))
+pub fn reports(db: State, id: Str, game: Game) -> List<RoundReport> {
+  List.filled_by(game.repairs.size, i => report(db, id, i + 1, game.repairs[i]))
 }
 
-fn report(db: State, round: Int, repair: Repair) -> RoundReport {
+fn report(db: State, id: Str, round: Int, repair: Repair) -> RoundReport {
   verdicts = repair.entries.map(entry => Verdict {
     idea: entry.idea,
-    author: name_of(db, entry.author),
+    author: name_in(db, id, entry.author),
     votes: entry.votes,
     is_winner: repair.winner == entry.author,
   })
@@ -48,7 +48,7 @@ fn report(db: State, round: Int, repair: Repair) -> RoundReport {
     before: repair.before.idea,
     after: repair.after.idea,
     doubts: repair.doubts,
-    blamed: scores.blamed_for(repair).map(id => name_of(db, id)),
+    blamed: scores.blamed_for(repair).map(author => name_in(db, id, author)),
     verdicts: verdicts.sorted_by(verdict => -verdict.votes),
   }
 }

@@ -31,6 +31,8 @@ pub type State {
   // By user id. Show these to others, and not email addresses.
   pub names: store.Table<Text, UserName> = store.Table(),
   pub games: store.Table<Text, SavedGame, store.InMemory, GameIndexes> = store.Table(),  // by id
+  // By game and user id. It's what they're called in that game, and stays if they leave.
+  pub player_names: store.Table<(Text, Text), Text> = store.Table(),
 }
 
 pub fn State.has_code(self, code: Str) -> Bool { @games.count_by(it => it.code, code) > 0 }
@@ -39,7 +41,12 @@ pub fn State.add_game(edit self, id: Str, take game: Game) { @games.insert(id, P
 
 // A game that everyone has left is deleted.
 pub fn State.save_game(edit self, id: Str, take game: Game) {
-  if game.players.is_empty() { @games.remove(id) } else { @games.put(id, Private(id, game)) }
+  if game.players.is_empty() {
+    @games.remove(id)
+    _ = @player_names.remove_range(:under(id))
+  } else {
+    @games.put(id, Private(id, game))
+  }
 }
 
 pub State is store.Tables
@@ -66,7 +73,7 @@ pub State is saved_state.Stored {
   // nothing is saved, and each `proved require` shows that no route or job ever breaks one.
   fn rules(before: State, after: State, edit tx: saved_state.Tx) {
     // A new table won't compile until it's listed here. Give it a rule, or write `name: _`.
-    State { names, games } = after
+    State { names, games, player_names } = after
 
     only_own_name = names.all_changes(before.names, (member_id, _, _) => member_id == tx.user_id)
     kept_only_own_name = tx.keeps_rule(
@@ -74,6 +81,13 @@ pub State is saved_state.Stored {
       only_own_name or tx.role >= Role.staff.rank(),
     )
     proved require kept_only_own_name
+
+    names_stay = player_names.all_changes(before.player_names, (key, old_name, new_name) => {
+      old_name is none or new_name == old_name or not games.has(key.0)
+    })
+
+    kept_names_stay = tx.keeps_rule("a name in a game lasts as long as the game", names_stay)
+    proved require kept_names_stay
 
     actor = copy tx.user_id
     only_own_games = games.all_changes(before.games, (_, old_row, new_row) => {

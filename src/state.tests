@@ -32,6 +32,18 @@ test "only staff can set someone else's name" {
   expect is_allowed("bo", before, after, :staff)
 }
 
+test "a name in a game lasts as long as the game" {
+  var before = State {}
+  before.add_game("1", Game("ann", soup_hat(), "CODE"))
+  before.player_names.put(("1", "ann"), "Ann")
+  var renamed = copy before, forgotten = copy before
+  renamed.player_names.put(("1", "ann"), "Ann (2)")
+  forgotten.player_names.remove(("1", "ann"))
+  expect not is_allowed("ann", before, renamed) and not is_allowed("ann", before, forgotten)
+  forgotten.games.remove("1")
+  expect is_allowed("ann", before, forgotten)
+}
+
 test "a game is created or deleted only by its one player" {
   alone = Game("ann", soup_hat(), "CODE")
   expect may_save("ann", none, alone) and may_save("ann", alone, none)

@@ -1,0 +1,124 @@
+import tasks
+import test_tabs { css }
+import server/scenarios { TestClient, kill, start }
+import ./account { joined }
+import ./game { soup_hat, started, win_round, write }
+import ./games
+import ./invitations
+import ./main { play }
+import ./moves
+import ./party { Party, gathered, seated }
+
+// The names that people get, if they arrive in this order.
+fn names_for(given: [Str]) -> List<Text> {
+  var db = State {}
+  for i, name in given {
+    db.names.put("{i}", state.UserName.of(name) else panic("that's a name"))
+    give_name(edit db, "game", "{i}")
+  }
+
+  List.filled_by(given.size, i => name_in(db, "game", "{i}"))
+}
+
+expect names_for(["Sam", "sam", "Sam", "Sam (3)"]) == ["Sam", "sam (2)", "Sam (3)", "Sam (3) (2)"]
+expect names_for(["Sam (3)", "Sam", "Sam", "Sam"]) == ["Sam (3)", "Sam", "Sam (2)", "Sam (4)"]
+expect names_for(["Zoë", " ZOË\u{a0}", "Zoe"]) == ["Zoë", "ZOË (2)", "Zoe"]
+expect names_for(["x".repeat(100), "x".repeat(100)])[1] == "{"x".repeat(100)} (2)"
+
+// Ann, Bo and Cy are in a game that was saved before games kept names. All are called Sam, as Di
+// is.
+fn namesakes() -> State {
+  var db = State {}
+  for person in ["ann", "bo", "cy", "di"] { db.names.put(person, "Sam") }
+  db
+}
+
+test "people in a saved game keep their matching names, and a newcomer is numbered" {
+  var db = namesakes(), game = started()
+  if each(true, false) { win_round(edit game, "bo") }
+  game.leave("cy")
+  keep_names(edit db, "game", known_people(game))
+  for person in ["di", "cy"] { give_name(edit db, "game", person) }
+  expect ["ann", "bo", "cy", "di"].map(it => name_in(db, "game", it))
+    == ["Sam", "Sam", "Sam", "Sam (2)"]
+}
+
+test "a name doesn't show whether someone who left a saved game has a step on the ballot" {
+  var db = namesakes(), game = started()
+  for person in ["ann", "bo"] { db.names.put(person, "Other") }
+  write(edit game, ["ann", "bo"])
+  if each(true, false) {
+    write(edit game, ["cy"])
+  } else {
+    game.move_on("ann", game.turn(), game.due)
+  }
+
+  game.leave("cy")
+  keep_names(edit db, "game", known_people(game))
+  give_name(edit db, "game", "di")
+  expect name_in(db, "game", "di") == "Sam"
+}
+
+fn Party.names(self, viewer: TestClient) -> List<Text> {
+  @seen_by(viewer).players.map(player => player.name)
+}
+
+test "namesakes are numbered, and keep their names whoever leaves" with scenarios {
+  play(() => {
+    (first, second, third) = (joined("a", "Sam"), joined("b", "sam"), joined("c", "Sam"))
+    party = seated(joined("ann"), first, second, 1)
+    party.admit(third)
+    expect party.names(party.ann) == ["ann", "Sam", "sam (2)", "Sam (3)"]
+
+    for leaver in [first, second] { leaver.send(Server.moves.leave(party.id)) }
+    kill()
+    start([])
+    for joiner in [second, joined("d", "Sam (3)"), joined("e", "SAM")] {
+      _ = joiner.send(Server.invitations.accept(party.code))
+    }
+
+    expect party.names(party.ann) == ["ann", "Sam (3)", "sam (2)", "Sam (3) (2)", "SAM (4)"]
+
+    elsewhere = seated(party.ann, second, joined("di"))
+    expect elsewhere.names(second) == ["ann", "sam", "di"]
+  })
+}
+
+test "a numbered name is shown everywhere in its game" with scenarios, test_tabs {
+  play(() => {
+    party = seated(joined("a", "Sam"), joined("b", "sam"), joined("cy"))
+    party.ann.send(Server.moves.start(party.id))
+    party.elect(["A cat", "A bell", "A goat"], 1)
+    tab = party.open(party.cy)
+    expect tab.is_visible("Waiting for Sam, sam (2) and cy.")
+    party.all_doubt(0)
+    party.ann.send(Server.moves.leave(party.id))
+
+    tab.reload()
+    expect tab.texts(css(".contraption small")) == ["First event", "by sam (2)", "Last event"]
+    expect tab.texts(css(".inventor")) == ["1. sam (2)", "2. cy"]
+    expect tab.is_visible("🔧 Picked by 3 votes, this repair cost sam (2) a point.")
+    tab.click("Logbook")
+    expect tab.texts(css(".logbook li small"))
+      == ["by sam (2), 2 votes", "by cy, 1 vote", "by Sam, 0 votes"]
+    expect party.cy.send(Server.games.mine())[0].players == ["sam (2)", "cy"]
+    expect party.ann.send(Server.invitations.preview(party.code)).host == "sam (2)"
+  })
+}
+
+test "namesakes who join at once get different names" with scenarios {
+  play(() => {
+    (party, sams) = (gathered(), ["a", "b", "c"].map(address => joined(address, "Sam")))
+    joining = Server.invitations.accept(party.code)
+    _ = simulate(only: [], () => tasks.map_index(3, i => sams[i].post_call(joining)))
+    expect party.names(party.ann)[3..] == ["Sam", "Sam (2)", "Sam (3)"]
+  })
+}
+
+test "a game's names are deleted with it" {
+  var db = namesakes(), game = Game("ann", soup_hat(), "CODE")
+  for id in ["game", "other"] { keep_names(edit db, id, known_people(game)) }
+  game.leave("ann")
+  db.save_game("game", game)
+  expect db.player_names.all().keys() == [("other", "ann")]
+}
