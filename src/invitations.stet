@@ -1,10 +1,13 @@
 // Joining a game by its code, and finding the code of the game that follows a finished one.
-import server/backend { User }
+import calls
+import server/backend { Request, User }
+import ../share/joining { anyone_may_join }
 import ./access
 import ./game { Game }
+import ./guesses
 import ./machine { Idea }
 import ./naming { name_in }
-import ./state { State }
+import ./state { database, State }
 
 pub type Admission = open | already_playing | refused(Text)
 
@@ -17,9 +20,14 @@ pub data Invitation {
   admission: Admission,
 }
 
-export query preview(user: User, db: State, code: Text) -> Invitation {
-  (id, game) = access.invited_game(db, code)
-  invitation(db, id, game, user.id)
+export query preview(request: Request, user: User?, code: Text) -> Invitation by anyone {
+  if user is none and not anyone_may_join { fail calls.refusal(:signed_out) }
+  guesses.limit(request, user, code)
+  viewer: Text = user?.id else ""  // A visitor has no id, and so no seat.
+  database.read(request, db => {
+    (id, game) = access.invited_game(db, code)
+    invitation(db, id, game, viewer)
+  })
 }
 
 pub fn invitation(db: State, id: Str, game: Game, viewer: Str) -> Invitation {

@@ -1,6 +1,8 @@
+import calls { ExportCall }
 import tasks
 import test_tabs { css, open_tab }
-import server/scenarios
+import server/scenarios { TestClient, anonymous, wait }
+import ../share/joining { anyone_may_join }
 import ./account { join_by_form, joined }
 import ./main { play }
 import ./party { gathered, writing }
@@ -73,6 +75,62 @@ test "someone who guesses at codes is slowed down" with scenarios {
 
     expect refusals > 0
     expect party.seen_by(party.ann).title == "Soup Hat"
+  })
+}
+
+// How many of 1,000 calls in a hurry get an answer, and not a 429. The senders take turns.
+pub fn answers_to<T: Owned>(call: ExportCall<T>, senders: [TestClient]) -> Int {
+  var count = 0
+  for _ in 0..100 {
+    replies = tasks.map_index(10, i => senders[i % senders.size].post_call(call))
+    count += replies.count(reply => reply.status() != 429)
+  }
+
+  count
+}
+
+test "a visitor gets no more guesses than an account, and only wrong ones count" with scenarios {
+  play(() => {
+    if not anyone_may_join { return }
+    (party, mal) = (gathered(), joined("mal"))
+    for_account = answers_to(Server.invitations.accept("BBBB-BBBB"), [mal])
+    (right, wrong) =
+      (Server.invitations.preview(party.code), Server.invitations.preview("BBBB-BBBB"))
+    expect answers_to(right, [anonymous()]) == 1000
+    for_visitor = answers_to(wrong, [anonymous()])
+    expect for_visitor <= for_account < 1000
+
+    // The right code doesn't stand out from the refusals, and an account isn't held up.
+    replies = tasks.map_index(20, i => anonymous().post_call(if i == 19 { right } else { wrong }))
+    expect replies[19].status() == 429
+    expect party.bo.send(right).title == "Soup Hat"
+    wait(1s)
+    expect anonymous().send(right).title == "Soup Hat"
+  })
+}
+
+test "a visitor sees the invitation, by its link or by its code" with scenarios, test_tabs {
+  play(() => {
+    party = gathered()
+    by_link = each(true, false)
+    tab = open_tab(if by_link { "/join/{party.code}" } else { "/" })
+    if not anyone_may_join {
+      expect tab.is_visible("Sign in") and not tab.is_visible("Find the game")
+      expect not tab.received_text().contains("A hat serves soup")
+      return
+    }
+
+    if not by_link {
+      tab.type("Invitation code", "BBBB-BBBB")
+      tab.click("Find the game")
+      expect tab.screen().contains("No game has that code.")
+      tab.type("Invitation code", party.code)
+      tab.click("Find the game")
+    }
+
+    expect tab.is_visible("Hosted by ann, with 3 players so far")
+    expect tab.texts(css(".contraption p")) == ["Someone sneezes", "A hat serves soup"]
+    expect tab.is_visible("Sign in") and not tab.is_visible("Join this game")
   })
 }
 

@@ -25,8 +25,7 @@ expect names_for(["Sam (3)", "Sam", "Sam", "Sam"]) == ["Sam (3)", "Sam", "Sam (2
 expect names_for(["Zoë", " ZOË\u{a0}", "Zoe"]) == ["Zoë", "ZOË (2)", "Zoe"]
 expect names_for(["x".repeat(100), "x".repeat(100)])[1] == "{"x".repeat(100)} (2)"
 
-// Ann, Bo and Cy are in a game that was saved before games kept names. All are called Sam, as Di
-// is.
+// Four people are called Sam. No game has names of its own, as in what an earlier build saved.
 fn namesakes() -> State {
   var db = State {}
   for person in ["ann", "bo", "cy", "di"] { db.names.put(person, "Sam") }

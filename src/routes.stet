@@ -5,6 +5,7 @@ import ./account
 import ./account_mail
 import ./board
 import ./games
+import ./guesses
 import ./invitations
 import ./moves
 import ./people
@@ -14,7 +15,7 @@ import ./state { database }
 pub fn config() -> http.Config {
   http.Config {
     logged_params: ["id"],  // The log shows each mutation's id, so it mustn't be a secret.
-    calls_per_tenant_per_second: 50,  // This keeps anyone from searching for invitation codes.
+    calls_per_tenant_per_second: guesses.per_second,  // This limits an account's guesses at codes.
   }
 }
 

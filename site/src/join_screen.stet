@@ -1,12 +1,15 @@
 // Where an invitation's link leads.
 import router
+import ../../src/account
 import ../../src/board { ShownStep }
 import ../../src/invitations
 import ./drawing/contraption { Contraption }
 import ./how_to_play { HowToPlay }
-import ./layout { NarrowShell }
+import ./layout { OpenShell }
+import ./sign_in { SignInForm }
 
-view JoinScreen(code: Text) at "/join/{code}" in NarrowShell {
+view JoinScreen(code: Text) at "/join/{code}" in OpenShell {
+  live viewer = await Server.account.viewer()
   live invitation = await Server.invitations.preview(code)
 
   fn enter() {
@@ -23,6 +26,7 @@ view JoinScreen(code: Text) at "/join/{code}" in NarrowShell {
       </p>
     </hgroup>
     match @invitation.admission {
+      :open if @viewer is :visitor => {}
       :open => <button class="primary" on.click={await enter()}>"Join this game"</button>
       :already_playing => <button class="primary" on.click={await enter()}>
         "Back to the game"
@@ -36,6 +40,7 @@ view JoinScreen(code: Text) at "/join/{code}" in NarrowShell {
       open_gap={0}
     />
   </div>
+  if @viewer is :visitor { <SignInForm/> }
   <HowToPlay/>
 }
 

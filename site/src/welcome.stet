@@ -1,9 +1,11 @@
 // What a visitor sees at any address: a sample machine, beside the form to sign in.
 import router
+import ../../share/joining { anyone_may_join }
 import ../../src/board { ShownStep }
 import ./drawing/contraption { Contraption }
 import ./examples { illustrated }
 import ./how_to_play { HowToPlay }
+import ./join_screen { CodeForm }
 import ./sign_in { SignInForm }
 
 const sample: List<ShownStep> = [
@@ -24,9 +26,10 @@ pub view Welcome() {
     <div class="welcome">
       <div class="stack">
         if router.segments().first() == "join" {
-          <p class="alert primary">
-            "You've been invited to a game. Sign in or create an account to join it."
-          </p>
+          <p class="alert primary">"You've been invited to a game. Sign in to join it."</p>
+        }
+        if anyone_may_join {
+          <section class="card stack sign-in"><h2>"Invited to a game?"</h2><CodeForm/></section>
         }
         <SignInForm/>
       </div>
