@@ -5,3 +5,4 @@ pub const max_games_per_player = 500
 pub const max_rounds = 12
 pub const max_step_length = 120
 pub const points_per_win = 3
+pub const max_guests = 100_000

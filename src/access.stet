@@ -3,6 +3,7 @@
 import calls
 import server/backend { User }
 import server/private_rows { Private }
+import ../share/joining { guests_cant_host }
 import ./codes
 import ./game { Game }
 import ./naming
@@ -73,4 +74,15 @@ pub fn open_with_code(code: Str, saved: SavedGame) -> Game? {
 
   found = try saved.read(private_rows.read_as(saved.owner))
   if found.code == code { copy found } else { none }
+}
+
+pub fn check_may_host(db: State, user: User) {
+  claim fails == db.is_guest(user.id)
+
+  if db.is_guest(user.id) { fail calls.forbidden(guests_cant_host) }
+}
+
+// A private window would otherwise be a free extra vote.
+pub fn must_ask(db: State, game: Game, person: Str) -> Bool {
+  db.is_guest(person) and game.stage is not :gathering and not game.players.has(person)
 }

@@ -17,6 +17,8 @@ test "each route keeps users apart" with scenarios {
     :shared("/_calls/account/join"),
     :shared("/_calls/reset/*"),
     :shared_input("/_calls/invitations/*", "code"),  // A code works for whoever has it.
+    :shared_input("/_calls/requests/*", "code"),
+    :shared_input("/_calls/guests/sign_up", "code"),
   ])
 }
 

@@ -21,7 +21,7 @@ pub data Answers {
   ballot: List<Choice> = [],
 }
 
-pub data Player { key id: Text, name: Text }
+pub data Player { key id: Text, name: Text, is_guest: Bool }
 
 pub data Board {
   id: Text,
@@ -60,7 +60,7 @@ pub fn as_seen_by(db: State, id: Str, game: Game, viewer: Str, now: Moment) -> B
       :writing | :judging => game.repairs.last()?.gap
       :doubting | :finished => none
     },
-    players: game.players.map(player => Player { id: player, name: name_in(db, id, player) }),
+    players: game.players.map(player => shown_player(db, id, player)),
     is_host: game.is_host(viewer),
     answers: answers(db, id, game, viewer),
     due: game.due,
@@ -87,6 +87,10 @@ fn answers(db: State, id: Str, game: Game, viewer: Str) -> Answers {
     :judging => Answers { count, awaited, ballot: game.hat.ballot(viewer) }
     :gathering | :finished => Answers {}
   }
+}
+
+fn shown_player(db: State, id: Str, person: Str) -> Player {
+  Player { id: person, name: name_in(db, id, person), is_guest: db.is_guest(person) }
 }
 
 fn shown_step(db: State, id: Str, step: Step) -> ShownStep {

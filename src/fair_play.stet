@@ -27,6 +27,10 @@ pub fn seats_nobody_else(was: Game, now: Game, actor: Str) -> Bool {
     and now.leavers.all(leaver => was.players.has(leaver) or was.leavers.has(leaver))
 }
 
+pub fn takes_no_seat_once_started(was: Game, now: Game, actor: Str) -> Bool {
+  was.stage is :gathering or was.players.has(actor) or not now.players.has(actor)
+}
+
 pub fn shuts_nobody_out_unless_host(was: Game, now: Game, actor: Str) -> Bool {
   if was.is_host(actor) and was.stage is not :finished { return true }
   now.code == was.code and was.players.all(player => player == actor or now.players.has(player))

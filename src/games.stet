@@ -44,6 +44,7 @@ export mutation host(
   after: Text?,
   plan: Plan,
 ) -> Text {
+  access.check_may_host(db, user)
   id = tx.new_id()
   code = secret_ids.unused_code(db, edit tx)
   if after is some(last_id) {

@@ -1,4 +1,4 @@
-// Keeps anyone from searching for invitation codes. Visitors are told apart by their address.
+// Keeps anyone from searching for invitation codes. Guests cost nothing to make, so they share one allowance with the visitors at their address.
 import server/backend { Request, User }
 import server/rate
 import ./codes
@@ -13,7 +13,7 @@ const wrong_codes = rate.Rate { name: "wrong codes", n: per_second, burst: 5 * p
 // nothing until then, so a room full of friends isn't slowed down.
 pub fn limit(request: Request, user: User?, typed_code: Str) {
   db = database.state()
-  guesser: Text = if user is some(known) {
+  guesser: Text = if user is some(known) and not db.is_guest(known.id) {
     "account {known.id}"
   } else {
     "address {request.source()}"

@@ -47,8 +47,9 @@ pub fn invitation(db: State, id: Str, game: Game, viewer: Str) -> Invitation {
   }
 }
 
-// Returns the game's id.
+// Returns the game's id. Guests use requests.stet, which limits their guesses.
 export mutation accept(user: User, edit db: State, code: Text) -> Text {
+  if db.is_guest(user.id) { fail calls.forbidden("A guest has to ask to join.") }
   (id, game) = access.invited_game(db, code)
   seat(edit db, id, game, user.id)
   id

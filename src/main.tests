@@ -1,5 +1,7 @@
 // Scenes run the real main on a simulated network, disk and clock.
+import server/members
 import server/scenarios
+import ../share/joining { anyone_may_join }
 import ./party { gathered }  // so that stet eval has it
 
 // Starts the server and runs a scene. Put any settings that the server needs here, as in "LIMIT=5".
@@ -13,4 +15,22 @@ pub fn play(scene: fn()) {
   ]
 
   scenarios.run(main, settings: settings, scene)
+}
+
+// For a scene with guests, which is left out if the site has none.
+pub fn play_with_guests(scene: fn()) {
+  if anyone_may_join { play(scene) }
+}
+
+// The server has no mail, and takes only two guests. Its one account is `signed_in("admin")`.
+pub fn play_with_little(scene: fn()) {
+  settings: [Str] = [
+    "ADMIN_EMAIL=admin@example.com",
+    "ADMIN_PASSWORD=a-password",
+    "SITE_URL=https://app.example",
+  ]
+
+  usual = state.store_options
+  options = saved_state.Options { ..usual, members: members.Options { ..usual.members, max_guests: 2 } }
+  if anyone_may_join { scenarios.run(() => { serve(options); 0 }, settings: settings, scene) }
 }

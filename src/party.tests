@@ -7,9 +7,11 @@ import ./account { joined }
 import ./board { Board }
 import ./game { Stage, Turn, soup_hat }
 import ./games
+import ./guests { guest }
 import ./invitations
 import ./machine { Idea }
 import ./moves
+import ./requests
 
 pub data Party { id: Text, code: Text, ann: TestClient, bo: TestClient, cy: TestClient }
 
@@ -21,7 +23,7 @@ pub fn gathered(round_count: Int = 3) -> Party {
 pub fn seated(ann: TestClient, bo: TestClient, cy: TestClient, round_count: Int = 3) -> Party {
   id = ann.send(Server.games.host(none, soup_hat(round_count)))
   code = copy ann.send(Server.board.show(id)).code
-  for guest in [bo, cy] { _ = guest.send(Server.invitations.accept(code)) }
+  for friend in [bo, cy] { _ = friend.send(Server.invitations.accept(code)) }
   Party { id, code, ann, bo, cy }
 }
 
@@ -44,6 +46,14 @@ pub fn at_stage(stage: Stage) -> Party {
 // Seats another friend, who joins by the game's current code.
 pub fn Party.admit(self, player: TestClient) {
   _ = player.send(Server.invitations.accept(@seen_by(@bo).code))
+}
+
+// A new guest, who has asked to join by the game's current code.
+pub fn Party.asked_by(self, name: Str) -> TestClient {
+  code = copy @seen_by(@bo).code
+  newcomer = guest(name, code)
+  newcomer.send(Server.requests.ask(code))
+  newcomer
 }
 
 pub fn Party.open(self, player: TestClient) -> BrowserTab { player.open_tab("/games/{@id}") }

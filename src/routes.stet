@@ -1,14 +1,17 @@
 // The server's routes.
 import server/backend
 import server/http
+import ../share/joining { anyone_may_join }
 import ./account
 import ./account_mail
 import ./board
 import ./games
 import ./guesses
+import ./guests
 import ./invitations
 import ./moves
 import ./people
+import ./requests
 import ./reset
 import ./state { database }
 
@@ -24,16 +27,20 @@ pub fn add(edit router: backend.Router) {
   account.add_routes(edit router)
   board.add_routes(edit router)
   games.add_routes(edit router)
+  guests.add_routes(edit router)
   invitations.add_routes(edit router)
   moves.add_routes(edit router)
   people.add_routes(edit router)
+  requests.add_routes(edit router)
   reset.add_routes(edit router)
   backend.add_sign_out(edit router, database)
   router.background(() => account_mail.send_codes(database))
   router.background(() => account_mail.send_links(database))
 }
 
-// Says who sent each request.
+// Says who sent each request. If accounts have since been made by invitation only, guests are out.
 pub fn identify(request: backend.Credentials) -> backend.Identity {
-  backend.identify(request, database.members())
+  identity = backend.identify(request, database.members())
+  if anyone_may_join { return identity }
+  if identity is :known(caller) and database.state().is_guest(caller.caller_id) { :expired } else { identity }
 }

@@ -4,7 +4,7 @@ import server/members
 import server/private_rows { Private }
 import server/saved_state
 import server/store
-import ../share/limits { max_games_per_player }
+import ../share/limits { max_games_per_player, max_guests }
 import ./fair_play
 import ./game { Game }
 import ./roles { Role }
@@ -30,10 +30,14 @@ pub GameIndexes is store.Indexes<Text, SavedGame> {
 pub type State {
   // By user id. Show these to others, and not email addresses.
   pub names: store.Table<Text, UserName> = store.Table(),
+  // When each guest came, by user id. It's here for queries, which can't see the members.
+  pub guests: store.Table<Text, Moment> = store.Table(),
   pub games: store.Table<Text, SavedGame, store.InMemory, GameIndexes> = store.Table(),  // by id
   // By game and user id. It's what they're called in that game, and stays if they leave.
   pub player_names: store.Table<(Text, Text), Text> = store.Table(),
 }
+
+pub fn State.is_guest(self, user_id: Str) -> Bool { @guests.has(user_id) }
 
 pub fn State.has_code(self, code: Str) -> Bool { @games.count_by(it => it.code, code) > 0 }
 
@@ -53,11 +57,13 @@ pub State is store.Tables
 
 pub const database = saved_state.Database<State>.new()
 
-// Users sign in with an email address that they've shown is theirs. Their session is in a cookie.
+// Users sign in with an email address that they've shown is theirs, or are guests. Their session is
+// in a cookie.
 pub const store_options: saved_state.Options = saved_state.Options {
   members: members.Options {
     token_transport: :cookie,
     names: :confirmed_emails,
+    max_guests,
     // So that an admin who leaves can be removed by another. Any admin can then demote or disable
     // the rest, so say that in your README.
     top_role: Role.admin.rank(),
@@ -73,7 +79,7 @@ pub State is saved_state.Stored {
   // nothing is saved, and each `proved require` shows that no route or job ever breaks one.
   fn rules(before: State, after: State, edit tx: saved_state.Tx) {
     // A new table won't compile until it's listed here. Give it a rule, or write `name: _`.
-    State { names, games, player_names } = after
+    State { names, guests, games, player_names } = after
 
     only_own_name = names.all_changes(before.names, (member_id, _, _) => member_id == tx.user_id)
     kept_only_own_name = tx.keeps_rule(
@@ -81,6 +87,12 @@ pub State is saved_state.Stored {
       only_own_name or tx.role >= Role.staff.rank(),
     )
     proved require kept_only_own_name
+
+    are_guests_true = guests.all_changes(before.guests, (id, _, new_row) => {
+      (new_row is not none) == (tx.members.get(id)?.guest == true)
+    })
+
+    tx.guard_rule("only a guest is listed as one, until they have an account", are_guests_true)
 
     names_stay = player_names.all_changes(before.player_names, (key, old_name, new_name) => {
       old_name is none or new_name == old_name or not games.has(key.0)
@@ -100,6 +112,22 @@ pub State is saved_state.Stored {
     kept_only_own_games =
       tx.keeps_rule("a game is created or deleted only by its one player", only_own_games)
     proved require kept_only_own_games
+
+    is_by_guest = guests.has(actor)
+    no_guest_creates =
+      not is_by_guest or games.all_changes(before.games, (_, old_row, _) => old_row is not none)
+    kept_no_guest_creates = tx.keeps_rule("a guest doesn't create a game", no_guest_creates)
+    proved require kept_no_guest_creates
+
+    no_guest_walks_in = not is_by_guest
+      or all_edits(
+        before,
+        after,
+        (was, now) => fair_play.takes_no_seat_once_started(was, now, actor),
+      )
+    kept_no_guest_walks_in =
+      tx.keeps_rule("once a game has started, a guest doesn't seat themselves", no_guest_walks_in)
+    proved require kept_no_guest_walks_in
 
     only_players =
       all_edits(before, after, (was, now) => { fair_play.is_by_player_or_joiner(was, now, actor) })

@@ -51,6 +51,36 @@ test "a game is created or deleted only by its one player" {
   expect not may_save("ann", none, started()) and not may_save("ann", started(), none)
 }
 
+// Gus is a guest, and this is the only game.
+fn with_guest(game: Game?) -> State {
+  var db = State {}
+  db.guests.put("gus", Moment.epoch())
+  if game is some(saved) { db.add_game("1", saved) }
+  db
+}
+
+test "only a guest is listed as one" { expect not is_allowed("gus", State {}, with_guest(none)) }
+
+test "a guest doesn't create a game" {
+  (actor, before) = (each("ann", "gus"), with_guest(none))
+  var after = copy before
+  after.add_game("1", Game(actor, soup_hat(), "CODE"))
+  expect is_allowed(actor, before, after) == (actor == "ann")
+}
+
+test "once a game has started, a guest doesn't seat themselves" {
+  var game = Game("ann", soup_hat(), "CODE")
+  for player in ["bo", "gus"] { game.join(player) }
+  has_started = each(false, true)
+  if has_started { game.start("ann") }
+  game.leave("gus")
+  before = with_guest(game)
+  var after = copy before
+  game.join("gus")
+  after.save_game("1", game)
+  expect is_allowed("gus", before, after) == not has_started
+}
+
 test "nobody takes a seat in too many games" {
   count = each(499, 500, 501)
   var before = State {}

@@ -29,6 +29,7 @@ pub view Players(board: Board) {
       <li>
         <Avatar name={player.name}/>
         <div>{player.name}</div>
+        if player.is_guest { <span class="badge">"Guest"</span> }
         if i == 0 {
           <span class="badge">"Host"</span>
         } else if board.is_host {
