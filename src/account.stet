@@ -10,13 +10,15 @@ pub type UserName = state.UserName
 
 pub fn name_of(db: State, user_id: Str) -> Text { db.names.get(user_id) else "" }
 
-export query my_name(user: User, db: State) -> Text { name_of(db, user.id) }
-
-pub data Me { name: Text }
+pub data Me { name: Text, is_guest: Bool }
 pub type Viewer = visitor | signed_in(Me)
 
+fn about(db: State, user: User) -> Me { Me { name: name_of(db, user.id), is_guest: db.is_guest(user.id) } }
+
+export query me(user: User, db: State) -> Me { about(db, user) }
+
 export query viewer(user: User?, db: State) -> Viewer by anyone {
-  if user is some(known) { :signed_in(Me { name: name_of(db, known.id) }) } else { :visitor }
+  if user is some(known) { :signed_in(about(db, known)) } else { :visitor }
 }
 
 export query is_staff(user: User) -> Bool { user.role >= Role.staff.rank() }

@@ -1,6 +1,6 @@
 // Scenes get their guests from `guest`.
-import test_tabs { css }
-import server/scenarios { TestClient, anonymous, as_user, wait }
+import test_tabs { BrowserTab, css, open_tab }
+import server/scenarios { TestClient, anonymous, as_user, becomes_true, kill, start, wait }
 import ./account { joined, signed_in }
 import ./game { soup_hat }
 import ./games
@@ -17,6 +17,102 @@ with scenarios
 // They've given their name at the invitation with that code, and have yet to ask for a seat.
 pub fn guest(name: Str, code: Str) -> TestClient {
   as_user(name).with_login(anonymous().post_call(Server.guests.sign_up(code, name)))
+}
+
+pub fn play_by_form(tab: BrowserTab, name: Str) {
+  tab.type("Your name", name)
+  tab.click("Play as a guest")
+}
+
+// The page ignores a click on a button that someone else's change has only just moved.
+pub fn press(tab: BrowserTab, target: Str) {
+  wait(2s)
+  tab.click(target)
+  wait(2s)
+}
+
+test "with no mail, two friends play a game by a link and a code" with test_tabs {
+  play_with_little(() => {
+    admin = signed_in("admin")
+    id = admin.send(Server.games.host(none, soup_hat(1)))
+    code = copy admin.send(Server.board.show(id)).code
+    ann = admin.open_tab("/games/{id}")
+    (gus, hal) = (open_tab("/join/{code}", browser: "Gus"), open_tab("/", browser: "Hal"))
+    hal.type("Invitation code", code)
+    hal.click("Find the game")
+    for (tab, name) in [(gus, "Gus"), (hal, "Hal")] {
+      expect tab.has_text(css("hgroup"), "Hosted by Admin")
+      play_by_form(tab, name)
+      expect becomes_true(1s, () => tab.address() == "/games/{id}")
+    }
+
+    press(ann, "Start the game")
+    for (tab, text) in [(ann, "A cat"), (gus, "A goat"), (hal, "A bell")] {
+      tab.type("Your step", text)
+      press(tab, "Drop it in the hat")
+    }
+
+    expect gus.texts(css(".ballot :disabled .words")) == ["A goat"]
+    for (tab, text) in [(gus, "A bell"), (ann, "A goat"), (hal, "A goat")] {
+      press(tab, css(".ballot .words", text: text))
+    }
+
+    for tab in [ann, gus, hal] { tab.close() }
+    kill()
+    start([])
+    wait(scenarios.day * 60)
+    later = open_tab("/games/{id}", browser: "Gus")
+    expect later.texts(css(".contraption p")) == ["Someone sneezes", "A goat", "A hat serves soup"]
+    expect later.texts(css(".champion > *")) == ["🏆", "Gus", "Chief inventor, with 3 points"]
+    expect later.texts(css(".latest .winner small")) == ["by Gus, 2 votes"]
+    later.click("Host the next game")
+    expect later.is_visible("Create an account to host a game.")
+    expect not later.is_visible("Create the game")
+  })
+}
+
+test "a double press or a lost reply gives a guest one seat" with test_tabs {
+  play_with_guests(() => {
+    party = gathered()
+    tab = open_tab("/join/{party.code}")
+    tab.type("Your name", "Gus")
+    tab.set_network(
+      each(:lost_request(1), :lost_reply(1), :late_reply(5s), :repeat(5s)),
+      only: each("guests/sign_up", "requests/ask"),
+    )
+    tab.double_click("Play as a guest")
+    wait(45s)
+    expect party.seen_by(party.ann).players.map(it => it.name) == ["ann", "bo", "cy", "Gus"]
+    expect tab.address() == "/games/{party.id}"
+  })
+}
+
+test "opening a link doesn't seat a guest, even one who has just left" with test_tabs {
+  play_with_guests(() => {
+    party = gathered()
+    tab = open_tab("/join/{party.code}")
+    play_by_form(tab, "Gus")
+    press(tab, "Game menu")
+    tab.click("Leave the game")
+    tab.click("Leave")
+    tab.visit("/join/{party.code}")
+    wait(5s)
+    expect party.seen_by(party.ann).players.size == 3
+    tab.click("Join this game")
+    expect tab.address() == "/games/{party.id}"
+  })
+}
+
+test "a guest can't vote for their own step" {
+  play_with_guests(() => {
+    party = gathered()
+    gus = party.asked_by("Gus")
+    party.ann.send(Server.moves.start(party.id))
+    party.all_write(["A cat", "A bell", "A duck"])
+    gus.send(party.propose("A goat"))
+    expect gus.send(party.vote_for("A goat")) fails e
+      and e.message == "You can't vote for your own step."
+  })
 }
 
 test "in the lobby a guest is seated at once, and only once" with test_tabs {

@@ -9,7 +9,7 @@ import ./machine { Idea }
 import ./naming { name_in }
 import ./state { database, State }
 
-pub type Admission = open | already_playing | refused(Text)
+pub type Admission = open | already_playing(game_id: Text) | refused(Text)
 
 pub data Invitation {
   code: Text,  // as it's written, however it was typed
@@ -38,7 +38,7 @@ pub fn invitation(db: State, id: Str, game: Game, viewer: Str) -> Invitation {
     ends: game.machine.steps.filter(step => step.author is none).map(step => step.idea),
     player_count: game.players.size,
     admission: if game.players.has(viewer) {
-      :already_playing
+      :already_playing(id)
     } else if game.why_closed_to(viewer) is some(reason) {
       :refused(reason)
     } else {

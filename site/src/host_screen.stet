@@ -2,14 +2,29 @@
 import icons { Icon }
 import router
 import widgets/dialog
+import ../../share/joining { guests_cant_host }
 import ../../share/limits { max_rounds }
 import ../../share/pace { Pace }
+import ../../src/account
 import ../../src/games
 import ./examples { Example, illustrated }
 import ./idea_field { IdeaField }
 import ./layout { Field, NarrowShell }
 
 view HostScreen(after: Text? = none) at "/new" in NarrowShell {
+  live me = await Server.account.me()
+
+  <title>"Host a game"</title>
+  if @me.is_guest {
+    <h1>"Host a game"</h1>
+    <p class="alert primary">{guests_cant_host}</p>
+    <p><a class="button primary" href="/account">"Create an account"</a></p>
+  } else {
+    <HostForm after={after}/>
+  }
+}
+
+view HostForm(after: Text?) {
   var example: Example? = none
   var has_own_words = false
 
@@ -28,7 +43,6 @@ view HostScreen(after: Text? = none) at "/new" in NarrowShell {
     @example = Example.all[next % Example.all.size]
   }
 
-  <title>"Host a game"</title>
   <header>
     <hgroup>
       <h1>"Host a game"</h1>

@@ -4,6 +4,7 @@ import ../../src/account
 import ../../src/board { ShownStep }
 import ../../src/invitations
 import ./drawing/contraption { Contraption }
+import ./guest_entry { GuestEntry, GuestForm }
 import ./how_to_play { HowToPlay }
 import ./layout { OpenShell }
 import ./sign_in { SignInForm }
@@ -11,6 +12,8 @@ import ./sign_in { SignInForm }
 view JoinScreen(code: Text) at "/join/{code}" in OpenShell {
   live viewer = await Server.account.viewer()
   live invitation = await Server.invitations.preview(code)
+
+  live is_guest = @viewer is :signed_in(me) and me.is_guest
 
   fn enter() {
     id = await Server.invitations.accept(code)
@@ -26,14 +29,19 @@ view JoinScreen(code: Text) at "/join/{code}" in OpenShell {
       </p>
     </hgroup>
     match @invitation.admission {
-      :open if @viewer is :visitor => {}
+      :refused(reason) => <p class="alert warning">{reason}</p>
+      _ if @viewer is :visitor or @is_guest => {}
       :open => <button class="primary" on.click={await enter()}>"Join this game"</button>
-      :already_playing => <button class="primary" on.click={await enter()}>
+      :already_playing(_) => <button class="primary" on.click={await enter()}>
         "Back to the game"
       </button>
-      :refused(reason) => <p class="alert warning">{reason}</p>
     }
   </header>
+  if @is_guest {
+    <GuestEntry invitation={@invitation}/>
+  } else if @viewer is :visitor and @invitation.admission is :open {
+    <GuestForm code={@invitation.code}/>
+  }
   <div class="card blueprint">
     <Contraption
       steps={@invitation.ends.map(idea => ShownStep { idea, author: none, round: 0 })}

@@ -2,7 +2,7 @@
 import avatar { Avatar }
 import widgets/dialog
 import widgets/toasts
-import ../../src/account
+import ../../src/account { Me }
 import ./sign_in { SignInAgain }
 
 // Goes around every screen.
@@ -19,11 +19,11 @@ pub view Layout(children: view()) {
 
 pub view NarrowLayout(children: view()) in Layout { <main class="flow narrow">children()</main> }
 
-// Goes around the screens that need an account.
+// Goes around the screens for those who are signed in, with an account or as a guest.
 pub view Shell(children: view()) in Layout {
-  live name = await Server.account.my_name()
+  live me = await Server.account.me()
 
-  <Frame name={@name}>children()</Frame>
+  <Frame me={@me}>children()</Frame>
 }
 
 pub view NarrowShell(children: view()) in Shell { <main class="flow narrow">children()</main> }
@@ -32,23 +32,23 @@ pub view NarrowShell(children: view()) in Shell { <main class="flow narrow">chil
 pub view OpenShell(children: view()) in Layout {
   live viewer = await Server.account.viewer()
 
-  <Frame name={if @viewer is :signed_in(me) { me.name } else { none }}>
+  <Frame me={if @viewer is :signed_in(me) { me } else { none }}>
     <main class="flow narrow">children()</main>
   </Frame>
 }
 
-// A visitor has no name.
-view Frame(name: Text?, children: view()) {
+// `me` is none for a visitor.
+view Frame(me: Me?, children: view()) {
   task live { await Server.follow_changes() }
 
   <div class="shell">
     <header>
       <a class="brand" href="/"><img src="/icon.svg" alt=""/>"The Soup Hat Machine"</a>
-      if name is some(own) {
+      if me is some(own) {
         <div class="row end">
           <a href="/account" class="account-link" aria-label="Your account">
-            <Avatar name={own}/>
-            <span class="wide-only">{own}</span>
+            <Avatar name={own.name}/>
+            <span class="wide-only">{own.name}</span>
           </a>
           <button class="ghost small" on.click={Server.sign_out("/")}>"Sign out"</button>
         </div>
