@@ -32,6 +32,24 @@ pub fn game(db: State, user: User, id: Str) -> Game {
   fail calls.not_found("You aren't in this game. To join it, ask a player for an invitation.")
 }
 
+pub fn hosted_game(db: State, user: User, id: Str) -> Game {
+  claim if succeeds { result.players.first() == user.id }
+
+  own = game(db, user, id)
+  if not own.is_host(user.id) {
+    fail calls.forbidden("Only the host can answer a request to join.")
+  }
+
+  own
+}
+
+// Those who are waiting to join, as far as `viewer` may know.
+pub fn waiting_guests(db: State, id: Str, game: Game, viewer: Str) -> List<Text> {
+  claim result.is_empty() or game.players.first() == viewer
+
+  if game.is_host(viewer) { db.door(id).queue() } else { [] }
+}
+
 // Saves a change to one of the user's games. If that opens a stage, its time starts `now`.
 pub fn change_game<E>(
   edit db: State,
@@ -42,9 +60,10 @@ pub fn change_game<E>(
 ) {
   var changed = game(db, user, id)
   naming.keep_names(edit db, id, naming.known_people(changed))
-  turn = changed.turn()
+  (turn, code) = (changed.turn(), copy changed.code)
   change(edit changed)
   if changed.turn() != turn { changed.restart_clock(now) }
+  if changed.ends_requests(code) { db.doors.remove(id) }
   db.save_game(id, changed)
 }
 

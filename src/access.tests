@@ -1,6 +1,7 @@
 import server/access_test { Customer }
 import server/scenarios { anonymous }
 import server/two_worlds
+import ../share/joining { anyone_may_join }
 import ./account { joined, signed_in }
 import ./game { soup_hat }
 import ./games
@@ -66,6 +67,12 @@ fn make_each_move(party: Party, name: Str) {
   party.elect(["{name} purrs", "{name} rings", "{name} faints"], 1)
   for player in [party.ann, party.bo] { player.send(party.doubt(0)) }
   party.ann.send(party.move_on())
+  if anyone_may_join {
+    for guest in ["gus-{name}", "hal-{name}"] { _ = party.asked_by(guest) }
+    party.ann.send(party.let_in("gus-{name}"))
+    party.ann.send(party.turn_away("hal-{name}"))
+  }
+
   party.ann.send(party.remove(2))
   party.ann.send(Server.moves.new_code(party.id))
 

@@ -34,6 +34,7 @@ pub data Board {
   open_gap: Int?,         // the gap that the next step will go in, if that's settled
   players: List<Player>,  // The first is the host.
   is_host: Bool,
+  waiting: List<Player>,  // Those who have asked to join, oldest first. Only the host is told.
   answers: Answers,
   due: Moment,
   is_overdue: Bool,
@@ -62,6 +63,7 @@ pub fn as_seen_by(db: State, id: Str, game: Game, viewer: Str, now: Moment) -> B
     },
     players: game.players.map(player => shown_player(db, id, player)),
     is_host: game.is_host(viewer),
+    waiting: access.waiting_guests(db, id, game, viewer).map(it => shown_player(db, id, it)),
     answers: answers(db, id, game, viewer),
     due: game.due,
     is_overdue: now >= game.due,

@@ -1,5 +1,6 @@
 // How a saved game may change. `State.rules` tests these after each mutation, and they're proved
 // of every route too. `actor` is whoever made the change.
+import ./door { Door }
 import ./game { Game, Repair }
 import ./hat { Hat }
 
@@ -25,6 +26,13 @@ pub fn is_by_player_or_joiner(was: Game, now: Game, actor: Str) -> Bool {
 pub fn seats_nobody_else(was: Game, now: Game, actor: Str) -> Bool {
   now.players.all(player => player == actor or was.players.has(player))
     and now.leavers.all(leaver => was.players.has(leaver) or was.leavers.has(leaver))
+}
+
+pub fn lets_in_one_who_asked(was: Game, now: Game, actor: Str, door: Door) -> Bool {
+  newcomer = now.players.last() else return false
+  was.is_host(actor)
+    and door.is_waiting(newcomer)
+    and seats_nobody_else(was, now, newcomer)
 }
 
 pub fn takes_no_seat_once_started(was: Game, now: Game, actor: Str) -> Bool {

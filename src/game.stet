@@ -215,6 +215,9 @@ pub fn Game.why_closed_to(self, player: Str) -> Text? {
   if has_seat { none } else { "This game is full until the hat closes." }
 }
 
+// Whether it's now too late for those who asked to join with that code.
+pub fn Game.ends_requests(self, code: Str) -> Bool { @code != code or @stage is :finished }
+
 pub fn Game.join(edit self, player: Str) {
   spec is_new = not (old @players).has(player)
   spec is_rest_held = old (@players.size + @leavers.size >= 12 and not @leavers.has(player))

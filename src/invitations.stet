@@ -3,13 +3,14 @@ import calls
 import server/backend { Request, User }
 import ../share/joining { anyone_may_join }
 import ./access
+import ./door { Asked }
 import ./game { Game }
 import ./guesses
 import ./machine { Idea }
 import ./naming { name_in }
 import ./state { database, State }
 
-pub type Admission = open | already_playing(game_id: Text) | refused(Text)
+pub type Admission = open | must_ask | already_playing(game_id: Text) | refused(Text)
 
 pub data Invitation {
   code: Text,  // as it's written, however it was typed
@@ -18,6 +19,7 @@ pub data Invitation {
   ends: List<Idea>,
   player_count: Int,
   admission: Admission,
+  request: Asked,  // the viewer's own
 }
 
 export query preview(request: Request, user: User?, code: Text) -> Invitation by anyone {
@@ -41,9 +43,12 @@ pub fn invitation(db: State, id: Str, game: Game, viewer: Str) -> Invitation {
       :already_playing(id)
     } else if game.why_closed_to(viewer) is some(reason) {
       :refused(reason)
+    } else if access.must_ask(db, game, viewer) {
+      :must_ask
     } else {
       :open
     },
+    request: db.door(id).request_of(viewer),
   }
 }
 
@@ -59,6 +64,7 @@ pub fn seat(edit db: State, id: Str, take game: Game, person: Str) {
   naming.keep_names(edit db, id, naming.known_people(game))
   game.join(person)
   naming.give_name(edit db, id, person)
+  db.forget_request(id, person)
   db.save_game(id, game)
 }
 

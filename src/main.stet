@@ -15,6 +15,7 @@ import server/saved_state
 import ./access
 import ./anonymity
 import ./board
+import ./door
 import ./game
 import ./hat
 import ./people
@@ -27,6 +28,9 @@ claim never uses private_rows.read_as except [
   access.open_with_code,
   state.State.rules,
 ]
+
+// Nothing else can list who is waiting to join a game.
+claim never uses door.Door.queue except [access.waiting_guests]
 
 // The hat is tipped out, which reveals its authors, only by the step that closes the vote.
 claim never uses hat.Hat.tip_out except [game.Game.install_winner]

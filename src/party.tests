@@ -56,6 +56,18 @@ pub fn Party.asked_by(self, name: Str) -> TestClient {
   newcomer
 }
 
+pub fn Party.let_in(self, name: Str) -> ExportCall<()> {
+  Server.requests.let_in(@id, @waiting_id(name))
+}
+
+pub fn Party.turn_away(self, name: Str) -> ExportCall<()> {
+  Server.requests.turn_away(@id, @waiting_id(name))
+}
+
+fn Party.waiting_id(self, name: Str) -> Text {
+  copy (@seen_by(@ann).waiting.first_where(it => it.name == name) else panic("not waiting")).id
+}
+
 pub fn Party.open(self, player: TestClient) -> BrowserTab { player.open_tab("/games/{@id}") }
 pub fn Party.seen_by(self, player: TestClient) -> Board { player.send(Server.board.show(@id)) }
 fn Party.round(self) -> Int { @seen_by(@bo).round }

@@ -4,7 +4,8 @@ import server/members
 import server/private_rows { Private }
 import server/saved_state
 import server/store
-import ../share/limits { max_games_per_player, max_guests }
+import ../share/limits { max_games_per_player, max_guests, too_many_games }
+import ./door { Door }
 import ./fair_play
 import ./game { Game }
 import ./roles { Role }
@@ -35,11 +36,14 @@ pub type State {
   pub games: store.Table<Text, SavedGame, store.InMemory, GameIndexes> = store.Table(),  // by id
   // By game and user id. It's what they're called in that game, and stays if they leave.
   pub player_names: store.Table<(Text, Text), Text> = store.Table(),
+  pub doors: store.Table<Text, Door> = store.Table(),  // by game id, if anyone has asked to join
 }
 
 pub fn State.is_guest(self, user_id: Str) -> Bool { @guests.has(user_id) }
 
 pub fn State.has_code(self, code: Str) -> Bool { @games.count_by(it => it.code, code) > 0 }
+
+pub fn State.game_count(self, player: Str) -> Int { @games.count_by(it => it.player, player) }
 
 pub fn State.add_game(edit self, id: Str, take game: Game) { @games.insert(id, Private(id, game)) }
 
@@ -47,10 +51,23 @@ pub fn State.add_game(edit self, id: Str, take game: Game) { @games.insert(id, P
 pub fn State.save_game(edit self, id: Str, take game: Game) {
   if game.players.is_empty() {
     @games.remove(id)
+    @doors.remove(id)
     _ = @player_names.remove_range(:under(id))
   } else {
     @games.put(id, Private(id, game))
   }
+}
+
+pub fn State.door(self, id: Str) -> Door { @doors.get(id) else Door() }
+
+pub fn State.save_door(edit self, id: Str, take door: Door) {
+  if door.is_empty() { @doors.remove(id) } else { @doors.put(id, door) }
+}
+
+pub fn State.forget_request(edit self, id: Str, person: Str) {
+  var door = @door(id)
+  door.forget(person)
+  @save_door(id, door)
 }
 
 pub State is store.Tables
@@ -79,7 +96,7 @@ pub State is saved_state.Stored {
   // nothing is saved, and each `proved require` shows that no route or job ever breaks one.
   fn rules(before: State, after: State, edit tx: saved_state.Tx) {
     // A new table won't compile until it's listed here. Give it a rule, or write `name: _`.
-    State { names, guests, games, player_names } = after
+    State { names, guests, games, player_names, doors } = after
 
     only_own_name = names.all_changes(before.names, (member_id, _, _) => member_id == tx.user_id)
     kept_only_own_name = tx.keeps_rule(
@@ -135,10 +152,34 @@ pub State is saved_state.Stored {
       tx.keeps_rule("all that an outsider can do to a game is join it", only_players)
     proved require kept_only_players
 
-    only_own_seat =
-      all_edits(before, after, (was, now) => fair_play.seats_nobody_else(was, now, actor))
-    kept_only_own_seat = tx.keeps_rule("nobody is put in a game by someone else", only_own_seat)
-    proved require kept_only_own_seat
+    only_willing = games.all_changes(before.games, (id, old_row, new_row) => {
+      (some(was), some(now)) = (old_row, new_row) else return true
+      fair_play.seats_nobody_else(opened(was), opened(now), actor)
+        or fair_play.lets_in_one_who_asked(opened(was), opened(now), actor, before.door(id))
+    })
+
+    kept_only_willing =
+      tx.keeps_rule("nobody is seated by someone else, unless they asked the host", only_willing)
+    proved require kept_only_willing
+
+    only_own_request = doors.all_changes(before.doors, (id, _, new_door) => {
+      new_door is not some(now) or now.has_nobody_new_but(before.door(id), actor)
+    })
+
+    kept_only_own_request = tx.keeps_rule("nobody asks in someone else's name", only_own_request)
+    proved require kept_only_own_request
+
+    requests_end = games.all_changes(before.games, (id, old_row, new_row) => {
+      match (old_row, new_row) {
+        (some(was), some(now)) =>
+          not (doors.has(id) and opened(now).ends_requests(opened(was).code))
+        (some(_), none) => not doors.has(id)
+        else => true
+      }
+    })
+
+    kept_requests_end = tx.keeps_rule("requests end with their code or their game", requests_end)
+    proved require kept_requests_end
 
     only_host_shuts_out = all_edits(
       before,
@@ -195,11 +236,7 @@ pub State is saved_state.Stored {
       })
     })
 
-    tx.guard_rule(
-      "nobody takes a seat in too many games",
-      within_limit,
-      message: "You can be in 500 games at most. Leave an old one to make room.",
-    )
+    tx.guard_rule("nobody takes a seat in too many games", within_limit, message: too_many_games)
   }
 }
 

@@ -132,6 +132,45 @@ test "nobody is put in a game by someone else" {
   expect not may_edit(actor, left, game => game.join("cy"))
 }
 
+// Gus has asked to join a game that has started.
+fn with_request() -> State {
+  var db = with_guest(started()), door = Door()
+  door.ask("gus")
+  db.save_door("1", door)
+  db
+}
+
+test "only the host seats someone else, and only one who is waiting" {
+  (actor, newcomers) = (each("ann", "bo", "gus"), each(["gus"][..], ["di"][..], ["di", "gus"][..]))
+  var game = started(), after = with_request()
+  for newcomer in newcomers { game.join(newcomer) }
+  after.save_game("1", game)
+  expect is_allowed(actor, with_request(), after) == (actor == "ann" and newcomers == ["gus"])
+}
+
+test "nobody asks in someone else's name" {
+  actor = each("ann", "gus")
+  expect is_allowed(actor, with_guest(started()), with_request()) == (actor == "gus")
+}
+
+test "requests end with their code or their game" {
+  var game = started(), before = with_request()
+  for leaver in ["bo", "cy"] { game.leave(leaver) }
+  before.save_game("1", game)
+  var after = copy before
+  match each(0, 1, 2) {
+    0 => game.replace_code("ann", "NEW")
+    1 => game.end_early("ann")
+    else => game.leave("ann")
+  }
+
+  after.save_game("1", game)
+  after.save_door("1", before.door("1"))
+  expect not is_allowed("ann", before, after)
+  after.doors.remove("1")
+  expect is_allowed("ann", before, after)
+}
+
 test "only the host can remove someone else, and not from a finished game" {
   expect may_edit(each("ann", "cy"), started(), game => game.leave("cy"))
   expect not may_edit("bo", started(), game => game.leave("cy"))

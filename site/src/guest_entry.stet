@@ -39,7 +39,7 @@ pub view GuestEntry(invitation: Invitation) {
     if invitation.admission is :already_playing(id) { router.replace("/games/{id}") }
   }
 
-  if invitation.admission is :open {
+  if invitation.admission is :open | :must_ask {
     <p>
       <button class="primary" on.click={await Server.requests.ask(invitation.code)}>"Join this game"</button>
     </p>
