@@ -37,10 +37,17 @@ pub fn Door.has_nobody_new_but(self, was: Door, person: Str) -> Bool {
 pub fn Door.ask(edit self, guest: Str) {
   spec is_new = not (old @waiting).has(guest)
   claim fails == (is_new and (old @waiting).size == 12)
-  claim if succeeds and is_new { @waiting == old @waiting + [guest] } else { identical(self, old self) }
+  claim if succeeds and is_new {
+    @waiting == old @waiting + [guest]
+  } else {
+    identical(self, old self)
+  }
 
   if @waiting.has(guest) { return }
-  if @waiting.size >= max_waiting { fail calls.invalid("Too many people are waiting. Try again soon.") }
+  if @waiting.size >= max_waiting {
+    fail calls.invalid("Too many people are waiting. Try again soon.")
+  }
+
   @turned_away.retain(other => other != guest)
   @waiting.push(guest)
 }

@@ -5,6 +5,7 @@ import ./layout { Shell }
 import ./logbook { LatestResult }
 import ./scoreboard { Scoreboard }
 import ./stages/stage_card { StageCard }
+import ./waiting_list { WaitingList }
 import ./workbench { Workbench }
 
 view GameScreen(id: Text) at "/games/{id}" in Shell {
@@ -14,6 +15,7 @@ view GameScreen(id: Text) at "/games/{id}" in Shell {
   <main class="game">
     <div class="top"><GameHeader board={@board}/></div>
     <div class="stack">
+      <WaitingList board={@board}/>
       <StageCard board={@board}/>
       if @board.reports.last() is some(report) { <LatestResult report={report}/> }
     </div>

@@ -26,22 +26,40 @@ pub view GuestForm(code: Text) {
   </form>
 }
 
-pub view GuestEntry(invitation: Invitation) {
+// Someone who creates an account while they're waiting keeps their request, so this is for them too.
+pub view GuestEntry(invitation: Invitation, is_guest: Bool) {
+  var has_waited = false
+
   task ask_if_just_arrived {
     wanted = Storage.get(:tab, wanted_game)
     _ = Storage.set(:tab, wanted_game, none)
-    if wanted == invitation.code { await Server.requests.ask(invitation.code) }
+    if is_guest and wanted == invitation.code { await Server.requests.ask(invitation.code) }
   }
 
   task open_game_once_seated {
-    restart on invitation.admission
+    restart on invitation.admission, invitation.request
 
-    if invitation.admission is :already_playing(id) { router.replace("/games/{id}") }
+    if invitation.request is :waiting { @has_waited = true }
+    if invitation.admission is :already_playing(id) and (is_guest or @has_waited) {
+      router.replace("/games/{id}")
+    }
   }
 
-  if invitation.admission is :open | :must_ask {
-    <p>
-      <button class="primary" on.click={await Server.requests.ask(invitation.code)}>"Join this game"</button>
-    </p>
+  if invitation.request is :waiting {
+    <section class="card row">
+      <p role="status">"Waiting for {invitation.host} to let you in…"</p>
+      <button class="end" on.click={await Server.requests.cancel(invitation.code)}>"Cancel"</button>
+    </section>
+  } else if is_guest {
+    if invitation.request is :turned_away {
+      <p class="alert warning" role="alert">"The host didn't let you in."</p>
+    }
+    if invitation.admission is :open | :must_ask {
+      <p>
+        <button class="primary" on.click={await Server.requests.ask(invitation.code)}>
+          if invitation.admission is :open { "Join this game" } else { "Ask to join" }
+        </button>
+      </p>
+    }
   }
 }

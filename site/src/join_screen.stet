@@ -37,9 +37,9 @@ view JoinScreen(code: Text) at "/join/{code}" in OpenShell {
       </button>
     }
   </header>
-  if @is_guest {
-    <GuestEntry invitation={@invitation}/>
-  } else if @viewer is :visitor and @invitation.admission is :open {
+  if @viewer is :signed_in(_) {
+    <GuestEntry invitation={@invitation} is_guest={@is_guest}/>
+  } else if @invitation.admission is :open {
     <GuestForm code={@invitation.code}/>
   }
   <div class="card blueprint">
