@@ -9,6 +9,7 @@ import ./main { play }
 import ./moves
 import ./party { Party, seated }
 import ./people { invited }
+import ./guests
 
 // This fails if a user can see or change what's another's, or use what's only for staff. It finds
 // each export by itself.
@@ -68,9 +69,10 @@ fn make_each_move(party: Party, name: Str) {
   for player in [party.ann, party.bo] { player.send(party.doubt(0)) }
   party.ann.send(party.move_on())
   if anyone_may_join {
-    for guest in ["gus-{name}", "hal-{name}"] { _ = party.asked_by(guest) }
+    (gus, _) = (party.asked_by("gus-{name}"), party.asked_by("hal-{name}"))
     party.ann.send(party.let_in("gus-{name}"))
     party.ann.send(party.turn_away("hal-{name}"))
+    gus.send(Server.guests.create_account("gus-{name}@example.com", "a-password", none))
   }
 
   party.ann.send(party.remove(2))

@@ -13,7 +13,9 @@ pub fn name_of(db: State, user_id: Str) -> Text { db.names.get(user_id) else "" 
 pub data Me { name: Text, is_guest: Bool }
 pub type Viewer = visitor | signed_in(Me)
 
-fn about(db: State, user: User) -> Me { Me { name: name_of(db, user.id), is_guest: db.is_guest(user.id) } }
+fn about(db: State, user: User) -> Me {
+  Me { name: name_of(db, user.id), is_guest: db.is_guest(user.id) }
+}
 
 export query me(user: User, db: State) -> Me { about(db, user) }
 

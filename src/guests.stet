@@ -1,9 +1,11 @@
 // People who play with only a name. A guest's session is their only way in.
 import calls
-import server/backend { Request, Session }
+import server/backend { Password, Session, User }
+import server/email_codes
 import server/members
 import ../share/joining { anyone_may_join }
 import ./access
+import ./account_mail
 import ./guesses
 import ./state { database, UserName }
 
@@ -27,5 +29,38 @@ export mutation sign_up(edit session: Session, code: Text, name: UserName) by an
   ) catch refusal {
     if refusal.status != 507 or refusal.cause is :full { fail refusal }  // That's the disk.
     fail calls.forbidden("We can't take more guests. Create an account to play.")
+  }
+}
+
+// The page calls this twice, as it does account.join. The guest keeps their id, and so their games.
+export mutation create_account(
+  edit session: Session,
+  user: User,
+  email: Text,
+  password: Password,
+  code: Text?,
+) {
+  if not database.state().is_guest(user.id) { fail calls.invalid("You already have an account.") }
+  account_mail.check_can_send()
+  typed = code else return email_codes.request(session.request, email, database)
+
+  // This comes first, so that only an address's owner can learn whether it has an account.
+  if not email_codes.is_valid(email, typed, database) {
+    fail calls.invalid("That code is wrong or has expired.", field: "code")
+  }
+
+  session.response = members.upgrade_guest(
+    session.request,
+    user.http_caller(),
+    members.Login(email, password),
+    database,
+    (draft, _) => {
+      email_codes.confirm(edit draft.tx, user.owner(), typed, database)
+      draft.state.guests.remove(user.id)
+      backend.signed_in(user.id)
+    },
+  ) catch refusal {
+    if refusal.server_kind() is not :name_taken { fail refusal }
+    fail calls.invalid("That address already has an account.", field: "email")
   }
 }

@@ -1,10 +1,11 @@
 // A user's own account.
 import ../../src/account
+import ./guest_account { GuestAccount }
 import ./layout { Field, NarrowShell }
 
 view AccountScreen() at "/account" in NarrowShell {
   live is_staff = await Server.account.is_staff()
-  var is_changed = false
+  live me = await Server.account.me()
 
   <title>"Your account"</title>
   <nav class="row">
@@ -12,6 +13,12 @@ view AccountScreen() at "/account" in NarrowShell {
     if @is_staff { <a href="/people">"People"</a> }
   </nav>
   <h1>"Your account"</h1>
+  if @me.is_guest { <GuestAccount/> } else { <PasswordForm/> }
+}
+
+view PasswordForm() {
+  var is_changed = false
+
   <form
     class="card"
     on.submit={

@@ -1,5 +1,6 @@
 // The games that someone is in.
 import icons { Icon }
+import ../../src/account
 import ../../src/games { Summary }
 import ./how_to_play { HowToPlay }
 import ./join_screen { CodeForm }
@@ -7,6 +8,7 @@ import ./layout { Shell }
 
 view HomeScreen() at "/" in Shell {
   live summaries = await Server.games.mine()
+  live me = await Server.account.me()
 
   <main class="flow">
     <header>
@@ -14,6 +16,13 @@ view HomeScreen() at "/" in Shell {
       <CodeForm/>
       <a class="button primary" href="/new"><Icon name={icons.plus}/>"Host a game"</a>
     </header>
+    if @me.is_guest {
+      <p class="muted">
+        "You're playing as a guest, so only this browser has your games. "
+        <a href="/account">"Create an account"</a>
+        " to keep them."
+      </p>
+    }
     if @summaries.is_empty() {
       <p class="empty">
         "Your workshop is empty. Host a game, or join a friend's with their code."

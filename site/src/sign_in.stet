@@ -64,14 +64,18 @@ view JoinForm() {
     />
     <Field label="Name" name="name" required autocomplete="name"/>
     <Field label="Password" name="password" type="password" required autocomplete="new-password"/>
-    <fieldset name="code">
-      if @needs_code {
-        <p role="status">"We've emailed you a code."</p>
-        <Field label="Code" name="code" required autocomplete="one-time-code" autofocus/>
-      }
-    </fieldset>
+    <MailedCode is_sent={@needs_code}/>
     <button class="primary">"Join"</button>
   </form>
+}
+
+pub view MailedCode(is_sent: Bool) {
+  <fieldset name="code">
+    if is_sent {
+      <p role="status">"We've emailed you a code."</p>
+      <Field label="Code" name="code" required autocomplete="one-time-code" autofocus/>
+    }
+  </fieldset>
 }
 
 // For a session that ends while a screen is open. The same member signs in with no reload.

@@ -1,0 +1,131 @@
+// A guest creates an account, or stops being signed in.
+import test_tabs { BrowserTab, css, open_tab }
+import server/scenarios { anonymous, checkpoint, wait }
+import ./account { mailed_code, sign_in_by_form, signed_in }
+import ./game { soup_hat }
+import ./games
+import ./guests { guest, play_by_form, press }
+import ./main { play_with_guests, play_with_little }
+import ./moves
+import ./party { Party, gathered, writing }
+import ./people
+import ./board
+
+with scenarios, test_tabs
+
+// Returns the code that's mailed to them.
+fn ask_for_code(tab: BrowserTab, name: Str) -> Text {
+  tab.type("Email", "{name}@example.com")
+  tab.type("Password", "a-password")
+  since = checkpoint()
+  press(tab, "Create an account")
+  mailed_code(name, since)
+}
+
+fn send_code(tab: BrowserTab, code: Str) {
+  tab.type("Code", code)
+  press(tab, "Create an account")
+}
+
+fn Party.guests(self) -> List<Text> {
+  @seen_by(@ann).players.filter(it => it.is_guest).map(it => it.name)
+}
+
+test "a guest who creates an account keeps their seat, vote and points" {
+  play_with_guests(() => {
+    party = gathered()
+    (gus, _) = (party.asked_by("Gus"), party.asked_by("Hal"))
+    party.ann.send(Server.moves.start(party.id))
+    gus.send(party.propose("A goat"))
+    party.all_write(["A cat", "A bell", "A duck"])
+    party.ann.send(party.move_on())
+    for voter in [party.ann, party.bo] { voter.send(party.vote_for("A goat")) }
+    party.ann.send(party.move_on())
+    gus.send(party.doubt(1))
+
+    tab = gus.open_tab("/")
+    tab.click("Create an account")
+    bos_code = ask_for_code(tab, "bo")
+    send_code(tab, "aaaa-bbbb-cccc")
+    expect tab.is_visible("That code is wrong or has expired.")
+    send_code(tab, bos_code)
+    expect tab.is_visible("That address already has an account.")
+    expect party.guests() == ["Gus", "Hal"] and party.seen_by(gus).answers.my_doubt == 1
+
+    press(tab, "Use another address")
+    send_code(tab, ask_for_code(tab, "gus"))
+    expect tab.is_visible("Change password") and party.guests() == ["Hal"]
+    tab.visit("/games/{party.id}")
+    expect tab.texts(css(".doubt")) == ["🤨 Doubt", "✓ Doubted"]
+
+    elsewhere = signed_in("gus")
+    shown = party.seen_by(elsewhere)
+    expect shown.answers.my_doubt == 1
+      and shown.scores[0].name == "Gus"
+      and shown.scores[0].points == 3
+    _ = elsewhere.send(Server.games.host(none, soup_hat()))
+    expect signed_in("admin").send(Server.people.list()).map(it => it.name)
+      == ["Admin", "ann", "bo", "cy", "Gus"]
+  })
+}
+
+test "a code for one address doesn't work for another, and nor does a weak password" {
+  play_with_guests(() => {
+    (party, since) = (gathered(), checkpoint())
+    gus = party.asked_by("Gus")
+    gus.send(Server.guests.create_account("gus@example.com", "a-password", none))
+    code = mailed_code("gus", since)
+    for email in ["bo@example.com", "hal@example.com"] {
+      expect gus.send(Server.guests.create_account(email, "a-password", code)) fails e
+        and e.message == "That code is wrong or has expired."
+    }
+
+    expect gus.send(Server.guests.create_account("gus@example.com", "abc", code)) fails e
+      and e.field == "password"
+
+    // Nor is there another way to get an account, or to lose this one by mistake.
+    expect gus.send(Server.account.change_password("a-password", "a-password")) fails _
+    expect gus.send(Server.account.join("Gus", "gus@example.com", "a-password", code)) fails _
+    expect gus.send(Server.account.me()).is_guest and party.seen_by(gus).players.size == 4
+  })
+}
+
+test "with no mail, a guest is told that they can't create an account yet" {
+  play_with_little(() => {
+    ann = signed_in("admin")
+    code = copy ann.send(Server.board.show(ann.send(Server.games.host(none, soup_hat())))).code
+    creating = Server.guests.create_account("gus@example.com", "a-password", none)
+    expect guest("Gus", code).send(creating) fails e
+      and e.message == "This site can't send email yet."
+  })
+}
+
+test "if the reply to a new account is lost, it still has the guest's games" {
+  play_with_guests(() => {
+    party = gathered()
+    tab = party.asked_by("Gus").open_tab("/account")
+    code = ask_for_code(tab, "gus")
+    tab.set_network(:lost_reply(1))
+    send_code(tab, code)
+    wait(45s)
+    expect tab.is_visible("Your session has ended.")
+    expect party.seen_by(signed_in("gus")).players.size == 4
+  })
+}
+
+test "someone who creates an account while they're waiting can be let in, or can just join" {
+  play_with_guests(() => {
+    party = writing()
+    tab = party.asked_by("Gus").open_tab("/account")
+    send_code(tab, ask_for_code(tab, "gus"))
+    tab.visit("/join/{party.code}")
+    if each(true, false) {
+      party.ann.send(party.let_in("Gus"))
+    } else {
+      tab.click("Join this game")
+    }
+
+    wait(3s)
+    expect tab.address() == "/games/{party.id}" and party.seen_by(party.ann).waiting.is_empty()
+  })
+}
