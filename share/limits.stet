@@ -8,4 +8,5 @@ pub const points_per_win = 3
 pub const max_guests = 100_000
 pub const max_waiting = 12
 
-pub const too_many_games: Literal = "You can be in 500 games at most. Leave an old one to make room."
+pub const too_many_games: Literal =
+  "You can be in 500 games at most. Leave an old one to make room."

@@ -30,9 +30,7 @@ pub fn seats_nobody_else(was: Game, now: Game, actor: Str) -> Bool {
 
 pub fn lets_in_one_who_asked(was: Game, now: Game, actor: Str, door: Door) -> Bool {
   newcomer = now.players.last() else return false
-  was.is_host(actor)
-    and door.is_waiting(newcomer)
-    and seats_nobody_else(was, now, newcomer)
+  was.is_host(actor) and door.is_waiting(newcomer) and seats_nobody_else(was, now, newcomer)
 }
 
 pub fn takes_no_seat_once_started(was: Game, now: Game, actor: Str) -> Bool {

@@ -1,4 +1,5 @@
-// Keeps anyone from searching for invitation codes. Guests cost nothing to make, so they share one allowance with the visitors at their address.
+// Keeps anyone from searching for invitation codes. Guests cost nothing to make, so they share one
+// allowance with the visitors at their address.
 import server/backend { Request, User }
 import server/rate
 import ./codes

@@ -1,7 +1,9 @@
 // People who play with only a name. A guest's session is their only way in.
 import calls
+import json
 import server/backend { Password, Session, User }
 import server/email_codes
+import server/http
 import server/members
 import ../share/joining { anyone_may_join }
 import ./access
@@ -63,4 +65,9 @@ export mutation create_account(
     if refusal.server_kind() is not :name_taken { fail refusal }
     fail calls.invalid("That address already has an account.", field: "email")
   }
+}
+
+// This isn't a query, since those are answered as whoever the page was loaded for.
+pub fn is_guest(asker: http.IfSignedIn<Text>) -> http.Response {
+  http.json(200, json.encode(asker.caller is some(caller) and database.state().is_guest(caller.id)))
 }

@@ -31,6 +31,15 @@ pub fn play_with_little(scene: fn()) {
   ]
 
   usual = state.store_options
-  options = saved_state.Options { ..usual, members: members.Options { ..usual.members, max_guests: 2 } }
-  if anyone_may_join { scenarios.run(() => { serve(options); 0 }, settings: settings, scene) }
+  options = saved_state.Options {
+    ..usual,
+    members: members.Options { ..usual.members, max_guests: 2 },
+  }
+
+  if anyone_may_join {
+    scenarios.run(() => {
+      serve(options)
+      0
+    }, settings: settings, scene)
+  }
 }

@@ -1,6 +1,7 @@
 // The server's routes.
 import server/backend
 import server/http
+import server/verbs { Verbs }
 import ../share/joining { anyone_may_join }
 import ./account
 import ./account_mail
@@ -33,6 +34,7 @@ pub fn add(edit router: backend.Router) {
   people.add_routes(edit router)
   requests.add_routes(edit router)
   reset.add_routes(edit router)
+  router.read("GET /is-guest", guests.is_guest)
   backend.add_sign_out(edit router, database)
   router.background(() => account_mail.send_codes(database))
   router.background(() => account_mail.send_links(database))
@@ -42,5 +44,9 @@ pub fn add(edit router: backend.Router) {
 pub fn identify(request: backend.Credentials) -> backend.Identity {
   identity = backend.identify(request, database.members())
   if anyone_may_join { return identity }
-  if identity is :known(caller) and database.state().is_guest(caller.caller_id) { :expired } else { identity }
+  if identity is :known(caller) and database.state().is_guest(caller.caller_id) {
+    :expired
+  } else {
+    identity
+  }
 }

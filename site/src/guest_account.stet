@@ -3,9 +3,24 @@ import calls
 import widgets/toasts
 import ../../src/guests
 import ./layout { Field }
-import ./sign_in { MailedCode }
+import ./sign_in { MailedCode, PasswordSignIn }
 
 pub view GuestAccount() {
+  var is_signing_in = false
+
+  if @is_signing_in {
+    <div class="card"><PasswordSignIn/></div>
+  } else {
+    <NewAccountForm/>
+  }
+  <p>
+    <button on.click={@is_signing_in = not @is_signing_in}>
+      if @is_signing_in { "Create an account instead" } else { "I already have an account" }
+    </button>
+  </p>
+}
+
+view NewAccountForm() {
   var needs_code = false
 
   // The server first answers by mailing a code. The form is then sent again with that.
@@ -20,12 +35,25 @@ pub view GuestAccount() {
       fail error
     }
 
-    if code is none { @needs_code = true } else { toasts.show("Your account is ready.", kind: :success) }
+    if code is none {
+      @needs_code = true
+    } else {
+      toasts.show("Your account is ready.", kind: :success)
+    }
   }
 
-  <p>"You're playing as a guest. With an account, you keep your games and points, can play from any browser, and can host."</p>
+  <p>
+    "You're playing as a guest. With an account, you keep your games and points, can play from any browser, and can host."
+  </p>
   <form class="card" on.submit={create(form)}>
-    <Field label="Email" name="email" type="email" required readonly={@needs_code} autocomplete="username"/>
+    <Field
+      label="Email"
+      name="email"
+      type="email"
+      required
+      readonly={@needs_code}
+      autocomplete="username"
+    />
     <Field label="Password" name="password" type="password" required autocomplete="new-password"/>
     <MailedCode is_sent={@needs_code}/>
     <footer>

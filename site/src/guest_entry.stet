@@ -14,6 +14,7 @@ pub view GuestForm(code: Text) {
   fn sign_up(name: account.UserName) {
     _ = Storage.set(:tab, wanted_game, code)
     await Server.guests.sign_up(code, name) catch error {
+      if error.status == 409 { return Nav.reload() }  // Another tab has signed this browser in.
       if error.kind is not :uncertain { _ = Storage.set(:tab, wanted_game, none) }
       fail error
     }
@@ -26,7 +27,8 @@ pub view GuestForm(code: Text) {
   </form>
 }
 
-// Someone who creates an account while they're waiting keeps their request, so this is for them too.
+// Someone who creates an account while they're waiting keeps their request, so this is for them
+// too.
 pub view GuestEntry(invitation: Invitation, is_guest: Bool) {
   var has_waited = false
 

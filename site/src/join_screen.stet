@@ -31,7 +31,9 @@ view JoinScreen(code: Text) at "/join/{code}" in OpenShell {
     match @invitation.admission {
       :refused(reason) => <p class="alert warning">{reason}</p>
       _ if @viewer is :visitor or @is_guest => {}
-      :open | :must_ask => <button class="primary" on.click={await enter()}>"Join this game"</button>
+      :open | :must_ask => <button class="primary" on.click={await enter()}>
+        "Join this game"
+      </button>
       :already_playing(_) => <button class="primary" on.click={await enter()}>
         "Back to the game"
       </button>

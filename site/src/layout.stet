@@ -3,7 +3,7 @@ import avatar { Avatar }
 import widgets/dialog
 import widgets/toasts
 import ../../src/account { Me }
-import ./sign_in { SignInAgain }
+import ./sign_in { SignInAgain, sign_out }
 
 // Goes around every screen.
 pub view Layout(children: view()) {
@@ -11,7 +11,7 @@ pub view Layout(children: view()) {
   if Server.session_ended { <SignInAgain/> }
 
   // An invisible screen keeps its typing and its scroll position.
-  <div class.signed-out={Server.session_ended}>children()</div>
+  <div class.signed-out={Server.session_ended}>children()<dialog.ConfirmDialog/></div>
 
   // The last title wins, and the screen's may be private.
   if Server.session_ended { <title>"Sign in again"</title> }
@@ -50,13 +50,12 @@ view Frame(me: Me?, children: view()) {
             <Avatar name={own.name}/>
             <span class="wide-only">{own.name}</span>
           </a>
-          <button class="ghost small" on.click={Server.sign_out("/")}>"Sign out"</button>
+          <button class="ghost small" on.click={await sign_out(own.is_guest)}>"Sign out"</button>
         </div>
       }
     </header>
     children()
   </div>
-  <dialog.ConfirmDialog/>
   <toasts.ToastList/>
 }
 

@@ -1,8 +1,14 @@
-// Signing in and joining. Either one loads the page afresh, at the same address.
+// Signing in, signing out and joining. Each one loads the page afresh, at the same address.
 import calls
+import widgets/dialog
 import ../../share/joining { anyone_may_join }
 import ../../src/account
 import ./layout { Field }
+
+// Another tab may have made this browser a guest's since the page was loaded.
+pub port ThisBrowser at "/" {
+  is_guest() -> Bool at "GET /is-guest"
+}
 
 pub view SignInForm() {
   var is_joining = false
@@ -12,19 +18,7 @@ pub view SignInForm() {
     if @is_joining {
       <JoinForm/>
     } else {
-      <form on.submit={await Server.account.sign_in(form)}>
-        <Field label="Email" name="email" type="email" required autocomplete="username"/>
-        <Field
-          label="Password"
-          name="password"
-          type="password"
-          required
-          autocomplete="current-password"
-        />
-        <button class="primary">"Sign in"</button>
-        // This loads a new page, so that SignInAgain doesn't stay over it.
-        <a href="/forgot-password" rel="external">"Forgot your password?"</a>
-      </form>
+      <PasswordSignIn/>
     }
     if anyone_may_join {
       <button on.click={@is_joining = not @is_joining}>
@@ -32,6 +26,46 @@ pub view SignInForm() {
       </button>
     }
   </div>
+}
+
+pub view PasswordSignIn() {
+  fn sign_in(email: Text, password: Text) {
+    if await ThisBrowser.is_guest()
+        and not await is_guest_sure("Sign in as someone else?", "Sign in anyway") {
+      return
+    }
+
+    await Server.account.sign_in(email, password)
+  }
+
+  <form on.submit={await sign_in(form)}>
+    <Field label="Email" name="email" type="email" required autocomplete="username"/>
+    <Field
+      label="Password"
+      name="password"
+      type="password"
+      required
+      autocomplete="current-password"
+    />
+    <button class="primary">"Sign in"</button>
+    // This loads a new page, so that SignInAgain doesn't stay over it.
+    <a href="/forgot-password" rel="external">"Forgot your password?"</a>
+  </form>
+}
+
+pub fn sign_out(is_guest: Bool) {
+  if is_guest and not await is_guest_sure("Sign out?", "Sign out anyway") { return }
+  Server.sign_out("/")
+}
+
+// A guest's session is their only way in.
+fn is_guest_sure(question: Str, accept: Str) -> Bool {
+  await dialog.confirm(
+    question,
+    detail: "You're a guest, so you can't get your games back. To keep them, create an account first.",
+    accept: accept,
+    is_destructive: true,
+  )
 }
 
 // The server first answers by mailing a code. The form is then sent again with that.
