@@ -1,9 +1,12 @@
 .contraption {
   --porthole: 5.5rem;
+  --headroom: 3rem; /* above each row, for the controls on its sideways links */
+  --drop-width: 4.5rem;
   display: grid;
   grid-template-columns: repeat(var(--columns), minmax(0, 1fr));
+  row-gap: var(--headroom);
   margin: 0;
-  padding: 2.5rem 0.5rem 2rem;
+  padding: var(--headroom) 0.5rem 2rem;
   list-style: none;
 }
 
@@ -40,7 +43,7 @@ li { position: relative; display: flex; flex-direction: column; align-items: cen
 .tag {
   z-index: 1;
   max-width: min(100% - 1rem, 15rem);
-  margin-top: 0.6rem;
+  margin-top: 1.3rem;
   padding: 0.5rem 0.7rem;
   border-radius: 0.3rem;
   background: var(--paper);
@@ -68,15 +71,34 @@ li { position: relative; display: flex; flex-direction: column; align-items: cen
 .right .gadget, .left .gadget { width: min(100% - var(--porthole) - 0.5rem, 9rem); aspect-ratio: 120 / 64 }
 .left .gadget { scale: -1 1 }
 
-/* A downward link hangs on a pipe, which stretches to the height of its row. */
-.down { position: relative; flex: 1; flex-direction: column; width: 100% }
+/* A downward link hangs on a pipe, which stretches to the porthole in the next row. */
+.down { position: relative; flex: 1; flex-direction: column; width: 100%; margin-bottom: calc(-1 * var(--headroom)) }
 .down::before, .down::after { content: ""; flex: 1 0 0.6rem; border-left: 6px double var(--chalk) }
-.down .gadget { width: 4.5rem; aspect-ratio: 64 / 76 }
+.down::after { flex-basis: 2.6rem }
+.down .gadget { width: var(--drop-width); aspect-ratio: 64 / 76 }
+
+.direction {
+  position: absolute;
+  bottom: -1.3rem;
+  z-index: 1;
+  display: grid;
+  place-items: center;
+  width: 1.6rem;
+  height: 1.6rem;
+  border-radius: 50%;
+  background: var(--chalk);
+  color: var(--blueprint);
+  font-size: 1.1rem;
+}
+.direction :global(svg) { stroke-width: 3 }
+.down .direction { bottom: 0.5rem }
 
 .control { position: absolute; z-index: 2 }
-.right .control, .left .control { top: -1.4rem }
-.down .control { right: calc(50% + 2rem); top: 0.5rem }
-.first-column .down .control { right: auto; left: calc(50% + 2rem) }
+.right .control, .left .control { bottom: calc(100% + 0.4rem) }
+
+/* On the inner side of a downward link, a button would seem to belong to the gap below. */
+.down .control { --clear: calc(50% + var(--drop-width) / 2 + 0.15rem); inset: 0 -0.35rem 2rem var(--clear); display: flex; align-items: center }
+.first-column .down .control { right: var(--clear); left: -0.35rem; justify-content: end }
 
 .missing {
   width: 3.6rem;
@@ -101,8 +123,5 @@ li { position: relative; display: flex; flex-direction: column; align-items: cen
 @keyframes arrive { from { scale: 0.3 } }
 
 @media (max-width: 639px) {
-  .contraption { --porthole: 4.2rem; font-size: 0.85rem }
-
-  /* Beside its gadget, a button would seem to belong to the gap below. */
-  .down .control, .first-column .down .control { inset: auto }
+  .contraption { --porthole: 4.2rem; --drop-width: 3.6rem; font-size: 0.85rem }
 }

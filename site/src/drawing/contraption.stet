@@ -1,4 +1,5 @@
 // The drawing of a machine. It's an ordered list, so a screen reader hears the steps in order.
+import icons { Icon }
 import ../../../src/board { ShownStep }
 import ./linkages { Across, Downward }
 import ./snake { Heading }
@@ -72,6 +73,13 @@ view Link(heading: Heading, variety: Int, is_open: Bool, children: view()) {
         if heading is :down { <Downward variety={variety}/> } else { <Across variety={variety}/> }
       </div>
     }
+    <span class="direction" aria-hidden="true">
+      match heading {
+        :right => <Icon name={icons.arrow_right}/>
+        :left => <Icon name={icons.arrow_left}/>
+        :down => <Icon name={icons.arrow_down}/>
+      }
+    </span>
     <div class="control">children()</div>
   </div>
 }
