@@ -121,3 +121,36 @@ test "nor does one cover a long caption that's in a row with a short one" {
     expect_buttons_clear(party.open_at(party.ann, each(390, 1280)))
   })
 }
+
+fn is_in_view(box: BoundingBox) -> Bool { box.y >= 0.0 and box.y + box.height <= 800.0 }
+
+test "on a phone, the last winner and the first Doubt button are in view, and the results open" {
+  play(() => {
+    party = if each(true, false) {
+      friendly()
+    } else {
+      crowded(
+        "The Most Magnificent Machine for Spooning Soup, Mark Twelve!",
+        seat => "{friends[seat]} Montgomery-Wolfeschlegelstein the Younger",
+      )
+    }
+
+    // With two votes in, the host's card has her own and a button to stop waiting.
+    if each(false, true) {
+      for voter in [party.ann, party.bo] { voter.send(party.doubt(3)) }
+    }
+
+    tab = party.open_at(party.ann, 390)
+    expect tab.texts(css(".latest h2"))[0].starts_with("Round 6 goes to Bob")
+    expect is_in_view(tab.bounding_box(css("h1")))
+    expect is_in_view(tab.bounding_box(css(".latest h2")))
+    expect is_in_view(tab.bounding_box("Doubt the leap from 1 to 2"))
+
+    expect tab.texts(css(".latest .words")).is_empty()
+    tab.click("Show results")
+    expect tab.texts(css(".latest .words")).map(text => text.size).count(size => size >= 119) == 12
+    tab.click("Hide results")
+    tab.resize(1280, 800)
+    expect tab.texts(css(".latest .words")).size == 12 and not tab.is_visible("Show results")
+  })
+}

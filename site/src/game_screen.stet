@@ -17,7 +17,9 @@ view GameScreen(id: Text) at "/games/{id}" in Shell {
     <div class="stack">
       <WaitingList board={@board}/>
       <StageCard board={@board}/>
-      if @board.reports.last() is some(report) { <LatestResult report={report}/> }
+      if @board.reports.last() is some(report) {
+        <LatestResult report={report} makes_room={@board.stage is :doubting} key={report.round}/>
+      }
     </div>
     <section class="workbench"><Workbench board={@board}/></section>
     if @board.stage is not :gathering { <Scoreboard scores={@board.scores}/> }

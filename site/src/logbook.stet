@@ -36,12 +36,21 @@ pub view Blame(report: RoundReport) {
   }
 }
 
-pub view LatestResult(report: RoundReport) {
+// On a narrow screen this is above the drawing, so it `makes_room` while the buttons there are in
+// use.
+pub view LatestResult(report: RoundReport, makes_room: Bool) {
+  var is_open = false
+
   winner = report.verdicts.first_where(verdict => verdict.is_winner) else return
 
-  <section class="card stack latest">
-    <h2>"Round {report.round} goes to {winner.author}"</h2>
-    <Verdicts verdicts={report.verdicts}/>
+  <section class="card stack latest" class.foldable={makes_room} class.open={@is_open}>
+    <div class="row">
+      <h2>"Round {report.round} goes to {winner.author}"</h2>
+      <button class="small end unfold" aria-expanded={@is_open} on.click={@is_open = not @is_open}>
+        if @is_open { "Hide results" } else { "Show results" }
+      </button>
+    </div>
+    <div class="stack results"><Verdicts verdicts={report.verdicts}/></div>
   </section>
 }
 

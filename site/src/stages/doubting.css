@@ -8,3 +8,8 @@
 .doubt:hover { background: #ffd476 }
 .doubt:focus-visible { outline: 3px solid #fff }
 .doubt[aria-pressed=true] { background: #c23a17; color: #fff; box-shadow: 0 0 0 2px #fff }
+
+/* On a narrow screen this would push the buttons down, and they show the choice too. */
+@media (max-width: 999px) {
+  .chosen { display: none }
+}

@@ -4,11 +4,13 @@ import ../../../src/moves
 import ./leap { Leap }
 
 pub view Doubting(board: Board) {
-  if board.answers.my_doubt is none {
-    <p>"Vote on the blueprint. The authors on each side of the chosen gap lose a point."</p>
+  if board.answers.my_doubt is some(gap) {
+    <p>
+      "You aren't buying the leap from {gap + 1} to {gap + 2}. You can change your mind until the vote closes."
+    </p>
+    <div class="chosen"><Leap steps={board.steps} gap={gap}/></div>
   } else {
-    <p>"You aren't buying this one. You can change your mind until the vote closes."</p>
-    <Leap steps={board.steps} gap={board.answers.my_doubt}/>
+    <p>"Vote on the blueprint. The authors on each side of the chosen gap lose a point."</p>
   }
 }
 

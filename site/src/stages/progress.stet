@@ -18,7 +18,7 @@ pub view Progress(board: Board) {
 
   <footer class="row">
     <div class="muted">
-      <p role="status">{waiting_text(board)}</p>
+      <p role="status" class.brief={board.stage is :doubting}>{waiting_text(board)}</p>
       if board.answers.leaver_count > 0 {
         <p>
           "To keep the authors secret, the hat also waits for the {board.answers.leaver_count.with_noun("player", "players")} who left. You may have to stop waiting."
