@@ -44,15 +44,15 @@ view Frame(me: Me?, children: view()) {
   <div class="shell">
     <header>
       <a class="brand" href="/"><img src="/icon.svg" alt=""/>"The Soup Hat Machine"</a>
-      if me is some(own) {
-        <div class="row end">
+      <div class="row end">
+        if me is some(own) {
           <a href="/account" class="account-link" aria-label="Your account">
             <Avatar name={own.name}/>
             <span class="wide-only">{own.name}</span>
           </a>
           <button class="ghost small" on.click={await sign_out(own.is_guest)}>"Sign out"</button>
-        </div>
-      }
+        }
+      </div>
     </header>
     children()
   </div>
