@@ -79,6 +79,10 @@ pub fn own_games(db: State, user: User) -> List<(Text, Game)> {
 
 // The game that a code is for, with its id.
 pub fn invited_game(db: State, typed_code: Str) -> (Text, Game) {
+  claim if succeeds {
+    db.games.row(result.0) is some(saved) and identical(saved, Private(saved.owner, result.1))
+  }
+
   code = codes.tidy(typed_code)
   if db.games.find(it => it.code, code) is some((id, saved))
       and open_with_code(code, saved) is some(found) {

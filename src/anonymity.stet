@@ -1,6 +1,7 @@
 // Proves that a game's secrets make no difference to what anyone is told. Nothing calls this code.
 // likeness.stet says which parts are secret. If you add a query that shows a game, add it here.
 import server/backend { Now, User }
+import ./access
 import ./board
 import ./game { Game }
 import ./games
@@ -53,4 +54,12 @@ pub proof fn summaries_keep_secrets(db: State, id: Str, first: Game, second: Gam
 pub proof fn names_keep_secrets(first: Game, second: Game, viewer: Str) {
   require first.looks_like(second, viewer)
   claim identical(naming.known_people(first), naming.known_people(second))
+}
+
+// These are all that a request depends on in a game. "Let in" is refused for the same reasons as a
+// request, and is otherwise a join, which hidden_moves.stet covers.
+pub proof fn requests_keep_secrets(db: State, first: Game, second: Game, viewer: Str, guest: Str) {
+  require first.looks_like(second, viewer)
+  claim access.must_ask(db, first, guest) == access.must_ask(db, second, guest)
+  claim first.why_closed_to(guest) == second.why_closed_to(guest)
 }

@@ -11,7 +11,11 @@ pub type Door {
   turned_away: List<Text> = [],
 }
   claim @waiting.size <= 12
-  claim @waiting.all_distinct(it => it)
+  // Nobody is waiting twice.
+  // allow(slow-guard): A dozen are waiting at most.
+  claim every later in 0..@waiting.size {
+    every earlier in 0..later { @waiting[earlier] != @waiting[later] }
+  }
 
 pub Door is store.Row
 

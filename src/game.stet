@@ -230,6 +230,8 @@ pub fn Game.join(edit self, player: Str) {
     identical(self, old self)
   }
 
+  claim fair_play.is_fair(old self, self, player)
+
   if @players.has(player) { return }
   if @why_closed_to(player) is some(reason) { fail calls.invalid(reason) }
   @players.push(player)

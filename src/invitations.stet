@@ -61,6 +61,7 @@ export mutation accept(user: User, edit db: State, code: Text) -> Text {
 }
 
 pub fn seat(edit db: State, id: Str, take game: Game, person: Str) {
+  if game.players.has(person) { return }
   naming.keep_names(edit db, id, naming.known_people(game))
   game.join(person)
   naming.give_name(edit db, id, person)

@@ -3,6 +3,8 @@ import calls
 import server/backend { After, Request, Tx, User }
 import ../share/limits { max_games_per_player, too_many_games }
 import ./access
+import ./door { Door }
+import ./game { Game }
 import ./guesses
 import ./invitations
 import ./state { State }
@@ -22,12 +24,17 @@ Asking is backend.Change {
       return invitations.seat(edit db, id, game, user.id)
     }
 
-    if game.why_closed_to(user.id) is some(reason) { fail calls.invalid(reason) }
-    if db.game_count(user.id) >= max_games_per_player { fail calls.invalid(too_many_games) }
+    check_has_room(db, game, user.id)
     var door = db.door(id)
     door.ask(user.id)
     db.save_door(id, door)
   }
+}
+
+// A request is refused whenever joining would be.
+fn check_has_room(db: State, game: Game, guest: Str) {
+  if game.why_closed_to(guest) is some(reason) { fail calls.invalid(reason) }
+  if db.game_count(guest) >= max_games_per_player { fail calls.invalid(too_many_games) }
 }
 
 // If the code has stopped working, the request is already over. Saying so would help a guesser.
@@ -43,6 +50,8 @@ export mutation let_in(user: User, edit db: State, id: Text, guest_id: Text) {
 }
 
 export mutation turn_away(user: User, edit db: State, id: Text, guest_id: Text) {
+  claim before Door.turn_away(_, _) { access.hosted_game(_, user, id) returned _ }
+
   _ = access.hosted_game(db, user, id)
   var door = db.door(id)
   door.turn_away(guest_id)

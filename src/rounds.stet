@@ -31,6 +31,7 @@ pub fn Game.doubt(edit self, player: Str, round: Int, gap: Int) {
   }
 
   claim fair_play.is_fair(old self, self, player)
+  claim fair_play.waits_for_all(old self, self, player)
 
   @check_open(round, :doubting, "That vote isn't open any more, so yours wasn't counted.")
   if not (0 <= gap < @machine.gap_count()) { fail calls.invalid("The machine has no such gap.") }
