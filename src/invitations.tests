@@ -114,11 +114,9 @@ test "a visitor sees the invitation, by its link or by its code" with scenarios,
     party = gathered()
     by_link = each(true, false)
     tab = open_tab(if by_link { "/join/{party.code}" } else { "/" })
-    if not anyone_may_join {
-      expect tab.is_visible("Sign in") and not tab.is_visible("Find the game")
-      expect not tab.received_text().contains("A hat serves soup")
-      return
-    }
+    is_open = tab.is_visible("Find the game") or tab.received_text().contains("A hat serves soup")
+    expect is_open == anyone_may_join and tab.is_visible("Sign in")
+    if not anyone_may_join { return }
 
     if not by_link {
       tab.type("Invitation code", "BBBB-BBBB")

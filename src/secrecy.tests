@@ -2,8 +2,9 @@
 // onlooker anything different. The secret is Bo's and Cy's. Ann, who hosts, looks on, and so do Di,
 // who is another player, and Flo, who has only the invitation.
 import calls { ExportCall }
-import server/scenarios { Reply, TestClient, wait }
+import server/scenarios { Reply, TestClient, anonymous, wait }
 import server/two_worlds { Worlds }
+import ../share/joining { anyone_may_join }
 import ./account { joined }
 import ./game { Stage, Turn }
 import ./games
@@ -12,13 +13,15 @@ import ./machine { Idea }
 import ./main { play }
 import ./moves
 import ./party { Party, writing }
+import ./requests
 
 with scenarios
 
 data Room { party: Party, di: TestClient, flo: TestClient }
 
 // Four friends have reached the second round's vote on the gaps. On the way, two_worlds sees each
-// move of a round succeed, so that it can try them itself when the scene is over.
+// move of a round succeed, and each answer to a guest, so that it can try them itself when the
+// scene is over.
 fn doubting_room() -> Room {
   room = Room { party: writing(), di: joined("di"), flo: joined("flo") }
   room.party.admit(room.di)
@@ -29,6 +32,13 @@ fn doubting_room() -> Room {
   }
 
   room.party.bo.send(room.party.vote_for("An egg"))
+  if anyone_may_join {
+    (ida, _) = (room.party.asked_by("Ida"), room.party.asked_by("Jo"))
+    room.party.ann.send(room.party.let_in("Ida"))
+    room.party.ann.send(room.party.turn_away("Jo"))
+    ida.send(Server.moves.leave(room.party.id))
+  }
+
   room
 }
 
@@ -152,6 +162,32 @@ test "a held seat doesn't show whether its owner has written" {
     party.cy.send(Server.moves.leave(party.id))
     room.look()
     expect party.admit(room.flo) fails e and e.message.ends_with("until the hat closes.")
+  })
+}
+
+test "a guest's request, admission and name don't show whether they or their namesake wrote" {
+  set_time_limit(5m)
+  if not anyone_may_join { return }
+  is_let_in = each(false, true)
+  two_worlds.run(play, except: ["POST /_calls/moves/move_on"], worlds => {
+    room = writing_room()
+    party = room.party
+    gus = party.asked_by("Gus")
+    party.ann.send(party.let_in("Gus"))
+    namesake = party.asked_by("gus")
+    _ = worlds.secretly_either(
+      owner: party.bo,
+      outsiders: [party.ann, room.di, namesake, anonymous()],
+      () => party.bo.post_call(party.propose("A bell")),
+      () => gus.post_call(party.propose("A goat")),
+    )
+    _ = party.seen_by(party.bo)
+    gus.send(Server.moves.leave(party.id))
+    gus.send(Server.requests.ask(party.code))
+    room.look()
+    party.ann.send(if is_let_in { party.let_in("Gus") } else { party.turn_away("Gus") })
+    party.ann.send(party.let_in("gus"))
+    room.look()
   })
 }
 
