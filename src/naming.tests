@@ -5,9 +5,10 @@ import ./account { joined }
 import ./game { soup_hat, started, win_round, write }
 import ./games
 import ./invitations
-import ./main { play }
+import ./main { play, play_with_guests }
 import ./moves
 import ./party { Party, gathered, seated }
+import ./requests
 
 // The names that people get, if they arrive in this order.
 fn names_for(given: [Str]) -> List<Text> {
@@ -80,6 +81,23 @@ test "namesakes are numbered, and keep their names whoever leaves" with scenario
 
     elsewhere = seated(party.ann, second, joined("di"))
     expect elsewhere.names(second) == ["ann", "sam", "di"]
+  })
+}
+
+test "a guest is numbered as an account is, and has that name only in that game" with scenarios {
+  play_with_guests(() => {
+    (party, first) = (gathered(), joined("a", "Sam"))
+    party.admit(first)
+    second = party.asked_by("sam")
+    party.admit(joined("b", "Sam"))
+    for leaver in [first, second] { leaver.send(Server.moves.leave(party.id)) }
+    second.send(Server.requests.ask(party.code))
+    _ = party.asked_by("Sam (3)")
+    expect party.names(second)[3..] == ["Sam (3)", "sam (2)", "Sam (3) (2)"]
+
+    elsewhere = seated(party.ann, party.bo, party.cy)
+    second.send(Server.requests.ask(elsewhere.code))
+    expect elsewhere.names(second)[3] == "sam"
   })
 }
 
