@@ -97,5 +97,15 @@ Guests and names:
 - A guest can create an account at any time, and keeps their name, games, seats, answers and points.
 - A guest who signs out, or in as someone else, can't get their games back, and is asked first. Their
   seats stay.
-- The server takes 100,000 guests. Staff's list of people leaves them out.
-- Visitors and guests can guess at codes no faster than an account can.
+- The server takes 100,000 guests, including those who have signed out. Creating an account frees a
+  place. One address can make 600 an hour, as it can accounts.
+- Staff's list of people leaves guests out, and staff can't disable one or give them a role.
+- If a site changes to accounts by invitation only, its guests are signed out, and their seats stay.
+- The visitors and guests at one address share one account's allowance of wrong codes, which is 50 a
+  second. While that's used up, a right code is refused too.
+- A guest who opens the link to a game that they're in goes straight to it.
+- Someone who creates an account while they're waiting keeps their request, and can also just join.
+- The host's list shows a guest's own name, or the one that they already have in that game.
+- In a game that was saved before names were numbered, someone who had left with no step on record
+  counts as new. That's so even if their step is on the open ballot, or a number could show it.
+- On a narrow screen, the vote on the gaps shows only who won the last round, until "Show results".

@@ -10,7 +10,8 @@ full rules, and the choices that SPEC.md left open.
     stet prove          # proves the claims
 
 It needs no settings. Create an account, with the code that the server prints in place of an email.
-Then host a game, and open its invitation link in another browser.
+Then host a game, and open its invitation link in another browser, where a name is enough to play as
+a guest.
 
 ## What's proved
 These are proved of the server, for every call that returns. They trust Stet's store and sign-in.
@@ -35,15 +36,24 @@ These are proved of the server, for every call that returns. They trust Stet's s
 - Every player and author is on the scoreboard once, best first, and equal points share a place. A
   score is three points for each of their steps, less one for each repair beside one.
 
+**Requests and names** (src/door.stet, access.stet and naming.stet)
+- Twelve guests at most wait for a game, each once, in the order that they asked. Canceling or being
+  turned away takes out just that one. Only the host is given the list, or can turn someone away.
+- A request changes no game, and is accepted only if that game has room for the guest.
+- The name that's chosen for a newcomer matches none of those that were found for the game, and is
+  their own if that's free. Finding those names, and picking the lowest number, are only tested.
+
 **Anonymity.** Take two games that differ only in what the others have voted for, who has written,
 and who wrote what in which order. Until the ballot opens, the others' words may differ too.
 - A user gets the same board from both, and the same summary, invitation and offer of a next game
   (src/anonymity.stet).
+- In both, a guest has to ask or not, is refused room in the same words, and is named from the same
+  list of people.
 - Any move that they try is refused in the same words in both, or in neither.
-- After an answer, a join, a departure, a removal, a new code, a move on or an early end, the games
-  still look the same, but for the words on a ballot that has just opened and the result of a vote
-  that has just closed (src/hidden_moves.stet). This is proved of the game's moves, and not of their
-  routes.
+- After an answer, a join or a "Let in", a departure, a removal, a new code, a move on or an early
+  end, the games still look the same, but for the words on a ballot that has just opened and the
+  result of a vote that has just closed (src/hidden_moves.stet). This is proved of the game's moves,
+  and not of their routes.
 
 That takes the proposals' random ids to be all different, and leaves out a hat that was already open
 before the game kept track of leavers. It covers the queries and moves that those two files list,
@@ -54,7 +64,11 @@ Whoever runs the server can read its disk, and its log says who sent each move a
 
 **Every route,** including any that's added later (src/state.stet and fair_play.stet). These are also
 checked as each change is saved.
-- An outsider can do nothing to a game but join it, and nobody is put in one by someone else.
+- An outsider can do nothing to a game but join it. A guest can't create one, or seat themselves in
+  one that has started.
+- Nobody is seated by someone else, except that the host can seat one person who is waiting. Nobody
+  asks in another's name, and replacing the code or ending the game ends every request.
+- A name that has been given in a game never changes while the game exists.
 - Nobody answers in another's name. The answer that closes a stage isn't saved, so there the result
   has to follow from the answers that were in, and at most the sender's own.
 - A change takes out one player at most. Their vote goes, and isn't in any result of that change.
@@ -64,43 +78,51 @@ checked as each change is saved.
 - A machine changes only by one step in the chosen gap, a repair stays as it was recorded, and a
   finished game stays finished.
 
-Those rules go by a game's saved deadline, and wouldn't stop a new route from moving it.
+Those rules go by a game's saved deadline, and wouldn't stop a new route from moving it. Who is a
+guest is read from a table, whose rows are checked against the accounts as they're added or removed.
 
 **Leaving** never saves a game with no players, which deletes it, unless the request allows that
 (src/moves.stet).
 
 The compiler also checks that only src/access.stet and the store's rules and indexes can open a saved
-game, that only the closing of a stage can tip the authors out of the hat, and that only the board
-can ask the hat for someone's step or ballot. Any code with a game can ask whether a player has
-answered, so a new query still has to be listed in src/anonymity.stet.
+game, that only access.stet can list who is waiting, that only the closing of a stage can tip the
+authors out of the hat, and that only the board can ask the hat for someone's step or ballot. Any
+code with a game can ask whether a player has answered, so a new query still has to be listed in
+src/anonymity.stet.
 
 ## What's only tested
 - Anonymity through the real server. src/secrecy.tests plays each scene with different authors,
-  orders and votes, while people leave, are removed, join late, get a new code or end the game. It
-  compares what the host, another player and someone with the invitation are sent, refusals
-  included. That's the only check that a proposal's id hides its author, and that a closed vote
-  hides who voted for what.
+  orders and votes, while people leave, are removed, join late, ask as guests, get a new code or end
+  the game. It compares what the host, another player and someone with the invitation are sent,
+  refusals included. That's the only check that a proposal's id hides its author, and that a closed
+  vote hides who voted for what.
 - That a new code differs from the old one, which then finds no game. That the invitation gives the
   same answer as joining, and the words of each refusal.
 - That a game which was saved with leavers' votes, or with over 12 steps in its hat, plays on.
-- The limit of 500 games for each person, which is checked on every save.
+- The limit of 500 games for each person, which is checked on every save, and as a guest asks.
+- Becoming a guest, staying signed in, creating an account, the warning before a guest's session
+  ends, the limit on guests, and the limit on guessing codes.
+- That everyone who is seated is given a name, and that people in older games keep theirs.
 - That the next game is offered just while its invitation works, and that the page asks before it
   deletes a machine, drops a vote, or replaces a code or a host's words.
 - That the routes accept valid requests, find the right games and restart each stage's clock.
-- That the board has the right names, counts and logbook, and everything that the page shows.
+- That the board has the right names, counts and logbook, and everything that the page shows,
+  including the drawing's arrows and buttons on screens from 320 to 1600 wide.
 - Races, lost replies, crashes and restarts.
 
-Nothing stops someone with a game's code from joining it with more accounts, and so voting for their
-own step. Those accounts have to stay among the players, where the host can see and remove them.
+Nothing stops someone with a game's code from joining it with more accounts, or as more guests in the
+lobby, and so voting for their own step. They have to stay among the players, where the host can see
+and remove them.
 
 ## Reading the code
 - src/game.stet and its parts have the rules, with hat.stet, machine.stet and scores.stet. Of those
   parts, move_specs.stet says what each move must do, and likeness.stet what's secret.
+- A game's requests (door.stet) and names (naming.stet) are saved beside it, and not in it.
 - src/state.stet says what's saved, and src/access.stet who may open it. After changing a saved type,
   run `stet accept`.
-- In src/, games, invitations, board and moves.stet are what the page calls. The files for accounts
-  are from Stet's starter. Staff can invite and disable members, and admins give roles and can demote
-  or disable each other.
+- In src/, games, invitations, guests, requests, board and moves.stet are what the page calls. The
+  files for accounts are from Stet's starter. Staff can invite and disable members, and admins give
+  roles and can demote or disable each other.
 - site/src/ is the page. drawing/ has the contraption, and stages/ has what a player does next.
 
 The page uses Stet's look, data table, tabs, menus, dialogs, toasts, avatars and icons. It leaves out
@@ -111,7 +133,7 @@ Stet's pages are experimental, and `stet doc KNOWN.pages` lists their known bugs
 
 For a hosting service, run `stet release --verify --target x86_64-linux-gnu` and then `stet deploy docker`, which adds a Dockerfile and out/backup. Ship everything in out/, and give it these settings. `stet doc DEPLOY BACKUPS` has the rest.
 - HOST=0.0.0.0 serves other machines, and PORT is 8080 by default. HOSTS lists the names that people call it by, separated by commas, such as notes.example.com or a router's nas.lan or nas.fritz.box. The server refuses any other, apart from an address or a local name such as localhost.
-- STET_BEHIND_PROXY=https says that a proxy in front of it handles TLS. With no proxy, as on a local network, set it to `none`. Passwords and cookies then travel unencrypted.
+- STET_BEHIND_PROXY=https says that a proxy in front of it handles TLS. With no proxy, as on a local network, set it to `none`. Passwords and cookies then travel unencrypted. Visitors and guests are limited by their address, so the proxy has to pass that on in X-Forwarded-For.
 - DATA is the folder that it saves in, which has to be on a disk that lasts. After the first start, set DATA_THERE=1, so that it won't start empty if that disk is missing. Back it up with `out/backup --from FOLDER --to NEW_FOLDER`, and never with cp.
 - ADMIN_EMAIL and ADMIN_PASSWORD add an admin. Use an address that's yours, since its mail can reset the password. If no admin can sign in, a new address adds another.
-- SMTP is the mail relay's HOST:PORT, and SMTP_LOGIN is user:password@HOST if it needs a login. MAIL_FROM is the sender's address, and SITE_URL is where a mail's links lead.
+- SMTP is the mail relay's HOST:PORT, and SMTP_LOGIN is user:password@HOST if it needs a login. MAIL_FROM is the sender's address, and SITE_URL is where a mail's links lead. With no mail, the admin can still host, and friends can play as guests.

@@ -2,7 +2,7 @@
 import server/members
 import server/scenarios
 import ../share/joining { anyone_may_join }
-import ./party { gathered }  // so that stet eval has it
+import ./party { gathered }  // so that `stet eval --scene play` has it
 
 // Starts the server and runs a scene. Put any settings that the server needs here, as in "LIMIT=5".
 pub fn play(scene: fn()) {
