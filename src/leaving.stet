@@ -55,7 +55,11 @@ pub fn Game.remove(edit self, host: Str, player: Str, new_code: Str) {
   }
 
   claim if @players.is_empty() and succeeds { old @players == [host] }
-  claim fair_play.is_fair(old self, self, host)
+  claim if succeeds {
+    @players == (old @players).filter(other => other != player) and @code == new_code
+  }
+
+  claim every actor: Text { fair_play.is_fair(old self, self, actor) }
 
   if not @is_host(host) { fail calls.forbidden("Only the host can remove a player.") }
   if @stage is :finished { fail calls.invalid(already_finished) }
