@@ -26,14 +26,16 @@ The game:
 
 - Until the vote on them closes, nobody is told who wrote another's proposal, who has written one,
   what order they came in, or how the votes stand. No departure, refusal, new code, request,
-  admission or name shows it.
+  admission or name shows it, and nor does the way that matching steps are listed.
 - A person's name in a game is set when they're first seated, and never changes, whoever leaves.
-- Nobody can vote for their own proposal.
+- Nobody can vote for their own proposal, or for the choice that it's part of.
+- When a ballot opens, no two of its choices match, and every step in the hat matches one of them.
+- A round with no matching steps plays and scores as if there were no rule about them.
 - Each player has one vote for a gap, one proposal and one vote for a proposal in each round.
 - A vote is decided only by those who are playing when it closes.
 - A round never has more than 12 steps to choose from.
 - The gap with the most votes is the one that's repaired.
-- The proposal with the most votes wins, and a tie goes to the earliest submission.
+- The choice with the most votes wins, and a tie goes to the one with the earliest submission.
 - The winner goes exactly between the two chosen steps, and all other steps keep their order.
 - An author scores for each winning step, and loses a point whenever a gap beside one is picked.
 - A vote or a proposal that was meant for one round never counts in another.
@@ -55,7 +57,7 @@ The game:
   can close it if one is in. Nothing closes by the clock alone, and a late answer still counts.
 - A tie between gaps goes to the one nearest the start of the machine.
 - A rewritten proposal counts from when it was rewritten, or a placeholder would win every tie.
-- A lone proposal wins without a vote.
+- A lone proposal wins without a vote. So does the earliest, if every step in the hat matches.
 - A winning step is worth three points. Nobody loses a point for the first and last events, and
   someone who wrote the steps on both sides of a gap loses one point, not two.
 - The point for a repair is lost as soon as the gap is picked, even if the game is then ended early.
@@ -81,6 +83,23 @@ The game:
 - Any player of a finished game can host the next, and the others are offered its invitation. If
   several do, the latest is offered. The offer ends if that game is deleted, or if its code is
   replaced, since whoever was being kept out would be shown the new one.
+
+Matching steps:
+
+- Two steps match if their words are the same, ignoring case, spaces at the start, repeated spaces,
+  and any spaces and full stops at the end. Other punctuation counts, and pictures don't.
+- A line break, a tab or a no-break space is a space. Case is ignored in any alphabet. Accents count,
+  but not how they were typed. Only "." is a full stop, so "…" and "。" count.
+- Only one round's steps are compared, as they stand when the hat closes. None is refused for matching.
+- Matching steps are one choice, which looks like any other, and is marked "Yours" for each of their
+  authors. It shows the words and picture of whichever sorts first, since always showing the
+  earliest's would tell its authors who wrote first.
+- If it wins, its earliest step goes into the machine, with its own words, picture and author. That
+  author alone gets the points, and loses one for a repair beside it.
+- The results and the logbook list it once, as its earliest step, with all of its votes. They name the
+  others in the order that they wrote, as in "by Bob, also written by Cat and Dan, 3 votes".
+- A ballot that was already open at the upgrade to these rules plays on with its matching steps apart,
+  since votes may have been cast on them. Rounds that had closed keep their results and scores.
 
 Guests and names:
 
