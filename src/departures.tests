@@ -109,7 +109,8 @@ test "the hat waits for someone who leaves without writing, until the host moves
     party.bo.send(party.vote_for("A goat"))
     party.cy.send(party.vote_for("A bell"))
     for player in [party.bo, party.cy] { player.send(party.doubt(0)) }
-    for player in [party.bo, party.cy] { player.send(party.propose("A duck")) }
+    party.bo.send(party.propose("A duck"))
+    party.cy.send(party.propose("A boot"))
     expect party.seen_by(party.bo).stage is :judging
   })
 }

@@ -2,7 +2,6 @@
 // of every route too. `actor` is whoever made the change.
 import ./door { Door }
 import ./game { Game, Repair }
-import ./hat { Hat }
 
 // A move that can close a stage claims this, which keeps the proof for its route short. So do the
 // `never panics` claims below, and `opaque` on the specs of Game that these rules don't need.
@@ -97,10 +96,8 @@ pub fn closes_on_true_count(was: Game, now: Game, actor: Str) -> Bool {
   voter: Str? = if is_last { actor } else { none }
   match was.stage {
     :gathering | :doubting => counted.could_pick(outcome, voter)
-    :writing => was.hat.could_reveal(outcome.entries, none)
-      or (voter is not none
-        and was.hat.differs_only_for(Hat(), actor)
-        and outcome.entries.all(entry => entry.author == actor))
+    :writing => was.hat.closed().could_reveal(outcome.entries, none)
+      or (voter is not none and outcome.entries is [only] and was.hat.could_all_match(only, actor))
     :judging => counted.hat.could_reveal(outcome.entries, voter)
     :finished => false
   }

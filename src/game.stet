@@ -55,7 +55,7 @@ pub type Game {
   claim @stage is :writing or @leavers.is_empty()
   // Every doubt is about a real gap, and every voter has someone else's proposal to vote for.
   claim every _, gap in @doubts { gap < @machine.steps.size - 1 }
-  claim @stage is not :judging or @hat.proposal_count() >= 2
+  claim @stage is not :judging or @hat.choice_count() >= 2
   // The open repair names the two steps that are beside its gap, and reveals no proposal.
   claim @stage is not :writing | :judging
     or (@repairs.last() is some(open) and is_open_in(open, @machine.steps))

@@ -161,3 +161,39 @@ test "a vote that was saved with a leaver's in it still closes when the players 
   game.leave("cy")
   expect game.repairs[0].entries.map(entry => entry.votes) == [1, 1, 1]
 }
+
+pub fn write_same(edit game: Game, authors: [Str], text: Str) {
+  for author in authors {
+    game.propose(game.round(), Proposal { id: author, author, idea: Idea { text, prop: :gear } })
+  }
+}
+
+test "if every step matches, the earliest wins without a vote, however the hat closes" {
+  var game = started()
+  write_same(edit game, ["cy", "bo"], "A bell")
+  is_cut_short = each(false, true)
+  if is_cut_short {
+    game.move_on("ann", game.turn(), Moment.epoch())
+  } else {
+    write_same(edit game, ["ann"], "a bell.")
+  }
+
+  expect game.stage is :doubting
+  expect texts(game)[1] == "A bell" and game.machine.steps[1].author == "cy"
+  expect game.repairs[0].entries.map(entry => entry.also_by.join(" "))
+    == [if is_cut_short { "bo" } else { "bo ann" }]
+}
+
+// Earlier builds opened the ballot without looking for matching steps.
+pub fn open_ballot_as_before(edit game: Game) { game.stage = :judging }
+
+test "a ballot that was saved with matching steps apart plays on that way" {
+  var game = started()
+  write_same(edit game, ["bo", "cy"], "A bell")
+  open_ballot_as_before(edit game)
+  game.vote("bo", 1, "cy")
+  game.vote("cy", 1, "bo")
+  game.vote("ann", 1, "cy")
+  expect game.repairs[0].entries.map(entry => entry.votes) == [1, 2]
+  expect game.repairs[0].winner == "cy"
+}

@@ -5,26 +5,33 @@ part hat_likeness
 import calls
 import server/store
 import ./machine { Idea }
+import ./matching
 import ./tally
 
 // `id` is random, so it says nothing of who wrote the proposal, or when.
 pub data Proposal { id: Text, author: Text, idea: Idea }
 
-// A proposal as one player sees it while the vote is open.
+// A proposal, or several that match, as one player sees it while the vote is open.
 pub data Choice { key id: Text, idea: Idea, is_mine: Bool, has_my_vote: Bool }
 
-// A proposal as everyone sees it once the vote has closed.
-pub data Entry { author: Text, idea: Idea, votes: Size }
+// A choice as everyone sees it once the vote has closed. It's the earliest of its proposals, and
+// `also_by` has the authors of the rest, in the order that they wrote.
+pub data Entry { author: Text, idea: Idea, votes: Size, also_by: List<Text> = [] }
 
+// A proposal that matches an earlier one is an echo, and the others are originals. The echoes are
+// found as the hat closes, and saved, so a ballot that opened before that rule has none.
 pub type Hat {
-  proposals: List<Proposal> = [],  // in the order that they were submitted
-  votes: Map<Text, Text> = Map(),  // from each voter to the author that they chose
+  proposals: List<Proposal> = [],   // in the order that they were submitted
+  votes: Map<Text, Text> = Map(),   // from each voter to the author of the original that they chose
+  echoes: Map<Text, Text> = Map(),  // from the author of each echo to the author of its original
 }
-  // Nobody has voted for their own proposal.
+  // Nobody has voted for their own proposal, or for the one that theirs echoes.
   claim every voter, author in @votes { voter != author }
+  claim every voter, author in @votes { @echoes.get(voter) != author }
   // Every vote is for a proposal that's in the hat, so none is lost in the count.
   // allow(slow-guard): A hat has one step from each of a dozen seats.
   claim every _, author in @votes { @proposals.any(proposal => proposal.author == author) }
+  claim every _, author in @votes { not @echoes.has(author) }
   // Nobody has two proposals.
   // allow(slow-guard): A hat has one step from each of a dozen seats.
   claim every later in 0..@proposals.size {
@@ -36,8 +43,23 @@ pub Hat is store.Row
 pub fn Hat.new() -> Hat { Hat {} }
 
 pub fn Hat.proposal_count(self) -> Size { @proposals.size }
+pub fn Hat.choice_count(self) -> Size { @originals().size }
 pub fn Hat.vote_count(self) -> Size { @votes.size }
 pub fn Hat.has_voted(self, player: Str) -> Bool { @votes.has(player) }
+
+// There's one for each choice on the ballot.
+fn Hat.originals(self) -> List<Proposal> { @proposals.filter(it => not @echoes.has(it.author)) }
+
+fn Hat.echoes_of(self, original: Proposal) -> List<Proposal> {
+  @proposals.filter(it => @echoes.get(it.author) == original.author)
+}
+
+fn Hat.also_by(self, original: Proposal) -> List<Text> { @echoes_of(original).map(it => it.author) }
+
+// Whether `player` wrote that original, or an echo of it.
+fn Hat.is_by(self, original: Proposal, player: Str) -> Bool {
+  original.author == player or @echoes.get(player) == original.author
+}
 
 pub fn Hat.idea_by(self, author: Str) -> Idea? {
   claim (result is not none) == @has_proposal_by(author)
@@ -53,9 +75,11 @@ pub fn Hat.differs_only_for(self, other: Hat, player: Str) -> Bool {
 
 // Whether tipping this hat out could give `entries`, if only `voter` might vote again first.
 pub fn Hat.could_reveal(self, entries: [Entry], voter: Str?) -> Bool {
-  if entries.size != @proposals.size { return false }
+  originals = @originals()
+  if entries.size != originals.size { return false }
   for i, entry in entries {
-    if entry.author != @proposals[i].author or entry.idea != @proposals[i].idea { return false }
+    if entry.author != originals[i].author or entry.idea != originals[i].idea { return false }
+    if entry.also_by != @also_by(originals[i]) { return false }
   }
 
   // One entry at most has a vote that the others didn't give it.
@@ -66,6 +90,14 @@ pub fn Hat.could_reveal(self, entries: [Entry], voter: Str?) -> Bool {
 
 fn Hat.extra_votes(self, entry: Entry, voter: Str?) -> Int {
   entry.votes - tally.count_without(@votes, entry.author, voter)
+}
+
+// Whether `entry` could be all that comes out of this hat, if `writer` put a step in last.
+pub fn Hat.could_all_match(self, entry: Entry, writer: Str) -> Bool {
+  others = @proposals.filter(it => it.author != writer)
+  [entry.author] + entry.also_by == others.map(it => it.author) + [writer]
+    and others.all(it => matching.key(it.idea) == matching.key(entry.idea))
+    and (others.is_empty() or others[0].idea == entry.idea)
 }
 
 // A rewritten proposal goes to the back, so that nobody can win ties by sending a placeholder.
@@ -98,26 +130,48 @@ pub spec fn Hat.has_taken(self, was: Hat, sent: Proposal) -> Bool {
     }
 }
 
+// The same proposals with their echoes found, and so ready for the vote.
+pub fn Hat.closed(self) -> Hat {
+  var originals = Map<Text, Text>(), echoes = Map<Text, Text>()
+  for proposal in @proposals {
+    key = matching.key(proposal.idea)
+    if originals.get(key) is some(author) {
+      echoes[proposal.author] = author
+    } else {
+      originals[key] = proposal.author
+    }
+  }
+
+  Hat { proposals: copy @proposals, votes: Map(), echoes }
+}
+
 pub fn Hat.vote(edit self, voter: Str, proposal_id: Str) {
-  claim succeeds == ((old self).author_of(proposal_id) is some(author) and author != voter)
+  claim succeeds == (old self).is_open_to(voter, proposal_id)
   claim if fails { identical(self, old self) } else { @has_counted(old self, voter, proposal_id) }
   claim every entries: List<Entry> {
     if @is_counted_in(entries) { (old self).could_reveal(entries, voter) }
   }
 
-  found = @proposals.first_where(proposal => proposal.id == proposal_id)
+  originals = @originals()
+  found = originals.first_where(proposal => proposal.id == proposal_id)
     else fail calls.invalid("That step isn't in this round's hat.")
-  if found.author == voter { fail calls.forbidden("You can't vote for your own step.") }
+  if @is_by(found, voter) { fail calls.forbidden("You can't vote for your own step.") }
   @votes[voter] = found.author
 }
 
 pub spec fn Hat.author_of(self, proposal_id: Str) -> Text? {
-  @proposals.first_where(proposal => proposal.id == proposal_id)?.author
+  @originals().first_where(proposal => proposal.id == proposal_id)?.author
+}
+
+// That choice is on the ballot, and none of its steps is the voter's.
+pub spec fn Hat.is_open_to(self, voter: Str, proposal_id: Str) -> Bool {
+  @author_of(proposal_id) is some(author) and author != voter and @echoes.get(voter) != author
 }
 
 // This is `was` with that one vote. No other is added, changed or removed.
 pub spec fn Hat.has_counted(self, was: Hat, voter: Str, proposal_id: Str) -> Bool {
   @proposals == was.proposals
+    and identical(@echoes, was.echoes)
     and @votes.get(voter) == was.author_of(proposal_id)
     and tally.adds_only(@votes, was.votes, voter)
 }
@@ -130,49 +184,73 @@ pub fn Hat.drop_vote(edit self, voter: Str) {
 
 // This is `was` without that one vote. The voter's own step stays, with the votes for it.
 pub spec fn Hat.has_dropped(self, was: Hat, voter: Str) -> Bool {
-  identical(@proposals, was.proposals) and tally.drops_only(@votes, was.votes, voter)
+  identical(self, Hat { ..was, votes: @votes }) and tally.drops_only(@votes, was.votes, voter)
 }
 
 // Sorting by the random ids shuffles the ballot, in the same way for everyone.
 pub fn Hat.ballot(self, viewer: Str) -> List<Choice> {
-  claim result.size == @proposals.size
+  claim result.size == @choice_count()
   claim every i in 1..result.size { result[i - 1].id <= result[i].id }
   claim every choice in result {
-    any proposal in @proposals { identical(choice, @choice(proposal, viewer)) }
+    any original in @originals() { identical(choice, @choice(original, viewer)) }
   }
 
-  claim every proposal in @proposals { result.has(@choice(proposal, viewer)) }
+  claim every original in @originals() { result.has(@choice(original, viewer)) }
 
-  choices = @proposals.map(proposal => @choice(proposal, viewer))
+  choices = @originals().map(original => @choice(original, viewer))
   choices.sorted_by(choice => choice.id[..])
 }
 
-fn Hat.choice(self, proposal: Proposal, viewer: Str) -> Choice {
+// The id is the original's, which is as random as any other. The lowest of several would put
+// matching steps near the top of the ballot.
+fn Hat.choice(self, original: Proposal, viewer: Str) -> Choice {
   Choice {
-    id: proposal.id,
-    idea: proposal.idea,
-    is_mine: proposal.author == viewer,
-    has_my_vote: @votes.get(viewer) == proposal.author,
+    id: original.id,
+    idea: @shown_idea(original),
+    is_mine: @is_by(original, viewer),
+    has_my_vote: @votes.get(viewer) == original.author,
   }
 }
 
-// Reveals every proposal, in the order that they were submitted.
+// This is the one that sorts first. Always showing the original would tell its authors which of
+// them was the earliest.
+fn Hat.shown_idea(self, original: Proposal) -> Idea {
+  var shown = copy original.idea
+  for echo in @echoes_of(original) {
+    if sorts_before(echo.idea, shown) { shown = echo.idea }
+  }
+
+  shown
+}
+
+fn sorts_before(first: Idea, second: Idea) -> Bool {
+  if first.text == second.text {
+    Int(first.prop) < Int(second.prop)
+  } else {
+    first.text < second.text
+  }
+}
+
+// Reveals every choice, in the order that their originals were submitted.
 pub fn Hat.tip_out(self) -> List<Entry> {
   claim @is_counted_in(result)
   claim every voter: Text? { @could_reveal(result, voter) }
 
   chosen_authors = @votes.values()
-  @proposals.map(proposal => Entry {
-    author: proposal.author,
-    idea: proposal.idea,
-    votes: chosen_authors.count(author => author == proposal.author),
+  @originals().map(original => Entry {
+    author: original.author,
+    idea: original.idea,
+    votes: chosen_authors.count(author => author == original.author),
+    also_by: @also_by(original),
   })
 }
 
 pub spec fn Hat.is_counted_in(self, entries: [Entry]) -> Bool {
-  entries.size == @proposals.size and every i, entry in entries {
-    entry.author == @proposals[i].author
-      and entry.idea == @proposals[i].idea
+  originals = @originals()
+  entries.size == originals.size and every i, entry in entries {
+    entry.author == originals[i].author
+      and entry.idea == originals[i].idea
+      and entry.also_by == @also_by(originals[i])
       and entry.votes == @votes.values().count(author => author == entry.author)
   }
 }

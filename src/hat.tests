@@ -44,3 +44,34 @@ test "a rewritten step loses its place, but one that's sent again unchanged keep
   expect results(hat) == ["bo 0", "cy 0", "ann 0"]
   expect hat.idea_by("ann")?.text == "A cat explodes"
 }
+
+// Di's and Eve's steps match Bo's.
+fn hat_with_echoes() -> Hat {
+  var hat = hat_of_three()
+  hat.submit(proposal("1", "eve", "a bell rings."))
+  hat.submit(proposal("8", "di", "A BELL RINGS"))
+  hat.closed()
+}
+
+test "matching steps are one choice, which is marked for each of their authors" {
+  viewer = each("bo", "di", "eve")
+  marks = hat_with_echoes().ballot(viewer).map(it => "{it.id} {it.idea.text} {it.is_mine}")
+  expect marks == ["2 A goat faints false", "7 A cat wakes false", "9 A BELL RINGS true"]
+}
+
+test "none of its authors can vote for a choice, by any of its steps' ids" {
+  var hat = hat_with_echoes()
+  voter = each("bo", "di", "eve")
+  expect hat.vote(voter, "9") fails e and e.message == "You can't vote for your own step."
+  expect hat.vote(voter, each("1", "8")) fails e
+    and e.message == "That step isn't in this round's hat."
+  expect hat.vote_count() == 0
+}
+
+test "a choice is revealed as its earliest step, with the other authors in order" {
+  var hat = hat_with_echoes()
+  for voter in ["ann", "cy"] { hat.vote(voter, "9") }
+  expect results(hat) == ["ann 0", "bo 2", "cy 0"]
+  expect hat.tip_out()[1].idea.text == "A bell rings"
+  expect hat.tip_out().map(entry => entry.also_by.join(" ")) == ["", "eve di", ""]
+}

@@ -35,6 +35,9 @@ claim never uses door.Door.queue except [access.waiting_guests]
 // The hat is tipped out, which reveals its authors, only by the step that closes the vote.
 claim never uses hat.Hat.tip_out except [game.Game.install_winner]
 
+// Nothing else can learn whether any steps match while the writing is still open.
+claim never uses hat.Hat.closed except [game.Game.close_hat, state.State.rules]
+
 // These tell whoever they're asked about which step is theirs, so they'd give away anyone's. Only
 // the board, which anonymity.stet covers, and the test of who is awaited may ask.
 claim never uses hat.Hat.ballot except [board.as_seen_by]
@@ -43,6 +46,7 @@ claim never uses hat.Hat.idea_by except [board.as_seen_by, game.Game.is_waiting_
 // These would confirm a guess at who wrote or chose what, so they're only for checking a change.
 claim never uses hat.Hat.differs_only_for except [state.State.rules]
 claim never uses hat.Hat.could_reveal except [state.State.rules]
+claim never uses hat.Hat.could_all_match except [state.State.rules]
 claim never uses game.Game.doubts_differ_only_for except [state.State.rules]
 claim never uses game.Game.could_pick except [state.State.rules]
 claim never uses game.Game.without_vote_by except [state.State.rules]

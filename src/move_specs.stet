@@ -52,8 +52,9 @@ spec fn Game.has_closed(self, was: Game) -> Bool {
   opaque
   @players == was.players and @code == was.code and match was.stage {
     :gathering | :doubting => @has_picked_gap(was)
-    :writing if was.hat.proposal_count() > 1 => @has_opened_ballot(was)
-    :writing | :judging => @has_installed_winner(was)
+    :writing if was.hat.closed().choice_count() > 1 => @has_opened_ballot(was)
+    :writing => @has_installed_winner(was, was.hat.closed())
+    :judging => @has_installed_winner(was, was.hat)
     :finished => false
   }
 }
@@ -74,19 +75,20 @@ spec fn Game.has_picked_gap(self, was: Game) -> Bool {
 }
 
 spec fn Game.has_opened_ballot(self, was: Game) -> Bool {
-  @leavers.is_empty() and identical(self, Game { ..was, stage: :judging, leavers: @leavers })
+  @leavers.is_empty()
+    and identical(self, Game { ..was, stage: :judging, leavers: @leavers, hat: was.hat.closed() })
 }
 
-// The proposal with the most votes goes in the chosen gap, and of several, the earliest. Every
-// proposal is then on record with its votes, and the next round begins, unless that was the last.
-spec fn Game.has_installed_winner(self, was: Game) -> Bool {
+// The choice with the most votes goes in the chosen gap, and of several, the earliest. Every
+// choice is then on record with its votes, and the next round begins, unless that was the last.
+spec fn Game.has_installed_winner(self, was: Game, counted: Hat) -> Bool {
   round = was.machine.steps.size - 1
   @stage == (if round == was.round_count { :finished } else { :doubting })
     and @doubts.is_empty()
     and was.repairs.last() is some(picked)
     and fills_gap(was.machine.steps, @machine.steps, picked.gap)
     and @repairs.last() is some(closed)
-    and was.hat.is_counted_in(closed.entries)
+    and counted.is_counted_in(closed.entries)
     and any i, best in closed.entries {
       closed.winner == best.author
         and @machine.steps[picked.gap + 1] == Step { idea: best.idea, author: best.author, round }

@@ -12,7 +12,9 @@ pub fn name_in(db: State, game_id: Str, person: Str) -> Text {
 // Everyone who is known to have had a seat. This leaves out the authors in the open hat, or a
 // newcomer's number could show that a namesake had written.
 pub fn known_people(game: Game) -> List<Text> {
-  authors = game.repairs.flat_map(repair => repair.entries.map(entry => entry.author))
+  authors = game.repairs.flat_map(
+    repair => repair.entries.flat_map(entry => [entry.author] + entry.also_by)
+  )
   game.players + game.leavers + authors
 }
 

@@ -84,10 +84,7 @@ pub fn Game.propose(edit self, round: Int, take proposal: Proposal) {
 pub fn Game.vote(edit self, player: Str, round: Int, proposal_id: Str) {
   require @players.has(player)
   claim never panics
-  claim succeeds
-    == old (@is_at(round, :judging)
-      and @hat.author_of(proposal_id) is some(author)
-      and author != player)
+  claim succeeds == old (@is_at(round, :judging) and @hat.is_open_to(player, proposal_id))
   claim if fails {
     identical(self, old self)
   } else {
@@ -144,7 +141,9 @@ fn Game.close_if_all_answered(edit self) {
       if old @stage is :doubting {
         (old self).could_pick(outcome, voter)
       } else {
-        (old @hat).could_reveal(outcome.entries, voter)
+        (if old @stage is :writing { (old @hat).closed() } else { old @hat }).could_reveal(
+          outcome.entries, voter,
+        )
       }
     }
   }
@@ -161,12 +160,22 @@ fn Game.close_stage(edit self) {
 
   match @stage {
     :doubting => @pick_gap()
-    :writing if @hat.proposal_count() > 1 => {
-      @leavers.clear()
-      @stage = :judging
-    }
-    :writing | :judging => @install_winner()
+    :writing => @close_hat()
+    :judging => @install_winner()
     :gathering | :finished => {}
+  }
+}
+
+fn Game.close_hat(edit self) {
+  proved require @stage is :writing
+  claim @has_closed(old self)
+
+  @hat = @hat.closed()
+  if @hat.choice_count() > 1 {
+    @leavers.clear()
+    @stage = :judging
+  } else {
+    @install_winner()
   }
 }
 
@@ -187,8 +196,8 @@ fn Game.pick_gap(edit self) {
 }
 
 fn Game.install_winner(edit self) {
-  proved require @stage is :judging or (@stage is :writing and @hat.proposal_count() <= 1)
-  claim @has_closed(old self)
+  proved require @stage is :judging or (@stage is :writing and @hat.choice_count() <= 1)
+  claim @has_installed_winner(old self, old @hat)
   claim @repairs.last() is some(closed)
     and every voter: Text? { (old @hat).could_reveal(closed.entries, voter) }
 

@@ -1,6 +1,6 @@
 // These tests break each rule in `State.rules` on purpose. The mutations never do, so nothing else
 // would notice if a rule were weakened or removed.
-import ./game { all_doubt, soup_hat, started, win_round, write }
+import ./game { all_doubt, soup_hat, started, win_round, write, write_same }
 
 fn is_allowed(user_id: Str, before: State, after: State, role: Role = :member) -> Bool {
   var tx = saved_state.fake_tx(user_id, Moment.epoch(), role.rank())
@@ -307,6 +307,19 @@ test "nobody slips in a lone winner in someone else's name" {
     game.move_on("ann", game.turn(), game.due)
     game.leave("di")  // so that it isn't refused just for seating her
   })
+}
+
+test "nobody closes a hat of matching steps in someone else's name, or out of order" {
+  var was = started()
+  write_same(edit was, ["ann", "bo"], "A bell")
+  expect may_edit("cy", was, game => write_same(edit game, ["cy"], "A bell"))
+  expect not may_edit(each("ann", "bo"), was, game => write_same(edit game, ["cy"], "A bell"))
+
+  // Nor may the last writer put Bo ahead of Ann, or change everyone's words to their own.
+  (authors, text) = each((["bo", "ann", "cy"], "A bell"), (["ann", "bo", "cy"], "A goat"))
+  var forged = started()
+  write_same(edit forged, authors, text)
+  expect not may_save("cy", was, forged)
 }
 
 test "a machine changes only by one new step, in the chosen gap" {
