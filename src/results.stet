@@ -9,7 +9,7 @@ import ./state { State }
 pub data ScoreRow { key id: Text, place: Int, name: Text, wins: Int, repairs: Int, points: Int }
 pub ScoreRow is fields.Fields
 
-pub data Verdict { idea: Idea, author: Text, votes: Int, is_winner: Bool }
+pub data Verdict { idea: Idea, author: Text, also_by: List<Text>, votes: Int, is_winner: Bool }
 
 pub data RoundReport {
   key round: Int,
@@ -39,6 +39,7 @@ fn report(db: State, id: Str, round: Int, repair: Repair) -> RoundReport {
   verdicts = repair.entries.map(entry => Verdict {
     idea: entry.idea,
     author: name_in(db, id, entry.author),
+    also_by: entry.also_by.map(author => name_in(db, id, author)),
     votes: entry.votes,
     is_winner: repair.winner == entry.author,
   })

@@ -60,14 +60,17 @@ view Verdicts(verdicts: List<Verdict>) {
       <li class.winner={verdict.is_winner}>
         <IdeaLine idea={verdict.idea}/>
         <small class="muted">
-          "by {verdict.author}, {verdict.votes.with_noun("vote", "votes")}"
+          "by {verdict.author}, "
+          if not verdict.also_by.is_empty() { "also written by {and_list(verdict.also_by)}, " }
+          {verdict.votes.with_noun("vote", "votes")}
         </small>
         if verdict.is_winner { <span class="badge success">"+{points_per_win}"</span> }
       </li>
     }
   </ul>
   match verdicts {
-    [_] => <p class="muted">"It was the only step in the hat."</p>
+    [only] if only.also_by.is_empty() => <p class="muted">"It was the only step in the hat."</p>
+    [_] => <p class="muted">"Every step in the hat matched, so the earliest won without a vote."</p>
     [best, next, ..] if best.votes == next.votes => <p class="muted">
       "It was a tie, so the earliest step won."
     </p>
