@@ -2,7 +2,7 @@ import tasks
 import test_tabs { css }
 import server/scenarios { TestClient, kill, start }
 import ./account { joined }
-import ./game { soup_hat, started, win_round, write }
+import ./game { soup_hat, started, win_round, write, write_same }
 import ./games
 import ./invitations
 import ./main { play, play_with_guests }
@@ -41,6 +41,15 @@ test "people in a saved game keep their matching names, and a newcomer is number
   for person in ["di", "cy"] { give_name(edit db, "game", person) }
   expect ["ann", "bo", "cy", "di"].map(it => name_in(db, "game", it))
     == ["Sam", "Sam", "Sam", "Sam (2)"]
+}
+
+test "someone who left a saved game keeps their name if they're on record as also writing a step" {
+  var db = namesakes(), game = started()
+  write_same(edit game, ["ann", "bo", "cy"], "A bell")
+  game.leave("cy")
+  keep_names(edit db, "game", known_people(game))
+  give_name(edit db, "game", "cy")
+  expect name_in(db, "game", "cy") == "Sam"
 }
 
 test "a name doesn't show whether someone who left a saved game has a step on the ballot" {
@@ -120,6 +129,15 @@ test "a numbered name is shown everywhere in its game" with scenarios, test_tabs
       == ["by sam (2), 2 votes", "by cy, 1 vote", "by Sam, 0 votes"]
     expect party.cy.send(Server.games.mine())[0].players == ["sam (2)", "cy"]
     expect party.ann.send(Server.invitations.preview(party.code)).host == "sam (2)"
+  })
+}
+
+test "someone who also wrote a step is named as they are in that game" with scenarios {
+  play(() => {
+    party = seated(joined("a", "Sam"), joined("b", "sam"), joined("cy"))
+    party.ann.send(Server.moves.start(party.id))
+    party.all_write(["A cat", "A cat", "A cat"])
+    expect party.seen_by(party.cy).reports[0].verdicts[0].also_by == ["sam (2)", "cy"]
   })
 }
 

@@ -1,5 +1,6 @@
 import test_tabs { BrowserTab, css }
 import server/scenarios { wait }
+import ./game { open_ballot_as_before, started, write, write_same }
 import ./main { play }
 import ./party { writing }
 
@@ -53,6 +54,25 @@ test "a tie is explained" with test_tabs {
     expect tab.is_visible("Round 1 goes to ann")
     expect tab.is_visible("It was a tie, so the earliest step won.")
   })
+}
+
+test "a round that closed with matching steps apart keeps its results and scores" {
+  var db = State {}, game = started()
+  for name in ["ann", "bo", "cy", "di"] { db.player_names.put(("1", name), name) }
+  game.join("di")
+  write_same(edit game, ["bo", "cy"], "A bell rings")
+  write(edit game, ["ann"])
+  open_ballot_as_before(edit game)
+  for (voter, id) in [("ann", "bo"), ("bo", "ann"), ("cy", "ann"), ("di", "cy")] {
+    game.vote(voter, 1, id)
+  }
+
+  verdicts = copy reports(db, "1", game)[0].verdicts
+  expect verdicts.map(it => "{it.idea.text}, {it.author}, {it.votes}")
+    == ["ann 1, ann, 2", "A bell rings, bo, 1", "A bell rings, cy, 1"]
+  expect verdicts.all(it => it.also_by.is_empty())
+  expect score_rows(db, "1", game).map(it => "{it.name} {it.points}")
+    == ["ann 3", "bo 0", "cy 0", "di 0"]
 }
 
 test "players with equal points share the title" with test_tabs {
