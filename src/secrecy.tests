@@ -215,6 +215,49 @@ test "while the vote is open, nobody can tell who wrote what, or who wrote first
   })
 }
 
+// The first two write matching steps, in that order, and the third writes another.
+fn write_matching(party: Party, writers: [TestClient], ideas: [Idea]) -> Reply {
+  for i, idea in ideas { writers[i].send(Server.moves.propose(party.id, 2, idea)) }
+  writers[2].post_call(party.propose("A goat"))
+}
+
+test "a choice's own author can't tell who else wrote it, or which of them was first" {
+  set_time_limit(5m)
+  anns = Idea { text: "A bell", prop: :bell }
+  other = each(Idea { text: "a bell.", prop: :bell }, Idea { text: "A bell", prop: :goat })
+  two_worlds.run(play, worlds => {
+    room = writing_room()
+    party = room.party
+    room.keep_secret(
+      edit worlds,
+      () => write_matching(party, [party.ann, party.cy, party.bo], [anns, other]),
+      () => write_matching(party, [party.bo, party.ann, party.cy], [other, anns]),
+    )
+    room.di.send(party.propose("A duck"))
+    expect party.ann.send(party.vote_for("A bell")) fails e and e.kind is :forbidden
+    room.look()
+  })
+}
+
+test "nobody can tell whether steps match until the hat closes, or which did until the vote does" {
+  set_time_limit(5m)
+  two_worlds.run(play, worlds => {
+    room = writing_room()
+    party = room.party
+    party.cy.send(party.propose("A goat"))
+    party.ann.send(party.propose("A cat"))
+    room.keep_secret(
+      edit worlds,
+      () => party.bo.post_call(party.propose("A goat")),
+      () => party.bo.post_call(party.propose("A cat")),
+    )
+    _ = party.seen_by(party.bo)
+    room.look()
+    room.di.send(party.propose("A duck"))
+    room.look()
+  })
+}
+
 test "closing the hat early doesn't show who hadn't written" {
   set_time_limit(5m)
   two_worlds.run(play, worlds => {
