@@ -96,7 +96,7 @@ pub fn closes_on_true_count(was: Game, now: Game, actor: Str) -> Bool {
   voter: Str? = if is_last { actor } else { none }
   match was.stage {
     :gathering | :doubting => counted.could_pick(outcome, voter)
-    :writing => was.hat.closed().could_reveal(outcome.entries, none)
+    :writing => counted.hat.closed().could_reveal(outcome.entries, none)
       or (voter is not none and outcome.entries is [only] and was.hat.could_all_match(only, actor))
     :judging => counted.hat.could_reveal(outcome.entries, voter)
     :finished => false

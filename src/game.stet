@@ -99,6 +99,12 @@ pub type Game {
   claim every pub method {
     if (old self).fits_its_seats() or @round() != old @round() { @fits_its_seats() }
   }
+  // A ballot opens with its matching steps together, and they stay that way.
+  claim every pub method {
+    if @stage is :judging and (old @stage is not :judging or (old @hat).has_found_echoes()) {
+      @hat.has_found_echoes()
+    }
+  }
   // No move takes a step out or changes their order. All that one can do is fill the chosen gap.
   claim every pub method {
     @machine.steps == old @machine.steps
@@ -185,6 +191,7 @@ pub fn Game.without_vote_by(self, player: Str) -> Game {
 fn Game.drop_vote(edit self, player: Str) {
   claim identical(self, Game { ..old self, doubts: @doubts, hat: @hat })
   claim @lacks_only_vote_by(old self, player)
+  claim if (old @hat).has_found_echoes() { @hat.has_found_echoes() }
 
   @doubts.swap_remove(player)
   @hat.drop_vote(player)

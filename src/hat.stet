@@ -1,6 +1,6 @@
 // A round's proposals, and the votes on them. The hat's fields are private, and main.stet lists who
 // may call the methods that would show who wrote what.
-part hat_likeness
+part hat_echoes, hat_likeness
 
 import calls
 import server/store
@@ -132,13 +132,22 @@ pub spec fn Hat.has_taken(self, was: Hat, sent: Proposal) -> Bool {
 
 // The same proposals with their echoes found, and so ready for the vote.
 pub fn Hat.closed(self) -> Hat {
-  var originals = Map<Text, Text>(), echoes = Map<Text, Text>()
-  for proposal in @proposals {
-    key = matching.key(proposal.idea)
-    if originals.get(key) is some(author) {
-      echoes[proposal.author] = author
-    } else {
-      originals[key] = proposal.author
+  claim never panics
+  claim identical(result.proposals, @proposals) and result.votes.is_empty()
+  claim result.has_found_echoes()
+  claim (result.choice_count() == 0) == @proposals.is_empty()
+
+  keys = @proposals.map(proposal => matching.key(proposal.idea))
+  var echoes = Map<Text, Text>()
+  for i, proposal in @proposals {
+    invariant every author, _ in echoes { @proposals[..i].any(it => it.author == author) }
+    invariant every done in 0..i {
+      echoes.get(@proposals[done].author)
+        == keys[..done].find(keys[done]).map(earliest => @proposals[earliest].author)
+    }
+
+    if keys[..i].find(keys[i]) is some(earliest) {
+      echoes[proposal.author] = @proposals[earliest].author
     }
   }
 
@@ -170,14 +179,14 @@ pub spec fn Hat.is_open_to(self, voter: Str, proposal_id: Str) -> Bool {
 
 // This is `was` with that one vote. No other is added, changed or removed.
 pub spec fn Hat.has_counted(self, was: Hat, voter: Str, proposal_id: Str) -> Bool {
-  @proposals == was.proposals
-    and identical(@echoes, was.echoes)
+  identical(self, Hat { ..was, votes: @votes })
     and @votes.get(voter) == was.author_of(proposal_id)
     and tally.adds_only(@votes, was.votes, voter)
 }
 
 pub fn Hat.drop_vote(edit self, voter: Str) {
   claim @has_dropped(old self, voter)
+  claim if (old self).has_found_echoes() { @has_found_echoes() }
 
   @votes.swap_remove(voter)
 }
@@ -215,12 +224,25 @@ fn Hat.choice(self, original: Proposal, viewer: Str) -> Choice {
 // This is the one that sorts first. Always showing the original would tell its authors which of
 // them was the earliest.
 fn Hat.shown_idea(self, original: Proposal) -> Idea {
+  claim @has_idea(original, result)
+  claim every idea: Idea {
+    if @has_idea(original, idea) { not sorts_before(idea, result) }
+  }
+
   var shown = copy original.idea
-  for echo in @echoes_of(original) {
+  echoes = @echoes_of(original)
+  for i, echo in echoes {
+    invariant @has_idea(original, shown) and not sorts_before(original.idea, shown)
+    invariant every seen in echoes[..i] { not sorts_before(seen.idea, shown) }
+
     if sorts_before(echo.idea, shown) { shown = echo.idea }
   }
 
   shown
+}
+
+spec fn Hat.has_idea(self, original: Proposal, idea: Idea) -> Bool {
+  original.idea == idea or any echo in @echoes_of(original) { echo.idea == idea }
 }
 
 fn sorts_before(first: Idea, second: Idea) -> Bool {

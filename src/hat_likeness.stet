@@ -9,19 +9,26 @@ pub spec fn Hat.looks_like(self, other: Hat, viewer: Str) -> Bool {
 }
 
 // They have the same words under the same ids, in any order and by any authors, apart from
-// `viewer`'s own. `viewer` has also voted the same way. No id is used twice, since ids are random.
+// `viewer`'s own. An echo's words go under its original's id, and either could have come first.
+// `viewer` has also voted the same way. No id is used twice, since ids are random.
 pub spec fn Hat.has_same_ballot(self, other: Hat, viewer: Str) -> Bool {
   @is_matched_in(other, viewer) and other.is_matched_in(self, viewer)
 }
 
 spec fn Hat.is_matched_in(self, other: Hat, viewer: Str) -> Bool {
-  @proposals.all_distinct(it => it.id) and every ours in @proposals {
-    any theirs in other.proposals {
+  @originals().all_distinct(it => it.id) and every ours in @originals() {
+    any theirs in other.originals() {
       ours.id == theirs.id
-        and ours.idea == theirs.idea
-        and (ours.author == viewer) == (theirs.author == viewer)
+        and (every idea: Idea { @has_idea(ours, idea) == other.has_idea(theirs, idea) })
+        and @is_by(ours, viewer) == other.is_by(theirs, viewer)
         and (@votes.get(viewer) == ours.author) == (other.votes.get(viewer) == theirs.author)
     }
+  }
+}
+
+proof fn shows_same_idea(first: Hat, second: Hat, a: Proposal, b: Proposal) {
+  claim if every idea: Idea { first.has_idea(a, idea) == second.has_idea(b, idea) } {
+    identical(first.shown_idea(a), second.shown_idea(b))
   }
 }
 
@@ -29,10 +36,35 @@ pub proof fn ballots_agree(first: Hat, second: Hat, viewer: Str) {
   require first.has_same_ballot(second, viewer)
   claim identical(first.ballot(viewer), second.ballot(viewer))
 
+  prove every a in first.originals() {
+    every b in second.originals() {
+      if every idea: Idea { first.has_idea(a, idea) == second.has_idea(b, idea) } {
+        first.shown_idea(a) == second.shown_idea(b)
+      }
+    }
+  } by {
+    shows_same_idea(first, second, a, b)
+  }
+
   (ours, theirs) = (first.ballot(viewer), second.ballot(viewer))
   prove every choice in ours { theirs.has(choice) }
   prove every choice in theirs { ours.has(choice) }
   same_members_sorted(ours, theirs, (a, b) => a.id < b.id)
+}
+
+// `a` and `b` are those two hats with other votes. The viewer's is unchanged, gone, or for one id.
+pub proof fn votes_keep_same_ballot(first: Hat, second: Hat, a: Hat, b: Hat, viewer: Str) {
+  require first.has_same_ballot(second, viewer)
+  require identical(a, Hat { ..first, votes: a.votes }),
+    identical(b, Hat { ..second, votes: b.votes })
+
+  spec chosen = (a.votes.get(viewer), b.votes.get(viewer))
+
+  require chosen == (first.votes.get(viewer), second.votes.get(viewer))
+    or chosen is (none, none)
+    or any id: Text { chosen == (first.author_of(id), second.author_of(id)) }
+
+  claim a.has_same_ballot(b, viewer)
 }
 
 // If two hats are equally full, and one has all of the other's authors, then it has no others.

@@ -47,11 +47,18 @@ spec fn Game.is_twin_of(self, other: Game, viewer: Str) -> Bool {
 
 // After a move from `was`, the two games are at the same stage, and only two things can tell them
 // apart: the result of a vote that has just closed, and the words on a ballot that has just opened.
+// If the hat has closed in both, those words may all match in just one, which then skips its vote.
 spec fn Game.still_looks_like(self, other: Game, was: Game, viewer: Str) -> Bool {
   has_new_result = was.stage is not :gathering and @repairs != was.repairs
   has_new_words =
     was.stage is :writing and @stage is :judging and not @hat.has_same_ballot(other.hat, viewer)
-  @turn() == other.turn() and (has_new_result or has_new_words or @looks_like(other, viewer))
+  @skips_vote_of(other, was)
+    or other.skips_vote_of(self, was)
+    or (@turn() == other.turn() and (has_new_result or has_new_words or @looks_like(other, viewer)))
+}
+
+spec fn Game.skips_vote_of(self, other: Game, was: Game) -> Bool {
+  was.stage is :writing and other.stage is :judging and @round() == was.round() + 1
 }
 
 // ## Lemmas
@@ -79,6 +86,12 @@ proof fn depart_alike(first: Game, second: Game, a: Game, b: Game, viewer: Str, 
       if ours.is_without(first, leaver) and theirs.is_without(second, leaver) {
         ours.is_twin_of(theirs, viewer)
       }
+    }
+  } by {
+    if first.stage is :judging
+        and ours.is_without(first, leaver)
+        and theirs.is_without(second, leaver) {
+      hat.votes_keep_same_ballot(first.hat, second.hat, ours.hat, theirs.hat, viewer)
     }
   }
 }
@@ -163,6 +176,12 @@ pub proof fn votes_keep_secrets(
           and theirs.adds_vote(second, voter, ids.1) {
         ours.is_twin_of(theirs, viewer)
       }
+    }
+  } by {
+    if first.stage is :judging
+        and ours.adds_vote(first, voter, ids.0)
+        and theirs.adds_vote(second, voter, ids.1) {
+      hat.votes_keep_same_ballot(first.hat, second.hat, ours.hat, theirs.hat, viewer)
     }
   }
 }

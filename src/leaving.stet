@@ -27,11 +27,18 @@ pub fn Game.leave(edit self, player: Str) {
     every voter: Text? {
       if rest.stage is :doubting {
         counted.could_pick(outcome, voter)
+      } else if rest.stage is :writing {
+        counted.hat.closed().could_reveal(outcome.entries, voter)
       } else {
         counted.hat.could_reveal(outcome.entries, voter)
       }
     }
   }
+
+  prove every actor: Text { fair_play.seats_nobody_else(old self, self, actor) }
+  prove fair_play.drops_leavers_vote(old self, self)
+  prove every actor: Text { fair_play.keeps_others_answers(old self, self, actor) }
+  prove every actor: Text { fair_play.closes_on_true_count(old self, self, actor) }
 }
 
 // A vote that was only waiting for them closes.

@@ -52,8 +52,7 @@ spec fn Game.has_closed(self, was: Game) -> Bool {
   opaque
   @players == was.players and @code == was.code and match was.stage {
     :gathering | :doubting => @has_picked_gap(was)
-    :writing if was.hat.closed().choice_count() > 1 => @has_opened_ballot(was)
-    :writing => @has_installed_winner(was, was.hat.closed())
+    :writing => was.hat.closed() returns _ and @has_closed_hat(was, was.hat.closed())
     :judging => @has_installed_winner(was, was.hat)
     :finished => false
   }
@@ -74,9 +73,11 @@ spec fn Game.has_picked_gap(self, was: Game) -> Bool {
     }
 }
 
-spec fn Game.has_opened_ballot(self, was: Game) -> Bool {
+// The ballot opens, unless there would be just one choice on it.
+spec fn Game.has_closed_hat(self, was: Game, closed: Hat) -> Bool {
+  if closed.choice_count() <= 1 { return @has_installed_winner(was, closed) }
   @leavers.is_empty()
-    and identical(self, Game { ..was, stage: :judging, leavers: @leavers, hat: was.hat.closed() })
+    and identical(self, Game { ..was, stage: :judging, leavers: @leavers, hat: closed })
 }
 
 // The choice with the most votes goes in the chosen gap, and of several, the earliest. Every

@@ -64,17 +64,16 @@ pub fn Game.propose(edit self, round: Int, take proposal: Proposal) {
   spec author = old proposal.author
   @hat.submit(proposal)
 
-  // For fair_play: the others' steps are as they were, and a lone step can only be this one.
+  // For fair_play: the others' steps are as they were, and a lone choice ends with this one.
   prove @hat.differs_only_for(old @hat, author)
   prove every other in @players {
     other == author or @is_waiting_for(other) == (old self).is_waiting_for(other)
   }
 
-  prove if @hat.proposal_count() <= 1 { (old @hat).differs_only_for(Hat(), author) }
-  prove if @hat.proposal_count() <= 1 {
-    every entries: List<Entry> {
-      if @hat.is_counted_in(entries) { entries.all(it => it.author == author) }
-    }
+  proof if @hat.closed() returns closed
+      and closed.choice_count() <= 1
+      and not identical(@hat, old @hat) {
+    hat.ends_with_its_writer(closed, old @hat, old proposal)
   }
 
   proof if (old self).fits_its_seats() { hat.has_no_more_steps_than(@hat, @players + @leavers) }
@@ -136,14 +135,15 @@ pub fn Game.answer_count(self) -> Size {
 fn Game.close_if_all_answered(edit self) {
   claim @follows(old self)
   claim fair_play.keeps_steps_in_order(old self, self) and fair_play.keeps_record(old self, self)
+  claim @machine.steps == old @machine.steps or completes_last(old @repairs, @repairs)
   claim if @repairs != old @repairs {
     @repairs.last() is some(outcome) and every voter: Text? {
       if old @stage is :doubting {
         (old self).could_pick(outcome, voter)
+      } else if old @stage is :writing {
+        (old @hat).closed().could_reveal(outcome.entries, voter)
       } else {
-        (if old @stage is :writing { (old @hat).closed() } else { old @hat }).could_reveal(
-          outcome.entries, voter,
-        )
+        (old @hat).could_reveal(outcome.entries, voter)
       }
     }
   }
