@@ -6,12 +6,30 @@ import ./game { Game, Repair }
 // A move that can close a stage claims this, which keeps the proof for its route short. So do the
 // `never panics` claims below, and `opaque` on the specs of Game that these rules don't need.
 pub spec fn is_fair(was: Game, now: Game, actor: Str) -> Bool {
+  opaque
   keeps_steps_in_order(was, now)
     and seats_nobody_else(was, now, actor)
     and drops_leavers_vote(was, now)
     and keeps_others_answers(was, now, actor)
-    and closes_on_true_count(was, now, actor)
     and keeps_record(was, now)
+    and if closes_on_true_count(was, now, actor) returns is_true { is_true }
+}
+
+pub type Rule = steps | seats | leavers | answers | count | record
+
+// `State.rules` tests each part of `is_fair` through this, so that a route's proof can go by the
+// claim, and needn't look inside that part again.
+pub fn keeps(rule: Rule, was: Game, now: Game, actor: Str) -> Bool {
+  claim if is_fair(was, now, actor) { result }
+
+  match rule {
+    :steps => keeps_steps_in_order(was, now)
+    :seats => seats_nobody_else(was, now, actor)
+    :leavers => drops_leavers_vote(was, now)
+    :answers => keeps_others_answers(was, now, actor)
+    :count => closes_on_true_count(was, now, actor)
+    :record => keeps_record(was, now)
+  }
 }
 
 pub fn is_by_player_or_joiner(was: Game, now: Game, actor: Str) -> Bool {
@@ -48,6 +66,7 @@ pub fn keeps_steps_in_order(was: Game, now: Game) -> Bool {
   repair = was.repairs.last() else return false
   at = repair.gap + 1
   repair.winner is none
+    and at <= old_steps.size
     and new_steps.size == old_steps.size + 1
     and new_steps[..at] == old_steps[..at]
     and new_steps[at + 1..] == old_steps[at..]
@@ -105,6 +124,8 @@ pub fn closes_on_true_count(was: Game, now: Game, actor: Str) -> Bool {
 
 // Only the host starts a game or ends it early, or closes a stage on someone who still has time.
 pub fn waits_unless_host(was: Game, now: Game, actor: Str, time: Moment) -> Bool {
+  claim if waits_for_all(was, now, actor) { result }
+
   if now.turn() == was.turn() or was.is_host(actor) { return true }
   is_ended_early = now.stage is :finished and now.round() <= now.round_count
   was.stage is not :gathering
@@ -114,6 +135,7 @@ pub fn waits_unless_host(was: Game, now: Game, actor: Str, time: Moment) -> Bool
 
 // An answer or a departure closes a stage only if nobody else is awaited.
 pub spec fn waits_for_all(was: Game, now: Game, actor: Str) -> Bool {
+  opaque
   now.turn() == was.turn()
     or (was.stage is not :gathering
       and (now.stage is not :finished or now.round() > now.round_count)

@@ -4,6 +4,7 @@ import server/backend { Request, User }
 import ../share/joining { anyone_may_join }
 import ./access
 import ./door { Asked }
+import ./fair_play
 import ./game { Game }
 import ./guesses
 import ./machine { Idea }
@@ -63,10 +64,17 @@ export mutation accept(user: User, edit db: State, code: Text) -> Text {
 pub fn seat(edit db: State, id: Str, take game: Game, person: Str) {
   if game.players.has(person) { return }
   naming.keep_names(edit db, id, naming.known_people(game))
-  game.join(person)
+  join(edit game, person)
   naming.give_name(edit db, id, person)
   db.forget_request(id, person)
   db.save_game(id, game)
+}
+
+// `Game.join` can't make this claim itself, since the rule calls it.
+fn join(edit game: Game, person: Str) {
+  claim fails or fair_play.is_by_player_or_joiner(old game, game, person)
+
+  game.join(person)
 }
 
 pub type Sequel = offered(code: Text) | not_offered

@@ -9,6 +9,19 @@ pub fn Game.turn(self) -> Turn { Turn { round: @round(), stage: @stage } }
 pub fn Game.restart_clock(edit self, now: Moment) {
   claim identical(self, Game { ..old self, due: now + @pace.time_limit })
 
+  // This comes between a move and its saving, so the routes' proofs need it.
+  claim every was: Game {
+    every actor: Text {
+      if fair_play.is_fair(was, old self, actor) { fair_play.is_fair(was, self, actor) }
+    }
+  }
+
+  claim every was: Game {
+    every actor: Text {
+      if fair_play.waits_for_all(was, old self, actor) { fair_play.waits_for_all(was, self, actor) }
+    }
+  }
+
   @due = now + @pace.time_limit
 }
 

@@ -1,7 +1,7 @@
 // What people are called in a game. Each keeps the name that they had when they were first seated.
 import unicode
 import ./account { name_of }
-import ./game { Game }
+import ./game { Game, Repair }
 import ./state { State }
 
 // Someone who hasn't been given a name in this game goes by their own.
@@ -12,10 +12,19 @@ pub fn name_in(db: State, game_id: Str, person: Str) -> Text {
 // Everyone who is known to have had a seat. This leaves out the authors in the open hat, or a
 // newcomer's number could show that a namesake had written.
 pub fn known_people(game: Game) -> List<Text> {
-  authors = game.repairs.flat_map(
-    repair => repair.entries.flat_map(entry => [entry.author] + entry.also_by)
-  )
-  game.players + game.leavers + authors
+  game.players + game.leavers + authors_on_record(game.repairs)
+}
+
+fn authors_on_record(repairs: [Repair]) -> List<Text> {
+  var authors = List<Text>()
+  for repair in repairs {
+    for entry in repair.entries {
+      authors.push(entry.author)
+      authors.extend(entry.also_by)
+    }
+  }
+
+  authors
 }
 
 // A game's first host has no name in it yet, and nor has anyone who was seated before games kept

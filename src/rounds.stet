@@ -78,6 +78,8 @@ pub fn Game.propose(edit self, round: Int, take proposal: Proposal) {
 
   proof if (old self).fits_its_seats() { hat.has_no_more_steps_than(@hat, @players + @leavers) }
   @close_if_all_answered()
+  prove if fair_play.closes_on_true_count(old self, self, author) returns is_true { is_true }
+  prove fair_play.keeps_others_answers(old self, self, author)
 }
 
 pub fn Game.vote(edit self, player: Str, round: Int, proposal_id: Str) {
@@ -93,6 +95,7 @@ pub fn Game.vote(edit self, player: Str, round: Int, proposal_id: Str) {
   }
 
   claim fair_play.is_fair(old self, self, player)
+  claim fair_play.waits_for_all(old self, self, player)
 
   @check_open(round, :judging, "That vote isn't open any more, so yours wasn't counted.")
   @hat.vote(player, proposal_id)

@@ -154,7 +154,7 @@ pub State is saved_state.Stored {
 
     only_willing = games.all_changes(before.games, (id, old_row, new_row) => {
       (some(was), some(now)) = (old_row, new_row) else return true
-      fair_play.seats_nobody_else(opened(was), opened(now), actor)
+      fair_play.keeps(:seats, opened(was), opened(now), actor)
         or fair_play.lets_in_one_who_asked(opened(was), opened(now), actor, before.door(id))
     })
 
@@ -192,28 +192,27 @@ pub State is saved_state.Stored {
     )
     proved require kept_only_host_shuts_out
 
-    vote_goes = all_edits(before, after, fair_play.drops_leavers_vote)
+    vote_goes = all_edits(before, after, (was, now) => fair_play.keeps(:leavers, was, now, actor))
     kept_vote_goes = tx.keeps_rule("whoever leaves a game takes their vote with them", vote_goes)
     proved require kept_vote_goes
 
     only_own_answers =
-      all_edits(before, after, (was, now) => { fair_play.keeps_others_answers(was, now, actor) })
+      all_edits(before, after, (was, now) => { fair_play.keeps(:answers, was, now, actor) })
     kept_only_own_answers =
       tx.keeps_rule("nobody votes or writes in someone else's name", only_own_answers)
     proved require kept_only_own_answers
 
-    true_count =
-      all_edits(before, after, (was, now) => fair_play.closes_on_true_count(was, now, actor))
+    true_count = all_edits(before, after, (was, now) => fair_play.keeps(:count, was, now, actor))
     kept_true_count =
       tx.keeps_rule("the answer that closes a stage is its sender's own", true_count)
     proved require kept_true_count
 
-    in_order = all_edits(before, after, fair_play.keeps_steps_in_order)
+    in_order = all_edits(before, after, (was, now) => fair_play.keeps(:steps, was, now, actor))
     kept_in_order =
       tx.keeps_rule("a machine changes only by one new step, in the chosen gap", in_order)
     proved require kept_in_order
 
-    on_record = all_edits(before, after, fair_play.keeps_record)
+    on_record = all_edits(before, after, (was, now) => fair_play.keeps(:record, was, now, actor))
     kept_on_record =
       tx.keeps_rule("a repair stays as recorded, and a finished game stays finished", on_record)
     proved require kept_on_record
