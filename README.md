@@ -18,8 +18,8 @@ These are proved of the server, for every call that returns. They trust Stet's s
 
 **The moves** (src/game.stet and its parts, and hat.stet)
 - A player's vote or proposal is accepted exactly when it names the open round and stage, and a vote
-  is for a real gap or for someone else's proposal. It's recorded in their name, in place of their
-  last, and changes nobody else's. A refused one changes nothing.
+  is for a real gap or for a choice that their own step isn't part of. It's recorded in their name,
+  in place of their last, and changes nobody else's. A refused one changes nothing.
 - An answer or a departure closes a stage exactly when everyone has answered. In the writing, that
   includes those who have left during it. A player can close it sooner exactly as NOTES.md says.
 - Someone who leaves or is removed loses their open vote, before any count. Their step and everyone
@@ -28,13 +28,23 @@ These are proved of the server, for every call that returns. They trust Stet's s
 - A game refuses a newcomer exactly when it's finished, or players and others' held seats fill it.
 - The host can replace the code until the game is finished, and that changes nothing else.
 - The gap with the most votes is picked, and of several, the one nearest the start.
-- The proposal with the most votes wins, and of several, the earliest. A rewritten one counts as new.
+- The choice with the most votes wins, and of several, the one with the earliest step. A rewritten
+  step counts as new.
 - The winner goes exactly in the chosen gap, and no move removes, changes or reorders a step.
 - Each round starts with an empty hat and no votes. The last round ends the game, and a finished
   game stays finished.
 - A repair records the two steps that stood beside its gap. After that, it only gains its result.
 - Every player and author is on the scoreboard once, best first, and equal points share a place. A
   score is three points for each of their steps, less one for each repair beside one.
+
+**Matching steps** (src/hat_echoes.stet). Which words match (matching.stet) is only tested, and these
+leave out a ballot that was already open at the upgrade.
+- When a ballot opens, no two of its choices match, each has the words and picture of a step in the
+  hat, and every step matches one of them. That holds until the vote closes.
+- A choice is someone's own just if their step matches it, so no vote is for the voter's own words.
+- A choice wins and goes on record as its earliest step, with the other authors in the order that
+  they wrote. The vote is skipped just if every step matches.
+- If no steps match, each is a choice and a result by itself, with its own words and picture.
 
 **Requests and names** (src/door.stet, access.stet and naming.stet)
 - Twelve guests at most wait for a game, each once, in the order that they asked. Canceling or being
@@ -44,7 +54,8 @@ These are proved of the server, for every call that returns. They trust Stet's s
   their own if that's free. Finding those names, and picking the lowest number, are only tested.
 
 **Anonymity.** Take two games that differ only in what the others have voted for, who has written,
-and who wrote what in which order. Until the ballot opens, the others' words may differ too.
+and who wrote what in which order, even among matching steps. Until the ballot opens, the others'
+words may differ too.
 - A user gets the same board from both, and the same summary, invitation and offer of a next game
   (src/anonymity.stet).
 - In both, a guest has to ask or not, is refused room in the same words, and is named from the same
@@ -52,14 +63,17 @@ and who wrote what in which order. Until the ballot opens, the others' words may
 - Any move that they try is refused in the same words in both, or in neither.
 - After an answer, a join or a "Let in", a departure, a removal, a new code, a move on or an early
   end, the games still look the same, but for the words on a ballot that has just opened and the
-  result of a vote that has just closed (src/hidden_moves.stet). This is proved of the game's moves,
-  and not of their routes.
+  result of a vote that has just closed (src/hidden_moves.stet). When the hat closes in both, one
+  may also skip its vote, if all of its steps match. This is proved of the game's moves, and not of
+  their routes.
 
-That takes the proposals' random ids to be all different, and leaves out a hat that was already open
-before the game kept track of leavers. It covers the queries and moves that those two files list,
-and says nothing of timing. Everyone can see how many answers are in and who has yet to vote, so
-people can still work out an author or a vote by elimination. With two players that's certain, and a
-host can bring it about in a game of any size, by removing people or closing a vote on two answers.
+That takes the choices' random ids to be all different, and the same in both games, and leaves out a
+hat that was already open before the game kept track of leavers. It covers the queries and moves that
+those two files list, and says nothing of timing. Everyone can see how many answers are in and who
+has yet to vote, so people can still work out an author or a vote by elimination. With two players
+that's certain, and a host can bring it about in a game of any size, by removing people or closing a
+vote on two answers. A short ballot shows that some steps matched, and an author whose choice has
+another's spelling or picture can tell that theirs did.
 Whoever runs the server can read its disk, and its log says who sent each move and when.
 
 **Every route,** including any that's added later (src/state.stet and fair_play.stet). These are also
@@ -84,11 +98,11 @@ guest is read from a table, whose rows are checked against the accounts as they'
 **Leaving** never saves a game with no players, which deletes it, unless the request allows that
 (src/moves.stet).
 
-The compiler also checks that only src/access.stet and the store's rules and indexes can open a saved
-game, that only access.stet can list who is waiting, that only the closing of a stage can tip the
-authors out of the hat, and that only the board can ask the hat for someone's step or ballot. Any
-code with a game can ask whether a player has answered, so a new query still has to be listed in
-src/anonymity.stet.
+The compiler also checks that only src/access.stet and the store's rules and indexes can open a
+saved game, that only access.stet can list who is waiting, that only the closing of a stage can tip
+the authors out of the hat or look for matching steps, and that only the board can ask the hat for
+someone's step or ballot. Any code with a game can ask whether a player has answered, so a new query
+still has to be listed in src/anonymity.stet.
 
 ## What's only tested
 - Anonymity through the real server. src/secrecy.tests plays each scene with different authors,
@@ -98,7 +112,9 @@ src/anonymity.stet.
   vote hides who voted for what.
 - That a new code differs from the old one, which then finds no game. That the invitation gives the
   same answer as joining, and the words of each refusal.
-- That a game which was saved with leavers' votes, or with over 12 steps in its hat, plays on.
+- That a game which was saved with leavers' votes, with over 12 steps in its hat, or with matching
+  steps apart on its ballot, plays on.
+- Which words match. src/ballots.tests also plays drawn rounds beside a plain record of them.
 - The limit of 500 games for each person, which is checked on every save, and as a guest asks.
 - Becoming a guest, staying signed in, creating an account, the warning before a guest's session
   ends, the limit on guests, and the limit on guessing codes.
@@ -115,8 +131,9 @@ lobby, and so voting for their own step. They have to stay among the players, wh
 and remove them.
 
 ## Reading the code
-- src/game.stet and its parts have the rules, with hat.stet, machine.stet and scores.stet. Of those
-  parts, move_specs.stet says what each move must do, and likeness.stet what's secret.
+- src/game.stet and its parts have the rules, with hat.stet, matching.stet, machine.stet and
+  scores.stet. Of those parts, move_specs.stet says what each move must do, and likeness.stet what's
+  secret.
 - A game's requests (door.stet) and names (naming.stet) are saved beside it, and not in it.
 - src/state.stet says what's saved, and src/access.stet who may open it. After changing a saved type,
   run `stet accept`.

@@ -107,7 +107,7 @@ pub proof fn bars_just_its_authors(hat: Hat, original: Proposal, voter: Str) {
   claim hat.is_by(original, voter)
     == any own in hat.proposals { own.author == voter and are_alike(own, original) }
 
-  prove hat.is_by(original, voter) == false or hat.has_proposal_by(voter)
+  prove if hat.is_by(original, voter) { hat.has_proposal_by(voter) }
 
   originals_differ(hat)
   prove every own in hat.proposals {
