@@ -15,6 +15,11 @@ a guest.
 
 ## What's proved
 These are proved of the server, for every call that returns. They trust Stet's store and sign-in.
+Except under "Every route", they're proved of the game's rules. That each route uses the right rule
+for the right person, and that the board and the page show its answer, is mostly just tested.
+
+A stage that was already open when the server was upgraded plays on as it was saved. So it may have
+leavers' votes, over 12 steps, or matching steps listed apart, and its anonymity may not be proved.
 
 **The moves** (src/game.stet and its parts, and hat.stet)
 - A player's vote or proposal is accepted exactly when it names the open round and stage, and a vote
@@ -24,9 +29,9 @@ These are proved of the server, for every call that returns. They trust Stet's s
   includes those who have left during it. A player can close it sooner exactly as NOTES.md says.
 - Someone who leaves or is removed loses their open vote, before any count. Their step and everyone
   else's answers stay. Every vote in an open stage is by someone who is playing, and a round has 12
-  steps at most. Those two leave out a vote or a round that was already open at the upgrade to them.
+  steps at most.
 - A game refuses a newcomer exactly when it's finished, or players and others' held seats fill it.
-- The host can replace the code until the game is finished, and that changes nothing else.
+- The host can replace the code until the game is finished, and nothing else in the game changes.
 - The gap with the most votes is picked, and of several, the one nearest the start.
 - The choice with the most votes wins, and of several, the one with the earliest step. A rewritten
   step counts as new.
@@ -34,24 +39,26 @@ These are proved of the server, for every call that returns. They trust Stet's s
 - Each round starts with an empty hat and no votes. The last round ends the game, and a finished
   game stays finished.
 - A repair records the two steps that stood beside its gap. After that, it only gains its result.
-- Every player and author is on the scoreboard once, best first, and equal points share a place. A
-  score is three points for each of their steps, less one for each repair beside one.
+- Every player, and everyone with a step in the machine, is ranked once, best first. Equal points
+  share a place. A score is three points for each of their steps, less one for each repair beside one.
 
-**Matching steps** (src/hat_echoes.stet). Which words match (matching.stet) is only tested, and these
-leave out a ballot that was already open at the upgrade.
+**Matching steps** (src/hat_echoes.stet). Which words match (matching.stet) is only tested.
 - When a ballot opens, no two of its choices match, each has the words and picture of a step in the
   hat, and every step matches one of them. That holds until the vote closes.
-- A choice is someone's own just if their step matches it, so no vote is for the voter's own words.
+- A choice is someone's own exactly when their step matches it, so nobody votes for a step that
+  matches theirs.
 - A choice wins and goes on record as its earliest step, with the other authors in the order that
-  they wrote. The vote is skipped just if every step matches.
+  they wrote. The vote is skipped exactly when all the steps match.
 - If no steps match, each is a choice and a result by itself, with its own words and picture.
 
 **Requests and names** (src/door.stet, access.stet and naming.stet)
-- Twelve guests at most wait for a game, each once, in the order that they asked. Canceling or being
-  turned away takes out just that one. Only the host is given the list, or can turn someone away.
-- A request changes no game, and is accepted only if that game has room for the guest.
-- The name that's chosen for a newcomer matches none of those that were found for the game, and is
-  their own if that's free. Finding those names, and picking the lowest number, are only tested.
+- Twelve guests at most wait for a game, each once, in the order that they asked.
+- Only the host can turn someone away, and that takes out just that one. That a cancel takes out
+  just the sender, and that only the host is shown who is waiting, are only tested.
+- Once a game has started, a guest's request changes nothing in it. That a request is refused when
+  there's no room is only tested.
+- A newcomer keeps their own name if it's free in that game, and otherwise gets one that is. Finding
+  the names that are taken, and picking the lowest number, are only tested.
 
 **Anonymity.** Take two games that differ only in what the others have voted for, who has written,
 and who wrote what in which order, even among matching steps. Until the ballot opens, the others'
@@ -64,17 +71,17 @@ words may differ too.
 - After an answer, a join or a "Let in", a departure, a removal, a new code, a move on or an early
   end, the games still look the same, but for the words on a ballot that has just opened and the
   result of a vote that has just closed (src/hidden_moves.stet). When the hat closes in both, one
-  may also skip its vote, if all of its steps match. This is proved of the game's moves, and not of
-  their routes.
+  may also skip its vote, if all of its steps match.
 
-That takes the choices' random ids to be all different, and the same in both games, and leaves out a
-hat that was already open before the game kept track of leavers. It covers the queries and moves that
-those two files list, and says nothing of timing. Everyone can see how many answers are in and who
-has yet to vote, so people can still work out an author or a vote by elimination. With two players
-that's certain, and a host can bring it about in a game of any size, by removing people or closing a
-vote on two answers. A short ballot shows that some steps matched, and an author whose choice has
-another's spelling or picture can tell that theirs did.
-Whoever runs the server can read its disk, and its log says who sent each move and when.
+The proof covers the queries and moves that those two files list, and says nothing of timing. It
+assumes that the choices' random ids all differ, and are the same in both games. Some things can
+still be worked out:
+- Everyone sees how many answers are in and who has yet to vote, which can give away an author or a
+  vote by elimination. With two players that's certain. A host can bring it about by removing people
+  or closing a vote on two answers. So can any player once the time is up, by closing a vote on one.
+- A short ballot shows that some steps matched. An author whose choice has another's spelling or
+  picture can tell that theirs did.
+- Whoever runs the server can read its disk, and its log says who sent each move and when.
 
 **Every route,** including any that's added later (src/state.stet and fair_play.stet). These are also
 checked as each change is saved.
@@ -122,13 +129,13 @@ still has to be listed in src/anonymity.stet.
 - That the next game is offered just while its invitation works, and that the page asks before it
   deletes a machine, drops a vote, or replaces a code or a host's words.
 - That the routes accept valid requests, find the right games and restart each stage's clock.
-- That the board has the right names, counts and logbook, and everything that the page shows,
+- That the board has the right names, counts, scores and logbook, and everything that the page shows,
   including the drawing's arrows and buttons on screens from 320 to 1600 wide.
 - Races, lost replies, crashes and restarts.
 
 Nothing stops someone with a game's code from joining it with more accounts, or as more guests in the
-lobby, and so voting for their own step. They have to stay among the players, where the host can see
-and remove them.
+lobby, and so voting for their own step. Those only have to be among the players as the vote closes.
+An account can join just before that and leave just after, so the host may never notice it.
 
 ## Reading the code
 - src/game.stet and its parts have the rules, with hat.stet, matching.stet, machine.stet and
