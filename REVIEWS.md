@@ -23,7 +23,7 @@ I didn't try a site that's by invitation only, a proxy, or data from an older bu
    - Right: four choices, with Bob's and Cat's as one that neither can vote for. NOTES.md says "Case
      is ignored in any alphabet."
    - Seen: five choices. Ann and Eve voted for Bob's, Bob for Cat's, and Cat and Dan for Ann's. Bob's
-     vote for his own words was accepted. The cow had 3 votes in all, and lost to Ann's 2 on a tie.
+     vote for his own words was accepted. The two shared 3 votes, and Ann's step won with 2.
    - "Işık yanar" and "ışık yanar" also stay apart. So do the names "İpek" and "ipek", and the second
      gets no number.
 2. **A Hebrew or Arabic name scrambles its line in the results.**
