@@ -79,3 +79,47 @@ catch each, and README.md now calls these only tested.
 - Every player's board has the list of who is waiting.
 - One guest's cancel ends everyone's requests.
 - The board shows each player's wins as their points.
+
+## 2027-01-09, a second review, at 239796d
+I looked where the review above didn't, and found no new bug. The code hasn't changed, so its four
+bugs stand.
+
+### What I tried
+On built servers, with Chromium for the page:
+- Data from four older builds (df5586a, c9255f9, e7e1e68 and a74d302), each killed with 30 random
+  games at every stage. Every board read the same after the upgrade, and every game played to its
+  end. Each old build then refused to open the newer data.
+- A site changed to invitation only, in a copy. A TLS proxy, with forged addresses and a restart, and
+  plain http under a local name.
+- Invitations, resets, a player disabled while writing, staff trying to delete a guest, and two
+  admins demoting each other at once. A mail relay that was down, stalled or refused an address.
+- A data file cut short, emptied or with one bit changed, and two servers on one folder. The server
+  warned of the cut, and refused to start for the rest.
+- One person in 500 games, each of 12 players and 12 full rounds (198,000 moves). Their list took
+  0.12 s, and a restart 0.7 s.
+- Double clicks and taps, eight tabs, the keyboard, dark mode, reloads while rewriting, replayed
+  requests, and whether the first step comes first on a ballot (159 times in 300).
+
+I couldn't try out/backup, since `stet deploy docker` needs a tool that this toolchain lacks.
+
+### For the owner to decide
+None of these is plainly against the rules. I saw each, and it could hurt a player.
+- **A guest whom staff have also invited can't keep their games under that address.** Staff invited
+  Ivy, who played as a guest before accepting. "Create an account" told her "That address already has
+  an account." The invitation's link then led to "you can't get your games back. To keep them, create
+  an account first." Should creating the account accept the invitation?
+- **An outage uses up a stage's time.** The server was down as a three-minute writing ran out. When it
+  came back, Cy wrote "asdf" and stopped waiting at once. That won 3 points with no vote.
+- **A pasted link is taken for a wrong code.** "Copy the link" is the only way that the page offers to
+  copy an invitation. Pasted into "Invitation code", a working link gets "No game has that code."
+- **The next game's offer can end while that game is still gathering.** Ann and then Bo each hosted
+  the next game. Bo joined Ann's and left his own, which deleted it. Cy was then offered neither.
+- **"Let in" moves to the next guest, and doesn't ask.** A double click is safe, but two taps 0.6 s
+  apart seated both Gus and Hal. A press a second after Gus canceled also seated Hal. Undoing that
+  takes a removal, which replaces the code and ends everyone's requests.
+- **One guesser holds up the guests at their address.** While one sent 300 wrong codes a second, 15 of
+  20 tries of a right code from there were refused. Another address had none refused.
+- **Changing to invitation only strands a game whose host is a guest.** Gus stayed the host though he
+  was signed out, so the two accounts in his lobby couldn't start.
+- **A tab left open over the last upgrade misreports matching steps.** After three wrote the same step,
+  it said "It was the only step in the hat.", named no other author, and didn't ask for a reload.
