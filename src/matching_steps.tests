@@ -190,3 +190,43 @@ test "a choice keeps its votes over a restart, and wins for a first author who h
     expect result_lines(rest.open(ann))[0] == "A bell rings: by Bob, also written by Cat, 2 votes"
   })
 }
+
+test "Turkish steps that differ only in case are one choice" {
+  play(() => {
+    party = started()
+    (ann, bob, cat, dan, eve) =
+      (party.ann, party.bo, party.cy, party.seat("Dan"), party.seat("Eve"))
+    party.all_write(["Zil çalar", "İnek bayılır", "inek bayılır"])
+    dan.send(party.propose("Kedi uyanır"))
+    eve.send(party.propose("Su kaynar"))
+    expect party.choices() == ["Kedi uyanır", "Su kaynar", "Zil çalar", "inek bayılır"]
+
+    for author in [bob, cat] {
+      expect author.send(party.vote_for("inek bayılır")) fails e
+        and e.message == "You can't vote for your own step."
+    }
+
+    party.all_vote([bob, cat], "Zil çalar")
+    party.all_vote([ann, dan, eve], "inek bayılır")
+    expect party.seen_by(ann).steps[1].idea.text == "İnek bayılır"
+    expect result_lines(party.open(ann))[..2]
+      == ["İnek bayılır: by Bob, also written by Cat, 3 votes", "Zil çalar: by Ann, 2 votes"]
+  })
+}
+
+test "curly quotes, an ellipsis and invisible characters don't make another choice" {
+  (anns, bobs, choice_count) = each(
+    ("Işık yanar", "ışık yanar", 2),
+    (`The cat's "ding"`, "the cat’s “ding”", 2),
+    ("A bell rings", "A bell rings…", 2),
+    ("A bell rings", "A be\u{200b}ll rings", 2),
+    ("A bell rings", "A be\u{ad}ll rings", 2),
+    ("The cat's tail", "The cats tail", 3),
+    ("Un río", "Un rio", 3),
+  )
+  play(() => {
+    party = started()
+    party.all_write([anns, bobs, "A kettle boils"])
+    expect party.seen_by(party.cy).answers.ballot.size == choice_count
+  })
+}

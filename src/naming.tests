@@ -110,6 +110,26 @@ test "a guest is numbered as an account is, and has that name only in that game"
   })
 }
 
+test "names that look the same are numbered, and keep their own spelling" with scenarios {
+  play_with_guests(() => {
+    party = seated(joined("ann", "Ann"), joined("bo"), joined("cy"))
+    for name in ["İpek", "ipek", "Sam Lee", "Sam  Lee", "O'Neil", "O’Neil", "A\u{200b}nn", "Ann."] {
+      _ = party.asked_by(name)
+    }
+
+    expect party.names(party.ann)[3..] == [
+      "İpek",
+      "ipek (2)",
+      "Sam Lee",
+      "Sam  Lee (2)",
+      "O'Neil",
+      "O’Neil (2)",
+      "A\u{200b}nn (2)",
+      "Ann.",
+    ]
+  })
+}
+
 test "a numbered name is shown everywhere in its game" with scenarios, test_tabs {
   play(() => {
     party = seated(joined("a", "Sam"), joined("b", "sam"), joined("cy"))
