@@ -7,7 +7,7 @@ import ./scores
 
 type Person = Int where 0 <= it < 5
 type Theme = Int where 0 <= it < 5
-type Spelling = Int where 0 <= it < 4
+type Spelling = Int where 0 <= it < 7
 
 // Two drafts match if they have the same theme.
 data Draft { person: Person, theme: Theme, spelling: Spelling, is_bell: Bool }
@@ -15,8 +15,16 @@ data Draft { person: Person, theme: Theme, spelling: Spelling, is_bell: Bool }
 fn name(person: Person) -> Text { ["ann", "bo", "cy", "di", "eve"][person] }
 
 fn Draft.idea(self) -> Idea {
-  words = ["A goat", "A goat!", "A goat. A bell", "A bell", "A bell rings"][@theme]
-  text = [words, words.upper_ascii(), " {words.replace(" ", "  ")}", "{words}. ."][@spelling]
+  words = ["A goat", "A goat!", "A goat. A bell", "A bell", "A bell's ring"][@theme]
+  text = [
+    words,
+    words.upper_ascii(),
+    " {words.replace(" ", "  ")}",
+    "{words}. .",
+    "{words.replace("'", "’")}…",
+    words.replace("i", "İ"),
+    words.replace(" ", "\u{200b} \u{0}"),
+  ][@spelling]
   Idea { text, prop: if @is_bell { :bell } else { :goat } }
 }
 

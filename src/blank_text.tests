@@ -1,9 +1,15 @@
 // Steps, events, titles and names with nothing to see in them.
+import json
 import test_tabs { open_tab }
-import server/scenarios
-import ./guests { play_by_form }
+import server/scenarios { Call, anonymous }
+import ./account { signed_in }
+import ./game { Plan, soup_hat }
+import ./machine { Idea }
+import ./guests
 import ./main { play, play_with_guests }
-import ./party { gathered, writing }
+import ./party { Party, gathered, writing }
+import ./games
+import ./people
 
 with scenarios, test_tabs
 
@@ -31,5 +37,48 @@ test "the page refuses a guest's name of invisible characters" {
     tab.paste("Your name", unseen[each(0, 1)])
     tab.click("Play as a guest")
     expect tab.is_visible("Enter a name of up to 100 characters.")
+  })
+}
+
+// Every call that saves what someone has written, with "TYPED" in one such place.
+fn calls_with_text(party: Party) -> List<Call> {
+  (ann, plan) = (party.ann, soup_hat())
+  [
+    ann.new_call(party.propose("TYPED")),
+    ann.new_call(Server.games.host(none, Plan { ..plan, title: "TYPED" })),
+    ann.new_call(Server.games.host(none, Plan {
+      ..plan,
+      first: Idea { text: "TYPED", prop: :hat },
+    })),
+    ann.new_call(Server.games.host(none, Plan {
+      ..plan,
+      last: Idea { text: "TYPED", prop: :hat },
+    })),
+    anonymous().new_call(Server.guests.sign_up(party.code, "TYPED")),
+    anonymous().new_call(Server.account.join("TYPED", "di@example.com", "a-password", none)),
+    signed_in("admin").new_call(Server.people.invite("TYPED", "eve@example.com", :member)),
+  ]
+}
+
+fn answer_with(call: Call, text: Str) -> (Int, Text) {
+  reply = Call { ..call, body: call.body.replace("\"TYPED\"", json.encode(text)) }.send()
+  (reply.status(), copy reply.body)
+}
+
+const unseen_chars: [Str] = [
+  " ", "\n", "\u{a0}", "\u{3000}", "\u{0}", "\u{1b}", "\u{7f}", "\u{9f}", "\u{ad}", "\u{34f}",
+  "\u{115f}", "\u{200b}", "\u{200e}", "\u{202e}", "\u{3164}", "\u{fe0f}", "\u{e0041}",
+]
+
+test "the server refuses text as it does a space, unless there's something to see in it" (
+  picks: [u8; 3],
+) {
+  play_with_guests(() => {
+    text = picks.map(pick => unseen_chars[pick % unseen_chars.size]).join("")
+    for call in calls_with_text(writing()) {
+      refusal = answer_with(call, " ")
+      expect 400 <= refusal.0 < 500 and answer_with(call, text) == refusal
+      expect answer_with(call, "{text}.").0 == 200
+    }
   })
 }

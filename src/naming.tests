@@ -11,7 +11,7 @@ import ./party { Party, gathered, seated }
 import ./requests
 
 // The names that people get, if they arrive in this order.
-fn names_for(given: [Str]) -> List<Text> {
+pub fn names_for(given: [Str]) -> List<Text> {
   var db = State {}
   for i, name in given {
     db.names.put("{i}", state.UserName.of(name) else panic("that's a name"))
