@@ -88,8 +88,11 @@ Matching steps:
 
 - Two steps match if their words are the same, ignoring case, spaces at the start, repeated spaces,
   and any spaces and full stops at the end. Other punctuation counts, and pictures don't.
-- A line break, a tab or a no-break space is a space. Case is ignored in any alphabet. Accents count,
-  but not how they were typed. Only "." is a full stop, so "…" and "。" count.
+- A line break, a tab or a no-break space is a space. Case is ignored in any alphabet, and I, i, İ and
+  ı are one letter. Other accents count, but not how they were typed.
+- ‘ and ’ count as ', “ and ” as ", and … as three full stops. Only "." is a full stop, so "。" counts.
+- Invisible characters are ignored. Those are Unicode's default-ignorable ones, and control characters
+  that aren't spaces.
 - Only one round's steps are compared, as they stand when the hat closes. None is refused for matching.
 - Matching steps are one choice, which looks like any other, and is marked "Yours" for each of their
   authors. It shows the words and picture of whichever sorts first, since always showing the
@@ -98,7 +101,7 @@ Matching steps:
   author alone gets the points, and loses one for a repair beside it.
 - The results and the logbook list it once, as its earliest step, with all of its votes. They name the
   others in the order that they wrote, as in "by Bob, also written by Cat and Dan, 3 votes".
-- A ballot that was already open at the upgrade to these rules plays on with its matching steps apart,
+- A ballot that was already open at an upgrade to these rules plays on with the choices that it had,
   since votes may have been cast on them. Rounds that had closed keep their results and scores.
 
 Guests and names:
@@ -110,9 +113,10 @@ Guests and names:
 - The host sees the requests oldest first, and a new host takes them over. "Let in" is refused as
   that guest's own join would be, and they then keep waiting.
 - All requests end when the code is replaced, by a removal too, or when the game finishes.
-- If a name has been used in a game, ignoring case and outer spaces, the next person with it gets the
-  lowest free number from 2, as in "Sam (2)". Those who were in a game before that rule keep their
-  names, even if they match.
+- Names match as steps do, except that all of their full stops count.
+- If a name has been used in a game, the next person with one that matches keeps their own spelling and
+  gets the lowest free number from 2, as in "Sam (2)". Those who were in a game before these rules keep
+  their names, even if they match.
 - A guest can create an account at any time, and keeps their name, games, seats, answers and points.
 - A guest who signs out, or in as someone else, can't get their games back, and is asked first. Their
   seats stay.

@@ -133,6 +133,10 @@ still has to be listed in src/anonymity.stet.
   including the drawing's arrows and buttons on screens from 320 to 1600 wide.
 - Races, lost replies, crashes and restarts.
 
+Matching goes by the characters, and not by how they look or what they mean. So some look-alikes stay
+apart, such as a Latin and a Cyrillic "A", or Greek with its accents and in capitals without them. And
+some different words match, such as the Turkish "kır" and "kir", or two that only a joiner tells apart.
+
 Nothing stops someone with a game's code from joining it with more accounts, or as more guests in the
 lobby, and so voting for their own step. Those only have to be among the players as the vote closes.
 An account can join just before that and leave just after, so the host may never notice it.

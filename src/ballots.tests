@@ -39,7 +39,7 @@ test "a round's ballot, results and points follow from its steps and votes" (
   for i, drawn in drafts {
     draft = Draft { ..drawn, theme: drawn.theme % (theme_count + 1) }
     game.propose(1, Proposal { id: "{ids[i]}-{i}", author: name(draft.person), idea: draft.idea() })
-    if in_hat.has(draft) { continue }
+    if in_hat.any(it => it.person == draft.person and it.idea() == draft.idea()) { continue }
     in_hat.retain(other => other.person != draft.person)
     in_hat.push(draft)
   }

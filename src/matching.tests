@@ -6,6 +6,7 @@ test "case, extra spaces and final full stops are ignored" {
     "  A goat faints",
     "A  goat   faints",
     "A goat faints...",
+    "A goat faints…",
     "A goat faints . . ",
     "a  GOAT faints. ",
     "\tA\u{a0}goat\r\nfaints.\n",
@@ -17,7 +18,6 @@ test "other punctuation counts, as do full stops before the end, and the gaps be
   text = each(
     "A goat faints!",
     "A goat faints!.",
-    "A goat faints…",
     "A goat, faints",
     "A goat. faints",
     ".A goat faints",
