@@ -44,6 +44,8 @@ The game:
 ## Other rules
 - A game starts with 2 to 12 players, and goes on even if only one is left. It has 1 to 12 rounds.
   A step is up to 120 characters, with one picture.
+- A new step, event, title or name with only spaces and invisible characters is refused as a blank one
+  is. One that was already saved still works. Everything is saved as it was typed.
 - Two can play, though each knows who wrote the other step, and the faster writer wins every round.
 - The host is trusted. A removal takes effect at once, so a host could remove the others and win the
   remaining rounds alone.

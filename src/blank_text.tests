@@ -4,7 +4,7 @@ import test_tabs { open_tab }
 import server/scenarios { Call, anonymous }
 import ./account { signed_in }
 import ./game { Plan, soup_hat }
-import ./machine { Idea }
+import ./machine { NewIdea }
 import ./guests
 import ./main { play, play_with_guests }
 import ./party { Party, gathered, writing }
@@ -48,11 +48,11 @@ fn calls_with_text(party: Party) -> List<Call> {
     ann.new_call(Server.games.host(none, Plan { ..plan, title: "TYPED" })),
     ann.new_call(Server.games.host(none, Plan {
       ..plan,
-      first: Idea { text: "TYPED", prop: :hat },
+      first: NewIdea { text: "TYPED", prop: :hat },
     })),
     ann.new_call(Server.games.host(none, Plan {
       ..plan,
-      last: Idea { text: "TYPED", prop: :hat },
+      last: NewIdea { text: "TYPED", prop: :hat },
     })),
     anonymous().new_call(Server.guests.sign_up(party.code, "TYPED")),
     anonymous().new_call(Server.account.join("TYPED", "di@example.com", "a-password", none)),

@@ -4,20 +4,30 @@ part hidden_moves, leaving, likeness, move_specs, moving_on, rounds
 
 import calls
 import server/store
+import ../share/invisible { looks_blank }
 import ../share/limits { max_players, max_rounds, min_players }
 import ../share/pace { Pace }
 import ./fair_play
 import ./hat { Entry, Hat, Proposal }
-import ./machine { Idea, Machine, Step }
+import ./machine { Idea, Machine, NewIdea, Step }
 import ./tally
 
 pub type Title = Text
   where not it.is_blank() and it.char_count() <= 60, "Name it in up to 60 characters."
 
+// What a host may send. A saved title may be one that would now be refused.
+pub type NewTitle = Title where not looks_blank(it), "Name it in up to 60 characters."
+
 pub type RoundCount = Int where 1 <= it <= max_rounds, "Choose from 1 to 12 rounds."
 
 // What the host decides before anyone joins.
-pub data Plan { title: Title, first: Idea, last: Idea, round_count: RoundCount, pace: Pace }
+pub data Plan {
+  title: NewTitle,
+  first: NewIdea,
+  last: NewIdea,
+  round_count: RoundCount,
+  pace: Pace,
+}
 
 // Each round has the middle three: a vote on the gaps, the writing, and a vote on the proposals.
 pub type Stage = gathering | doubting | writing | judging | finished
@@ -165,7 +175,7 @@ pub fn Game.new(host: Str, plan: Plan, code: Str) -> Game {
     pace: plan.pace,
     code,
     players: [host],
-    machine: Machine(plan.first, plan.last),
+    machine: Machine(plan.first.accepted(), plan.last.accepted()),
   }
 }
 

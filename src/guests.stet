@@ -7,13 +7,14 @@ import server/http
 import server/members
 import ../share/joining { anyone_may_join }
 import ./access
+import ./account { NewName }
 import ./account_mail
 import ./guesses
-import ./state { database, UserName }
+import ./state { database }
 
 // If the reply is lost, the next try makes another guest, and nobody can reach the first. So this
 // gives them no seat, and the page that loads next asks for one.
-export mutation sign_up(edit session: Session, code: Text, name: UserName) by anyone {
+export mutation sign_up(edit session: Session, code: Text, name: NewName) by anyone {
   safe to repeat
 
   if not anyone_may_join { fail calls.forbidden("You need an invitation to join.") }

@@ -1,5 +1,6 @@
 // The contraption itself: a chain of steps, from the first event to the last.
 import server/store
+import ../share/invisible { looks_blank }
 import ../share/limits { max_step_length }
 import ../share/props { Prop }
 
@@ -9,6 +10,14 @@ pub type StepText = Text
 
 // Something that happens, and the picture that it's drawn with.
 pub data Idea { text: StepText, prop: Prop }
+
+// What a player may send. A saved step may be one that would now be refused.
+pub type NewStepText = StepText
+  where not looks_blank(it), "Say what happens, in up to 120 characters."
+
+pub data NewIdea { text: NewStepText, prop: Prop }
+
+pub fn NewIdea.accepted(self) -> Idea { Idea { text: @text, prop: @prop } }
 
 // The first and last events have no author, and their round is 0.
 pub data Step { idea: Idea, author: Text? = none, round: Int = 0 }

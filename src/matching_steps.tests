@@ -2,7 +2,7 @@
 import test_tabs { BrowserTab, css }
 import server/scenarios { TestClient, kill, wait }
 import ./account { joined }
-import ./machine { Idea }
+import ./machine { NewIdea }
 import ./main { play }
 import ./moves
 import ./party { Party, seated }
@@ -79,8 +79,8 @@ test "the machine gets the earliest step's own words and picture" {
     party = started()
     (ann, bob, cat, dan) = (party.ann, party.bo, party.cy, party.seat("Dan"))
     ideas = [
-      Idea { text: "A goat faints", prop: :goat },
-      Idea { text: "a  GOAT faints. ", prop: :bell },
+      NewIdea { text: "A goat faints", prop: :goat },
+      NewIdea { text: "a  GOAT faints. ", prop: :bell },
     ]
     (anns, bobs) = each((ideas[0], ideas[1]), (ideas[1], ideas[0]))
     ann.send(Server.moves.propose(party.id, 1, anns))
@@ -88,13 +88,13 @@ test "the machine gets the earliest step's own words and picture" {
     cat.send(party.propose("A goat faints!"))
     dan.send(party.propose("A goat fainted"))
     expect party.choices() == ["A goat fainted", "A goat faints", "A goat faints!"]
-    expect party.seen_by(dan).answers.ballot.any(choice => choice.idea == ideas[0])
+    expect party.seen_by(dan).answers.ballot.any(choice => choice.idea == ideas[0].accepted())
 
     party.all_vote([ann, bob], "A goat fainted")
     party.all_vote([cat, dan], "A goat faints")
     shown = party.seen_by(ann)
-    expect shown.steps[1].idea == anns and shown.steps[1].author == "Ann"
-    expect shown.reports[0].verdicts[0].idea == anns
+    expect shown.steps[1].idea == anns.accepted() and shown.steps[1].author == "Ann"
+    expect shown.reports[0].verdicts[0].idea == anns.accepted()
   })
 }
 

@@ -4,7 +4,7 @@ import server/backend { Now, Tx, User }
 import ./access
 import ./game { Game, Turn }
 import ./hat { Proposal }
-import ./machine { Idea }
+import ./machine { NewIdea }
 import ./secret_ids
 import ./state { State }
 
@@ -27,13 +27,16 @@ export mutation propose(
   edit tx: Tx,
   id: Text,
   round: Int,
-  idea: Idea,
+  idea: NewIdea,
 ) {
   claim before Game.propose(_, named, sent) {
-    sent.author == user.id and named == round and sent.idea == idea
+    sent.author == user.id
+      and named == round
+      and sent.idea.text == idea.text
+      and sent.idea.prop == idea.prop
   }
 
-  proposal = Proposal { id: secret_ids.random_hex(edit tx), author: user.id, idea }
+  proposal = Proposal { id: secret_ids.random_hex(edit tx), author: user.id, idea: idea.accepted() }
   access.change_game(edit db, user, now, id, game => game.propose(round, proposal))
 }
 

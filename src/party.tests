@@ -9,7 +9,7 @@ import ./game { Stage, Turn, soup_hat }
 import ./games
 import ./guests { guest }
 import ./invitations
-import ./machine { Idea }
+import ./machine { NewIdea }
 import ./moves
 import ./requests
 
@@ -75,7 +75,7 @@ fn Party.round(self) -> Int { @seen_by(@bo).round }
 pub fn Party.doubt(self, gap: Int) -> ExportCall<()> { Server.moves.doubt(@id, @round(), gap) }
 
 pub fn Party.propose(self, text: Str) -> ExportCall<()> {
-  Server.moves.propose(@id, @round(), Idea { text, prop: props.suggest(text) })
+  Server.moves.propose(@id, @round(), NewIdea { text, prop: props.suggest(text) })
 }
 
 pub fn Party.vote_for(self, text: Str) -> ExportCall<()> {

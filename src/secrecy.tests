@@ -9,7 +9,7 @@ import ./account { joined }
 import ./game { Stage, Turn }
 import ./games
 import ./invitations
-import ./machine { Idea }
+import ./machine { NewIdea }
 import ./main { play }
 import ./moves
 import ./party { Party, writing }
@@ -95,7 +95,7 @@ fn Room.try_moves_out_of_turn(self) {
       attempts.push(Server.moves.move_on(id, Turn { round, stage }))
       attempts.push(match stage {
         :doubting => Server.moves.doubt(id, round, 0)
-        :writing => Server.moves.propose(id, round, Idea { text: "A bell", prop: :bell })
+        :writing => Server.moves.propose(id, round, NewIdea { text: "A bell", prop: :bell })
         else => Server.moves.vote(id, round, shown.answers.ballot.first()?.id else "none")
       })
     }
@@ -216,15 +216,15 @@ test "while the vote is open, nobody can tell who wrote what, or who wrote first
 }
 
 // The first two write matching steps, in that order, and the third writes another.
-fn write_matching(party: Party, writers: [TestClient], ideas: [Idea]) -> Reply {
+fn write_matching(party: Party, writers: [TestClient], ideas: [NewIdea]) -> Reply {
   for i, idea in ideas { writers[i].send(Server.moves.propose(party.id, 2, idea)) }
   writers[2].post_call(party.propose("A goat"))
 }
 
 test "a choice's own author can't tell who else wrote it, or which of them was first" {
   set_time_limit(5m)
-  anns = Idea { text: "A bell", prop: :bell }
-  other = each(Idea { text: "a bell.", prop: :bell }, Idea { text: "A bell", prop: :goat })
+  anns = NewIdea { text: "A bell", prop: :bell }
+  other = each(NewIdea { text: "a bell.", prop: :bell }, NewIdea { text: "A bell", prop: :goat })
   two_worlds.run(play, worlds => {
     room = writing_room()
     party = room.party

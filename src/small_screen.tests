@@ -4,7 +4,7 @@ import server/scenarios { TestClient, wait }
 import ./account { joined }
 import ./game { Plan, soup_hat }
 import ./games
-import ./machine { Idea, StepText }
+import ./machine { NewIdea, NewStepText }
 import ./main { play }
 import ./moves
 import ./party { Party, writing }
@@ -13,19 +13,19 @@ import ./invitations
 
 with scenarios, test_tabs
 
-fn long_step(start: Str) -> StepText {
+fn long_step(start: Str) -> NewStepText {
   text = "{start} {"wobbles wildly, and somehow Mr Mumbles jumps. ".repeat(3)}".first_bytes(120)
-  StepText.of(text) else panic("that's 120 characters")
+  NewStepText.of(text) else panic("that's 120 characters")
 }
 
 // Twelve are voting on the gaps in round 7, and they all wrote in round 6. Bo wins every round.
-fn crowded(title: game.Title, names: fn(Int) -> Text) -> Party {
+fn crowded(title: game.NewTitle, names: fn(Int) -> Text) -> Party {
   players = List.filled_by(12, seat => joined("player{seat}", names(seat)))
   plan = Plan {
     ..soup_hat(8),
     title,
-    first: Idea { text: long_step("A sneeze"), prop: :sneeze },
-    last: Idea { text: long_step("A hat"), prop: :hat },
+    first: NewIdea { text: long_step("A sneeze"), prop: :sneeze },
+    last: NewIdea { text: long_step("A hat"), prop: :hat },
   }
 
   id = players[0].send(Server.games.host(none, plan))

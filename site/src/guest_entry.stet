@@ -11,7 +11,7 @@ import ./layout { Field }
 const wanted_game = "wanted game"
 
 pub view GuestForm(code: Text) {
-  fn sign_up(name: account.UserName) {
+  fn sign_up(name: account.NewName) {
     _ = Storage.set(:tab, wanted_game, code)
     await Server.guests.sign_up(code, name) catch error {
       if error.status == 409 { return Nav.reload() }  // Another tab has signed this browser in.

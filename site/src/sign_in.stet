@@ -72,7 +72,7 @@ fn is_guest_sure(question: Str, accept: Str) -> Bool {
 view JoinForm() {
   var needs_code = false
 
-  action join(name: account.UserName, email: Text, password: Text, code: Text?) {
+  action join(name: account.NewName, email: Text, password: Text, code: Text?) {
     skip if running
 
     await Server.account.join(name, email, password, code) catch error {
