@@ -1,0 +1,2 @@
+
+2222231608 34868 34 2 5943
