@@ -1,11 +1,12 @@
 import calls { ExportCall }
 import tasks
-import test_tabs { css, open_tab }
+import test_tabs { BrowserTab, css, open_tab }
 import server/scenarios { TestClient, anonymous, wait }
 import ../share/joining { anyone_may_join }
 import ./account { join_by_form, joined }
 import ./main { play }
 import ./party { gathered, writing }
+import ./moves
 
 test "a friend with no account follows the copied link into the game" with scenarios, test_tabs {
   play(() => {
@@ -46,6 +47,35 @@ test "a code that's pasted with dots and slashes still finds its game" with scen
     tab.type("Invitation code", "../{party.code}")
     tab.click("Find the game")
     expect tab.is_visible("Join this game")
+  })
+}
+
+fn paste_code(tab: BrowserTab, text: Str) {
+  tab.paste("Invitation code", text)
+  tab.click("Find the game")
+}
+
+test "a pasted link opens its invitation on this site, until the code is replaced"
+    with scenarios, test_tabs {
+  play(() => {
+    party = gathered()
+    host = party.open(party.ann)
+    host.click("Copy the link")
+    link = host.copied() else panic("nothing was copied")
+    is_visitor = anyone_may_join and each(true, false)
+    tab = if is_visitor { open_tab("/", browser: "di's phone") } else { joined("di").open_tab("/") }
+    elsewhere: Text = "https://other.example/join/{party.code.lower_ascii()}/?from=chat#top"
+    for pasted in [copy link, " {link} ", elsewhere] {
+      paste_code(tab, pasted)
+      expect tab.address() == "/join/{party.code}"
+      expect tab.is_visible("Hosted by ann, with 3 players so far")
+      tab.visit("/")
+    }
+
+    expect party.seen_by(party.ann).players.size == 3
+    party.ann.send(Server.moves.new_code(party.id))
+    paste_code(tab, link)
+    expect tab.is_visible("No game has that code. Check it, or ask for a new one.")
   })
 }
 
