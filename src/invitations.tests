@@ -4,7 +4,7 @@ import test_tabs { BrowserTab, css, open_tab }
 import server/scenarios { TestClient, anonymous, wait }
 import ../share/joining { anyone_may_join }
 import ./account { join_by_form, joined }
-import ./main { play }
+import ./main { play, play_with_guests }
 import ./party { gathered, writing }
 import ./moves
 
@@ -172,5 +172,42 @@ test "an invitation to a finished game says so, and shows only its two ends"
     expect tab.is_visible("This machine is already finished.")
       and not tab.is_visible("Join this game")
     expect di.send(Server.invitations.accept(party.code)) fails e and e.kind is :invalid
+  })
+}
+
+const sites: [Str] = [
+  "",
+  " http://127.0.0.1:8081",
+  "https://join.example/soup",
+  "Play with me! soup.example",
+  "//é",
+]
+
+const tails: [Str] = [
+  "", " ", "/", "/more", "?from=chat", "#top", "?next=/join/BBBB-BBBB", "#a/b?c",
+]
+
+test "a link gets the same answer as its code, whatever is around that" (site: u8, tail: u8)
+    with scenarios {
+  play(() => {
+    (party, di) = (gathered(), joined("di"))
+    for code in [copy party.code, party.code.lower_ascii(), "BBBB-BBBB", ""] {
+      link: Text = "{sites[site % sites.size]}/join/{code}{tails[tail % tails.size]}"
+      for_code = di.post_call(Server.invitations.preview(code))
+      for typed in [copy link, link.upper_ascii()] {
+        expect di.post_call(Server.invitations.preview(typed)).body == for_code.body
+      }
+    }
+  })
+}
+
+test "a link is limited as its code is, even with a right code elsewhere in it" with scenarios {
+  play_with_guests(() => {
+    party = gathered()
+    for_account = answers_to(Server.invitations.accept("BBBB-BBBB"), [party.bo])
+    right = Server.invitations.preview("https://soup.example/join/{party.code}?from=chat")
+    expect answers_to(right, [anonymous()]) == 1000
+    wrong = Server.invitations.preview("{party.code}/join/BBBB-BBBB?{party.code}")
+    expect answers_to(wrong, [anonymous()]) <= for_account < 1000
   })
 }
