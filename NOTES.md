@@ -75,6 +75,8 @@ The game:
 - A stage that was open at the upgrade to those two rules plays on as it was saved. Those who had
   already left keep their votes in it, or their seats in its writing, so that one ballot may have
   over 12 steps.
+- An invitation's link works wherever its code does, and is refused and limited as that code is. The code
+  is what follows the first "/join/", up to any "/", "?" or "#". The page stays on this site.
 - Removing someone replaces the invitation code. So does the host's "New code", which asks first and
   changes nothing else. The old code and link then stop working.
 - One person can hold several accounts, or be several guests, but each has to stay in the game, where

@@ -13,16 +13,21 @@ pub fn from_number(random: Int) -> Text {
   tidy(letters)
 }
 
-// A code may be typed in either case, and with any spaces or hyphens.
+// A code may be typed in either case, and with any spaces or hyphens, or come in its link.
 pub fn tidy(typed: Str) -> Text {
   var code = ""
-  for letter in typed.upper_ascii().bytes {
+  for letter in without_link(typed.upper_ascii()).bytes {
     if letter is not 'A'..='Z' { continue }
     if code.size == 4 { code.push('-') }
     code.push(letter)
   }
 
   code
+}
+
+fn without_link(upper_case: Str) -> Text {
+  rest = upper_case.cut_text("/JOIN/").1 else return upper_case
+  rest.cut('/').0.cut('?').0.cut('#').0
 }
 
 expect from_number(0) == "BBBB-BBBB"
