@@ -207,3 +207,65 @@ test "playing as a guest in two tabs gives one seat" {
     expect party.guests() == ["Gus"] and tabs.all(tab => tab.address() == "/games/{party.id}")
   })
 }
+
+// A visitor's tab, with "Create an account" filled in but not yet sent.
+fn begin_to_join(address: Str, name: Str) -> BrowserTab {
+  tab = open_tab(address)
+  tab.click("Create an account")
+  tab.type("Email", "{name}@example.com")
+  tab.type("Name", "Ivy")
+  tab.type("Password", "a-password")
+  tab
+}
+
+// Returns the code that's mailed to them.
+fn send_join_form(tab: BrowserTab, name: Str) -> Text {
+  since = checkpoint()
+  press(tab, "Join")
+  mailed_code(name, since)
+}
+
+fn join_with(tab: BrowserTab, code: Str) {
+  tab.type("Code", code)
+  press(tab, "Join")
+}
+
+fn Party.play_in_another_tab(self) -> BrowserTab {
+  tab = open_tab("/join/{@code}")
+  play_by_form(tab, "Gus")
+  wait(2s)
+  tab
+}
+
+test "a visitor who becomes a guest while creating an account gets it as that guest" {
+  play_with_guests(() => {
+    (party, is_guest_first) = (gathered(), each(false, true))
+    tab = begin_to_join("/join/{party.code}", "ivy")
+    if is_guest_first { _ = party.play_in_another_tab() }
+    code = send_join_form(tab, "ivy")
+    if not is_guest_first { _ = party.play_in_another_tab() }
+
+    join_with(tab, "aaaa-bbbb-cccc")
+    expect tab.is_visible("That code is wrong or has expired.") and party.guests() == ["Gus"]
+    join_with(tab, code)
+    expect party.open(party.ann).texts(css(".players li > :not(.avatar, button)"))
+      == ["ann", "Host", "bo", "cy", "Gus"]
+    expect tab.is_visible("Back to the game")
+
+    elsewhere = open_tab("/", browser: "Ivy's phone")
+    sign_in_by_form(elsewhere, "ivy", "a-password")
+    expect elsewhere.is_visible("ann, bo, cy, Gus")
+  })
+}
+
+test "if that address has an account, they're told so, and are still the guest" {
+  play_with_guests(() => {
+    party = gathered()
+    tab = begin_to_join("/join/{party.code}", "bo")
+    code = send_join_form(tab, "bo")
+    _ = party.play_in_another_tab()
+    join_with(tab, code)
+    expect tab.is_visible("That address already has an account.") and party.guests() == ["Gus"]
+    expect open_tab("/").is_visible("ann, bo, cy, Gus")
+  })
+}
