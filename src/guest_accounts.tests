@@ -269,3 +269,55 @@ test "if that address has an account, they're told so, and are still the guest" 
     expect open_tab("/").is_visible("ann, bo, cy, Gus")
   })
 }
+
+type Detour = plays | wrong_code | someone_elses_code | lost_request
+
+test "whatever happens on the way, only the mailed code makes the account, with the guest's games" (
+  is_at_invitation: Bool,
+  detours: [Detour; 3],
+) {
+  play_with_guests(() => {
+    (party, since) = (gathered(), checkpoint())
+    anonymous().send(Server.account.join("Mal", "mal@example.com", "a-password", none))
+    mals_code = mailed_code("mal", since)
+    tab = begin_to_join(if is_at_invitation { "/join/{party.code}" } else { "/" }, "ivy")
+    code = send_join_form(tab, "ivy")
+    var guest_tab: BrowserTab? = none
+    for detour in detours[..] + [Detour.plays] {
+      match detour {
+        :plays => if guest_tab is none { guest_tab = party.play_in_another_tab() }
+        :wrong_code => join_with(tab, "aaaa-bbbb-cccc")
+        :someone_elses_code => join_with(tab, mals_code)
+        :lost_request => {
+          tab.set_network(:offline)
+          join_with(tab, code)
+          wait(45s)
+          tab.set_network(:ok)
+        }
+      }
+
+      expect anonymous().send(Server.account.sign_in("ivy@example.com", "a-password")) fails _
+      expect party.guests().size == Int(guest_tab is not none)
+    }
+
+    playing = guest_tab else never
+    party.ann.send(Server.moves.start(party.id))
+    wait(2s)
+    playing.type("Your step", "A goat")
+    press(playing, "Drop it in the hat")
+    party.all_write(["A goat", "A goat", "A goat"])
+    wait(2s)
+    press(playing, "Doubt the leap from 2 to 3")
+
+    join_with(tab, code)
+    shown = party.seen_by(signed_in("ivy"))
+    expect shown.players.map(it => it.name) == ["ann", "bo", "cy", "Gus"]
+      and party.guests().is_empty()
+    expect shown.answers.my_doubt == 1
+      and shown.scores[0].name == "Gus"
+      and shown.scores[0].points == 3
+    expect tab.is_visible("Sign out")
+    press(playing, "Doubt the leap from 1 to 2")
+    expect party.seen_by(signed_in("ivy")).answers.my_doubt == 0
+  })
+}
