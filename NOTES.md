@@ -14,6 +14,8 @@ Who may see and do what:
   they were in it before. Only the host sees who is waiting.
 - Until they're seated, a person sees only the invitation and their own request, holds no new seat,
   and affects no count or closing of a stage.
+- Creating an account never loses a guest's games, and always needs the code that was mailed to that
+  address.
 - Only someone with an account can create a game. Every other rule for players applies to guests.
 - Where accounts are by invitation only, there are no guests, and a visitor sees no invitation.
 - Only a game's players can see any more of it, or change it. Staff and admins look after accounts,
@@ -122,6 +124,8 @@ Guests and names:
   gets the lowest free number from 2, as in "Sam (2)". Those who were in a game before these rules keep
   their names, even if they match.
 - A guest can create an account at any time, and keeps their name, games, seats, answers and points.
+- If a browser has become a guest's since "Create an account" was opened in it, that form makes the
+  guest the account. The name that was typed there isn't used.
 - A guest who signs out, or in as someone else, can't get their games back, and is asked first. Their
   seats stay.
 - The server takes 100,000 guests, including those who have signed out. Creating an account frees a

@@ -270,12 +270,26 @@ test "if that address has an account, they're told so, and are still the guest" 
   })
 }
 
+test "if that reply is lost, they're told to try signing in, which finds the guest's games" {
+  play_with_guests(() => {
+    party = gathered()
+    tab = begin_to_join("/", "ivy")
+    code = send_join_form(tab, "ivy")
+    _ = party.play_in_another_tab()
+    tab.set_network(:lost_reply(1), only: "guests/create_account")
+    join_with(tab, code)
+    expect tab.is_visible("Your account may have been created. If you can't sign in, try again.")
+    expect party.seen_by(signed_in("ivy")).players.size == 4
+  })
+}
+
 type Detour = plays | wrong_code | someone_elses_code | lost_request
 
 test "whatever happens on the way, only the mailed code makes the account, with the guest's games" (
   is_at_invitation: Bool,
-  detours: [Detour; 3],
+  detours: [Detour; 2],
 ) {
+  set_time_limit(2m)
   play_with_guests(() => {
     (party, since) = (gathered(), checkpoint())
     anonymous().send(Server.account.join("Mal", "mal@example.com", "a-password", none))

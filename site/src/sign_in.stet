@@ -1,13 +1,16 @@
 // Signing in, signing out and joining. Each one loads the page afresh, at the same address.
-import calls
+import calls { CallError }
+import json { Json }
 import widgets/dialog
 import ../../share/joining { anyone_may_join }
 import ../../src/account
 import ./layout { Field }
 
-// Another tab may have made this browser a guest's since the page was loaded.
+// Another tab may have made this browser a guest's since the page was loaded. `Server` calls as
+// whoever the page was loaded for, and these call as whoever has the session now.
 pub port ThisBrowser at "/" {
   is_guest() -> Bool at "GET /is-guest"
+  create_account(email: Str, password: Str, code: Str?) within 60s at "POST /_calls/guests/create_account"
 }
 
 pub view SignInForm() {
@@ -75,7 +78,7 @@ view JoinForm() {
   action join(name: account.NewName, email: Text, password: Text, code: Text?) {
     skip if running
 
-    await Server.account.join(name, email, password, code) catch error {
+    await join_or_upgrade(name, email, password, code) catch error {
       if error.kind is :uncertain and code is not none {
         fail calls.invalid("Your account may have been created. If you can't sign in, try again.")
       }
@@ -101,6 +104,27 @@ view JoinForm() {
     <MailedCode is_sent={@needs_code}/>
     <button class="primary">"Join"</button>
   </form>
+}
+
+// The server won't put a new account in a guest's place, which would lose their games. So that guest
+// becomes the account, and keeps the name that they have.
+fn join_or_upgrade(name: account.NewName, email: Text, password: Text, code: Text?) {
+  await Server.account.join(name, email, password, code) catch error {
+    if error.status != 409 or not await ThisBrowser.is_guest() { fail error }
+    await ThisBrowser.create_account(email, password, code) catch refusal {
+      fail in_servers_words(refusal)
+    }
+
+    if code is not none { Nav.reload() }
+  }
+}
+
+data Refusal { message: Text, field: Text? }
+Refusal is Json
+
+fn in_servers_words(error: CallError) -> CallError {
+  said = json.try_decode<Refusal>(error.reply else "") else return copy error
+  CallError { ..error, message: said.message, field: said.field }
 }
 
 pub view MailedCode(is_sent: Bool) {
