@@ -86,6 +86,8 @@ The game:
 - If the host leaves, whoever joined next is the host. When the last player leaves, the game is deleted.
   If they weren't yet the last when the page asked them, they're refused and have to choose again.
 - Players with equal points share a place.
+- A name, a step or a title runs in its own direction, which is its first letter's, and never reorders
+  the words around it. A list of names runs from left to right.
 - Any player of a finished game can host the next, and the others are offered its invitation. If
   several do, the latest is offered. The offer ends if that game is deleted, or if its code is
   replaced, since whoever was being kept out would be shown the new one.

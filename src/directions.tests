@@ -64,7 +64,7 @@ test "on every screen, all that people have typed is set apart from the words ar
     () => tour(
       (letter, _) => "{dana}{letter}!",
       tab => {
-        shown = [tab.screen(), tab.title()]
+        shown = tab.texts(css("body")) + [tab.title()]
         set_apart = count_in(tab.texts(css("bdi")), dana) + count_in(shown, "\u{2068}{dana}")
         expect count_in(shown, dana) == set_apart > 0
       },

@@ -8,7 +8,6 @@ import ./guests { press }
 import ./machine { NewIdea }
 import ./moves
 import ./party { Party }
-import ./people
 import ./board
 import ./invitations
 

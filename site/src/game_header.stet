@@ -2,6 +2,7 @@
 import ../../src/board { Board }
 import ../../src/game { Stage }
 import ./game_menu { GameMenu }
+import ./wording { Typed }
 
 const stage_names: [(Stage, Str)] = [
   (:doubting, "Doubt"), (:writing, "Invent"), (:judging, "Judge"),
@@ -9,7 +10,7 @@ const stage_names: [(Stage, Str)] = [
 
 pub view GameHeader(board: Board) {
   <header class="row">
-    <h1>{board.title}</h1>
+    <h1><Typed text={board.title}/></h1>
     if board.stage is :doubting | :writing | :judging {
       <div class="row">
         <strong>"Round {board.round} of {board.round_count}"</strong>

@@ -6,12 +6,13 @@ import ./logbook { LatestResult }
 import ./scoreboard { Scoreboard }
 import ./stages/stage_card { StageCard }
 import ./waiting_list { WaitingList }
+import ./wording { set_apart }
 import ./workbench { Workbench }
 
 view GameScreen(id: Text) at "/games/{id}" in Shell {
   live board = await Server.board.show(id)
 
-  <title>{@board.title}</title>
+  <title>{set_apart(@board.title)}</title>
   <main class="game">
     <div class="top"><GameHeader board={@board}/></div>
     <div class="stack">

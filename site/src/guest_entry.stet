@@ -5,6 +5,7 @@ import ../../src/guests
 import ../../src/invitations { Invitation }
 import ../../src/requests
 import ./layout { Field }
+import ./wording { Typed }
 
 // Becoming a guest loads the page afresh, and this key tells the next page which game to ask for.
 // If that were in the address, a link could seat someone who hadn't asked.
@@ -21,7 +22,7 @@ pub view GuestForm(code: Text) {
   }
 
   <form class="card" on.submit={await sign_up(form)}>
-    <Field label="Your name" name="name" required autocomplete="nickname"/>
+    <Field label="Your name" name="name" dir="auto" required autocomplete="nickname"/>
     <button class="primary">"Play as a guest"</button>
     <small class="muted">"A name is all you need. If you have an account, sign in below."</small>
   </form>
@@ -49,7 +50,7 @@ pub view GuestEntry(invitation: Invitation, is_guest: Bool) {
 
   if invitation.request is :waiting {
     <section class="card row">
-      <p role="status">"Waiting for {invitation.host} to let you in…"</p>
+      <p role="status">"Waiting for "<Typed text={invitation.host}/>" to let you in…"</p>
       <button class="end" on.click={await Server.requests.cancel(invitation.code)}>"Cancel"</button>
     </section>
   } else if is_guest {

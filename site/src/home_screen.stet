@@ -5,6 +5,7 @@ import ../../src/games { Summary }
 import ./how_to_play { HowToPlay }
 import ./join_screen { CodeForm }
 import ./layout { Shell }
+import ./wording { Names, Typed }
 
 view HomeScreen() at "/" in Shell {
   live summaries = await Server.games.mine()
@@ -40,8 +41,8 @@ view MachineCard(summary: Summary) {
   <li class="card">
     <p class="blueprint" aria-hidden="true">{summary.props.map(prop => prop.emoji).join(" ")}</p>
     <div class="about">
-      <h2><a href="/games/{summary.id}">{summary.title}</a></h2>
-      <p class="muted">{summary.players.join(", ")}</p>
+      <h2><a href="/games/{summary.id}"><Typed text={summary.title}/></a></h2>
+      <p class="muted"><Names names={summary.players} before_last=", "/></p>
       <p class="row">
         <span class="badge">
           match summary.stage {

@@ -75,6 +75,7 @@ view Premise(example: Example?) {
   <Field
     label="Name of the machine"
     name="title"
+    dir="auto"
     value={example?.title else ""}
     required
     autocomplete="off"

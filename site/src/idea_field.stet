@@ -22,6 +22,7 @@ pub view IdeaField(label: Str, name: Literal, initial: Idea? = none, placeholder
         <textarea
           name="{name}.text"
           value={edit @text}
+          dir="auto"
           rows="2"
           maxlength={max_step_length}
           placeholder={placeholder}

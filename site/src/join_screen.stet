@@ -8,6 +8,7 @@ import ./guest_entry { GuestEntry, GuestForm }
 import ./how_to_play { HowToPlay }
 import ./layout { OpenShell }
 import ./sign_in { SignInForm }
+import ./wording { Typed, set_apart }
 
 view JoinScreen(code: Text) at "/join/{code}" in OpenShell {
   live viewer = await Server.account.viewer()
@@ -20,12 +21,13 @@ view JoinScreen(code: Text) at "/join/{code}" in OpenShell {
     router.replace("/games/{id}")
   }
 
-  <title>"Join {@invitation.title}"</title>
+  <title>"Join {set_apart(@invitation.title)}"</title>
   <header>
     <hgroup>
-      <h1>{@invitation.title}</h1>
+      <h1><Typed text={@invitation.title}/></h1>
       <p>
-        "Hosted by {@invitation.host}, with {@invitation.player_count.with_noun("player", "players")} so far"
+        "Hosted by "<Typed text={@invitation.host}/>
+        ", with {@invitation.player_count.with_noun("player", "players")} so far"
       </p>
     </hgroup>
     match @invitation.admission {

@@ -4,6 +4,7 @@ import widgets/dialog
 import widgets/toasts
 import ../../src/account { Me }
 import ./sign_in { SignInAgain, sign_out }
+import ./wording { Typed }
 
 // Goes around every screen.
 pub view Layout(children: view()) {
@@ -48,7 +49,7 @@ view Frame(me: Me?, children: view()) {
         if me is some(own) {
           <a href="/account" class="account-link" aria-label="Your account">
             <Avatar name={own.name}/>
-            <span class="wide-only">{own.name}</span>
+            <span class="wide-only"><Typed text={own.name}/></span>
           </a>
           <button class="ghost small" on.click={await sign_out(own.is_guest)}>"Sign out"</button>
         }

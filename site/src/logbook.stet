@@ -2,7 +2,7 @@
 import ../../share/limits { points_per_win }
 import ../../src/results { RoundReport, Verdict }
 import ./stages/leap { IdeaLine }
-import ./wording { and_list }
+import ./wording { Names, Typed }
 
 pub view Logbook(reports: List<RoundReport>) {
   <div class="stack logbook">
@@ -13,7 +13,13 @@ pub view Logbook(reports: List<RoundReport>) {
       <article class="card stack">
         <hgroup>
           <h2>"Round {report.round}"</h2>
-          <p>"Between “{report.before.text}” and “{report.after.text}”"</p>
+          <p>
+            "Between “"
+            <Typed text={report.before.text}/>
+            "” and “"
+            <Typed text={report.after.text}/>
+            "”"
+          </p>
         </hgroup>
         <Blame report={report}/>
         if report.verdicts.is_empty() {
@@ -30,8 +36,9 @@ pub view Logbook(reports: List<RoundReport>) {
 pub view Blame(report: RoundReport) {
   if not report.blamed.is_empty() {
     <p class="blame">
-      "🔧 Picked by {report.doubts.with_noun("vote", "votes")}, this repair cost {and_list(report.blamed)} "
-      if report.blamed.size > 1 { "a point each." } else { "a point." }
+      "🔧 Picked by {report.doubts.with_noun("vote", "votes")}, this repair cost "
+      <Names names={report.blamed}/>
+      if report.blamed.size > 1 { " a point each." } else { " a point." }
     </p>
   }
 }
@@ -45,7 +52,7 @@ pub view LatestResult(report: RoundReport, makes_room: Bool) {
 
   <section class="card stack latest" class.foldable={makes_room} class.open={@is_open}>
     <div class="row">
-      <h2>"Round {report.round} goes to {winner.author}"</h2>
+      <h2>"Round {report.round} goes to "<Typed text={winner.author}/></h2>
       <button class="small end unfold" aria-expanded={@is_open} on.click={@is_open = not @is_open}>
         if @is_open { "Hide results" } else { "Show results" }
       </button>
@@ -60,8 +67,10 @@ view Verdicts(verdicts: List<Verdict>) {
       <li class.winner={verdict.is_winner}>
         <IdeaLine idea={verdict.idea}/>
         <small class="muted">
-          "by {verdict.author}, "
-          if not verdict.also_by.is_empty() { "also written by {and_list(verdict.also_by)}, " }
+          "by "<Typed text={verdict.author}/>", "
+          if not verdict.also_by.is_empty() {
+            "also written by "<Names names={verdict.also_by}/>", "
+          }
           {verdict.votes.with_noun("vote", "votes")}
         </small>
         if verdict.is_winner { <span class="badge success">"+{points_per_win}"</span> }

@@ -3,6 +3,7 @@ import ../../src/account
 import ../../src/people { Person }
 import ../../src/roles { Role }
 import ./layout { Field, NarrowShell }
+import ./wording { Typed }
 
 view PeopleScreen() at "/people" in NarrowShell {
   live everyone = await Server.people.list()
@@ -22,7 +23,7 @@ view PeopleScreen() at "/people" in NarrowShell {
       form.reset()
     }
   >
-    <Field label="Their name" name="name" required autocomplete="off"/>
+    <Field label="Their name" name="name" dir="auto" required autocomplete="off"/>
     <Field label="Their email" name="email" type="email" required autocomplete="off"/>
     <label>
       "Their role"
@@ -42,7 +43,7 @@ view PeopleScreen() at "/people" in NarrowShell {
 view PersonRow(person: Person, is_admin: Bool) {
   <li tabindex="-1">
     <div>
-      "{person.name} ({person.email})"
+      <Typed text={person.name}/>" ({person.email})"
       <small>
         {person.role.name}
         if person.is_invited { ", invited" }

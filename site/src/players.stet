@@ -6,6 +6,7 @@ import widgets/dialog
 import widgets/toasts
 import ../../src/board { Board, Player }
 import ../../src/moves
+import ./wording { Typed, set_apart }
 
 pub view Players(board: Board) {
   fn remove(player: Player) {
@@ -15,7 +16,7 @@ pub view Players(board: Board) {
     }
 
     if await dialog.confirm(
-      "Remove {player.name}?",
+      "Remove {set_apart(player.name)}?",
       detail: detail,
       accept: "Remove them",
       is_destructive: true,
@@ -28,7 +29,7 @@ pub view Players(board: Board) {
     for i, player in board.players {
       <li>
         <Avatar name={player.name}/>
-        <div>{player.name}</div>
+        <div><Typed text={player.name}/></div>
         if player.is_guest { <span class="badge">"Guest"</span> }
         if i == 0 {
           <span class="badge">"Host"</span>

@@ -2,6 +2,7 @@
 import extra/data_table
 import ../../share/limits { points_per_win }
 import ../../src/results { ScoreRow }
+import ./wording { Typed }
 
 pub view Scoreboard(scores: List<ScoreRow>) {
   live columns = [
@@ -21,7 +22,7 @@ pub view Scoreboard(scores: List<ScoreRow>) {
       view cell(row, field) {
         match field {
           "name" => <span class="inventor">
-            <span class="muted">"{row.place}. "</span>{row.name}
+            <span class="muted">"{row.place}. "</span><Typed text={row.name}/>
           </span>
           "points" => <strong>"{row.points}"</strong>
           else => "{@table.cell_text(row, field)}"

@@ -10,7 +10,8 @@ import ./layout { Field }
 // whoever the page was loaded for, and these call as whoever has the session now.
 pub port ThisBrowser at "/" {
   is_guest() -> Bool at "GET /is-guest"
-  create_account(email: Str, password: Str, code: Str?) within 60s at "POST /_calls/guests/create_account"
+  create_account(email: Str, password: Str, code: Str?) within 60s
+    at "POST /_calls/guests/create_account"
 }
 
 pub view SignInForm() {
@@ -99,15 +100,15 @@ view JoinForm() {
       autocomplete="username"
       autofocus
     />
-    <Field label="Name" name="name" required autocomplete="name"/>
+    <Field label="Name" name="name" dir="auto" required autocomplete="name"/>
     <Field label="Password" name="password" type="password" required autocomplete="new-password"/>
     <MailedCode is_sent={@needs_code}/>
     <button class="primary">"Join"</button>
   </form>
 }
 
-// The server won't put a new account in a guest's place, which would lose their games. So that guest
-// becomes the account, and keeps the name that they have.
+// The server won't put a new account in a guest's place, which would lose their games. So that
+// guest becomes the account, and keeps the name that they have.
 fn join_or_upgrade(name: account.NewName, email: Text, password: Text, code: Text?) {
   await Server.account.join(name, email, password, code) catch error {
     if error.status != 409 or not await ThisBrowser.is_guest() { fail error }

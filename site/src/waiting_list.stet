@@ -2,6 +2,7 @@
 import avatar { Avatar }
 import ../../src/board { Board }
 import ../../src/requests
+import ./wording { Typed }
 
 pub view WaitingList(board: Board) {
   <p class="sr-only" role="status">
@@ -16,7 +17,7 @@ pub view WaitingList(board: Board) {
         for guest in board.waiting {
           <li>
             <Avatar name={guest.name}/>
-            <div>{guest.name}</div>
+            <div><Typed text={guest.name}/></div>
             <button
               class="small"
               aria-label="Let in {guest.name}"

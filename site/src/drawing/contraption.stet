@@ -1,6 +1,7 @@
 // The drawing of a machine. It's an ordered list, so a screen reader hears the steps in order.
 import icons { Icon }
 import ../../../src/board { ShownStep }
+import ../wording { Typed }
 import ./linkages { Across, Downward }
 import ./snake { Heading }
 
@@ -51,10 +52,10 @@ view Station(step: ShownStep, number: Int) {
     <span class="step-number" aria-hidden="true">{number}</span>
   </div>
   <div class="tag">
-    <p>{step.idea.text}</p>
+    <p><Typed text={step.idea.text}/></p>
     <small>
       if step.author is some(author) {
-        "by {author}"
+        "by "<Typed text={author}/>
       } else if number == 1 {
         "First event"
       } else {

@@ -1,7 +1,7 @@
 // The end of a game.
 import ../../../src/board { Board }
 import ../../../src/invitations
-import ../wording { and_list }
+import ../wording { Names }
 
 pub view Finished(board: Board) {
   champions = board.scores.filter(row => row.place == 1)
@@ -9,7 +9,7 @@ pub view Finished(board: Board) {
   if board.steps.size > 2 and champions.first() is some(best) {
     <div class="champion">
       <span class="trophy" aria-hidden="true">"🏆"</span>
-      <strong>{and_list(champions.map(row => row.name))}</strong>
+      <strong><Names names={champions.map(row => row.name)}/></strong>
       <p>
         if champions.size == 1 { "Chief inventor" } else { "Joint chief inventors" }
         ", with {best.points.with_noun("point", "points")}"

@@ -1,6 +1,7 @@
 // The two steps on each side of a gap.
 import ../../../src/board { ShownStep }
 import ../../../src/machine { Idea }
+import ../wording { Typed }
 
 pub view Leap(steps: List<ShownStep>, gap: Int?) {
   at = gap else return
@@ -17,6 +18,6 @@ pub view Leap(steps: List<ShownStep>, gap: Int?) {
 pub view IdeaLine(idea: Idea) {
   <span class="idea">
     <span class="emoji" aria-hidden="true">{idea.prop.emoji}</span>
-    <span class="words">{idea.text}</span>
+    <span class="words"><Typed text={idea.text}/></span>
   </span>
 }

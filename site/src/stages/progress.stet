@@ -4,7 +4,7 @@ import widgets/relative_time { RelativeTime }
 import ../../../src/board { Board }
 import ../../../src/game { Turn }
 import ../../../src/moves
-import ../wording { and_list }
+import ../wording { Names }
 
 pub view Progress(board: Board) {
   fn move_on() {
@@ -18,7 +18,13 @@ pub view Progress(board: Board) {
 
   <footer class="row">
     <div class="muted">
-      <p role="status" class.brief={board.stage is :doubting}>{waiting_text(board)}</p>
+      <p role="status" class.brief={board.stage is :doubting}>
+        if board.stage is :writing {
+          {hat_text(board)}
+        } else {
+          "Waiting for "<Names names={board.answers.awaited}/>"."
+        }
+      </p>
       if board.answers.leaver_count > 0 {
         <p>
           "To keep the authors secret, the hat also waits for the {board.answers.leaver_count.with_noun("player", "players")} who left. You may have to stop waiting."
@@ -38,8 +44,7 @@ pub view Progress(board: Board) {
   </footer>
 }
 
-fn waiting_text(board: Board) -> Text {
-  if board.stage is not :writing { return "Waiting for {and_list(board.answers.awaited)}." }
+fn hat_text(board: Board) -> Text {
   if board.answers.count == 0 { return "The hat is empty so far." }
   steps_are = board.answers.count.with_noun("step is", "steps are")
   "{steps_are} in the hat, with {board.players.size} playing."
