@@ -1,0 +1,36 @@
+// Names, steps and titles with nowhere to break a line.
+import test_tabs { BrowserTab, css, open_tab }
+import server/scenarios
+import ./account { joined }
+import ./board
+import ./game { Plan, soup_hat }
+import ./games
+import ./machine { NewIdea }
+import ./main { play_with_guests }
+
+with scenarios, test_tabs
+
+fn is_within(tab: BrowserTab, target: Str, width: Int) -> Bool {
+  tab.bounding_boxes(target).all(box => box.x >= 0.0 and box.x + box.width <= F64(width))
+}
+
+test "the longest title, event and name fit the invitation and the host's pages" {
+  set_time_limit(2m)
+  play_with_guests(() => {
+    (ann, title) = (joined("ann", "W".repeat(100)), "W".repeat(60))
+    first = NewIdea { text: "W".repeat(120), prop: :sneeze }
+    id = ann.send(Server.games.host(none, Plan { ..soup_hat(), title, first }))
+    code = copy ann.send(Server.board.show(id)).code
+    invitation = open_tab("/join/{code}", browser: "a visitor's")
+    own_pages = [ann.open_tab("/"), ann.open_tab("/account"), ann.open_tab("/games/{id}")]
+    for width in [320, 360, 900, 1600] {
+      invitation.resize(width, 800)
+      expect not invitation.overflows_horizontally(css("html, h1"))
+      expect invitation.texts(css("h1")) == [title] and is_within(invitation, css("h1 bdi"), width)
+      for tab in own_pages {
+        tab.resize(width, 800)
+        expect not tab.overflows_horizontally(css("html")) and is_within(tab, "Sign out", width)
+      }
+    }
+  })
+}
