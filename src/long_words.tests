@@ -7,6 +7,7 @@ import ./game { Plan, soup_hat }
 import ./games
 import ./machine { NewIdea }
 import ./main { play_with_guests }
+import ./tour { tour }
 
 with scenarios, test_tabs
 
@@ -33,4 +34,21 @@ test "the longest title, event and name fit the invitation and the host's pages"
       }
     }
   })
+}
+
+test "on every screen and at every width, what people have typed stays in the window" {
+  set_time_limit(5m)
+  wide = each("W", "ש")
+  play_with_guests(
+    () => tour(
+      (letter, length) => letter + wide.repeat(length - 1),
+      tab => {
+        for width in [320, 360, 640, 900, 1000, 1280, 1600] {
+          tab.resize(width, 800)
+          expect not tab.overflows_horizontally(css("html, dialog[open]"))
+          expect is_within(tab, css("main bdi, .shell > header :is(a, button)"), width)
+        }
+      },
+    )
+  )
 }
