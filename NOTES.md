@@ -86,6 +86,9 @@ The game:
 - If the host leaves, whoever joined next is the host. When the last player leaves, the game is deleted.
   If they weren't yet the last when the page asked them, they're refused and have to choose again.
 - Players with equal points share a place.
+- No name, step or title makes a page scroll sideways, from 320 to 1600 wide. A long word wraps, and the
+  top bar shortens a name with "…". What a browser won't break, such as one letter with a hundred
+  marks, is cut off.
 - A name, a step or a title runs in its own direction, which is its first letter's, and never reorders
   the words around it. A list of names runs from left to right.
 - Any player of a finished game can host the next, and the others are offered its invitation. If

@@ -31,6 +31,13 @@
 .brand { font-family: var(--font-heading); font-size: clamp(0.8rem, 3.4vw, 1rem); line-height: 1.1 }
 .brand img { width: 2rem; height: 2rem }
 .account-link { display: flex; align-items: center; gap: 0.5rem; color: inherit; text-decoration: none }
+.account-link bdi { display: block; max-width: 25vw; overflow: hidden; text-overflow: ellipsis; white-space: nowrap }
+
+/* What people type may be one long word. A dialog's question can have a name in it. */
+bdi, dialog h2 { overflow-wrap: anywhere }
+
+/* A browser won't break a letter that has a hundred marks, or a run of wide spaces. */
+:has(> bdi), dialog h2 { min-width: 0; overflow-x: clip }
 
 form.card { max-width: none }
 

@@ -36,19 +36,32 @@ test "the longest title, event and name fit the invitation and the host's pages"
   })
 }
 
-test "on every screen and at every width, what people have typed stays in the window" {
-  set_time_limit(5m)
-  wide = each("W", "ש")
+// Every name, step and title is as long as it may be, and filled with `filler`.
+fn tour_at_each_width(filler: Str, look: fn(BrowserTab, Int)) {
   play_with_guests(
     () => tour(
-      (letter, length) => letter + wide.repeat(length - 1),
+      (letter, length) => letter + filler.repeat(length - 1),
       tab => {
         for width in [320, 360, 640, 900, 1000, 1280, 1600] {
           tab.resize(width, 800)
           expect not tab.overflows_horizontally(css("html, dialog[open]"))
-          expect is_within(tab, css("main bdi, .shell > header :is(a, button)"), width)
+          expect is_within(tab, css(".shell > header :is(a, button)"), width)
+          look(tab, width)
         }
       },
     )
   )
+}
+
+test "on every screen and at every width, what people have typed stays in the window" {
+  set_time_limit(5m)
+  tour_at_each_width(each("W", "ש"), (tab, width) => {
+    expect is_within(tab, css("main bdi, .shell > header a"), width)
+  })
+}
+
+test "no screen scrolls sideways for text that a browser won't break" {
+  set_time_limit(5m)
+  (vowel_sign, wide_space) = ("\u{93e}", "\u{3000}")
+  tour_at_each_width(each(vowel_sign, wide_space), (_, _) => {})
 }

@@ -50,7 +50,7 @@ li { position: relative; display: flex; flex-direction: column; align-items: cen
   color: var(--paper-ink);
   box-shadow: 0 3px 0 #0004;
   text-align: center;
-  overflow-wrap: anywhere;
+  overflow-x: clip;
 }
 .tag p { margin: 0; font-weight: 600; line-height: 1.3 }
 .tag small { color: #75603f }

@@ -2,4 +2,4 @@
 .leap em { margin-left: 0.95rem; padding: 0.2rem 0 0.2rem 1.55rem; border-left: 2px dashed; color: var(--brass) }
 .idea { display: flex; align-items: center; gap: 0.6rem; min-width: 0 }
 .emoji { flex: none; width: 2rem; font-size: 1.6rem; line-height: 1.2; text-align: center }
-.words { font-weight: 600; line-height: 1.3; overflow-wrap: anywhere }
+.words { font-weight: 600; line-height: 1.3 }
