@@ -30,7 +30,8 @@ The game:
   what order they came in, or how the votes stand. No departure, refusal, new code, request,
   admission or name shows it, and nor does the way that matching steps are listed.
 - A person's name in a game is set when they're first seated, and never changes, whoever leaves.
-- Nobody can vote for their own proposal, or for the choice that it's part of.
+- Nobody can vote for their own proposal, or for the choice that it's part of. On a new ballot, that's
+  the one choice that matches it.
 - When a ballot opens, no two of its choices match, and every step in the hat matches one of them.
 - A round with no matching steps plays and scores as if there were no rule about them.
 - Each player has one vote for a gap, one proposal and one vote for a proposal in each round.
@@ -42,12 +43,13 @@ The game:
 - An author scores for each winning step, and loses a point whenever a gap beside one is picked.
 - A vote or a proposal that was meant for one round never counts in another.
 - Each round starts with an empty hat and no votes, and a finished game stays finished.
+- Saved games and accounts keep working, even with text that would now be refused.
 
 ## Other rules
 - A game starts with 2 to 12 players, and goes on even if only one is left. It has 1 to 12 rounds.
   A step is up to 120 characters, with one picture.
 - A new step, event, title or name with only spaces and invisible characters is refused as a blank one
-  is. One that was already saved still works. Everything is saved as it was typed.
+  is. Everything is saved as it was typed.
 - Two can play, though each knows who wrote the other step, and the faster writer wins every round.
 - The host is trusted. A removal takes effect at once, so a host could remove the others and win the
   remaining rounds alone.
@@ -81,8 +83,9 @@ The game:
   is what follows the first "/join/", up to any "/", "?" or "#". The page stays on this site.
 - Removing someone replaces the invitation code. So does the host's "New code", which asks first and
   changes nothing else. The old code and link then stop working.
-- One person can hold several accounts, or be several guests, but each has to stay in the game, where
-  the host can see it, for its vote to count.
+- One person can hold several accounts, or be several guests, and so vote for their own step. Those only
+  have to be among the players as the vote closes. An account can join just before that and leave just
+  after, so the host may never notice it.
 - If the host leaves, whoever joined next is the host. When the last player leaves, the game is deleted.
   If they weren't yet the last when the page asked them, they're refused and have to choose again.
 - Players with equal points share a place.

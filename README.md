@@ -57,8 +57,8 @@ leavers' votes, over 12 steps, or matching steps listed apart, and its anonymity
   just the sender, and that only the host is shown who is waiting, are only tested.
 - Once a game has started, a guest's request changes nothing in it. That a request is refused when
   there's no room is only tested.
-- A newcomer keeps their own name if it's free in that game, and otherwise gets one that is. Finding
-  the names that are taken, and picking the lowest number, are only tested.
+- A newcomer keeps their own name if it's free in that game, and otherwise gets one that is. Which
+  names match, finding those that are taken, and picking the lowest number are only tested.
 
 **Anonymity.** Take two games that differ only in what the others have voted for, who has written,
 and who wrote what in which order, even among matching steps. Until the ballot opens, the others'
@@ -120,17 +120,25 @@ still has to be listed in src/anonymity.stet.
 - That a new code differs from the old one, which then finds no game. That the invitation gives the
   same answer as joining, and the words of each refusal.
 - That a game which was saved with leavers' votes, with over 12 steps in its hat, or with matching
-  steps apart on its ballot, plays on.
-- Which words match. src/ballots.tests also plays drawn rounds beside a plain record of them.
+  steps apart on its ballot, plays on. src/old_text.tests starts the server on an older build's data,
+  with look-alike names and text that would now be refused.
+- Which words and names match. src/spellings.tests draws ways to type them, and src/ballots.tests plays
+  drawn rounds beside a plain record of them.
+- That a new step, event, title or name is refused if there's nothing to see in it. Its type is checked
+  on every call.
+- That a pasted link is answered and limited as its code is.
 - The limit of 500 games for each person, which is checked on every save, and as a guest asks.
 - Becoming a guest, staying signed in, creating an account, the warning before a guest's session
-  ends, the limit on guests, and the limit on guessing codes.
+  ends, the limit on guests, and the limit on guessing codes. That includes creating an account in a tab
+  that was opened before the browser became a guest's.
 - That everyone who is seated is given a name, and that people in older games keep theirs.
 - That the next game is offered just while its invitation works, and that the page asks before it
   deletes a machine, drops a vote, or replaces a code or a host's words.
 - That the routes accept valid requests, find the right games and restart each stage's clock.
 - That the board has the right names, counts, scores and logbook, and everything that the page shows,
   including the drawing's arrows and buttons on screens from 320 to 1600 wide.
+- That names, steps and titles run in their own direction, and make no page scroll sideways. Both are
+  tried on the screens that src/tour.tests goes round, and only in Chromium.
 - Races, lost replies, crashes and restarts.
 
 Matching goes by the characters, and not by how they look or what they mean. So some look-alikes stay

@@ -1,5 +1,8 @@
 # Reviews
 
+The four bugs below have since been fixed, as have the questions on look-alike steps and names and on a
+pasted link. The owner has settled the other questions: those things stay as they are.
+
 ## 2027-01-09, at e72e308
 One bug can change who wins a round, and three are small faults in the page. I saw no lost data,
 no panic, and nobody seeing or changing a game that wasn't theirs.
