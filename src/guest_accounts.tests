@@ -243,7 +243,10 @@ test "a visitor who becomes a guest while creating an account gets it as that gu
     tab = begin_to_join("/join/{party.code}", "ivy")
     if is_guest_first { _ = party.play_in_another_tab() }
     code = send_join_form(tab, "ivy")
+    tab.hide()
     if not is_guest_first { _ = party.play_in_another_tab() }
+    wait(5m)
+    tab.show()
 
     join_with(tab, "aaaa-bbbb-cccc")
     expect tab.is_visible("That code is wrong or has expired.") and party.guests() == ["Gus"]
