@@ -1,8 +1,7 @@
 // Plays drawn games in which people keep coming and going, beside a plain record of who is playing
 // and what they've chosen.
-import ./game { Game, started, write }
+import ./game { Game, Person, id_of, started, write }
 
-type Person = Int where 0 <= it < 5
 type Act = answers(choice: u8) | joins | leaves | is_removed | stops_waiting
 
 // Votes are for a gap's number, or for an author.
@@ -10,8 +9,6 @@ data Record { players: List<Text>, votes: List<(Text, Text)> = [] }
 
 fn Record.forget_vote(edit self, voter: Str) { @votes.retain(vote => vote.0 != voter) }
 fn Record.votes_for(self, choice: Str) -> Int { @votes.count(vote => vote.1 == choice) }
-
-fn name(person: Person) -> Text { ["ann", "bo", "cy", "di", "eve"][person] }
 
 // A move that's refused changes neither the game nor the record.
 fn take_turn(edit game: Game, edit record: Record, person: Str, act: Act) {
@@ -24,8 +21,8 @@ fn take_turn(edit game: Game, edit record: Record, person: Str, act: Act) {
         game.doubt(person, round, choice % round)
         "{choice % round}"
       } else {
-        game.vote(person, round, name(choice % 5))
-        name(choice % 5)
+        game.vote(person, round, id_of(choice % 5))
+        id_of(choice % 5)
       }
 
       record.forget_vote(person)
@@ -56,7 +53,7 @@ test "a vote is decided by those who are playing when it closes, with one vote e
   var game = started(12), record = Record { players: ["ann", "bo", "cy"] }
   for (person, act) in turns {
     turn = game.turn()
-    take_turn(edit game, edit record, name(person), act) catch _ { continue }
+    take_turn(edit game, edit record, id_of(person), act) catch _ { continue }
     expect game.players == record.players
     if turn.stage is not :doubting | :judging { continue }
 

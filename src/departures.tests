@@ -40,7 +40,7 @@ test "a host can't take a finished machine away from a friend" {
     expect party.seen_by(party.bo).steps.size == 3
 
     // He can still leave by himself.
-    party.bo.send(Server.moves.leave(party.id))
+    party.leave(party.bo)
     expect party.seen_by(party.bo) fails e and e.kind is :not_found
   })
 }
@@ -99,7 +99,7 @@ test "the hat waits for someone who leaves without writing, until the host moves
     party = writing()
     party.bo.send(party.propose("A bell"))
     party.cy.send(party.propose("A goat"))
-    party.ann.send(Server.moves.leave(party.id))
+    party.leave(party.ann)
     host = party.open(party.bo)
     expect host.has_text(css(".stage"), "the hat also waits for the 1 player who left")
     for label in ["Stop waiting", "Move on"] { host.click(label) }
@@ -119,7 +119,7 @@ test "the hat closes by itself if whoever left had written" {
   play(() => {
     party = writing()
     party.cy.send(party.propose("A goat"))
-    party.cy.send(Server.moves.leave(party.id))
+    party.leave(party.cy)
     party.ann.send(party.propose("A cat"))
     expect party.seen_by(party.bo).stage is :writing
     party.bo.send(party.propose("A bell"))
@@ -131,7 +131,7 @@ test "leaving and joining again doesn't let someone vote for their own step" {
   play(() => {
     party = writing()
     party.all_write(["A cat", "A bell", "A goat"])
-    party.cy.send(Server.moves.leave(party.id))
+    party.leave(party.cy)
     expect party.seen_by(party.ann).answers.ballot.size == 3
     _ = party.cy.send(Server.invitations.accept(party.code))
     expect party.cy.send(party.vote_for("A goat")) fails e and e.kind is :forbidden
@@ -141,7 +141,7 @@ test "leaving and joining again doesn't let someone vote for their own step" {
 test "a game is deleted when its last player leaves" {
   play(() => {
     party = if each(true, false) { gathered() } else { writing() }
-    for player in [party.ann, party.bo] { player.send(Server.moves.leave(party.id)) }
+    for player in [party.ann, party.bo] { party.leave(player) }
     party.cy.send(Server.moves.leave(party.id, may_delete: true))
     expect party.ann.send(Server.invitations.preview(party.code)) fails e and e.kind is :not_found
   })
@@ -153,7 +153,7 @@ test "someone who was told that their steps will stay doesn't delete the machine
     party.elect(["A cat", "A bell", "A goat"], 2)
     tab = party.open(party.cy)
     for label in ["Game menu", "Leave the game"] { tab.click(label) }
-    for player in [party.ann, party.bo] { player.send(Server.moves.leave(party.id)) }
+    for player in [party.ann, party.bo] { party.leave(player) }
     wait(3s)
     expect tab.has_text(css("dialog"), "Your steps will stay")
     tab.click("Leave")

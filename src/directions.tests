@@ -106,7 +106,7 @@ test "whatever is in a name, the names after it stay in the order that they join
       tab.reload()
       places = tab.bounding_boxes(css(".stage [role=status] bdi")).map(box => box.x)
       expect places.size == 4 and places == places.sorted()
-      for player in [turner, friend] { player.send(Server.moves.leave(party.id)) }
+      for player in [turner, friend] { party.leave(player) }
     }
   })
 }

@@ -10,6 +10,11 @@ pub fn soup_hat(round_count: RoundCount = 3) -> Plan {
 
 const crew: List<Text> = ["ann", "bo", "cy"]
 
+// For tests that draw who acts. There are few, so that the same ones keep coming up.
+pub type Person = Int where 0 <= it < 5
+
+pub fn id_of(person: Person) -> Text { ["ann", "bo", "cy", "di", "eve"][person] }
+
 // Ann hosts, and the first round's writing has begun.
 pub fn started(round_count: RoundCount = 3) -> Game {
   var game = Game("ann", soup_hat(round_count), "CODE")

@@ -7,7 +7,7 @@ import ./game { soup_hat }
 import ./invitations
 import ./main { play }
 import ./moves
-import ./party { gathered, writing }
+import ./party { gathered, hosted_by, writing }
 
 test "each person's list has only their own games, newest first" with scenarios, test_tabs {
   play(() => {
@@ -206,9 +206,8 @@ test "someone who is in 500 games has to leave one before they host or join anot
     with scenarios, test_tabs {
   set_time_limit(2m)
   play(() => {
-    (party, other, di) = (gathered(), joined("flo"), joined("di"))
-    other_id = other.send(Server.games.host(none, soup_hat()))
-    joining = Server.invitations.accept(other.send(Server.board.show(other_id)).code)
+    (party, (_, other_code), di) = (gathered(), hosted_by(joined("flo")), joined("di"))
+    joining = Server.invitations.accept(other_code)
     hosting = Server.games.host(none, soup_hat())
     party.admit(di)
     host_many(di, 499)
@@ -226,7 +225,7 @@ test "someone who is in 500 games has to leave one before they host or join anot
     di.send(party.propose("A duck"))
 
     // Of several calls at once, just one gets the seat that they've freed.
-    di.send(Server.moves.leave(party.id))
+    party.leave(di)
     replies = tasks.map_index(4, i => di.post_call(if i % 2 == 0 { hosting } else { joining }))
     expect replies.any(reply => reply.status() == 200)
     expect di.send(Server.games.mine()).size == 500

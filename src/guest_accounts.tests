@@ -5,12 +5,11 @@ import ./account { mailed_code, sign_in_by_form, signed_in }
 import ./game { soup_hat }
 import ./games
 import ./guests { guest, play_by_form, press }
-import ./main { play_with_guests, play_with_little }
+import ./main { play_with_guests, play_without_mail }
 import ./moves
-import ./party { Party, gathered, writing }
+import ./party { Party, gathered, hosted_by, writing }
 import ./people
 import ./reset
-import ./board
 
 with scenarios, test_tabs
 
@@ -92,9 +91,8 @@ test "a code for one address doesn't work for another, and nor does a weak passw
 }
 
 test "with no mail, a guest is told that they can't create an account yet" {
-  play_with_little(() => {
-    ann = signed_in("admin")
-    code = copy ann.send(Server.board.show(ann.send(Server.games.host(none, soup_hat())))).code
+  play_without_mail(() => {
+    (_, code) = hosted_by(signed_in("admin"))
     creating = Server.guests.create_account("gus@example.com", "a-password", none)
     expect guest("Gus", code).send(creating) fails e
       and e.message == "This site can't send email yet."

@@ -5,9 +5,9 @@ import ./account { joined, signed_in }
 import ./game { soup_hat }
 import ./games
 import ./invitations { answers_to }
-import ./main { play, play_with_guests, play_with_little }
+import ./main { play, play_with_guests, play_without_mail }
 import ./moves
-import ./party { gathered }
+import ./party { gathered, hosted_by }
 import ./people
 import ./requests
 import ./board
@@ -32,10 +32,9 @@ pub fn press(tab: BrowserTab, target: Str) {
 }
 
 test "with no mail, two friends play a game by a link and a code" with test_tabs {
-  play_with_little(() => {
+  play_without_mail(max_guests: 2, () => {
     admin = signed_in("admin")
-    id = admin.send(Server.games.host(none, soup_hat(1)))
-    code = copy admin.send(Server.board.show(id)).code
+    (id, code) = hosted_by(admin, soup_hat(1))
     ann = admin.open_tab("/games/{id}")
     (gus, hal) = (open_tab("/join/{code}", browser: "Gus"), open_tab("/", browser: "Hal"))
     hal.type("Invitation code", code)
@@ -143,7 +142,7 @@ test "a guest can't create a game, but can take one over and is offered the next
   play_with_guests(() => {
     party = gathered()
     gus = party.asked_by("Gus")
-    for leaver in [party.ann, party.bo, party.cy] { leaver.send(Server.moves.leave(party.id)) }
+    for leaver in [party.ann, party.bo, party.cy] { party.leave(leaver) }
     _ = party.ann.send(Server.invitations.accept(party.code))
     gus.send(Server.moves.start(party.id))
     gus.send(Server.moves.end_early(party.id))
@@ -188,9 +187,8 @@ test "ten guests get no more guesses between them than one account" {
 
 test "the server takes only so many guests" {
   expect state.store_options.members.max_guests == 100_000
-  play_with_little(() => {
-    ann = signed_in("admin")
-    code = copy ann.send(Server.board.show(ann.send(Server.games.host(none, soup_hat())))).code
+  play_without_mail(max_guests: 2, () => {
+    (_, code) = hosted_by(signed_in("admin"))
     for name in ["Gus", "Hal"] { guest(name, code).send(Server.requests.ask(code)) }
     expect anonymous().send(Server.guests.sign_up(code, "Ida")) fails e
       and e.message == "We can't take more guests. Create an account to play."

@@ -2,11 +2,10 @@
 import test_tabs { BrowserTab, css, open_tab }
 import server/scenarios
 import ./account { joined }
-import ./board
 import ./game { Plan, soup_hat }
-import ./games
 import ./machine { NewIdea }
 import ./main { play_with_guests }
+import ./party { hosted_by }
 import ./tour { tour }
 
 with scenarios, test_tabs
@@ -20,8 +19,7 @@ test "the longest title, event and name fit the invitation and the host's pages"
   play_with_guests(() => {
     (ann, title) = (joined("ann", "W".repeat(100)), "W".repeat(60))
     first = NewIdea { text: "W".repeat(120), prop: :sneeze }
-    id = ann.send(Server.games.host(none, Plan { ..soup_hat(), title, first }))
-    code = copy ann.send(Server.board.show(id)).code
+    (id, code) = hosted_by(ann, Plan { ..soup_hat(), title, first })
     invitation = open_tab("/join/{code}", browser: "a visitor's")
     own_pages = [ann.open_tab("/"), ann.open_tab("/account"), ann.open_tab("/games/{id}")]
     for width in [320, 360, 900, 1600] {

@@ -2,6 +2,7 @@
 import server/members
 import server/scenarios
 import ../share/joining { anyone_may_join }
+import ../share/limits
 import ./party { gathered }  // so that `stet eval --scene play` has it
 
 // Starts the server and runs a scene. Put any settings that the server needs here, as in "LIMIT=5".
@@ -23,8 +24,9 @@ pub fn play_with_guests(scene: fn()) {
   if anyone_may_join { play(scene) }
 }
 
-// The server has no mail, and takes only two guests. Its one account is `signed_in("admin")`.
-pub fn play_with_little(scene: fn()) {
+// Nobody can create an account without mail, so the only one is `signed_in("admin")`. The others
+// have to be guests, and the scene is left out if the site has none.
+pub fn play_without_mail(max_guests: Int = limits.max_guests, scene: fn()) {
   settings: [Str] = [
     "ADMIN_EMAIL=admin@example.com",
     "ADMIN_PASSWORD=a-password",
@@ -34,7 +36,7 @@ pub fn play_with_little(scene: fn()) {
   usual = state.store_options
   options = saved_state.Options {
     ..usual,
-    members: members.Options { ..usual.members, max_guests: 2 },
+    members: members.Options { ..usual.members, max_guests },
   }
 
   if anyone_may_join {

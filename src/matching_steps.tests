@@ -2,6 +2,7 @@
 import test_tabs { BrowserTab, css }
 import server/scenarios { TestClient, kill, wait }
 import ./account { joined }
+import ./game { soup_hat }
 import ./machine { NewIdea }
 import ./main { play }
 import ./moves
@@ -11,7 +12,8 @@ with scenarios, test_tabs
 
 // Ann hosts Bob and Cat, and the first round's writing has begun.
 fn started(round_count: Int = 3) -> Party {
-  party = seated(joined("ann", "Ann"), joined("bob", "Bob"), joined("cat", "Cat"), round_count)
+  party =
+    seated(joined("ann", "Ann"), joined("bob", "Bob"), joined("cat", "Cat"), soup_hat(round_count))
   party.ann.send(Server.moves.start(party.id))
   party
 }
@@ -169,25 +171,24 @@ test "if every step matches, the earliest wins without a vote, and can be writte
 
 test "a choice keeps its votes over a restart, and wins for a first author who has left" {
   play(() => {
-    party = started()
+    var party = started()
     (ann, bob, cat, dan) = (party.ann, party.bo, party.cy, party.seat("Dan"))
+    party.watcher = dan
     bob.send(party.propose("A bell rings"))
-    bob.send(Server.moves.leave(party.id))
+    party.leave(bob)
 
-    // The helpers look at the game through `bo`.
-    rest = Party { ..party, bo: dan }
-    cat.send(rest.propose("A bell rings"))
-    ann.send(rest.propose("A kettle boils"))
-    dan.send(rest.propose("A goat faints"))
-    expect rest.choices() == ["A bell rings", "A goat faints", "A kettle boils"]
+    cat.send(party.propose("A bell rings"))
+    ann.send(party.propose("A kettle boils"))
+    dan.send(party.propose("A goat faints"))
+    expect party.choices() == ["A bell rings", "A goat faints", "A kettle boils"]
 
-    rest.all_vote([ann, dan], "A bell rings")
+    party.all_vote([ann, dan], "A bell rings")
     kill()
     scenarios.start([])
-    expect cat.send(rest.vote_for("A bell rings")) fails e and e.kind is :forbidden
-    rest.all_vote([cat], "A kettle boils")
-    expect rest.points() == ["Bob 3", "Ann 0", "Cat 0", "Dan 0"]
-    expect result_lines(rest.open(ann))[0] == "A bell rings: by Bob, also written by Cat, 2 votes"
+    expect cat.send(party.vote_for("A bell rings")) fails e and e.kind is :forbidden
+    party.all_vote([cat], "A kettle boils")
+    expect party.points() == ["Bob 3", "Ann 0", "Cat 0", "Dan 0"]
+    expect result_lines(party.open(ann))[0] == "A bell rings: by Bob, also written by Cat, 2 votes"
   })
 }
 

@@ -99,7 +99,7 @@ test "when the last writer is removed as they send their step, it's in the hat j
 test "after a restart, the hat still waits for someone who left without writing" {
   play(() => {
     party = writing()
-    party.cy.send(Server.moves.leave(party.id))
+    party.leave(party.cy)
     kill()
     scenarios.start([])
     for writer in [party.ann, party.bo] { writer.send(party.propose("A cat")) }

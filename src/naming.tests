@@ -75,11 +75,11 @@ fn Party.names(self, viewer: TestClient) -> List<Text> {
 test "namesakes are numbered, and keep their names whoever leaves" with scenarios {
   play(() => {
     (first, second, third) = (joined("a", "Sam"), joined("b", "sam"), joined("c", "Sam"))
-    party = seated(joined("ann"), first, second, 1)
+    party = seated(joined("ann"), first, second, soup_hat(1))
     party.admit(third)
     expect party.names(party.ann) == ["ann", "Sam", "sam (2)", "Sam (3)"]
 
-    for leaver in [first, second] { leaver.send(Server.moves.leave(party.id)) }
+    for leaver in [first, second] { party.leave(leaver) }
     kill()
     start([])
     for joiner in [second, joined("d", "Sam (3)"), joined("e", "SAM")] {
@@ -99,7 +99,7 @@ test "a guest is numbered as an account is, and has that name only in that game"
     party.admit(first)
     second = party.asked_by("sam")
     party.admit(joined("b", "Sam"))
-    for leaver in [first, second] { leaver.send(Server.moves.leave(party.id)) }
+    for leaver in [first, second] { party.leave(leaver) }
     second.send(Server.requests.ask(party.code))
     _ = party.asked_by("Sam (3)")
     expect party.names(second)[3..] == ["Sam (3)", "sam (2)", "Sam (3) (2)"]
@@ -138,7 +138,7 @@ test "a numbered name is shown everywhere in its game" with scenarios, test_tabs
     tab = party.open(party.cy)
     expect tab.is_visible("Waiting for Sam, sam (2) and cy.")
     party.all_doubt(0)
-    party.ann.send(Server.moves.leave(party.id))
+    party.leave(party.ann)
 
     tab.reload()
     expect tab.texts(css(".contraption small")) == ["First event", "by sam (2)", "Last event"]

@@ -31,7 +31,7 @@ test "a host keeps out someone who has left, by asking for a new code" {
     (party, eve) = (writing(), joined("eve"))
     party.bo.send(party.propose("A bell"))
     party.admit(eve)
-    eve.send(Server.moves.leave(party.id))
+    party.leave(eve)
     due = party.seen_by(party.bo).due
 
     (host, guest) = (party.open_invitation(party.ann), party.open_invitation(party.bo))
@@ -65,7 +65,7 @@ test "at any stage, a new code shuts out all who had the old one, and changes no
     if each(true, false) {
       party.admit(eve)
       party.answer(eve, stage)
-      eve.send(Server.moves.leave(party.id))
+      party.leave(eve)
     }
 
     players = [party.ann, party.bo, party.cy]

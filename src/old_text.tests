@@ -32,12 +32,14 @@ test "a saved game keeps its look-alike names and choices, and plays to its end"
     ("data/state.end", state_end),
   ]
   play(files: files, () => {
+    bo = old_guest("1edae06eba1b22b4ef2b3f89b5cf4957")
     party = Party {
       id: "0664a2397c648898edf0d6400be48e5f",
       code: "LTDG-XGVM",
       ann: old_host(),
-      bo: old_guest("1edae06eba1b22b4ef2b3f89b5cf4957"),
+      bo,
       cy: old_guest("40accb821f4b80c295bebe65c34874dc"),
+      watcher: bo,
     }
 
     unseen = old_guest("ecf18dd3843bc3f6cd33d5121ea5031e")

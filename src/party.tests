@@ -5,7 +5,7 @@ import server/scenarios { TestClient }
 import ../share/props
 import ./account { joined }
 import ./board { Board }
-import ./game { Stage, Turn, soup_hat }
+import ./game { Plan, Stage, Turn, soup_hat }
 import ./games
 import ./guests { guest }
 import ./invitations
@@ -13,18 +13,32 @@ import ./machine { NewIdea }
 import ./moves
 import ./requests
 
-pub data Party { id: Text, code: Text, ann: TestClient, bo: TestClient, cy: TestClient }
+// The helpers read the round, the code, the seats and the ballot from the board of `watcher`, who
+// has to be playing. That's Bo to begin with.
+pub data Party {
+  id: Text,
+  code: Text,
+  ann: TestClient,
+  bo: TestClient,
+  cy: TestClient,
+  watcher: TestClient,
+}
+
+// Returns the new game's id and its code.
+pub fn hosted_by(host: TestClient, plan: Plan = soup_hat()) -> (Text, Text) {
+  id = host.send(Server.games.host(none, plan))
+  (id, copy host.send(Server.board.show(id)).code)
+}
 
 // Ann hosts.
 pub fn gathered(round_count: Int = 3) -> Party {
-  seated(joined("ann"), joined("bo"), joined("cy"), round_count)
+  seated(joined("ann"), joined("bo"), joined("cy"), soup_hat(round_count))
 }
 
-pub fn seated(ann: TestClient, bo: TestClient, cy: TestClient, round_count: Int = 3) -> Party {
-  id = ann.send(Server.games.host(none, soup_hat(round_count)))
-  code = copy ann.send(Server.board.show(id)).code
+pub fn seated(ann: TestClient, bo: TestClient, cy: TestClient, plan: Plan = soup_hat()) -> Party {
+  (id, code) = hosted_by(ann, plan)
   for friend in [bo, cy] { _ = friend.send(Server.invitations.accept(code)) }
-  Party { id, code, ann, bo, cy }
+  Party { id, code, ann, bo, cy, watcher: bo }
 }
 
 // The first round's writing has begun.
@@ -45,12 +59,14 @@ pub fn at_stage(stage: Stage) -> Party {
 
 // Seats another friend, who joins by the game's current code.
 pub fn Party.admit(self, player: TestClient) {
-  _ = player.send(Server.invitations.accept(@seen_by(@bo).code))
+  _ = player.send(Server.invitations.accept(@seen_by(@watcher).code))
 }
+
+pub fn Party.leave(self, player: TestClient) { player.send(Server.moves.leave(@id)) }
 
 // A new guest, who has asked to join by the game's current code.
 pub fn Party.asked_by(self, name: Str) -> TestClient {
-  code = copy @seen_by(@bo).code
+  code = copy @seen_by(@watcher).code
   newcomer = guest(name, code)
   newcomer.send(Server.requests.ask(code))
   newcomer
@@ -64,13 +80,14 @@ pub fn Party.turn_away(self, name: Str) -> ExportCall<()> {
   Server.requests.turn_away(@id, @waiting_id(name))
 }
 
+// Only the host is shown who is waiting, so this needs Ann to be hosting still.
 fn Party.waiting_id(self, name: Str) -> Text {
   copy (@seen_by(@ann).waiting.first_where(it => it.name == name) else panic("not waiting")).id
 }
 
 pub fn Party.open(self, player: TestClient) -> BrowserTab { player.open_tab("/games/{@id}") }
 pub fn Party.seen_by(self, player: TestClient) -> Board { player.send(Server.board.show(@id)) }
-fn Party.round(self) -> Int { @seen_by(@bo).round }
+fn Party.round(self) -> Int { @seen_by(@watcher).round }
 
 pub fn Party.doubt(self, gap: Int) -> ExportCall<()> { Server.moves.doubt(@id, @round(), gap) }
 
@@ -79,18 +96,18 @@ pub fn Party.propose(self, text: Str) -> ExportCall<()> {
 }
 
 pub fn Party.vote_for(self, text: Str) -> ExportCall<()> {
-  ballot = copy @seen_by(@bo).answers.ballot
+  ballot = copy @seen_by(@watcher).answers.ballot
   choice = ballot.first_where(it => it.idea.text == text) else panic("it isn't on the ballot")
   Server.moves.vote(@id, @round(), choice.id)
 }
 
 pub fn Party.move_on(self) -> ExportCall<()> {
-  shown = @seen_by(@bo)
+  shown = @seen_by(@watcher)
   Server.moves.move_on(@id, Turn { round: shown.round, stage: shown.stage })
 }
 
 pub fn Party.remove(self, seat: Int) -> ExportCall<()> {
-  Server.moves.remove_player(@id, @seen_by(@bo).players[seat].id)
+  Server.moves.remove_player(@id, @seen_by(@watcher).players[seat].id)
 }
 
 pub fn Party.all_doubt(self, gap: Int) {

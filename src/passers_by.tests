@@ -10,7 +10,6 @@ import ./party { Party, writing }
 
 with scenarios
 
-fn Party.leave(self, player: TestClient) { player.send(Server.moves.leave(@id)) }
 fn Party.answer_count(self) -> Int { @seen_by(@ann).answers.count }
 
 // The first round's steps, best first, as in "bo 3".

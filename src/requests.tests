@@ -3,13 +3,12 @@ import server/scenarios { TestClient, kill, start, wait }
 import ./account { joined }
 import ./door { Asked }
 import ./game { Stage, soup_hat }
-import ./games
 import ./guests { guest }
 import ./invitations
 import ./main { play_with_guests }
 import ./moves
-import ./party { Party, at_stage, writing }
-import ./board
+import ./party { Party, at_stage, hosted_by, writing }
+import ./games
 
 with scenarios
 
@@ -18,7 +17,6 @@ fn Party.waiting(self, viewer: TestClient) -> List<Text> {
 }
 
 fn Party.ask(self, person: TestClient) { person.send(Server.requests.ask(@code)) }
-fn Party.leave(self, player: TestClient) { player.send(Server.moves.leave(@id)) }
 
 fn Party.request_of(self, person: TestClient) -> Asked {
   person.send(Server.invitations.preview(@code)).request
@@ -136,9 +134,8 @@ test "a guest who is in 500 games is refused as an account is" {
     (party, hosts) = (writing(), [joined("di"), joined("eve")])
     gus = party.asked_by("Gus")
     for number in 0..500 {
-      host = hosts[number % 2]
-      id = host.send(Server.games.host(none, soup_hat()))
-      gus.send(Server.requests.ask(host.send(Server.board.show(id)).code))
+      (_, code) = hosted_by(hosts[number % 2])
+      gus.send(Server.requests.ask(code))
       wait(30ms)
     }
 

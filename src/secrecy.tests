@@ -36,7 +36,7 @@ fn doubting_room() -> Room {
     (ida, _) = (room.party.asked_by("Ida"), room.party.asked_by("Jo"))
     room.party.ann.send(room.party.let_in("Ida"))
     room.party.ann.send(room.party.turn_away("Jo"))
-    ida.send(Server.moves.leave(room.party.id))
+    room.party.leave(ida)
   }
 
   room
@@ -65,7 +65,7 @@ fn Room.come_and_go(self, ends_early: Bool) {
   party = @party
   _ = party.seen_by(party.bo)  // two_worlds checks that Bo himself can tell the worlds apart.
   @try_moves_out_of_turn()
-  party.cy.send(Server.moves.leave(party.id))
+  party.leave(party.cy)
   @look()
   party.admit(party.cy)
   @look()
@@ -159,7 +159,7 @@ test "a held seat doesn't show whether its owner has written" {
       () => party.cy.post_call(party.propose("A goat")),
     )
     _ = party.seen_by(party.bo)
-    party.cy.send(Server.moves.leave(party.id))
+    party.leave(party.cy)
     room.look()
     expect party.admit(room.flo) fails e and e.message.ends_with("until the hat closes.")
   })
@@ -182,7 +182,7 @@ test "a guest's request, admission and name don't show whether they or their nam
       () => gus.post_call(party.propose("A goat")),
     )
     _ = party.seen_by(party.bo)
-    gus.send(Server.moves.leave(party.id))
+    party.leave(gus)
     gus.send(Server.requests.ask(party.code))
     room.look()
     party.ann.send(if is_let_in { party.let_in("Gus") } else { party.turn_away("Gus") })

@@ -3,13 +3,10 @@ import test_tabs { BoundingBox, BrowserTab, css }
 import server/scenarios { TestClient, wait }
 import ./account { joined }
 import ./game { Plan, soup_hat }
-import ./games
 import ./machine { NewIdea, NewStepText }
 import ./main { play }
 import ./moves
-import ./party { Party, writing }
-import ./board
-import ./invitations
+import ./party { Party, seated, writing }
 
 with scenarios, test_tabs
 
@@ -28,14 +25,12 @@ fn crowded(title: game.NewTitle, names: fn(Int) -> Text) -> Party {
     last: NewIdea { text: long_step("A hat"), prop: :hat },
   }
 
-  id = players[0].send(Server.games.host(none, plan))
-  code = copy players[0].send(Server.board.show(id)).code
-  party = Party { id, code, ann: players[0], bo: players[1], cy: players[2] }
-  for player in players { _ = player.send(Server.invitations.accept(code)) }
-  party.ann.send(Server.moves.start(id))
+  party = seated(players[0], players[1], players[2], plan)
+  for player in players[3..] { party.admit(player) }
+  party.ann.send(Server.moves.start(party.id))
   for round in 1..=6 {
     if round > 1 {
-      for player in players { player.send(Server.moves.doubt(id, round, 0)) }
+      for player in players { player.send(Server.moves.doubt(party.id, round, 0)) }
     }
 
     for seat, player in players { player.send(party.propose(long_step("A goat {seat}"))) }

@@ -3,13 +3,10 @@ import test_tabs { BrowserTab, css, open_tab }
 import server/scenarios { wait }
 import ./account { joined, signed_in }
 import ./game { Plan, soup_hat }
-import ./games
 import ./guests { press }
 import ./machine { NewIdea }
 import ./moves
-import ./party { Party }
-import ./board
-import ./invitations
+import ./party { seated }
 
 // Every name, step and title is made by `words`, from a letter that tells it from the others and
 // the most characters that it may have. `look` is called at each stop.
@@ -24,20 +21,18 @@ pub fn tour(words: fn(Str, Int) -> Text, look: fn(BrowserTab)) {
     last: NewIdea { text: words("h", 120), prop: :hat },
   }
 
-  id = ann.send(Server.games.host(none, plan))
-  party = Party { id, code: copy ann.send(Server.board.show(id)).code, ann, bo, cy }
-  for friend in [bo, cy] { _ = friend.send(Server.invitations.accept(party.code)) }
+  party = seated(ann, bo, cy, plan)
   look(open_tab("/join/{party.code}", browser: "a visitor's"))
   look(bo.open_tab("/join/{party.code}"))
   look(signed_in("admin").open_tab("/people"))
   tab = ann.open_tab("/")
-  for address in ["/", "/account", "/new", "/games/{id}"] {
+  for address in ["/", "/account", "/new", "/games/{party.id}"] {
     tab.visit(address)
     look(tab)
   }
 
   // Cy wins the first round against two matching steps, while a guest waits.
-  ann.send(Server.moves.start(id))
+  ann.send(Server.moves.start(party.id))
   look(party.asked_by(words("i", 100)).open_tab("/join/{party.code}"))
   ann.send(party.propose(cat))
   look_again(tab, look)
@@ -61,7 +56,7 @@ pub fn tour(words: fn(Str, Int) -> Text, look: fn(BrowserTab)) {
   look(tab)
   press(tab, css(".players li:last-child button"))
   look(tab)
-  ann.send(Server.moves.end_early(id))
+  ann.send(Server.moves.end_early(party.id))
   look_again(tab, look)
 }
 
