@@ -138,7 +138,7 @@ still has to be listed in src/anonymity.stet.
 - That the board has the right names, counts, scores and logbook, and everything that the page shows,
   including the drawing's arrows and buttons on screens from 320 to 1600 wide.
 - That names, steps and titles run in their own direction, and make no page scroll sideways. Both are
-  tried on the screens that src/tour.tests goes round, and only in Chromium.
+  tried on the screens that src/helpers/tour.tests goes round, and only in Chromium.
 - Races, lost replies, crashes and restarts.
 
 Matching goes by the characters, and not by how they look or what they mean. So some look-alikes stay

@@ -5,11 +5,11 @@ import ../share/joining { anyone_may_join }
 import ./account { joined, signed_in }
 import ./game { soup_hat }
 import ./games
+import ./guests
+import ./helpers/party { Party, seated }
 import ./main { play }
 import ./moves
-import ./party { Party, seated }
 import ./people { invited }
-import ./guests
 
 // This fails if a user can see or change what's another's, or use what's only for staff. It finds
 // each export by itself.

@@ -4,11 +4,11 @@ import test_tabs { open_tab }
 import server/scenarios { Call, anonymous }
 import ./account { signed_in }
 import ./game { Plan, soup_hat }
-import ./machine { NewIdea }
-import ./guests
-import ./main { play, play_with_guests }
-import ./party { Party, gathered, writing }
 import ./games
+import ./guests
+import ./helpers/party { Party, gathered, writing }
+import ./machine { NewIdea }
+import ./main { play, play_with_guests }
 import ./people
 
 with scenarios, test_tabs

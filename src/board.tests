@@ -3,8 +3,9 @@ import server/scenarios { becomes_true, wait }
 import ./account { joined }
 import ./game { soup_hat }
 import ./games
+import ./helpers/party { gathered, writing }
+import ./helpers/tabs { press }
 import ./main { play }
-import ./party { gathered, writing }
 
 test "a new machine is drawn with a gap between its two events, for its players only"
     with scenarios, test_tabs {
@@ -18,19 +19,12 @@ test "a new machine is drawn with a gap between its two events, for its players 
   })
 }
 
-// The page ignores a click on a button that someone else's change has only just moved.
-fn click(tab: BrowserTab, target: Str) {
-  wait(2s)
-  tab.click(target)
-  wait(1s)
-}
-
 fn write(tab: BrowserTab, text: Str) {
   tab.type("Your step", text)
-  click(tab, "Drop it in the hat")
+  press(tab, "Drop it in the hat")
 }
 
-fn vote(tab: BrowserTab, text: Str) { click(tab, css(".ballot .words", text: text)) }
+fn vote(tab: BrowserTab, text: Str) { press(tab, css(".ballot .words", text: text)) }
 fn drawing(tab: BrowserTab) -> Text { tab.texts(css(".contraption [role=img]")).join(" ") }
 
 test "three friends play two rounds, and each screen follows the others" with scenarios, test_tabs {
@@ -39,7 +33,7 @@ test "three friends play two rounds, and each screen follows the others" with sc
     (ann, bo, cy) = (party.open(party.ann), party.open(party.bo), party.open(party.cy))
     expect bo.texts(css(".players div")) == ["ann", "bo", "cy"]
       and not bo.is_visible("Start the game")
-    click(ann, "Start the game")
+    press(ann, "Start the game")
     write(bo, "A bell rings")
     expect cy.is_visible("1 step is in the hat, with 3 playing.")
     expect not cy.received_text().contains("A bell rings")
@@ -55,10 +49,10 @@ test "three friends play two rounds, and each screen follows the others" with sc
     vote(cy, "A cat wakes")
     expect drawing(ann) == "🤧 🐐 🎩" and ann.is_visible("Round 2 of 3")
 
-    click(ann, "Doubt the leap from 1 to 2")
+    press(ann, "Doubt the leap from 1 to 2")
     expect ann.texts(css(".stage .words")) == ["Someone sneezes", "A goat faints"]
     expect ann.texts(css(".doubt")) == ["✓ Doubted", "🤨 Doubt"]
-    for tab in [bo, cy] { click(tab, "Doubt the leap from 2 to 3") }
+    for tab in [bo, cy] { press(tab, "Doubt the leap from 2 to 3") }
     expect drawing(ann) == "🤧 🐐 ? 🎩" and ann.texts(css("[aria-current=step]")) == ["Invent"]
     expect ann.texts(css(".stage .words")) == ["A goat faints", "A hat serves soup"]
     expect ann.value("Your step") == "" and cy.value("Your step") == ""
@@ -120,7 +114,7 @@ test "a half-written step outlasts the others' moves and a reload" with scenario
     wait(5s)
     tab.reload()
     expect tab.value("Your step") == "A goat begins to"
-    click(tab, "Drop it in the hat")
+    press(tab, "Drop it in the hat")
     expect party.seen_by(party.cy).answers.my_idea?.prop == :goat
   })
 }

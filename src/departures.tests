@@ -3,10 +3,10 @@ import test_tabs { css }
 import server/scenarios { becomes_true, wait }
 import ./game { Stage }
 import ./games
+import ./helpers/party { Party, at_stage, gathered, writing }
 import ./invitations
 import ./main { play }
 import ./moves
-import ./party { Party, at_stage, gathered, writing }
 
 with scenarios
 

@@ -2,10 +2,10 @@
 import test_tabs { BrowserTab, css, open_tab }
 import server/scenarios
 import ./account { joined, signed_in }
+import ./helpers/party { seated, writing }
+import ./helpers/tour { tour }
 import ./main { play, play_with_guests }
 import ./moves
-import ./party { seated, writing }
-import ./tour { tour }
 
 with scenarios, test_tabs
 

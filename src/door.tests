@@ -2,10 +2,10 @@
 import test_tabs { BrowserTab, css, open_tab }
 import server/scenarios { wait }
 import ./account { joined }
-import ./guests { play_by_form, press }
+import ./helpers/party { Party, at_stage, writing }
+import ./helpers/tabs { play_by_form, press }
 import ./main { play_with_guests }
 import ./moves
-import ./party { Party, at_stage, writing }
 import ./requests
 
 with scenarios, test_tabs

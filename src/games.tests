@@ -4,10 +4,10 @@ import server/scenarios { TestClient, wait }
 import ./account { joined }
 import ./board
 import ./game { soup_hat }
+import ./helpers/party { gathered, hosted_by, writing }
 import ./invitations
 import ./main { play }
 import ./moves
-import ./party { gathered, hosted_by, writing }
 
 test "each person's list has only their own games, newest first" with scenarios, test_tabs {
   play(() => {

@@ -1,31 +1,18 @@
 // A guest creates an account, or stops being signed in.
 import test_tabs { BrowserTab, css, open_tab }
 import server/scenarios { TestClient, anonymous, checkpoint, wait }
-import ./account { mailed_code, sign_in_by_form, signed_in }
+import ./account { mailed_code, signed_in }
 import ./game { soup_hat }
 import ./games
-import ./guests { guest, play_by_form, press }
+import ./guests { guest }
+import ./helpers/party { Party, gathered, hosted_by, writing }
+import ./helpers/tabs { guests_form, play_by_form, press, sign_in_by_form, visitors_form }
 import ./main { play_with_guests, play_without_mail }
 import ./moves
-import ./party { Party, gathered, hosted_by, writing }
 import ./people
 import ./reset
 
 with scenarios, test_tabs
-
-// Returns the code that's mailed to them.
-fn ask_for_code(tab: BrowserTab, name: Str) -> Text {
-  tab.type("Email", "{name}@example.com")
-  tab.type("Password", "a-password")
-  since = checkpoint()
-  press(tab, "Create an account")
-  mailed_code(name, since)
-}
-
-fn send_code(tab: BrowserTab, code: Str) {
-  tab.type("Code", code)
-  press(tab, "Create an account")
-}
 
 fn Party.guests(self) -> List<Text> {
   @seen_by(@ann).players.filter(it => it.is_guest).map(it => it.name)
@@ -45,15 +32,16 @@ test "a guest who creates an account keeps their seat, vote and points" {
 
     tab = gus.open_tab("/")
     tab.click("Create an account")
-    bos_code = ask_for_code(tab, "bo")
-    send_code(tab, "aaaa-bbbb-cccc")
+    form = guests_form(tab, "bo")
+    bos_code = form.ask_for_code()
+    form.send_code("aaaa-bbbb-cccc")
     expect tab.is_visible("That code is wrong or has expired.")
-    send_code(tab, bos_code)
+    form.send_code(bos_code)
     expect tab.is_visible("That address already has an account.")
     expect party.guests() == ["Gus", "Hal"] and party.seen_by(gus).answers.my_doubt == 1
 
     press(tab, "Use another address")
-    send_code(tab, ask_for_code(tab, "gus"))
+    guests_form(tab, "gus").complete()
     expect tab.is_visible("Change password") and party.guests() == ["Hal"]
     tab.visit("/games/{party.id}")
     expect tab.texts(css(".doubt")) == ["🤨 Doubt", "✓ Doubted"]
@@ -103,9 +91,10 @@ test "if the reply to a new account is lost, it still has the guest's games" {
   play_with_guests(() => {
     party = gathered()
     tab = party.asked_by("Gus").open_tab("/account")
-    code = ask_for_code(tab, "gus")
+    form = guests_form(tab, "gus")
+    code = form.ask_for_code()
     tab.set_network(:lost_reply(1))
-    send_code(tab, code)
+    form.send_code(code)
     wait(45s)
     expect tab.is_visible("Your session has ended.")
     expect party.seen_by(signed_in("gus")).players.size == 4
@@ -116,7 +105,7 @@ test "someone who creates an account while they're waiting can be let in, or can
   play_with_guests(() => {
     party = writing()
     tab = party.asked_by("Gus").open_tab("/account")
-    send_code(tab, ask_for_code(tab, "gus"))
+    guests_form(tab, "gus").complete()
     tab.visit("/join/{party.code}")
     if each(true, false) {
       party.ann.send(party.let_in("Gus"))
@@ -206,28 +195,6 @@ test "playing as a guest in two tabs gives one seat" {
   })
 }
 
-// A visitor's tab, with "Create an account" filled in but not yet sent.
-fn begin_to_join(address: Str, name: Str) -> BrowserTab {
-  tab = open_tab(address)
-  tab.click("Create an account")
-  tab.type("Email", "{name}@example.com")
-  tab.type("Name", "Ivy")
-  tab.type("Password", "a-password")
-  tab
-}
-
-// Returns the code that's mailed to them.
-fn send_join_form(tab: BrowserTab, name: Str) -> Text {
-  since = checkpoint()
-  press(tab, "Join")
-  mailed_code(name, since)
-}
-
-fn join_with(tab: BrowserTab, code: Str) {
-  tab.type("Code", code)
-  press(tab, "Join")
-}
-
 fn Party.play_in_another_tab(self) -> BrowserTab {
   tab = open_tab("/join/{@code}")
   play_by_form(tab, "Gus")
@@ -238,17 +205,18 @@ fn Party.play_in_another_tab(self) -> BrowserTab {
 test "a visitor who becomes a guest while creating an account gets it as that guest" {
   play_with_guests(() => {
     (party, is_guest_first) = (gathered(), each(false, true))
-    tab = begin_to_join("/join/{party.code}", "ivy")
+    tab = open_tab("/join/{party.code}")
+    form = visitors_form(tab, "ivy", called: "Ivy")
     if is_guest_first { _ = party.play_in_another_tab() }
-    code = send_join_form(tab, "ivy")
+    code = form.ask_for_code()
     tab.hide()
     if not is_guest_first { _ = party.play_in_another_tab() }
     wait(5m)
     tab.show()
 
-    join_with(tab, "aaaa-bbbb-cccc")
+    form.send_code("aaaa-bbbb-cccc")
     expect tab.is_visible("That code is wrong or has expired.") and party.guests() == ["Gus"]
-    join_with(tab, code)
+    form.send_code(code)
     expect party.open(party.ann).texts(css(".players li > :not(.avatar, button)"))
       == ["ann", "Host", "bo", "cy", "Gus"]
     expect tab.is_visible("Back to the game")
@@ -262,10 +230,11 @@ test "a visitor who becomes a guest while creating an account gets it as that gu
 test "if that address has an account, they're told so, and are still the guest" {
   play_with_guests(() => {
     party = gathered()
-    tab = begin_to_join("/join/{party.code}", "bo")
-    code = send_join_form(tab, "bo")
+    tab = open_tab("/join/{party.code}")
+    form = visitors_form(tab, "bo", called: "Ivy")
+    code = form.ask_for_code()
     _ = party.play_in_another_tab()
-    join_with(tab, code)
+    form.send_code(code)
     expect tab.is_visible("That address already has an account.") and party.guests() == ["Gus"]
     expect open_tab("/").is_visible("ann, bo, cy, Gus")
   })
@@ -274,11 +243,12 @@ test "if that address has an account, they're told so, and are still the guest" 
 test "if that reply is lost, they're told to try signing in, which finds the guest's games" {
   play_with_guests(() => {
     party = gathered()
-    tab = begin_to_join("/", "ivy")
-    code = send_join_form(tab, "ivy")
+    tab = open_tab("/")
+    form = visitors_form(tab, "ivy", called: "Ivy")
+    code = form.ask_for_code()
     _ = party.play_in_another_tab()
     tab.set_network(:lost_reply(1), only: "guests/create_account")
-    join_with(tab, code)
+    form.send_code(code)
     expect tab.is_visible("Your account may have been created. If you can't sign in, try again.")
     expect party.seen_by(signed_in("ivy")).players.size == 4
   })
@@ -295,17 +265,18 @@ test "whatever happens on the way, only the mailed code makes the account, with 
     (party, since) = (gathered(), checkpoint())
     anonymous().send(Server.account.join("Mal", "mal@example.com", "a-password", none))
     mals_code = mailed_code("mal", since)
-    tab = begin_to_join(if is_at_invitation { "/join/{party.code}" } else { "/" }, "ivy")
-    code = send_join_form(tab, "ivy")
+    tab = open_tab(if is_at_invitation { "/join/{party.code}" } else { "/" })
+    form = visitors_form(tab, "ivy", called: "Ivy")
+    code = form.ask_for_code()
     var guest_tab: BrowserTab? = none
     for detour in detours[..] + [Detour.plays] {
       match detour {
         :plays => if guest_tab is none { guest_tab = party.play_in_another_tab() }
-        :wrong_code => join_with(tab, "aaaa-bbbb-cccc")
-        :someone_elses_code => join_with(tab, mals_code)
+        :wrong_code => form.send_code("aaaa-bbbb-cccc")
+        :someone_elses_code => form.send_code(mals_code)
         :lost_request => {
           tab.set_network(:offline)
-          join_with(tab, code)
+          form.send_code(code)
           wait(45s)
           tab.set_network(:ok)
         }
@@ -324,7 +295,7 @@ test "whatever happens on the way, only the mailed code makes the account, with 
     wait(2s)
     press(playing, "Doubt the leap from 2 to 3")
 
-    join_with(tab, code)
+    form.send_code(code)
     shown = party.seen_by(signed_in("ivy"))
     expect shown.players.map(it => it.name) == ["ann", "bo", "cy", "Gus"]
       and party.guests().is_empty()

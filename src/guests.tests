@@ -1,34 +1,23 @@
 // Scenes get their guests from `guest`.
-import test_tabs { BrowserTab, css, open_tab }
+import test_tabs { css, open_tab }
 import server/scenarios { TestClient, anonymous, as_user, becomes_true, kill, start, wait }
-import ./account { joined, signed_in }
+import ./account { signed_in }
+import ./board
 import ./game { soup_hat }
 import ./games
-import ./invitations { answers_to }
+import ./helpers/party { gathered, hosted_by }
+import ./helpers/tabs { play_by_form, press }
+import ./invitations
 import ./main { play, play_with_guests, play_without_mail }
 import ./moves
-import ./party { gathered, hosted_by }
 import ./people
 import ./requests
-import ./board
 
 with scenarios
 
 // They've given their name at the invitation with that code, and have yet to ask for a seat.
 pub fn guest(name: Str, code: Str) -> TestClient {
   as_user(name).with_login(anonymous().post_call(Server.guests.sign_up(code, name)))
-}
-
-pub fn play_by_form(tab: BrowserTab, name: Str) {
-  tab.type("Your name", name)
-  tab.click("Play as a guest")
-}
-
-// The page ignores a click on a button that someone else's change has only just moved.
-pub fn press(tab: BrowserTab, target: Str) {
-  wait(2s)
-  tab.click(target)
-  wait(2s)
 }
 
 test "with no mail, two friends play a game by a link and a code" with test_tabs {
@@ -163,25 +152,6 @@ test "staff don't see guests, and can't give one a role or disable them" {
     expect admin.send(Server.people.list()).map(it => it.name) == ["Admin", "ann", "bo", "cy"]
     change = each(Server.people.set_role(id, :staff), Server.people.set_disabled(id, true))
     expect admin.send(change) fails e and e.kind is :not_found
-  })
-}
-
-test "ten guests get no more guesses between them than one account" {
-  play_with_guests(() => {
-    party = gathered()
-    for_account = answers_to(Server.invitations.accept("BBBB-BBBB"), [party.bo])
-    guessers = List.filled_by(10, number => guest("mal{number}", party.code))
-    for_guests = match each(0, 1, 2) {
-      0 => answers_to(Server.invitations.preview("BBBB-BBBB"), guessers)
-      1 => answers_to(Server.requests.ask("BBBB-BBBB"), guessers)
-      else => answers_to(Server.guests.sign_up("BBBB-BBBB", "Mal"), [anonymous()])
-    }
-
-    expect for_guests <= for_account < 1000
-    wait(5s)
-    for code in [party.code, "BBBB-BBBB"] {
-      expect guessers[0].send(Server.invitations.accept(code)) fails e and e.kind is :forbidden
-    }
   })
 }
 

@@ -1,11 +1,10 @@
-import calls { ExportCall }
-import tasks
 import test_tabs { BrowserTab, css, open_tab }
-import server/scenarios { TestClient, anonymous, wait }
+import server/scenarios
 import ../share/joining { anyone_may_join }
-import ./account { join_by_form, joined }
-import ./main { play, play_with_guests }
-import ./party { gathered, writing }
+import ./account { joined }
+import ./helpers/party { gathered, writing }
+import ./helpers/tabs { join_by_form }
+import ./main { play }
 import ./moves
 
 test "a friend with no account follows the copied link into the game" with scenarios, test_tabs {
@@ -94,51 +93,6 @@ test "whatever is typed around a code's letters, it leads to the game's own invi
   })
 }
 
-test "someone who guesses at codes is slowed down" with scenarios {
-  play(() => {
-    (party, mal) = (gathered(), joined("mal"))
-    var refusals = 0
-    for _ in 0..50 {
-      replies = tasks.map_index(10, _ => mal.post_call(Server.invitations.preview("BBBB-BBBB")))
-      refusals += replies.count(reply => reply.status() == 429)
-    }
-
-    expect refusals > 0
-    expect party.seen_by(party.ann).title == "Soup Hat"
-  })
-}
-
-// How many of 1,000 calls in a hurry get an answer, and not a 429. The senders take turns.
-pub fn answers_to<T: Owned>(call: ExportCall<T>, senders: [TestClient]) -> Int {
-  var count = 0
-  for _ in 0..100 {
-    replies = tasks.map_index(10, i => senders[i % senders.size].post_call(call))
-    count += replies.count(reply => reply.status() != 429)
-  }
-
-  count
-}
-
-test "a visitor gets no more guesses than an account, and only wrong ones count" with scenarios {
-  play(() => {
-    if not anyone_may_join { return }
-    (party, mal) = (gathered(), joined("mal"))
-    for_account = answers_to(Server.invitations.accept("BBBB-BBBB"), [mal])
-    (right, wrong) =
-      (Server.invitations.preview(party.code), Server.invitations.preview("BBBB-BBBB"))
-    expect answers_to(right, [anonymous()]) == 1000
-    for_visitor = answers_to(wrong, [anonymous()])
-    expect for_visitor <= for_account < 1000
-
-    // The right code doesn't stand out from the refusals, and an account isn't held up.
-    replies = tasks.map_index(20, i => anonymous().post_call(if i == 19 { right } else { wrong }))
-    expect replies[19].status() == 429
-    expect party.bo.send(right).title == "Soup Hat"
-    wait(1s)
-    expect anonymous().send(right).title == "Soup Hat"
-  })
-}
-
 test "a visitor sees the invitation, by its link or by its code" with scenarios, test_tabs {
   play(() => {
     party = gathered()
@@ -198,16 +152,5 @@ test "a link gets the same answer as its code, whatever is around that" (site: u
         expect di.post_call(Server.invitations.preview(typed)).body == for_code.body
       }
     }
-  })
-}
-
-test "a link is limited as its code is, even with a right code elsewhere in it" with scenarios {
-  play_with_guests(() => {
-    party = gathered()
-    for_account = answers_to(Server.invitations.accept("BBBB-BBBB"), [party.bo])
-    right = Server.invitations.preview("https://soup.example/join/{party.code}?from=chat")
-    expect answers_to(right, [anonymous()]) == 1000
-    wrong = Server.invitations.preview("{party.code}/join/BBBB-BBBB?{party.code}")
-    expect answers_to(wrong, [anonymous()]) <= for_account < 1000
   })
 }

@@ -3,10 +3,10 @@ import test_tabs { BrowserTab, css, open_tab }
 import server/scenarios
 import ./account { joined }
 import ./game { Plan, soup_hat }
+import ./helpers/party { hosted_by }
+import ./helpers/tour { tour }
 import ./machine { NewIdea }
 import ./main { play_with_guests }
-import ./party { hosted_by }
-import ./tour { tour }
 
 with scenarios, test_tabs
 

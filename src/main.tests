@@ -3,7 +3,7 @@ import server/members
 import server/scenarios
 import ../share/joining { anyone_may_join }
 import ../share/limits
-import ./party { gathered }  // so that `stet eval --scene play` has it
+import ./helpers/party { gathered }  // so that `stet eval --scene play` has it
 
 // Starts the server and runs a scene. Put any settings that the server needs here, as in "LIMIT=5".
 // `files` are on its disk from the start.

@@ -1,12 +1,12 @@
 // Rounds in which friends think of the same step.
 import test_tabs { BrowserTab, css }
-import server/scenarios { TestClient, kill, wait }
+import server/scenarios { TestClient, kill }
 import ./account { joined }
 import ./game { soup_hat }
+import ./helpers/party { Party, seated }
 import ./machine { NewIdea }
 import ./main { play }
 import ./moves
-import ./party { Party, seated }
 
 with scenarios, test_tabs
 

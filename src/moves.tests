@@ -2,8 +2,8 @@
 import tasks
 import server/scenarios { anonymous, kill }
 import ./account { joined, signed_in }
+import ./helpers/party { gathered, writing }
 import ./main { play }
-import ./party { gathered, writing }
 
 with scenarios
 

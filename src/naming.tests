@@ -4,10 +4,10 @@ import server/scenarios { TestClient, kill, start }
 import ./account { joined }
 import ./game { soup_hat, started, win_round, write, write_same }
 import ./games
+import ./helpers/party { Party, gathered, seated }
 import ./invitations
 import ./main { play, play_with_guests }
 import ./moves
-import ./party { Party, gathered, seated }
 import ./requests
 
 // The names that people get, if they arrive in this order.

@@ -5,10 +5,10 @@ import ./account { joined }
 import ./board { Board }
 import ./game { Stage, soup_hat }
 import ./games
+import ./helpers/party { Party, at_stage, writing }
 import ./invitations
 import ./main { play }
 import ./moves
-import ./party { Party, at_stage, writing }
 
 with scenarios, test_tabs
 

@@ -5,8 +5,8 @@ import server/scenarios { TestClient, anonymous, as_user, checkpoint }
 import ../share/joining { anyone_may_join }
 import ./account { mailed_code, signed_in }
 import ./guests
+import ./helpers/party { Party }
 import ./main { play }
-import ./party { Party }
 import ./reset
 
 const state_0: [u8] = embed "../test/old_data/state.0"

@@ -1,12 +1,12 @@
 // People who come and go don't decide a game.
 import tasks
 import test_tabs
-import server/scenarios { TestClient, wait }
+import server/scenarios { wait }
 import ./account { joined }
+import ./helpers/party { Party, writing }
 import ./invitations
 import ./main { play }
 import ./moves
-import ./party { Party, writing }
 
 with scenarios
 

@@ -2,13 +2,13 @@ import tasks
 import server/scenarios { TestClient, kill, start, wait }
 import ./account { joined }
 import ./door { Asked }
-import ./game { Stage, soup_hat }
+import ./game { Stage }
+import ./games
 import ./guests { guest }
+import ./helpers/party { Party, at_stage, hosted_by, writing }
 import ./invitations
 import ./main { play_with_guests }
 import ./moves
-import ./party { Party, at_stage, hosted_by, writing }
-import ./games
 
 with scenarios
 

@@ -1,8 +1,8 @@
 import test_tabs { BrowserTab, css }
 import server/scenarios { wait }
 import ./game { open_ballot_as_before, started, write, write_same }
+import ./helpers/party { writing }
 import ./main { play }
-import ./party { writing }
 
 with scenarios
 

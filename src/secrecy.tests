@@ -8,11 +8,11 @@ import ../share/joining { anyone_may_join }
 import ./account { joined }
 import ./game { Stage, Turn }
 import ./games
+import ./helpers/party { Party, writing }
 import ./invitations
 import ./machine { NewIdea }
 import ./main { play }
 import ./moves
-import ./party { Party, writing }
 import ./requests
 
 with scenarios

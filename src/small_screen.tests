@@ -3,10 +3,10 @@ import test_tabs { BoundingBox, BrowserTab, css }
 import server/scenarios { TestClient, wait }
 import ./account { joined }
 import ./game { Plan, soup_hat }
+import ./helpers/party { Party, seated, writing }
 import ./machine { NewIdea, NewStepText }
 import ./main { play }
 import ./moves
-import ./party { Party, seated, writing }
 
 with scenarios, test_tabs
 

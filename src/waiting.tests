@@ -1,8 +1,8 @@
 // What happens when someone doesn't answer.
 import test_tabs { css }
 import server/scenarios { becomes_true, wait }
+import ./helpers/party { gathered, writing }
 import ./main { play }
-import ./party { gathered, writing }
 
 with scenarios
 

@@ -2,16 +2,16 @@
 import calls { ExportCall }
 import test_tabs { BrowserTab }
 import server/scenarios { TestClient }
-import ../share/props
-import ./account { joined }
-import ./board { Board }
-import ./game { Plan, Stage, Turn, soup_hat }
-import ./games
-import ./guests { guest }
-import ./invitations
-import ./machine { NewIdea }
-import ./moves
-import ./requests
+import ../../share/props
+import ../account { joined }
+import ../board { Board }
+import ../game { Plan, Stage, Turn, soup_hat }
+import ../games
+import ../guests { guest }
+import ../invitations
+import ../machine { NewIdea }
+import ../moves
+import ../requests
 
 // The helpers read the round, the code, the seats and the ballot from the board of `watcher`, who
 // has to be playing. That's Bo to begin with.

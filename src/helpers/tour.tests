@@ -1,12 +1,11 @@
 // Goes round every screen that shows a name, a step or a title.
 import test_tabs { BrowserTab, css, open_tab }
-import server/scenarios { wait }
-import ./account { joined, signed_in }
-import ./game { Plan, soup_hat }
-import ./guests { press }
-import ./machine { NewIdea }
-import ./moves
+import ../account { joined, signed_in }
+import ../game { Plan, soup_hat }
+import ../machine { NewIdea }
+import ../moves
 import ./party { seated }
+import ./tabs { press }
 
 // Every name, step and title is made by `words`, from a letter that tells it from the others and
 // the most characters that it may have. `look` is called at each stop.
