@@ -114,31 +114,11 @@ test "nobody joins twice, or joins a game that's full or finished" {
   expect finished.join("di") fails e and e.message == "This machine is already finished."
 }
 
-test "a held seat can be taken back, even after a removal, and twelve players are simply full" {
-  var game = started()
-  for number in 4..=12 { game.join("player {number}") }
-  if each(true, false) { game.leave("cy") } else { game.remove("ann", "cy", "NEW") }
-  expect game.join("di") fails e and e.message == "This game is full until the hat closes."
-  game.join("cy")
-  expect game.join("di") fails e and e.message == "This game is full."
-}
-
-test "no seat is held outside the writing" {
-  stage = each(Stage.gathering, :doubting, :judging)
-  var game = if stage is :gathering { Game("ann", soup_hat(), "CODE") } else { started() }
-  if stage is :doubting { win_round(edit game, "bo") }
-  if stage is :judging { write(edit game, ["ann", "bo", "cy"]) }
-  for number in 0..20 {
-    expect game.join("guest {number}") succeeds
-    game.leave("guest {number}")
-  }
-}
-
 // Earlier builds could save this: 14 who joined, wrote and left are still awaited.
 fn overfilled() -> Game {
   var game = started()
   for number in 0..14 {
-    author: Text = "guest {number}"
+    author: Text = "friend {number}"
     game.leavers.push(author)
     game.hat.submit(Proposal { id: author, author, idea: Idea { text: author, prop: :gear } })
   }
@@ -149,9 +129,9 @@ fn overfilled() -> Game {
 test "a hat that was overfilled before seats were held plays on, and takes no newcomer" {
   var game = overfilled()
   expect game.join("di") fails e and e.message == "This game is full until the hat closes."
-  for number in 0..9 { game.join("guest {number}") }
-  expect game.join("guest 9") fails e and e.message == "This game is full."
-  for number in 0..9 { game.leave("guest {number}") }
+  for number in 0..9 { game.join("friend {number}") }
+  expect game.join("friend 9") fails e and e.message == "This game is full."
+  for number in 0..9 { game.leave("friend {number}") }
   win_round(edit game, "bo")
   expect game.repairs[0].entries.size == 17 and game.repairs[0].winner == "bo"
 }

@@ -7,7 +7,7 @@ import ./main { play }
 
 with scenarios
 
-test "the server refuses a guest's start, and a vote for one's own step" {
+test "the server refuses a start by anyone but the host, and a vote for one's own step" {
   play(() => {
     party = gathered()
     expect party.bo.send(Server.moves.start(party.id)) fails e and e.kind is :forbidden
@@ -74,40 +74,6 @@ test "when everyone sends the same step at once, it's put in just once, with all
     [only] = shown.reports[0].verdicts else panic("there's one result")
     expect shown.steps.size == 3 and shown.steps[1].author == only.author
     expect ([only.author] + only.also_by).sorted() == ["ann", "bo", "cy"]
-  })
-}
-
-test "when the last writer is removed as they send their step, it's in the hat just if they're told so" {
-  play(() => {
-    party = writing()
-    party.ann.send(party.propose("A cat"))
-    senders = [party.ann, party.bo, party.cy]
-    calls = [party.remove(2), party.propose("A bell"), party.propose("A goat")]
-    replies = simulate(only: [], () => tasks.map_index(3, i => senders[i].post_call(calls[i])))
-    expect replies[0].status() == 200 and replies[1].status() == 200
-
-    shown = party.seen_by(party.ann)
-    if replies[2].status() == 200 {
-      expect shown.stage is :judging and shown.answers.ballot.size == 3
-    } else {
-      expect replies[2].status() == 404
-      expect shown.stage is :writing and shown.answers.count == 2
-    }
-  })
-}
-
-test "after a restart, the hat still waits for someone who left without writing" {
-  play(() => {
-    party = writing()
-    party.leave(party.cy)
-    kill()
-    scenarios.start([])
-    for writer in [party.ann, party.bo] { writer.send(party.propose("A cat")) }
-    expect party.seen_by(party.ann).stage is :writing
-    party.admit(party.cy)
-    expect party.seen_by(party.ann).answers.leaver_count == 0
-    party.cy.send(party.propose("A goat"))
-    expect party.seen_by(party.ann).stage is :judging
   })
 }
 

@@ -34,8 +34,8 @@ test "a host keeps out someone who has left, by asking for a new code" {
     party.leave(eve)
     due = party.seen_by(party.bo).due
 
-    (host, guest) = (party.open_invitation(party.ann), party.open_invitation(party.bo))
-    expect not guest.is_visible("New code")
+    (host, friend) = (party.open_invitation(party.ann), party.open_invitation(party.bo))
+    expect not friend.is_visible("New code")
     expect party.bo.send(Server.moves.new_code(party.id)) fails e and e.kind is :forbidden
     for label in ["New code", "Cancel"] { host.click(label) }
     expect party.seen_by(party.ann).code == party.code
@@ -43,8 +43,8 @@ test "a host keeps out someone who has left, by asking for a new code" {
     for label in ["New code", "Replace it"] { host.click(label) }
     expect eve.send(Server.invitations.accept(party.code)) fails e and e.message == no_such_code
     wait(3s)
-    expect shown_code(guest) == shown_code(host)
-    expect joined("di").send(Server.invitations.accept(shown_code(guest))) == party.id
+    expect shown_code(friend) == shown_code(host)
+    expect joined("di").send(Server.invitations.accept(shown_code(friend))) == party.id
     shown = party.seen_by(party.bo)
     expect shown.answers.my_idea?.text == "A bell" and shown.due == due
   })

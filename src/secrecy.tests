@@ -152,7 +152,7 @@ test "a held seat doesn't show whether its owner has written" {
   two_worlds.run(play, except: ["POST /_calls/moves/move_on"], worlds => {
     room = writing_room()
     party = room.party
-    for number in 0..8 { party.admit(joined("guest{number}")) }
+    for number in 0..8 { party.admit(joined("friend{number}")) }
     room.keep_secret(
       edit worlds,
       () => party.bo.post_call(party.propose("A bell")),

@@ -1,9 +1,9 @@
-// Players who leave or are removed, and games that end early.
+// Who may leave or be removed, what they keep, and when the game goes with them. Their vote is in
+// leaving_drops_votes.tests, and their seat in leaving_holds_seats.tests.
 import test_tabs { css }
 import server/scenarios { becomes_true, wait }
-import ./game { Stage }
 import ./games
-import ./helpers/party { Party, at_stage, gathered, writing }
+import ./helpers/party { Party, gathered, writing }
 import ./invitations
 import ./main { play }
 import ./moves
@@ -55,86 +55,6 @@ test "the list of players closes when the game ends, since nobody can be removed
     party.elect(["A cat", "A bell", "A goat"], 2)
     wait(3s)
     expect not host.is_visible("Remove bo") and host.is_visible("Host the next game")
-  })
-}
-
-test "the questions before leaving and removing warn of a dropped vote, just while one is open"
-    with test_tabs {
-  play(() => {
-    stage = each(Stage.gathering, :doubting, :writing, :judging, :finished)
-    (party, is_vote_open) = (at_stage(stage), stage is :doubting | :judging)
-    guest = party.open(party.bo)
-    for label in ["Game menu", "Leave the game"] { guest.click(label) }
-    expect guest.has_text(css("dialog"), "Your steps will stay")
-    expect guest.has_text(css("dialog"), "your vote will be dropped") == is_vote_open
-    if stage is :finished { return }
-
-    host = party.open(party.ann)
-    if stage is not :gathering {
-      for label in ["Game menu", "Players and invitations"] { host.click(label) }
-    }
-
-    host.click("Remove cy")
-    expect host.screen().contains("Their steps will stay")
-    expect host.screen().contains("their vote will be dropped") == is_vote_open
-  })
-}
-
-test "when the host leaves, the next player hosts, and no vote waits for them" with test_tabs {
-  play(() => {
-    party = writing()
-    party.all_write(["A cat", "A bell", "A goat"])
-    for voter in [party.bo, party.cy] { voter.send(party.vote_for("A cat")) }
-    tab = party.open(party.ann)
-    for label in ["Game menu", "Leave the game", "Leave"] { tab.click(label) }
-    expect tab.address() == "/" and tab.is_visible("Your machines")
-    shown = party.seen_by(party.bo)
-    expect shown.is_host and shown.stage is :doubting
-  })
-}
-
-test "the hat waits for someone who leaves without writing, until the host moves on"
-    with test_tabs {
-  play(() => {
-    party = writing()
-    party.bo.send(party.propose("A bell"))
-    party.cy.send(party.propose("A goat"))
-    party.leave(party.ann)
-    host = party.open(party.bo)
-    expect host.has_text(css(".stage"), "the hat also waits for the 1 player who left")
-    for label in ["Stop waiting", "Move on"] { host.click(label) }
-    expect party.seen_by(party.bo).stage is :judging
-
-    // It's only that hat that waits for them.
-    party.bo.send(party.vote_for("A goat"))
-    party.cy.send(party.vote_for("A bell"))
-    for player in [party.bo, party.cy] { player.send(party.doubt(0)) }
-    party.bo.send(party.propose("A duck"))
-    party.cy.send(party.propose("A boot"))
-    expect party.seen_by(party.bo).stage is :judging
-  })
-}
-
-test "the hat closes by itself if whoever left had written" {
-  play(() => {
-    party = writing()
-    party.cy.send(party.propose("A goat"))
-    party.leave(party.cy)
-    party.ann.send(party.propose("A cat"))
-    expect party.seen_by(party.bo).stage is :writing
-    party.bo.send(party.propose("A bell"))
-    expect party.seen_by(party.bo).answers.ballot.size == 3
-  })
-}
-
-test "leaving and joining again doesn't let someone vote for their own step" {
-  play(() => {
-    party = writing()
-    party.all_write(["A cat", "A bell", "A goat"])
-    party.leave(party.cy)
-    expect party.seen_by(party.ann).answers.ballot.size == 3
-    _ = party.cy.send(Server.invitations.accept(party.code))
-    expect party.cy.send(party.vote_for("A goat")) fails e and e.kind is :forbidden
   })
 }
 
@@ -199,21 +119,5 @@ test "whoever comes and goes, a machine is only deleted by someone who was warne
     is_deleted = party.cy.post_call(Server.invitations.preview(party.code)).status() == 404
     expect is_deleted == (is_last and was_warned)
     expect party.cy.send(Server.games.mine()).is_empty() == (was_warned or not is_last)
-  })
-}
-
-test "only the host can end a game early, and the steps in the hat stay secret" with test_tabs {
-  play(() => {
-    party = writing()
-    party.elect(["A cat", "A bell", "A goat"], 1)
-    party.all_doubt(0)
-    party.cy.send(party.propose("A secret duck"))
-    expect party.bo.send(Server.moves.end_early(party.id)) fails e and e.kind is :forbidden
-
-    tab = party.open(party.ann)
-    for label in ["Game menu", "End the game early", "End it"] { tab.click(label) }
-    expect tab.texts(css(".champion > *")) == ["🏆", "bo", "Chief inventor, with 2 points"]
-    expect not tab.received_text().contains("secret duck")
-    expect party.bo.send(party.propose("A boot")) fails e and e.kind is :invalid
   })
 }
