@@ -122,7 +122,7 @@ still has to be listed in src/anonymity.stet.
 - That a game which was saved with leavers' votes, with over 12 steps in its hat, or with matching
   steps apart on its ballot, plays on. src/old_text.tests starts the server on an older build's data,
   with look-alike names and text that would now be refused.
-- Which words and names match. src/spellings.tests draws ways to type them, and src/ballots.tests plays
+- Which words and names match. src/matching.tests draws ways to type them, and src/matching_on_the_ballot.tests plays
   drawn rounds beside a plain record of them.
 - That a new step, event, title or name is refused if there's nothing to see in it. Its type is checked
   on every call.

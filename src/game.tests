@@ -153,22 +153,6 @@ pub fn write_same(edit game: Game, authors: [Str], text: Str) {
   }
 }
 
-test "if every step matches, the earliest wins without a vote, however the hat closes" {
-  var game = started()
-  write_same(edit game, ["cy", "bo"], "A bell")
-  is_cut_short = each(false, true)
-  if is_cut_short {
-    game.move_on("ann", game.turn(), Moment.epoch())
-  } else {
-    write_same(edit game, ["ann"], "a bell.")
-  }
-
-  expect game.stage is :doubting
-  expect texts(game)[1] == "A bell" and game.machine.steps[1].author == "cy"
-  expect game.repairs[0].entries.map(entry => entry.also_by.join(" "))
-    == [if is_cut_short { "bo" } else { "bo ann" }]
-}
-
 // Earlier builds opened the ballot without looking for matching steps.
 pub fn open_ballot_as_before(edit game: Game) { game.stage = :judging }
 

@@ -65,18 +65,6 @@ test "when everyone votes at once, the winner is put in just once" {
   })
 }
 
-test "when everyone sends the same step at once, it's put in just once, with all of their names" {
-  play(() => {
-    party = writing()
-    (writers, step) = ([party.ann, party.bo, party.cy], party.propose("A goat"))
-    _ = simulate(only: [], () => tasks.map_index(3, i => writers[i].post_call(step)))
-    shown = party.seen_by(party.ann)
-    [only] = shown.reports[0].verdicts else panic("there's one result")
-    expect shown.steps.size == 3 and shown.steps[1].author == only.author
-    expect ([only.author] + only.also_by).sorted() == ["ann", "bo", "cy"]
-  })
-}
-
 test "the closing vote counts once, even if the server crashes or its disk fails" {
   play(() => {
     party = writing()

@@ -1,17 +1,18 @@
-// Rounds in which friends think of the same step.
+// Rounds in which friends think of the same step, which is then one choice on the ballot.
+import tasks
 import test_tabs { BrowserTab, css }
 import server/scenarios { TestClient, kill }
 import ./account { joined }
-import ./game { soup_hat }
-import ./helpers/party { Party, seated }
-import ./machine { NewIdea }
+import ./game { Person, id_of, soup_hat, started, write_same }
+import ./hat { Proposal }
+import ./helpers/party { Party, seated, writing }
+import ./machine { Idea, NewIdea }
 import ./main { play }
 import ./moves
-
-with scenarios, test_tabs
+import ./scores
 
 // Ann hosts Bob and Cat, and the first round's writing has begun.
-fn started(round_count: Int = 3) -> Party {
+fn named_party(round_count: Int = 3) -> Party {
   party =
     seated(joined("ann", "Ann"), joined("bob", "Bob"), joined("cat", "Cat"), soup_hat(round_count))
   party.ann.send(Server.moves.start(party.id))
@@ -44,9 +45,9 @@ fn lines_in(tab: BrowserTab, card: Str) -> List<Text> {
   List.filled_by(words.size, i => "{words[i]}: {credits[i]}")
 }
 
-test "matching steps are one choice, and its first author alone scores" {
+test "matching steps are one choice, and its first author alone scores" with scenarios, test_tabs {
   play(() => {
-    party = started()
+    party = named_party()
     (ann, bob, cat, dan, eve) =
       (party.ann, party.bo, party.cy, party.seat("Dan"), party.seat("Eve"))
     dan.send(party.propose("A bell rings"))
@@ -76,9 +77,9 @@ test "matching steps are one choice, and its first author alone scores" {
   })
 }
 
-test "the machine gets the earliest step's own words and picture" {
+test "the machine gets the earliest step's own words and picture" with scenarios, test_tabs {
   play(() => {
-    party = started()
+    party = named_party()
     (ann, bob, cat, dan) = (party.ann, party.bo, party.cy, party.seat("Dan"))
     ideas = [
       NewIdea { text: "A goat faints", prop: :goat },
@@ -100,9 +101,10 @@ test "the machine gets the earliest step's own words and picture" {
   })
 }
 
-test "in a tie, a choice counts from its earliest step, and a rewritten step from its rewrite" {
+test "in a tie, a choice counts from its earliest step, and a rewritten step from its rewrite"
+    with scenarios, test_tabs {
   play(() => {
-    party = started()
+    party = named_party()
     (ann, bob, cat, dan) = (party.ann, party.bo, party.cy, party.seat("Dan"))
     bob.send(party.propose("A kettle boils"))
     ann.send(party.propose("A bell rings"))
@@ -131,9 +133,9 @@ test "in a tie, a choice counts from its earliest step, and a rewritten step fro
   })
 }
 
-test "steps are compared as they stand when the hat closes" {
+test "steps are compared as they stand when the hat closes" with scenarios, test_tabs {
   play(() => {
-    party = started()
+    party = named_party()
     (ann, bob, cat) = (party.ann, party.bo, party.cy)
     for writer in [bob, cat] { writer.send(party.propose("A bell rings")) }
     expect party.open(ann).is_visible("2 steps are in the hat, with 3 playing.")
@@ -151,9 +153,10 @@ test "steps are compared as they stand when the hat closes" {
   })
 }
 
-test "if every step matches, the earliest wins without a vote, and can be written again later" {
+test "if every step matches, the earliest wins without a vote, and can be written again later"
+    with scenarios, test_tabs {
   play(() => {
-    party = started(2)
+    party = named_party(2)
     (ann, bob, cat) = (party.ann, party.bo, party.cy)
     for writer in [cat, ann, bob] { writer.send(party.propose("A bell rings")) }
     expect party.seen_by(ann).steps[1].author == "Cat"
@@ -169,9 +172,26 @@ test "if every step matches, the earliest wins without a vote, and can be writte
   })
 }
 
-test "a choice keeps its votes over a restart, and wins for a first author who has left" {
+test "if every step matches, the earliest wins without a vote, however the hat closes" {
+  var game = started()
+  write_same(edit game, ["cy", "bo"], "A bell")
+  is_cut_short = each(false, true)
+  if is_cut_short {
+    game.move_on("ann", game.turn(), Moment.epoch())
+  } else {
+    write_same(edit game, ["ann"], "a bell.")
+  }
+
+  expect game.stage is :doubting
+  expect game.machine.steps[1].idea.text == "A bell" and game.machine.steps[1].author == "cy"
+  expect game.repairs[0].entries.map(entry => entry.also_by.join(" "))
+    == [if is_cut_short { "bo" } else { "bo ann" }]
+}
+
+test "a choice keeps its votes over a restart, and wins for a first author who has left"
+    with scenarios, test_tabs {
   play(() => {
-    var party = started()
+    var party = named_party()
     (ann, bob, cat, dan) = (party.ann, party.bo, party.cy, party.seat("Dan"))
     party.watcher = dan
     bob.send(party.propose("A bell rings"))
@@ -192,9 +212,9 @@ test "a choice keeps its votes over a restart, and wins for a first author who h
   })
 }
 
-test "Turkish steps that differ only in case are one choice" {
+test "Turkish steps that differ only in case are one choice" with scenarios, test_tabs {
   play(() => {
-    party = started()
+    party = named_party()
     (ann, bob, cat, dan, eve) =
       (party.ann, party.bo, party.cy, party.seat("Dan"), party.seat("Eve"))
     party.all_write(["Zil çalar", "İnek bayılır", "inek bayılır"])
@@ -215,7 +235,8 @@ test "Turkish steps that differ only in case are one choice" {
   })
 }
 
-test "curly quotes, an ellipsis and invisible characters don't make another choice" {
+test "curly quotes, an ellipsis and invisible characters don't make another choice"
+    with scenarios, test_tabs {
   (anns, bobs, choice_count) = each(
     ("Işık yanar", "ışık yanar", 2),
     (`The cat's "ding"`, "the cat’s “ding”", 2),
@@ -226,8 +247,112 @@ test "curly quotes, an ellipsis and invisible characters don't make another choi
     ("Un río", "Un rio", 3),
   )
   play(() => {
-    party = started()
+    party = named_party()
     party.all_write([anns, bobs, "A kettle boils"])
     expect party.seen_by(party.cy).answers.ballot.size == choice_count
   })
+}
+
+test "when everyone sends the same step at once, it's put in just once, with all of their names"
+    with scenarios {
+  play(() => {
+    party = writing()
+    (writers, step) = ([party.ann, party.bo, party.cy], party.propose("A goat"))
+    _ = simulate(only: [], () => tasks.map_index(3, i => writers[i].post_call(step)))
+    shown = party.seen_by(party.ann)
+    [only] = shown.reports[0].verdicts else panic("there's one result")
+    expect shown.steps.size == 3 and shown.steps[1].author == only.author
+    expect ([only.author] + only.also_by).sorted() == ["ann", "bo", "cy"]
+  })
+}
+
+// ## Drawn rounds, beside a plain record that knows which steps match from how it made them
+
+type Theme = Int where 0 <= it < 5
+type Spelling = Int where 0 <= it < 7
+
+// Two drafts match if they have the same theme.
+data Draft { person: Person, theme: Theme, spelling: Spelling, is_bell: Bool }
+
+fn Draft.idea(self) -> Idea {
+  words = ["A goat", "A goat!", "A goat. A bell", "A bell", "A bell's ring"][@theme]
+  text = [
+    words,
+    words.upper_ascii(),
+    " {words.replace(" ", "  ")}",
+    "{words}. .",
+    "{words.replace("'", "’")}…",
+    words.replace("i", "İ"),
+    words.replace(" ", "\u{200b} \u{0}"),
+  ][@spelling]
+  Idea { text, prop: if @is_bell { :bell } else { :goat } }
+}
+
+test "a round's ballot, results and points follow from its steps and votes" (
+  drafts: [Draft; 7],
+  ids: [u8; 7],
+  picks: [u8; 5],
+  theme_count: Theme,
+) {
+  var game = started(1), in_hat = List<Draft>()
+  for player in ["di", "eve", "never writes"] { game.join(player) }
+  for i, drawn in drafts {
+    draft = Draft { ..drawn, theme: drawn.theme % (theme_count + 1) }
+    game.propose(1, Proposal {
+      id: "{ids[i]}-{i}",
+      author: id_of(draft.person),
+      idea: draft.idea(),
+    })
+
+    if in_hat.any(it => it.person == draft.person and it.idea() == draft.idea()) { continue }
+    in_hat.retain(other => other.person != draft.person)
+    in_hat.push(draft)
+  }
+
+  game.move_on("ann", game.turn(), game.due)
+  var groups = List<List<Draft>>()
+  for draft in in_hat {
+    group = in_hat.filter(other => other.theme == draft.theme)
+    if not groups.has(group) { groups.push(group) }
+  }
+
+  expect (game.stage is :judging) == (groups.size > 1)
+  var votes = List.filled(groups.size, 0)
+  if groups.size > 1 {
+    for person in 0..5 {
+      ballot = game.hat.ballot(id_of(person))
+      expect ballot.size == groups.size
+      var allowed = List<(Int, Text)>()
+      for i, group in groups {
+        [choice] = ballot.filter(it => group.any(draft => draft.idea() == it.idea))
+          else panic("a group is listed once")
+        expect choice.is_mine == group.any(draft => draft.person == person)
+        if choice.is_mine {
+          expect game.vote(id_of(person), 1, choice.id) fails _
+        } else {
+          allowed.push((i, choice.id))
+        }
+      }
+
+      (chosen, id) = allowed[picks[person] % allowed.size]
+      game.vote(id_of(person), 1, id)
+      votes[chosen] += 1
+    }
+
+    game.move_on("ann", game.turn(), game.due)
+  }
+
+  entries = copy game.repairs[0].entries
+  expect entries.size == groups.size
+  for i, entry in entries {
+    expect [entry.author] + entry.also_by == groups[i].map(draft => id_of(draft.person))
+    expect entry.idea == groups[i][0].idea() and entry.votes == votes[i]
+  }
+
+  winner = copy groups[votes.find(votes.max() else never) else never][0]
+  expect game.machine.steps[1].idea == winner.idea()
+  for standing in scores.standings(game) {
+    expect standing.score.points
+      == if standing.score.player == id_of(winner.person) { 3 } else { 0 }
+  }
 }
