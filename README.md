@@ -120,7 +120,7 @@ still has to be listed in src/anonymity.stet.
 - That a new code differs from the old one, which then finds no game. That the invitation gives the
   same answer as joining, and the words of each refusal.
 - That a game which was saved with leavers' votes, with over 12 steps in its hat, or with matching
-  steps apart on its ballot, plays on. src/old_text.tests starts the server on an older build's data,
+  steps apart on its ballot, plays on. src/old_data.tests starts the server on an older build's data,
   with look-alike names and text that would now be refused.
 - Which words and names match. src/matching.tests draws ways to type them, and src/matching_on_the_ballot.tests plays
   drawn rounds beside a plain record of them.

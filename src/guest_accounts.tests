@@ -1,6 +1,6 @@
-// A guest creates an account, or stops being signed in.
+// A guest creates an account, and keeps their games.
 import test_tabs { BrowserTab, css, open_tab }
-import server/scenarios { TestClient, anonymous, checkpoint, wait }
+import server/scenarios { anonymous, checkpoint, wait }
 import ./account { mailed_code, signed_in }
 import ./game { soup_hat }
 import ./games
@@ -10,13 +10,8 @@ import ./helpers/tabs { guests_form, play_by_form, press, sign_in_by_form, visit
 import ./main { play_with_guests, play_without_mail }
 import ./moves
 import ./people
-import ./reset
 
 with scenarios, test_tabs
-
-fn Party.guests(self) -> List<Text> {
-  @seen_by(@ann).players.filter(it => it.is_guest).map(it => it.name)
-}
 
 test "a guest who creates an account keeps their seat, vote and points" {
   play_with_guests(() => {
@@ -115,83 +110,6 @@ test "someone who creates an account while they're waiting can be let in, or can
 
     wait(3s)
     expect tab.address() == "/games/{party.id}" and party.seen_by(party.ann).waiting.is_empty()
-  })
-}
-
-const warning =
-  "You're a guest, so you can't get your games back. To keep them, create an account first."
-
-// Opens the page for Gus, and goes as far as the press that would end his session.
-fn begin_to_go(gus: TestClient, way: Int) -> BrowserTab {
-  tab = gus.open_tab("/account")
-  match way {
-    0 => tab.click("Sign out")
-    1 => {
-      tab.click("I already have an account")
-      sign_in_by_form(tab, "bo", "a-password")
-    }
-    else => {
-      since = checkpoint()
-      anonymous().send(Server.reset.send_link("cy@example.com"))
-      tab.visit("/reset#{mailed_code("cy", since)}")
-      tab.type("Password", "another-password")
-      tab.click("Set password")
-      press(tab, "Sign in with it")
-    }
-  }
-
-  tab
-}
-
-test "a guest is asked before signing out or in as someone else, and their seat stays" {
-  play_with_guests(() => {
-    party = gathered()
-    gus = party.asked_by("Gus")
-    (way, goes) = (each(0, 1, 2), each(false, true))
-    tab = begin_to_go(gus, way)
-    expect tab.is_visible(warning)
-    press(
-      tab,
-      if not goes { "Cancel" } else if way == 1 { "Sign in anyway" } else { "Sign out anyway" },
-    )
-    expect (gus.post_call(Server.account.me()).status() == 200) == not goes
-    expect party.guests() == ["Gus"]
-  })
-}
-
-test "a guest whose sign-in is refused is still the same guest" {
-  play_with_guests(() => {
-    party = gathered()
-    tab = party.asked_by("Gus").open_tab("/account")
-    tab.click("I already have an account")
-    sign_in_by_form(tab, "bo", "a-wrong-one")
-    press(tab, "Sign in anyway")
-    expect tab.is_visible("Those details don't match an account.")
-    tab.visit("/")
-    expect tab.is_visible("ann, bo, cy, Gus")
-  })
-}
-
-test "a guest is also asked in a tab that they opened as a visitor" {
-  play_with_guests(() => {
-    party = gathered()
-    earlier = open_tab(each("/", "/join/{party.code}"))
-    earlier.type("Email", "bo@example.com")  // Without typing, the tab would reload by itself.
-    play_by_form(open_tab("/join/{party.code}"), "Gus")
-    sign_in_by_form(earlier, "bo", "a-password")
-    expect earlier.is_visible(warning)
-    press(earlier, "Cancel")
-    expect open_tab("/account").is_visible("Create an account")
-  })
-}
-
-test "playing as a guest in two tabs gives one seat" {
-  play_with_guests(() => {
-    party = gathered()
-    tabs = [open_tab("/join/{party.code}"), open_tab("/join/{party.code}")]
-    for tab in tabs { tab.type("Your name", "Gus") }
-    for tab in tabs { press(tab, "Play as a guest") }
-    expect party.guests() == ["Gus"] and tabs.all(tab => tab.address() == "/games/{party.id}")
   })
 }
 

@@ -75,6 +75,16 @@ test "a double press or a lost reply gives a guest one seat" with test_tabs {
   })
 }
 
+test "playing as a guest in two tabs gives one seat" with test_tabs {
+  play_with_guests(() => {
+    party = gathered()
+    tabs = [open_tab("/join/{party.code}"), open_tab("/join/{party.code}")]
+    for tab in tabs { tab.type("Your name", "Gus") }
+    for tab in tabs { press(tab, "Play as a guest") }
+    expect party.guests() == ["Gus"] and tabs.all(tab => tab.address() == "/games/{party.id}")
+  })
+}
+
 test "opening a link doesn't seat a guest, even one who has just left" with test_tabs {
   play_with_guests(() => {
     party = gathered()

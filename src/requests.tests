@@ -1,3 +1,4 @@
+// A guest asks to join a game that has started. requests_on_the_page.tests has the screens for it.
 import tasks
 import server/scenarios { TestClient, kill, start, wait }
 import ./account { joined }

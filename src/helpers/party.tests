@@ -72,6 +72,11 @@ pub fn Party.asked_by(self, name: Str) -> TestClient {
   newcomer
 }
 
+// The names of the players who are guests.
+pub fn Party.guests(self) -> List<Text> {
+  @seen_by(@watcher).players.filter(it => it.is_guest).map(it => it.name)
+}
+
 pub fn Party.let_in(self, name: Str) -> ExportCall<()> {
   Server.requests.let_in(@id, @waiting_id(name))
 }

@@ -1,4 +1,4 @@
-// What happens when someone doesn't answer.
+// Closing a stage before everyone has answered.
 import test_tabs { css }
 import server/scenarios { becomes_true, wait }
 import ./helpers/party { gathered, writing }
