@@ -3,7 +3,7 @@ import test_tabs { open_tab }
 import server/scenarios {
   Checkpoint, Reply, TestClient, anonymous, as_user, becomes_true, checkpoint, last_as_reply,
 }
-import ./helpers/tabs { sign_in_by_form }
+import ./helpers/tabs { join_by_form, sign_in_by_form, visitors_form }
 import ./main { play }
 import ./people { invited }
 
@@ -59,5 +59,24 @@ test "nobody joins without the code that was mailed to their address" with scena
     refusal = if anyone_may_join { "That code is wrong" } else { "You need an invitation" }
     expect post_join("bo", code).contains(refusal)
     expect anonymous().send(Server.account.sign_in("bo@example.com", "a-password")) fails _
+  })
+}
+
+test "a visitor who mistypes their address goes back, and starts the form afresh"
+    with scenarios, test_tabs {
+  if not anyone_may_join { return }
+  play(() => {
+    tab = open_tab("/")
+    _ = visitors_form(tab, "ivvy").ask_for_code()
+    expect tab.is_visible("We've emailed you a code.") and not tab.is_visible("Use another address")
+    expect tab.attribute("Email", "readonly") is not none
+
+    for label in ["Back", "Create an account"] { tab.click(label) }
+    expect tab.value("Email") == "" and tab.attribute("Email", "readonly") is none
+    expect tab.is_focused("Email")
+
+    tab.click("Back")
+    join_by_form(tab, "ivy")
+    expect tab.is_visible("Sign out") and tab.screen().contains("Your workshop is empty.")
   })
 }

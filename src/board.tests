@@ -79,6 +79,27 @@ test "a player rewrites their step, whatever the network does" with scenarios, t
   })
 }
 
+test "a player who thinks better of a rewrite keeps their step, and its place in a tie"
+    with scenarios, test_tabs {
+  play(() => {
+    party = writing()
+    party.bo.send(party.propose("A bell"))
+    party.cy.send(party.propose("A goat"))
+    tab = party.open(party.bo)
+    tab.click("Rewrite it")
+    expect tab.is_visible("Ties go to the earliest step, and a rewrite counts from now.")
+    tab.type("Your step", "A duck")
+    tab.click("Keep what I wrote")
+    party.ann.send(party.propose("A cat"))
+
+    party.ann.send(party.vote_for("A bell"))
+    party.bo.send(party.vote_for("A goat"))
+    party.cy.send(party.vote_for("A cat"))
+    step = copy party.seen_by(party.ann).steps[1]
+    expect step.idea.text == "A bell" and step.author == "bo"
+  })
+}
+
 test "the list of machines says whose move it is" with scenarios, test_tabs {
   play(() => {
     party = writing()

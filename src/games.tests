@@ -1,6 +1,6 @@
 import tasks
 import test_tabs { css }
-import server/scenarios { TestClient, wait }
+import server/scenarios { Call, TestClient, wait }
 import ./account { joined }
 import ./board
 import ./game { soup_hat }
@@ -192,6 +192,18 @@ test "a game has the length and the pace that its host chose" with scenarios, te
     expect not bo.send(Server.board.show(id)).is_overdue
     wait(1m)
     expect bo.send(Server.board.show(id)).is_overdue
+  })
+}
+
+test "a game has 1 to 12 rounds" with scenarios {
+  play(() => {
+    call = joined("ann").new_call(Server.games.host(none, soup_hat(3)))
+    for (count, is_accepted) in [(0, false), (1, true), (12, true), (13, false)] {
+      body = call.body.replace(`"round_count":3`, "\"round_count\":{count}")
+      reply = Call { ..call, body }.send()
+      expect (reply.status() == 200) == is_accepted
+      expect reply.contains("Choose from 1 to 12 rounds.") == not is_accepted
+    }
   })
 }
 

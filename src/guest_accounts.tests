@@ -13,6 +13,26 @@ import ./people
 
 with scenarios, test_tabs
 
+test "a guest's form asks for no name, and offers another address once it has mailed a code" {
+  play_with_guests(() => {
+    party = gathered()
+    tab = party.asked_by("Gus").open_tab("/")
+    tab.click("Your account")
+    expect not tab.is_visible("Name") and not tab.is_visible("Use another address")
+    form = guests_form(tab, "gus")
+    expect tab.attribute("Email", "readonly") is none
+
+    code = form.ask_for_code()
+    expect tab.is_visible("We've emailed you a code.") and tab.is_visible("Use another address")
+    expect tab.attribute("Email", "readonly") is not none
+    form.send_code(code)
+    expect tab.is_visible("Your account is ready.") and tab.is_visible("Change password")
+
+    creating = Server.guests.create_account("gus@example.com", "a-password", each(none, some(code)))
+    expect party.ann.send(creating) fails e and e.message == "You already have an account."
+  })
+}
+
 test "a guest who creates an account keeps their seat, vote and points" {
   play_with_guests(() => {
     party = gathered()

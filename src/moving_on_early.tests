@@ -1,8 +1,11 @@
 // Closing a stage before everyone has answered.
 import test_tabs { css }
 import server/scenarios { becomes_true, wait }
-import ./helpers/party { gathered, writing }
+import ./account { joined }
+import ./game { Plan, soup_hat }
+import ./helpers/party { at_stage, gathered, seated, writing }
 import ./main { play }
+import ./moves
 
 with scenarios
 
@@ -44,6 +47,22 @@ test "once the time is up, any player can move on, and a lone step wins" with te
   })
 }
 
+test "at the slowest pace, the time is up after a day" {
+  play(() => {
+    plan = Plan { ..soup_hat(), pace: :slow_cooker }
+    party = seated(joined("ann"), joined("bo"), joined("cy"), plan)
+    party.ann.send(Server.moves.start(party.id))
+    party.bo.send(party.propose("A bell"))
+    wait(23h + 59m)
+    expect party.cy.send(party.move_on()) fails e
+      and e.message == "Only the host can move on before the time is up."
+    wait(1m)
+    party.cy.send(party.move_on())
+    best = copy party.seen_by(party.cy).scores[0]
+    expect best.name == "bo" and best.points == 3
+  })
+}
+
 test "a stage that nobody has answered can't be closed, however late it is" {
   play(() => {
     party = if each(true, false) { writing() } else { gathered() }
@@ -82,5 +101,20 @@ test "someone whose step arrives after the hat has closed is told so" with test_
     expect becomes_true(20s, () => tab.has_text(css("body"), refusal))
     wait(20s)  // The page sent it again, and that's late too.
     expect party.seen_by(party.ann).answers.ballot.size == 2
+  })
+}
+
+test "a vote that arrives after the host has moved on is refused, and isn't in the results" {
+  play(() => {
+    party = at_stage(:judging)
+    late_vote = party.vote_for("A cat")
+    party.ann.send(party.vote_for("A bell"))
+    party.bo.send(party.vote_for("A goat"))
+    party.ann.send(party.move_on())
+    expect party.cy.send(late_vote) fails e
+      and e.message == "That vote isn't open any more, so yours wasn't counted."
+    verdicts = copy party.seen_by(party.cy).reports[0].verdicts
+    expect verdicts.map(it => "{it.idea.text} {it.votes}") == ["A bell 1", "A goat 1", "A cat 0"]
+    expect verdicts.map(it => it.is_winner) == [true, false, false]
   })
 }

@@ -129,6 +129,19 @@ test "a new code, a removal or the last vote ends every request" {
   })
 }
 
+test "a removal that's refused keeps the code and the requests" {
+  play_with_guests(() => {
+    party = writing()
+    (gus, removal) = (party.asked_by("Gus"), party.remove(2))
+    party.leave(party.cy)
+    expect party.ann.send(removal) fails e and e.message == "They've already left the game."
+    expect party.seen_by(party.ann).code == party.code
+    expect party.waiting(party.ann) == ["Gus"] and party.request_of(gus) is :waiting
+    expect party.bo.send(party.let_in("Gus")) fails e
+      and e.message == "Only the host can answer a request to join."
+  })
+}
+
 test "a guest who is in 500 games is refused as an account is" {
   set_time_limit(2m)
   play_with_guests(() => {

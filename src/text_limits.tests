@@ -1,4 +1,4 @@
-// Steps, events, titles and names with nothing to see in them.
+// Steps, events, titles and names that are too long, or have nothing to see in them.
 import json
 import test_tabs { open_tab }
 import server/scenarios { Call, anonymous }
@@ -40,23 +40,25 @@ test "the page refuses a guest's name of invisible characters" {
   })
 }
 
-// Every call that saves what someone has written, with "TYPED" in one such place.
-fn calls_with_text(party: Party) -> List<Call> {
-  (ann, plan) = (party.ann, soup_hat())
+table Field | limit: Int | refusal: Str {
+  step      | 120        | "Say what happens, in up to 120 characters."
+  title     | 60         | "Name it in up to 60 characters."
+  person    | 100        | "Enter a name of up to 100 characters."
+}
+
+// Every call that saves what someone has written, with "TYPED" in one such field.
+fn calls_with_text(party: Party) -> List<(Field, Call)> {
+  (ann, plan, idea) = (party.ann, soup_hat(), NewIdea { text: "TYPED", prop: :hat })
+  joining = Server.account.join("TYPED", "di@example.com", "a-password", none)
+  inviting = Server.people.invite("TYPED", "eve@example.com", :member)
   [
-    ann.new_call(party.propose("TYPED")),
-    ann.new_call(Server.games.host(none, Plan { ..plan, title: "TYPED" })),
-    ann.new_call(Server.games.host(none, Plan {
-      ..plan,
-      first: NewIdea { text: "TYPED", prop: :hat },
-    })),
-    ann.new_call(Server.games.host(none, Plan {
-      ..plan,
-      last: NewIdea { text: "TYPED", prop: :hat },
-    })),
-    anonymous().new_call(Server.guests.sign_up(party.code, "TYPED")),
-    anonymous().new_call(Server.account.join("TYPED", "di@example.com", "a-password", none)),
-    signed_in("admin").new_call(Server.people.invite("TYPED", "eve@example.com", :member)),
+    (:step, ann.new_call(party.propose("TYPED"))),
+    (:title, ann.new_call(Server.games.host(none, Plan { ..plan, title: "TYPED" }))),
+    (:step, ann.new_call(Server.games.host(none, Plan { ..plan, first: idea }))),
+    (:step, ann.new_call(Server.games.host(none, Plan { ..plan, last: idea }))),
+    (:person, anonymous().new_call(Server.guests.sign_up(party.code, "TYPED"))),
+    (:person, anonymous().new_call(joining)),
+    (:person, signed_in("admin").new_call(inviting)),
   ]
 }
 
@@ -75,10 +77,23 @@ test "the server refuses text as it does a space, unless there's something to se
 ) {
   play_with_guests(() => {
     text = picks.map(pick => unseen_chars[pick % unseen_chars.size]).join("")
-    for call in calls_with_text(writing()) {
+    for (_, call) in calls_with_text(writing()) {
       refusal = answer_with(call, " ")
       expect 400 <= refusal.0 < 500 and answer_with(call, text) == refusal
       expect answer_with(call, "{text}.").0 == 200
+    }
+  })
+}
+
+test "each limit counts characters, invisible ones too, and has the same refusal as a blank" {
+  play_with_guests(() => {
+    for (field, call) in calls_with_text(writing()) {
+      for text in ["é".repeat(field.limit + 1), "a" + "\u{200b}".repeat(field.limit), "\u{200b}"] {
+        (status, body) = answer_with(call, text)
+        expect 400 <= status < 500 and body.contains(field.refusal)
+      }
+
+      expect answer_with(call, "é".repeat(field.limit)).0 == 200
     }
   })
 }
