@@ -1,9 +1,8 @@
 // What a guest sees in place of an account.
-import calls
 import widgets/toasts
 import ../../src/guests
-import ./layout { Field }
-import ./sign_in { MailedCode, PasswordSignIn }
+import ./account_form { AccountFields }
+import ./sign_in { PasswordSignIn }
 
 pub view GuestAccount() {
   var is_signing_in = false
@@ -11,7 +10,7 @@ pub view GuestAccount() {
   if @is_signing_in {
     <div class="card"><PasswordSignIn/></div>
   } else {
-    <NewAccountForm/>
+    <GuestAccountForm/>
   }
   <p>
     <button on.click={@is_signing_in = not @is_signing_in}>
@@ -20,25 +19,17 @@ pub view GuestAccount() {
   </p>
 }
 
-view NewAccountForm() {
+view GuestAccountForm() {
   var needs_code = false
 
-  // The server first answers by mailing a code. The form is then sent again with that.
   action create(email: Text, password: Text, code: Text?) {
     skip if running
 
-    await Server.guests.create_account(email, password, code) catch error {
-      if error.kind is :uncertain and code is not none {
-        fail calls.invalid("Your account may have been created. If you can't sign in, try again.")
-      }
-
-      fail error
-    }
-
-    if code is none {
-      @needs_code = true
-    } else {
-      toasts.show("Your account is ready.", kind: :success)
+    progress =
+      await account_form.send(code, () => await Server.guests.create_account(email, password, code))
+    match progress {
+      :code_mailed => @needs_code = true
+      :account_created => toasts.show("Your account is ready.", kind: :success)
     }
   }
 
@@ -46,16 +37,7 @@ view NewAccountForm() {
     "You're playing as a guest. With an account, you keep your games and points, can play from any browser, and can host."
   </p>
   <form class="card" on.submit={create(form)}>
-    <Field
-      label="Email"
-      name="email"
-      type="email"
-      required
-      readonly={@needs_code}
-      autocomplete="username"
-    />
-    <Field label="Password" name="password" type="password" required autocomplete="new-password"/>
-    <MailedCode is_sent={@needs_code}/>
+    <AccountFields needs_code={@needs_code}/>
     <footer>
       if @needs_code {
         <button type="button" on.click={@needs_code = false}>"Use another address"</button>

@@ -5,6 +5,7 @@ import ../../src/guests
 import ../../src/invitations { Invitation }
 import ../../src/requests
 import ./layout { Field }
+import ./this_browser
 import ./wording { Typed }
 
 // Becoming a guest loads the page afresh, and this key tells the next page which game to ask for.
@@ -15,7 +16,7 @@ pub view GuestForm(code: Text) {
   fn sign_up(name: account.NewName) {
     _ = Storage.set(:tab, wanted_game, code)
     await Server.guests.sign_up(code, name) catch error {
-      if error.status == 409 { return Nav.reload() }  // Another tab has signed this browser in.
+      if error.status == this_browser.already_signed_in { return Nav.reload() }
       if error.kind is not :uncertain { _ = Storage.set(:tab, wanted_game, none) }
       fail error
     }

@@ -2,7 +2,8 @@
 import router
 import ../../src/reset
 import ./layout { Field, NarrowLayout }
-import ./sign_in { ThisBrowser, sign_out }
+import ./sign_in { sign_out }
+import ./this_browser { ThisBrowser }
 
 view ForgotPassword() at "/forgot-password" in NarrowLayout {
   var is_sent = false
