@@ -51,7 +51,8 @@ export mutation host(
     access.change_game(edit db, user, now, last_id, last => last.offer_sequel(code))
   }
 
-  // In the other order, the proofs of State.rules for this route run out of time.
+  // If the new game were added before the offer is saved in the last one, the proofs of State.rules
+  // for this route would run out of time.
   db.add_game(id, Game(user.id, plan, code))
   id
 }

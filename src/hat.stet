@@ -96,7 +96,7 @@ fn Hat.extra_votes(self, entry: Entry, voter: Str?) -> Int {
 pub fn Hat.could_all_match(self, entry: Entry, writer: Str) -> Bool {
   others = @proposals.filter(it => it.author != writer)
   [entry.author] + entry.also_by == others.map(it => it.author) + [writer]
-    and others.all(it => matching.key(it.idea) == matching.key(entry.idea))
+    and others.all(it => matching.step_key(it.idea) == matching.step_key(entry.idea))
     and (others.is_empty() or others[0].idea == entry.idea)
 }
 
@@ -137,7 +137,7 @@ pub fn Hat.closed(self) -> Hat {
   claim result.has_found_echoes()
   claim (result.choice_count() == 0) == @proposals.is_empty()
 
-  keys = @proposals.map(proposal => matching.key(proposal.idea))
+  keys = @proposals.map(proposal => matching.step_key(proposal.idea))
   var echoes = Map<Text, Text>()
   for i, proposal in @proposals {
     invariant every author, _ in echoes { @proposals[..i].any(it => it.author == author) }

@@ -4,7 +4,7 @@ part of hat
 // Each proposal is an echo of the earliest that it matches, unless it's that one itself.
 pub spec fn Hat.has_found_echoes(self) -> Bool {
   opaque
-  (every proposal in @proposals { matching.key(proposal.idea) returns _ })
+  (every proposal in @proposals { matching.step_key(proposal.idea) returns _ })
     and (every author, _ in @echoes { @has_proposal_by(author) })
     and every i in 0..@proposals.size { @has_placed(i) }
 }
@@ -15,40 +15,42 @@ spec fn Hat.has_placed(self, i: Int) -> Bool {
   proposal = @proposals[i]
   if @echoes.get(proposal.author) is some(author) {
     not @echoes.has(author) and any earlier in 0..i {
-      @proposals[earlier].author == author and are_alike(@proposals[earlier], proposal)
+      @proposals[earlier].author == author and steps_match(@proposals[earlier], proposal)
     }
   } else {
-    every earlier in 0..i { not are_alike(@proposals[earlier], proposal) }
+    every earlier in 0..i { not steps_match(@proposals[earlier], proposal) }
   }
 }
 
-spec fn are_alike(a: Proposal, b: Proposal) -> Bool { matching.key(a.idea) == matching.key(b.idea) }
+spec fn steps_match(a: Proposal, b: Proposal) -> Bool {
+  matching.step_key(a.idea) == matching.step_key(b.idea)
+}
 
 // ## Lemmas
 
 proof fn originals_differ(hat: Hat) {
   require hat.has_found_echoes()
-  claim hat.originals().all_distinct(it => matching.key(it.idea))
+  claim hat.originals().all_distinct(it => matching.step_key(it.idea))
   claim every a in hat.originals() {
-    every b in hat.originals() { not are_alike(a, b) or a == b }
+    every b in hat.originals() { not steps_match(a, b) or a == b }
   }
 }
 
 proof fn has_an_original(hat: Hat, proposal: Proposal) {
   require hat.has_found_echoes(), hat.proposals.has(proposal)
   claim any original in hat.originals() {
-    hat.is_by(original, proposal.author) and are_alike(original, proposal)
+    hat.is_by(original, proposal.author) and steps_match(original, proposal)
   }
 }
 
 proof fn shows_a_matching_step(hat: Hat, original: Proposal) {
   require hat.has_found_echoes(), hat.originals().has(original)
   claim any shown in hat.proposals {
-    identical(shown.idea, hat.shown_idea(original)) and are_alike(shown, original)
+    identical(shown.idea, hat.shown_idea(original)) and steps_match(shown, original)
   }
 
   prove every echo in hat.echoes_of(original) {
-    hat.proposals.has(echo) and are_alike(echo, original)
+    hat.proposals.has(echo) and steps_match(echo, original)
   } by {
     bars_just_its_authors(hat, original, echo.author)
   }
@@ -61,23 +63,25 @@ pub proof fn lists_each_step_once(hat: Hat, viewer: Str) {
   require hat.has_found_echoes()
 
   spec ballot = hat.ballot(viewer)
-  claim ballot.all_distinct(choice => matching.key(choice.idea))
+  claim ballot.all_distinct(choice => matching.step_key(choice.idea))
   claim every choice in ballot { hat.proposals.any(proposal => proposal.idea == choice.idea) }
   claim every proposal in hat.proposals {
-    any choice in ballot { matching.key(choice.idea) == matching.key(proposal.idea) }
+    any choice in ballot {
+      matching.step_key(choice.idea) == matching.step_key(proposal.idea)
+    }
   }
 
   originals_differ(hat)
   prove every original in hat.originals() {
     any shown in hat.proposals {
-      identical(shown.idea, hat.shown_idea(original)) and are_alike(shown, original)
+      identical(shown.idea, hat.shown_idea(original)) and steps_match(shown, original)
     }
   } by {
     shows_a_matching_step(hat, original)
   }
 
   prove every proposal in hat.proposals {
-    any original in hat.originals() { are_alike(original, proposal) }
+    any original in hat.originals() { steps_match(original, proposal) }
   } by {
     has_an_original(hat, proposal)
   }
@@ -86,32 +90,34 @@ pub proof fn lists_each_step_once(hat: Hat, viewer: Str) {
     any shown in hat.proposals { identical(choice.idea, shown.idea) }
   }
 
-  prove every choice in ballot { matching.key(choice.idea) returns _ }
+  prove every choice in ballot { matching.step_key(choice.idea) returns _ }
   prove every original in hat.originals() {
     any choice in ballot { identical(choice.idea, hat.shown_idea(original)) }
   }
 
   prove every original in hat.originals() {
-    any choice in ballot { matching.key(choice.idea) == matching.key(original.idea) }
+    any choice in ballot {
+      matching.step_key(choice.idea) == matching.step_key(original.idea)
+    }
   }
 
   // The ballot has every original's key, and no room for any to be there twice.
-  keys = ballot.map(choice => matching.key(choice.idea))
-  prove every original in hat.originals() { keys.has(matching.key(original.idea)) }
-  pigeonhole(hat.originals(), original => matching.key(original.idea), keys)
+  keys = ballot.map(choice => matching.step_key(choice.idea))
+  prove every original in hat.originals() { keys.has(matching.step_key(original.idea)) }
+  pigeonhole(hat.originals(), original => matching.step_key(original.idea), keys)
 }
 
 // A choice is someone's own, so that they can't vote for it, just if their step matches it.
 pub proof fn bars_just_its_authors(hat: Hat, original: Proposal, voter: Str) {
   require hat.has_found_echoes(), hat.originals().has(original)
   claim hat.is_by(original, voter)
-    == any own in hat.proposals { own.author == voter and are_alike(own, original) }
+    == any own in hat.proposals { own.author == voter and steps_match(own, original) }
 
   prove if hat.is_by(original, voter) { hat.has_proposal_by(voter) }
 
   originals_differ(hat)
   prove every own in hat.proposals {
-    hat.is_by(original, own.author) == are_alike(own, original)
+    hat.is_by(original, own.author) == steps_match(own, original)
   } by {
     has_an_original(hat, own)
   }
@@ -120,7 +126,7 @@ pub proof fn bars_just_its_authors(hat: Hat, original: Proposal, voter: Str) {
 // No vote in the hat is for a step that matches the voter's own.
 pub proof fn has_no_vote_for_own_words(hat: Hat, own: Proposal, chosen: Proposal) {
   require hat.has_found_echoes(), hat.proposals.has(own), hat.proposals.has(chosen)
-  claim hat.votes.get(own.author) != chosen.author or not are_alike(own, chosen)
+  claim hat.votes.get(own.author) != chosen.author or not steps_match(own, chosen)
 
   if hat.votes.get(own.author) == chosen.author { bars_just_its_authors(hat, chosen, own.author) }
 }
@@ -129,12 +135,13 @@ pub proof fn has_no_vote_for_own_words(hat: Hat, own: Proposal, chosen: Proposal
 pub proof fn names_the_others_in_order(hat: Hat, original: Proposal) {
   require hat.has_found_echoes(), hat.originals().has(original)
 
-  spec others = hat.proposals.filter(it => it.author != original.author and are_alike(it, original))
+  spec others =
+    hat.proposals.filter(it => it.author != original.author and steps_match(it, original))
   claim hat.also_by(original) == others.map(it => it.author)
 
   prove every it in hat.proposals {
     (hat.echoes.get(it.author) == original.author)
-      == (it.author != original.author and are_alike(it, original))
+      == (it.author != original.author and steps_match(it, original))
   } by {
     bars_just_its_authors(hat, original, it.author)
   }
@@ -142,13 +149,13 @@ pub proof fn names_the_others_in_order(hat: Hat, original: Proposal) {
   filter_same(
     hat.proposals,
     it => hat.echoes.get(it.author) == original.author,
-    it => it.author != original.author and are_alike(it, original),
+    it => it.author != original.author and steps_match(it, original),
   )
 }
 
 // If no steps match, each is a choice and a result by itself, with its own words and picture.
 pub proof fn keeps_different_steps_apart(hat: Hat) {
-  require hat.has_found_echoes(), hat.proposals.all_distinct(it => matching.key(it.idea))
+  require hat.has_found_echoes(), hat.proposals.all_distinct(it => matching.step_key(it.idea))
   claim hat.echoes.is_empty() and hat.originals() == hat.proposals
   claim every proposal in hat.proposals {
     hat.shown_idea(proposal) == proposal.idea and hat.also_by(proposal).is_empty()
@@ -161,14 +168,15 @@ pub proof fn has_one_choice_if_all_match(hat: Hat) {
 
   spec first = hat.proposals[0]
   claim hat.originals().first() == first
-  claim (hat.choice_count() == 1) == every proposal in hat.proposals { are_alike(proposal, first) }
+  claim (hat.choice_count() == 1)
+    == every proposal in hat.proposals { steps_match(proposal, first) }
 
   prove not hat.echoes.has(first.author) by { prove hat.has_placed(0) }
   originals_differ(hat)
   if hat.choice_count() > 1 {
-    prove hat.proposals.has(hat.originals()[1]) and not are_alike(hat.originals()[1], first)
+    prove hat.proposals.has(hat.originals()[1]) and not steps_match(hat.originals()[1], first)
   } else {
-    prove every proposal in hat.proposals { are_alike(proposal, first) } by {
+    prove every proposal in hat.proposals { steps_match(proposal, first) } by {
       has_an_original(hat, proposal)
     }
   }

@@ -1,4 +1,4 @@
-// Which parts of a hat are secret from a viewer, for the proofs in anonymity.stet.
+// Which parts of a hat are secret from a viewer, as likeness.stet says of a whole game.
 part of hat
 
 // The two hats are equally full, and have the same voters and the same step by `viewer`.
@@ -12,10 +12,11 @@ pub spec fn Hat.looks_like(self, other: Hat, viewer: Str) -> Bool {
 // `viewer`'s own. An echo's words go under its original's id, and either could have come first.
 // `viewer` has also voted the same way. No id is used twice, since ids are random.
 pub spec fn Hat.has_same_ballot(self, other: Hat, viewer: Str) -> Bool {
-  @is_matched_in(other, viewer) and other.is_matched_in(self, viewer)
+  @has_counterparts_in(other, viewer) and other.has_counterparts_in(self, viewer)
 }
 
-spec fn Hat.is_matched_in(self, other: Hat, viewer: Str) -> Bool {
+// Each choice in this hat has one in the other that `viewer` can't tell from it.
+spec fn Hat.has_counterparts_in(self, other: Hat, viewer: Str) -> Bool {
   @originals().all_distinct(it => it.id) and every ours in @originals() {
     any theirs in other.originals() {
       ours.id == theirs.id

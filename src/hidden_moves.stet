@@ -63,7 +63,7 @@ spec fn Game.skips_vote_of(self, other: Game, was: Game) -> Bool {
 
 // ## Lemmas
 
-proof fn close_alike(first: Game, second: Game, a: Game, b: Game, viewer: Str) {
+proof fn closing_keeps_secrets(first: Game, second: Game, a: Game, b: Game, viewer: Str) {
   about first.is_twin_of(second, viewer), a.follows(first), b.follows(second)
   claim if first.is_twin_of(second, viewer) and a.follows(first) and b.follows(second) {
     a.still_looks_like(b, first, viewer)
@@ -76,7 +76,14 @@ proof fn close_alike(first: Game, second: Game, a: Game, b: Game, viewer: Str) {
   }
 }
 
-proof fn depart_alike(first: Game, second: Game, a: Game, b: Game, viewer: Str, leaver: Str) {
+proof fn departures_keep_secrets(
+  first: Game,
+  second: Game,
+  a: Game,
+  b: Game,
+  viewer: Str,
+  leaver: Str,
+) {
   require first.is_twin_of(second, viewer)
   require a.follows_departure(first, leaver), b.follows_departure(second, leaver)
   claim a.still_looks_like(b, first, viewer)
@@ -124,9 +131,9 @@ pub proof fn public_moves_keep_secrets(
 
   if first.after(actor, move) returns :accepted(a)
       and second.after(actor, move) returns :accepted(b) {
-    if move is :leave { depart_alike(first, second, a, b, viewer, actor) }
+    if move is :leave { departures_keep_secrets(first, second, a, b, viewer, actor) }
     if move is :remove(player, code) {
-      depart_alike(Game { ..first, code }, Game { ..second, code }, a, b, viewer, player)
+      departures_keep_secrets(Game { ..first, code }, Game { ..second, code }, a, b, viewer, player)
     }
   }
 }
@@ -236,7 +243,7 @@ pub proof fn proposals_keep_secrets(
         }
       }
     } by {
-      close_alike(ours, theirs, a, b, viewer)
+      closing_keeps_secrets(ours, theirs, a, b, viewer)
     }
   }
 }

@@ -1,4 +1,5 @@
-// Which parts of a game are secret from a viewer, for the proofs in anonymity.stet.
+// Which parts of a game are secret from a viewer, for the proofs about moves in hidden_moves.stet
+// and about queries in anonymity.stet.
 part of game
 
 // The two games differ only in what `viewer` mustn't be told: what each of the others has voted

@@ -3,16 +3,17 @@ import unicode
 import ../share/invisible { is_invisible }
 import ./machine { Idea }
 
-// Two steps match if they have the same key.
-pub fn key(idea: Idea) -> Text {
-  unicode.split_suffix_where(name_key(idea.text), char => char is ' ' | '.').0
+// Two steps match if they have the same key. It's that of their text, less any final full stops.
+pub fn step_key(idea: Idea) -> Text {
+  unicode.split_suffix_where(text_key(idea.text), char => char is ' ' | '.').0
 }
 
-// Two names match if they have the same key. The page shows a line break or a tab as a space, so
-// those count as spaces.
-pub fn name_key(name: Str) -> Text {
+// What's left of any text, without the ways in which the same words can be typed differently. Two
+// names match if they have the same one. The page shows a line break or a tab as a space, so those
+// count as spaces.
+pub fn text_key(text: Str) -> Text {
   // This comes first, since an invisible character could part a letter from its accent.
-  plain = with_plain_signs(name)
+  plain = with_plain_signs(text)
   unicode.words(with_one_i(unicode.name_key(plain))).join(" ")
 }
 

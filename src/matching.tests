@@ -1,7 +1,7 @@
 // Which steps and names match. matching_on_the_ballot.tests has what a round does with such steps.
 import ./naming { names_for }
 
-fn key_of(text: Str) -> Text { key(Idea { text, prop: :gear }) }
+fn key_of(text: Str) -> Text { step_key(Idea { text, prop: :gear }) }
 
 test "case, extra spaces and final full stops are ignored" {
   text = each(
@@ -38,7 +38,8 @@ test "case is ignored in any alphabet, and accents count however they were typed
 }
 
 test "pictures don't count" {
-  expect key(Idea { text: "A goat", prop: :goat }) == key(Idea { text: "A goat", prop: :bell })
+  expect step_key(Idea { text: "A goat", prop: :goat })
+    == step_key(Idea { text: "A goat", prop: :bell })
 }
 
 test "steps that are only full stops match each other" { expect key_of(" . .") == key_of("...") }

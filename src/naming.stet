@@ -39,17 +39,17 @@ pub fn keep_names(edit db: State, game_id: Str, people: [Text]) {
 
 pub fn give_name(edit db: State, game_id: Str, newcomer: Str) {
   if db.player_names.has((game_id, newcomer)) { return }
-  used = db.player_names.all().under(game_id).map(row => matching.name_key(row.value()))
+  used = db.player_names.all().under(game_id).map(row => matching.text_key(row.value()))
   db.player_names.put((game_id, newcomer), first_free(name_of(db, newcomer), Set.of(used)))
 }
 
 // `used` has the keys of the names that are taken.
 fn first_free(name: Str, used: Set<Text>) -> Text {
-  claim not used.has(matching.name_key(result))
-  claim if not used.has(matching.name_key(name)) { result == name }
+  claim not used.has(matching.text_key(result))
+  claim if not used.has(matching.text_key(name)) { result == name }
 
   var candidate: Text = name, number = 1
-  while used.has(matching.name_key(candidate)) {
+  while used.has(matching.text_key(candidate)) {
     number += 1
     candidate = "{unicode.trim(name)} ({number})"
   }

@@ -2,7 +2,7 @@
 import ../../src/board { Board }
 import ../../src/game { Stage }
 import ./game_menu { GameMenu }
-import ./wording { Typed }
+import ./typed_text { Typed }
 
 const stage_names: [(Stage, Str)] = [
   (:doubting, "Doubt"), (:writing, "Invent"), (:judging, "Judge"),

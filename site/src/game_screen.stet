@@ -5,8 +5,8 @@ import ./layout { Shell }
 import ./logbook { LatestResult }
 import ./scoreboard { Scoreboard }
 import ./stages/stage_card { StageCard }
+import ./typed_text { set_apart }
 import ./waiting_list { WaitingList }
-import ./wording { set_apart }
 import ./workbench { Workbench }
 
 view GameScreen(id: Text) at "/games/{id}" in Shell {

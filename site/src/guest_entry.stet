@@ -6,7 +6,7 @@ import ../../src/invitations { Invitation }
 import ../../src/requests
 import ./layout { Field }
 import ./this_browser
-import ./wording { Typed }
+import ./typed_text { Typed }
 
 // Becoming a guest loads the page afresh, and this key tells the next page which game to ask for.
 // If that were in the address, a link could seat someone who hadn't asked.

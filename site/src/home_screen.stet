@@ -5,7 +5,7 @@ import ../../src/games { Summary }
 import ./how_to_play { HowToPlay }
 import ./join_screen { CodeForm }
 import ./layout { Shell }
-import ./wording { Names, Typed }
+import ./typed_text { Names, Typed }
 
 view HomeScreen() at "/" in Shell {
   live summaries = await Server.games.mine()

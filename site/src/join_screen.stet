@@ -8,7 +8,7 @@ import ./guest_entry { GuestEntry, GuestForm }
 import ./how_to_play { HowToPlay }
 import ./layout { OpenShell }
 import ./sign_in { SignInForm }
-import ./wording { Typed, set_apart }
+import ./typed_text { Typed, set_apart }
 
 view JoinScreen(code: Text) at "/join/{code}" in OpenShell {
   live viewer = await Server.account.viewer()

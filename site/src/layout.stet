@@ -4,7 +4,7 @@ import widgets/dialog
 import widgets/toasts
 import ../../src/account { Me }
 import ./sign_in { SignInAgain, sign_out }
-import ./wording { Typed }
+import ./typed_text { Typed }
 
 // Goes around every screen.
 pub view Layout(children: view()) {

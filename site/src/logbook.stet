@@ -2,7 +2,7 @@
 import ../../share/limits { points_per_win }
 import ../../src/results { RoundReport, Verdict }
 import ./stages/leap { IdeaLine }
-import ./wording { Names, Typed }
+import ./typed_text { Names, Typed }
 
 pub view Logbook(reports: List<RoundReport>) {
   <div class="stack logbook">

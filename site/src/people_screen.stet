@@ -3,7 +3,7 @@ import ../../src/account
 import ../../src/people { Person }
 import ../../src/roles { Role }
 import ./layout { Field, NarrowShell }
-import ./wording { Typed }
+import ./typed_text { Typed }
 
 view PeopleScreen() at "/people" in NarrowShell {
   live everyone = await Server.people.list()

@@ -6,7 +6,7 @@ import widgets/dialog
 import widgets/toasts
 import ../../src/board { Board, Player }
 import ../../src/moves
-import ./wording { Typed, set_apart }
+import ./typed_text { Typed, set_apart }
 
 pub view Players(board: Board) {
   fn remove(player: Player) {

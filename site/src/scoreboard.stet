@@ -2,7 +2,7 @@
 import extra/data_table
 import ../../share/limits { points_per_win }
 import ../../src/results { ScoreRow }
-import ./wording { Typed }
+import ./typed_text { Typed }
 
 pub view Scoreboard(scores: List<ScoreRow>) {
   live columns = [

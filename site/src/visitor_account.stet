@@ -23,7 +23,7 @@ pub view VisitorAccountForm() {
 }
 
 // If the browser has become a guest's meanwhile, the server won't put a new account in their place,
-// which would lose their games. So that guest becomes the account, and keeps the name that they have.
+// which would lose their games. So that guest becomes the account, and keeps their name.
 fn sign_up(name: NewName, email: Text, password: Text, code: Text?) {
   await Server.account.join(name, email, password, code) catch error {
     is_now_guest = error.status == this_browser.already_signed_in and await ThisBrowser.is_guest()

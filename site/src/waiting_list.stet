@@ -2,7 +2,7 @@
 import avatar { Avatar }
 import ../../src/board { Board }
 import ../../src/requests
-import ./wording { Typed }
+import ./typed_text { Typed }
 
 pub view WaitingList(board: Board) {
   <p class="sr-only" role="status">

@@ -1,7 +1,7 @@
 // The drawing of a machine. It's an ordered list, so a screen reader hears the steps in order.
 import icons { Icon }
 import ../../../src/board { ShownStep }
-import ../wording { Typed }
+import ../typed_text { Typed }
 import ./linkages { Across, Downward }
 import ./snake { Heading }
 

@@ -1,7 +1,7 @@
 // The end of a game.
 import ../../../src/board { Board }
 import ../../../src/invitations
-import ../wording { Names }
+import ../typed_text { Names }
 
 pub view Finished(board: Board) {
   champions = board.scores.filter(row => row.place == 1)

@@ -1,7 +1,7 @@
 // The two steps on each side of a gap.
 import ../../../src/board { ShownStep }
 import ../../../src/machine { Idea }
-import ../wording { Typed }
+import ../typed_text { Typed }
 
 pub view Leap(steps: List<ShownStep>, gap: Int?) {
   at = gap else return

@@ -4,7 +4,7 @@ import widgets/relative_time { RelativeTime }
 import ../../../src/board { Board }
 import ../../../src/game { Turn }
 import ../../../src/moves
-import ../wording { Names }
+import ../typed_text { Names }
 
 pub view Progress(board: Board) {
   fn move_on() {
