@@ -1,14 +1,11 @@
 // Joining, signing in, and a user's own account.
 import calls
 import server/backend { Password, Session, User }
-import ../share/invisible { looks_blank }
 import ../share/joining { anyone_may_join }
+import ../share/limits { NewName }
 import ./account_mail
 import ./roles { Role }
 import ./state { database, State }
-
-// What someone may send. A saved name may be one that would now be refused.
-pub type NewName = state.UserName where not looks_blank(it), "Enter a name of up to 100 characters."
 
 pub fn name_of(db: State, user_id: Str) -> Text { db.names.get(user_id) else "" }
 

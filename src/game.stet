@@ -4,19 +4,15 @@ part hidden_moves, leaving, likeness, move_specs, moving_on, rounds
 
 import calls
 import server/store
-import ../share/invisible { looks_blank }
-import ../share/limits { max_players, max_rounds, min_players }
+import ../share/limits { NewTitle, max_players, max_rounds, max_title_length, min_players }
 import ../share/pace { Pace }
 import ./fair_play
 import ./hat { Entry, Hat, Proposal }
 import ./machine { Idea, Machine, NewIdea, Step }
 import ./tally
 
-pub type Title = Text
-  where not it.is_blank() and it.char_count() <= 60, "Name it in up to 60 characters."
-
-// What a host may send. A saved title may be one that would now be refused.
-pub type NewTitle = Title where not looks_blank(it), "Name it in up to 60 characters."
+// A saved title may be one that NewTitle would now refuse.
+pub type Title = Text where not it.is_blank() and it.char_count() <= max_title_length
 
 pub type RoundCount = Int where 1 <= it <= max_rounds, "Choose from 1 to 12 rounds."
 

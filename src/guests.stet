@@ -6,8 +6,8 @@ import server/email_codes
 import server/http
 import server/members
 import ../share/joining { anyone_may_join }
+import ../share/limits { NewName }
 import ./access
-import ./account { NewName }
 import ./account_mail
 import ./guesses
 import ./state { database }

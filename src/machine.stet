@@ -1,20 +1,15 @@
 // The contraption itself: a chain of steps, from the first event to the last.
 import server/store
-import ../share/invisible { looks_blank }
-import ../share/limits { max_step_length }
+import ../share/limits { NewStepText, max_step_length }
 import ../share/props { Prop }
 
-pub type StepText = Text
-  where not it.is_blank() and it.char_count() <= max_step_length,
-    "Say what happens, in up to 120 characters."
+// A saved step may be one that NewStepText would now refuse.
+pub type StepText = Text where not it.is_blank() and it.char_count() <= max_step_length
 
 // Something that happens, and the picture that it's drawn with.
 pub data Idea { text: StepText, prop: Prop }
 
-// What a player may send. A saved step may be one that would now be refused.
-pub type NewStepText = StepText
-  where not looks_blank(it), "Say what happens, in up to 120 characters."
-
+// What a player may send.
 pub data NewIdea { text: NewStepText, prop: Prop }
 
 pub fn NewIdea.accepted(self) -> Idea { Idea { text: @text, prop: @prop } }

@@ -8,8 +8,8 @@ import calls
 import server/backend { After, Staff, Tx }
 import server/members
 import server/password_reset
+import ../share/limits { NewName }
 import ./account
-import ./account { NewName }
 import ./account_mail
 import ./roles
 import ./roles { Role }

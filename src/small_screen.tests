@@ -1,10 +1,11 @@
 // The drawing, where there's least room for it.
 import test_tabs { BoundingBox, BrowserTab, css }
 import server/scenarios { TestClient, wait }
+import ../share/limits { NewStepText, NewTitle }
 import ./account { joined }
 import ./game { Plan, soup_hat }
 import ./helpers/party { Party, seated, writing }
-import ./machine { NewIdea, NewStepText }
+import ./machine { NewIdea }
 import ./main { play }
 import ./moves
 
@@ -16,7 +17,7 @@ fn long_step(start: Str) -> NewStepText {
 }
 
 // Twelve are voting on the gaps in round 7, and they all wrote in round 6. Bo wins every round.
-fn crowded(title: game.NewTitle, names: fn(Int) -> Text) -> Party {
+fn crowded(title: NewTitle, names: fn(Int) -> Text) -> Party {
   players = List.filled_by(12, seat => joined("player{seat}", names(seat)))
   plan = Plan {
     ..soup_hat(8),

@@ -4,15 +4,14 @@ import server/members
 import server/private_rows { Private }
 import server/saved_state
 import server/store
-import ../share/limits { max_games_per_player, max_guests, too_many_games }
+import ../share/limits { max_games_per_player, max_guests, max_name_length, too_many_games }
 import ./door { Door }
 import ./fair_play
 import ./game { Game }
 import ./roles { Role }
 
-// A form shows the message that follows each `where`.
-pub type UserName = Text
-  where not it.is_blank() and it.char_count() <= 100, "Enter a name of up to 100 characters."
+// A saved name may be one that NewName would now refuse.
+pub type UserName = Text where not it.is_blank() and it.char_count() <= max_name_length
 
 // The owner of each row is the game's own id, since all of its players share it.
 pub type SavedGame = Private<Game>

@@ -1,6 +1,6 @@
 // How someone with no account gets from an invitation into its game.
 import router
-import ../../src/account
+import ../../share/limits { NewName }
 import ../../src/guests
 import ../../src/invitations { Invitation }
 import ../../src/requests
@@ -13,7 +13,7 @@ import ./typed_text { Typed }
 const wanted_game = "wanted game"
 
 pub view GuestForm(code: Text) {
-  fn sign_up(name: account.NewName) {
+  fn sign_up(name: NewName) {
     _ = Storage.set(:tab, wanted_game, code)
     await Server.guests.sign_up(code, name) catch error {
       if error.status == this_browser.already_signed_in { return Nav.reload() }

@@ -1,5 +1,6 @@
 // How a visitor creates an account.
-import ../../src/account { NewName }
+import ../../share/limits { NewName }
+import ../../src/account
 import ./account_form { AccountFields }
 import ./layout { Field }
 import ./this_browser { ThisBrowser }
