@@ -18,7 +18,8 @@ pub spec fn is_fair(was: Game, now: Game, actor: Str) -> Bool {
 pub type Rule = steps | seats | leavers | answers | count | record
 
 // `State.rules` tests each part of `is_fair` through this, so that a route's proof can go by the
-// claim, and needn't look inside that part again.
+// claim, and needn't look inside that part again. The parts can't make that claim themselves, since
+// `is_fair` calls them.
 pub fn keeps(rule: Rule, was: Game, now: Game, actor: Str) -> Bool {
   claim if is_fair(was, now, actor) { result }
 

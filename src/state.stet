@@ -1,8 +1,10 @@
 // What the server saves, and the rules that it follows. Rows are held in memory, and each change is
 // synced to a log on disk before the reply is sent.
+part state_rules
+
 import server/members
 import server/private_rows { Private }
-import server/saved_state
+import server/saved_state { Tx }
 import server/store
 import ../share/limits { max_games_per_player, max_guests, max_name_length, too_many_games }
 import ./door { Door }
@@ -92,164 +94,41 @@ pub State is saved_state.Stored {
   staff_role = Role.staff.rank()  // The lowest rank for an export that takes `Staff`.
 
   // This runs after every change, whichever mutation, job or sign-up made it. If a rule is broken,
-  // nothing is saved, and each `proved require` shows that no route or job ever breaks one.
-  fn rules(before: State, after: State, edit tx: saved_state.Tx) {
-    // A new table won't compile until it's listed here. Give it a rule, or write `name: _`.
-    State { names, guests, games, player_names, doors } = after
+  // nothing is saved. state_rules.stet has each of them, in this order.
+  fn rules(before: State, after: State, edit tx: Tx) {
+    // A new table won't compile until it's listed here. Give it a rule too.
+    State { names: _, guests: _, games: _, player_names: _, doors: _ } = after
 
-    only_own_name = names.all_changes(before.names, (member_id, _, _) => member_id == tx.user_id)
-    kept_only_own_name = tx.keeps_rule(
-      "only staff can set someone else's name",
-      only_own_name or tx.role >= Role.staff.rank(),
-    )
-    proved require kept_only_own_name
+    // A proved rule has a `proved require`, which shows that no route or job ever breaks it. Stet
+    // only passes those on to the routes if this function has such a line too.
+    proved require true
 
-    are_guests_true = guests.all_changes(before.guests, (id, _, new_row) => {
-      (new_row is not none) == (tx.members.get(id)?.guest == true)
-    })
+    // Proved: names
+    only_staff_set_anothers_name(before, after, edit tx)
+    names_last_as_long_as_their_game(before, after, edit tx)
 
-    tx.guard_rule("only a guest is listed as one, until they have an account", are_guests_true)
+    // Proved: seats
+    only_a_lone_player_creates_or_deletes(before, after, edit tx)
+    guests_create_no_games(before, after, edit tx)
+    outsiders_can_only_join(before, after, edit tx)
+    guests_dont_seat_themselves_once_started(before, after, edit tx)
+    nobody_is_seated_without_asking(before, after, edit tx)
+    only_the_host_shuts_others_out(before, after, edit tx)
 
-    names_stay = player_names.all_changes(before.player_names, (key, old_name, new_name) => {
-      old_name is none or new_name == old_name or not games.has(key.0)
-    })
+    // Proved: requests to join
+    nobody_asks_for_another(before, after, edit tx)
+    requests_end_with_their_code_or_game(before, after, edit tx)
 
-    kept_names_stay = tx.keeps_rule("a name in a game lasts as long as the game", names_stay)
-    proved require kept_names_stay
+    // Proved: play
+    leavers_take_their_vote(before, after, edit tx)
+    nobody_answers_for_another(before, after, edit tx)
+    a_closing_answer_is_its_senders_own(before, after, edit tx)
+    a_machine_only_gains_a_step_in_its_gap(before, after, edit tx)
+    repairs_and_finished_games_stay(before, after, edit tx)
+    only_the_host_hurries_a_game(before, after, edit tx)
 
-    actor = copy tx.user_id
-    only_own_games = games.all_changes(before.games, (_, old_row, new_row) => {
-      match (old_row, new_row) {
-        (some(row), none) | (none, some(row)) => opened(row).players == [actor]
-        else => true
-      }
-    })
-
-    kept_only_own_games =
-      tx.keeps_rule("a game is created or deleted only by its one player", only_own_games)
-    proved require kept_only_own_games
-
-    is_by_guest = guests.has(actor)
-    no_guest_creates =
-      not is_by_guest or games.all_changes(before.games, (_, old_row, _) => old_row is not none)
-    kept_no_guest_creates = tx.keeps_rule("a guest doesn't create a game", no_guest_creates)
-    proved require kept_no_guest_creates
-
-    no_guest_walks_in = not is_by_guest
-      or all_edits(
-        before,
-        after,
-        (was, now) => fair_play.takes_no_seat_once_started(was, now, actor),
-      )
-    kept_no_guest_walks_in =
-      tx.keeps_rule("once a game has started, a guest doesn't seat themselves", no_guest_walks_in)
-    proved require kept_no_guest_walks_in
-
-    only_players =
-      all_edits(before, after, (was, now) => { fair_play.is_by_player_or_joiner(was, now, actor) })
-    kept_only_players =
-      tx.keeps_rule("all that an outsider can do to a game is join it", only_players)
-    proved require kept_only_players
-
-    only_willing = games.all_changes(before.games, (id, old_row, new_row) => {
-      (some(was), some(now)) = (old_row, new_row) else return true
-      fair_play.keeps(:seats, opened(was), opened(now), actor)
-        or fair_play.lets_in_one_who_asked(opened(was), opened(now), actor, before.door(id))
-    })
-
-    kept_only_willing =
-      tx.keeps_rule("nobody is seated by someone else, unless they asked the host", only_willing)
-    proved require kept_only_willing
-
-    only_own_request = doors.all_changes(before.doors, (id, _, new_door) => {
-      new_door is not some(now) or now.has_nobody_new_but(before.door(id), actor)
-    })
-
-    kept_only_own_request = tx.keeps_rule("nobody asks in someone else's name", only_own_request)
-    proved require kept_only_own_request
-
-    requests_end = games.all_changes(before.games, (id, old_row, new_row) => {
-      match (old_row, new_row) {
-        (some(was), some(now)) =>
-          not (doors.has(id) and opened(now).ends_requests(opened(was).code))
-        (some(_), none) => not doors.has(id)
-        else => true
-      }
-    })
-
-    kept_requests_end = tx.keeps_rule("requests end with their code or their game", requests_end)
-    proved require kept_requests_end
-
-    only_host_shuts_out = all_edits(
-      before,
-      after,
-      (was, now) => fair_play.shuts_nobody_out_unless_host(was, now, actor),
-    )
-    kept_only_host_shuts_out = tx.keeps_rule(
-      "only the host removes someone else or replaces the code, and not in a finished game",
-      only_host_shuts_out,
-    )
-    proved require kept_only_host_shuts_out
-
-    vote_goes = all_edits(before, after, (was, now) => fair_play.keeps(:leavers, was, now, actor))
-    kept_vote_goes = tx.keeps_rule("whoever leaves a game takes their vote with them", vote_goes)
-    proved require kept_vote_goes
-
-    only_own_answers =
-      all_edits(before, after, (was, now) => { fair_play.keeps(:answers, was, now, actor) })
-    kept_only_own_answers =
-      tx.keeps_rule("nobody votes or writes in someone else's name", only_own_answers)
-    proved require kept_only_own_answers
-
-    true_count = all_edits(before, after, (was, now) => fair_play.keeps(:count, was, now, actor))
-    kept_true_count =
-      tx.keeps_rule("the answer that closes a stage is its sender's own", true_count)
-    proved require kept_true_count
-
-    in_order = all_edits(before, after, (was, now) => fair_play.keeps(:steps, was, now, actor))
-    kept_in_order =
-      tx.keeps_rule("a machine changes only by one new step, in the chosen gap", in_order)
-    proved require kept_in_order
-
-    on_record = all_edits(before, after, (was, now) => fair_play.keeps(:record, was, now, actor))
-    kept_on_record =
-      tx.keeps_rule("a repair stays as recorded, and a finished game stays finished", on_record)
-    proved require kept_on_record
-
-    time = tx.now
-    only_host_hurries =
-      all_edits(before, after, (was, now) => fair_play.waits_unless_host(was, now, actor, time))
-    kept_only_host_hurries = tx.keeps_rule(
-      "only the host starts a game, ends it early or cuts a stage short",
-      only_host_hurries,
-    )
-    proved require kept_only_host_hurries
-
-    // Every game has a player, so this also limits what each account can make the server hold. An
-    // honest request can break it, so it has a message, and the routes leave the refusal to it.
-    within_limit = games.all_changes(before.games, (_, old_row, new_row) => {
-      players_in(new_row).all(player => {
-        players_in(old_row).has(player)
-          or games.count_by(it => it.player, player) <= max_games_per_player
-      })
-    })
-
-    tx.guard_rule("nobody takes a seat in too many games", within_limit, message: too_many_games)
+    // Checked, but not proved
+    only_guests_are_listed_as_guests(before, after, edit tx)
+    nobody_is_in_too_many_games(before, after, edit tx)
   }
-}
-
-// Tests each game that was edited, as it was and as it is now.
-fn all_edits(before: State, after: State, is_fair: fn(Game, Game) -> Bool) -> Bool {
-  after.games.all_changes(before.games, (_, old_row, new_row) => match (old_row, new_row) {
-    (some(was), some(now)) => is_fair(opened(was), opened(now))
-    else => true
-  })
-}
-
-fn players_in(row: SavedGame?) -> List<Text> {
-  if row is some(saved) { copy opened(saved).players } else { [] }
-}
-
-fn opened(saved: SavedGame) -> Game {
-  saved.read(private_rows.read_as(saved.owner)) else panic("a row's owner can read it")
 }
