@@ -1,6 +1,6 @@
 // One game: who is playing, the machine that they're building, and how far they've got. Only its
 // own methods can change it. They're told who is acting and what time it is, and use no ports.
-part hidden_moves, leaving, likeness, move_specs, moving_on, rounds
+part fair_moves, hidden_moves, leaving, likeness, move_specs, moving_on, rounds
 
 import calls
 import server/store
@@ -243,6 +243,7 @@ pub fn Game.join(edit self, player: Str) {
     identical(self, old self)
   }
 
+  // For the routes' proofs.
   claim fair_play.is_fair(old self, self, player)
 
   if @players.has(player) { return }

@@ -5,6 +5,8 @@ part of game
 pub fn Game.leave(edit self, player: Str) {
   claim never panics
   claim @follows_departure(old self, player)
+
+  // For the routes' proofs, which are too slow if they look inside `follows_departure`.
   claim @players == (old @players).filter(other => other != player) and @code == old @code
   claim if @players.is_empty() and (old @players).has(player) { old @players == [player] }
   claim every actor: Text { fair_play.is_fair(old self, self, actor) }
@@ -16,38 +18,10 @@ pub fn Game.leave(edit self, player: Str) {
   }
 
   @players.retain(other => other != player)
-  prove if (old self).counts_only_players() { @counts_only_players() }
   spec rest = self
   if not @players.is_empty() { @close_if_all_answered() }
 
-  // For fair_play: the votes that were left are those that it counts.
-  spec counted = fair_play.still_counted(old self, @players)
-  prove identical(rest.doubts, counted.doubts) and identical(rest.hat, counted.hat)
-  prove if @repairs != rest.repairs and @repairs.last() is some(outcome) {
-    every voter: Text? {
-      if rest.stage is :doubting {
-        counted.could_pick(outcome, voter)
-      } else if rest.stage is :writing {
-        counted.hat.closed().could_reveal(outcome.entries, voter)
-      } else {
-        counted.hat.could_reveal(outcome.entries, voter)
-      }
-    }
-  }
-
-  prove every actor: Text { fair_play.seats_nobody_else(old self, self, actor) }
-  prove fair_play.drops_leavers_vote(old self, self)
-  prove every actor: Text { fair_play.keeps_others_answers(old self, self, actor) }
-  prove every actor: Text { fair_play.closes_on_true_count(old self, self, actor) }
-}
-
-// A vote that was only waiting for them closes.
-spec fn Game.follows_departure(self, was: Game, player: Str) -> Bool {
-  opaque
-  any rest: Game {
-    rest.is_without(was, player)
-      and if rest.players.is_empty() { identical(self, rest) } else { @follows(rest) }
-  }
+  proof departure_is_fair(old self, rest, self, player)
 }
 
 // The code is replaced, or they could join again at once.
@@ -61,6 +35,7 @@ pub fn Game.remove(edit self, host: Str, player: Str, new_code: Str) {
     @follows_departure(Game { ..old self, code: new_code }, player)
   }
 
+  // For the route's proof, as in `leave`. The first two follow from the claim above.
   claim if @players.is_empty() and succeeds { old @players == [host] }
   claim if succeeds {
     @players == (old @players).filter(other => other != player) and @code == new_code
@@ -95,6 +70,7 @@ pub fn Game.end_early(edit self, player: Str) {
     @stage is :finished and @machine.steps == old @machine.steps and @players == old @players
   }
 
+  // For the route's proof.
   claim fair_play.is_fair(old self, self, player)
 
   if not @is_host(player) { fail calls.forbidden("Only the host can end the game.") }

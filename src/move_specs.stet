@@ -31,6 +31,15 @@ spec fn Game.is_without(self, was: Game, player: Str) -> Bool {
     and @lacks_only_vote_by(was, player)
 }
 
+// A vote that was only waiting for them closes.
+spec fn Game.follows_departure(self, was: Game, player: Str) -> Bool {
+  opaque
+  any rest: Game {
+    rest.is_without(was, player)
+      and if rest.players.is_empty() { identical(self, rest) } else { @follows(rest) }
+  }
+}
+
 // ## Closing a stage
 
 // Everyone who is playing has answered, and so has anyone who left during the writing.

@@ -9,7 +9,7 @@ pub fn Game.turn(self) -> Turn { Turn { round: @round(), stage: @stage } }
 pub fn Game.restart_clock(edit self, now: Moment) {
   claim identical(self, Game { ..old self, due: now + @pace.time_limit })
 
-  // This comes between a move and its saving, so the routes' proofs need it.
+  // For the routes' proofs, since this comes between a move and its saving.
   claim every was: Game {
     every actor: Text {
       if fair_play.is_fair(was, old self, actor) { fair_play.is_fair(was, self, actor) }
@@ -50,9 +50,11 @@ pub fn Game.move_on(edit self, player: Str, turn: Turn, now: Moment) {
       and ((answers >= 1 and now >= @due) or (answers >= 2 and @players.first() == player)))
   claim if fails { identical(self, old self) } else { @has_closed(old self) }
 
-  // While there's still time, nobody can close the hat with only one step in it.
+  // The harm that this prevents is a lone step winning while the others still have time. It's
+  // claimed by itself so that it still has to hold if the rule above is changed.
   claim if now < old @due and old @stage is :writing and (old @hat).proposal_count() < 2 { fails }
 
+  // For the route's proof.
   claim fair_play.is_fair(old self, self, player)
 
   @check_open(turn.round, turn.stage, "The game has already moved on.")

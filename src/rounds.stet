@@ -1,6 +1,10 @@
 // How a game goes from stage to stage. Each move names its round, so that one from a screen that's
 // out of date is refused, and not counted in a later round. The claims on each move say when it's
 // accepted, that it records that one answer, and that the stage closes just if all are then in.
+//
+// Every move, here and in the other parts, is laid out in the same way. Its rule comes first, as
+// claims. Next are any claims that only serve other proofs, then the work, and last any help for
+// the prover. Only the work runs.
 part of game
 
 // ## The players' moves
@@ -30,19 +34,20 @@ pub fn Game.doubt(edit self, player: Str, round: Int, gap: Int) {
     }
   }
 
+  // For the route's proof.
   claim fair_play.is_fair(old self, self, player)
   claim fair_play.waits_for_all(old self, self, player)
 
   @check_open(round, :doubting, "That vote isn't open any more, so yours wasn't counted.")
   if not (0 <= gap < @machine.gap_count()) { fail calls.invalid("The machine has no such gap.") }
   @doubts[player] = gap
-
-  // For fair_play: the others' votes count as they did.
-  prove every it: Size {
-    tally.count_without(@doubts, it, player) == tally.count_without(old @doubts, it, player)
-  }
-
+  spec answered = self
   @close_if_all_answered()
+
+  // For the prover: the others' votes count as they did.
+  prove every it: Size {
+    tally.count_without(answered.doubts, it, player) == tally.count_without(old @doubts, it, player)
+  }
 }
 
 pub fn Game.propose(edit self, round: Int, take proposal: Proposal) {
@@ -57,27 +62,33 @@ pub fn Game.propose(edit self, round: Int, take proposal: Proposal) {
     }
   }
 
+  // For the route's proof.
   claim fair_play.is_fair(old self, self, old proposal.author)
   claim fair_play.waits_for_all(old self, self, old proposal.author)
 
   @check_open(round, :writing, "The hat has closed, so your step didn't go in.")
-  spec author = old proposal.author
   @hat.submit(proposal)
+  spec answered = self
+  @close_if_all_answered()
 
-  // For fair_play: the others' steps are as they were, and a lone choice ends with this one.
-  prove @hat.differs_only_for(old @hat, author)
-  prove every other in @players {
-    other == author or @is_waiting_for(other) == (old self).is_waiting_for(other)
+  // For the prover: the hat has room, the others' steps are as they were, and a lone choice ends
+  // with this one.
+  spec author = old proposal.author
+  proof if (old self).fits_its_seats() {
+    hat.has_no_more_steps_than(answered.hat, answered.players + answered.leavers)
   }
 
-  proof if @hat.closed() returns closed
+  prove answered.hat.differs_only_for(old @hat, author)
+  prove every other in answered.players {
+    other == author or answered.is_waiting_for(other) == (old self).is_waiting_for(other)
+  }
+
+  proof if answered.hat.closed() returns closed
       and closed.choice_count() <= 1
-      and not identical(@hat, old @hat) {
+      and not identical(answered.hat, old @hat) {
     hat.ends_with_its_writer(closed, old @hat, old proposal)
   }
 
-  proof if (old self).fits_its_seats() { hat.has_no_more_steps_than(@hat, @players + @leavers) }
-  @close_if_all_answered()
   prove if fair_play.closes_on_true_count(old self, self, author) returns is_true { is_true }
   prove fair_play.keeps_others_answers(old self, self, author)
 }
@@ -94,13 +105,17 @@ pub fn Game.vote(edit self, player: Str, round: Int, proposal_id: Str) {
     }
   }
 
+  // For the route's proof.
   claim fair_play.is_fair(old self, self, player)
   claim fair_play.waits_for_all(old self, self, player)
 
   @check_open(round, :judging, "That vote isn't open any more, so yours wasn't counted.")
   @hat.vote(player, proposal_id)
-  prove @hat.differs_only_for(old @hat, player)
+  spec answered = self
   @close_if_all_answered()
+
+  // For the prover: the others' votes are as they were.
+  prove answered.hat.differs_only_for(old @hat, player)
 }
 
 spec fn Game.is_at(self, round: Int, stage: Stage) -> Bool {
@@ -137,19 +152,11 @@ pub fn Game.answer_count(self) -> Size {
 // whether they had written, and a host could find a step's author by removing the others.
 fn Game.close_if_all_answered(edit self) {
   claim @follows(old self)
+
+  // For the moves' claims about fair_play.stet.
   claim fair_play.keeps_steps_in_order(old self, self) and fair_play.keeps_record(old self, self)
   claim @machine.steps == old @machine.steps or completes_last(old @repairs, @repairs)
-  claim if @repairs != old @repairs {
-    @repairs.last() is some(outcome) and every voter: Text? {
-      if old @stage is :doubting {
-        (old self).could_pick(outcome, voter)
-      } else if old @stage is :writing {
-        (old @hat).closed().could_reveal(outcome.entries, voter)
-      } else {
-        (old @hat).could_reveal(outcome.entries, voter)
-      }
-    }
-  }
+  claim @has_result_from(old self)
 
   if not (@players + @leavers).any(player => @is_waiting_for(player)) { @close_stage() }
 }
