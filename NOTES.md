@@ -1,5 +1,7 @@
 # Notes
 
+README.md tells how a game goes, explains the words that are used here, and lists the known limits.
+
 ## Rules that always hold
 Who may see and do what:
 
@@ -40,13 +42,6 @@ The game:
 ## Other rules
 Rounds and scores:
 
-- A game starts with 2 to 12 players, and has 1 to 12 rounds. Friends can join until it's over.
-- The first round has only one gap, so it begins with the writing.
-- A stage closes once every player has answered. The host can close it once two answers are in, and
-  when its time is up, any player can if one is in.
-- A winning step is worth three points.
-- Two can play, though each knows who wrote the other step, and the faster writer wins every round.
-- The host is trusted, and could remove the others and win the remaining rounds alone.
 - Answers can be changed until their stage closes. Nothing closes by the clock alone, and a late answer
   still counts. Everyone sees who has yet to vote, but never who voted for what.
 - A tie between gaps goes to the one nearest the start of the machine.
@@ -59,8 +54,6 @@ Rounds and scores:
 
 Joining and leaving:
 
-- One person can hold several accounts, or be several guests, and so vote for their own step. An
-  account can join just before the vote closes and leave just after, so the host may never notice it.
 - A latecomer plays from the stage that the game is in. A person can be in 500 games at most, finished
   ones included, and leaving one makes room.
 - An invitation's link works wherever its code does, and is refused and limited as that code is. The
@@ -81,8 +74,8 @@ Joining and leaving:
 
 Guests:
 
-- A guest's browser keeps them signed in, and the list of players marks them "Guest". A guest who opens
-  the link to a game that they're in goes straight to it.
+- A guest plays by the same rules as anyone, and the list of players marks them "Guest". Their browser
+  keeps them signed in, and the link to a game that they're in takes them straight to it.
 - A guest's request is refused whenever joining would be, in the same words, and when 12 are already
   waiting. Asking twice keeps their place. They can cancel, and ask again if they're turned away.
 - The host sees the requests oldest first, and a new host takes them over. "Let in" is refused as
@@ -94,10 +87,6 @@ Guests:
   name that was typed there isn't used.
 - A guest is asked before they sign out, or in as someone else. Their seats stay if they do, or if the
   site changes to accounts by invitation only, which signs them out.
-- A guest who has signed out can't get their games back. The server takes 100,000 guests, including
-  those.
-- The visitors and guests at one address share one account's allowance of wrong codes, which is 50 a
-  second. While that's used up, a right code is refused too.
 - One address can make 600 guests an hour, as it can accounts. A guest who creates an account no longer
   counts toward the server's limit on guests.
 - Staff's list of people leaves guests out, and staff can't disable one or give them a role.
