@@ -6,7 +6,8 @@ pub fn Game.leave(edit self, player: Str) {
   claim never panics
   claim @follows_departure(old self, player)
 
-  // For the routes' proofs, which are too slow if they look inside `follows_departure`.
+  // For the routes' proofs. The first two repeat part of `follows_departure`, since those proofs
+  // aren't found if they have to look inside it.
   claim @players == (old @players).filter(other => other != player) and @code == old @code
   claim if @players.is_empty() and (old @players).has(player) { old @players == [player] }
   claim every actor: Text { fair_play.is_fair(old self, self, actor) }
@@ -35,12 +36,7 @@ pub fn Game.remove(edit self, host: Str, player: Str, new_code: Str) {
     @follows_departure(Game { ..old self, code: new_code }, player)
   }
 
-  // For the route's proof, as in `leave`. The first two follow from the claim above.
-  claim if @players.is_empty() and succeeds { old @players == [host] }
-  claim if succeeds {
-    @players == (old @players).filter(other => other != player) and @code == new_code
-  }
-
+  // For the route's proof.
   claim every actor: Text { fair_play.is_fair(old self, self, actor) }
 
   if not @is_host(host) { fail calls.forbidden("Only the host can remove a player.") }
